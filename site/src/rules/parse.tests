@@ -1,0 +1,157 @@
+import ./hunk { Change, Side }
+
+const markers = "--- a/x.c\n+++ b/x.c\n"
+
+// Each line as "old new text", with a dot for a side that it isn't on.
+fn listing(text: Str) -> List<Text> {
+  var rows = List<Text>()
+  for hunk in parse(text).hunks {
+    for i, line in hunk.lines {
+      numbers = Side.all.map(side => hunk.number(i, side).map(n => "{n}") else ".")
+      rows.push("{numbers.join(" ")} {line.text}")
+    }
+  }
+
+  rows
+}
+
+fn files(text: Str) -> List<Text> {
+  parse(text).files.map(file => "{file.fate.name} {file.old_path} > {file.new_path}")
+}
+
+test "each hunk is numbered from its own header" {
+  text = "{markers}@@ -3,2 +3,3 @@ main\n a\n+b\n c\n@@ -40 +41 @@\n-d\n+e\n@@ -50,0 +52 @@\n+f"
+  expect listing(text) == ["3 3 a", ". 4 b", "4 5 c", "40 . d", ". 41 e", ". 52 f"]
+  expect parse(text).hunks[0].heading == "main"
+}
+
+test "changed lines that look like a file's header are still changed lines" {
+  text = "{markers}@@ -1 +1 @@\n--- a/y.c\n+++ b/y.c\n-- \n2.43.0\n"
+  expect listing(text) == ["1 . -- a/y.c", ". 1 ++ b/y.c"]
+  expect files(text) == ["edited x.c > x.c"]
+}
+
+test "a missing newline belongs to the line above, and has no number" {
+  text = "{markers}@@ -7 +7 @@\n-a\n\\ No newline at end of file\n+a\n"
+  expect listing(text) == ["7 . a", ". 7 a"]
+  expect parse(text).hunks[0].lines.map(line => line.lacks_newline) == [true, false]
+}
+
+test "harmless changes by a mail program are put up with" {
+  text = "{markers}@@ -1,3 +1,3 @@\n\u{a0}a\n\n-b\n+c\n"
+  expect listing(text) == ["1 1 a", "2 2 ", "3 . b", ". 3 c"]
+  expect listing(text.replace("\n", "\r\n")) == listing(text)
+  expect files("\u{feff}" + text.replace("\n", "\r\n")) == ["edited x.c > x.c"]
+}
+
+expect listing("{markers}@@ -1 +1 @@\n-a\r\n+a\n") == ["1 . a\r", ". 1 a"]
+
+test "git's headers say what became of each file" {
+  text = """
+    diff --git a/old name.c b/new.c
+    similarity index 90%
+    rename from old name.c
+    rename to new.c
+    --- a/old name.c\t
+    +++ b/new.c
+    @@ -1 +1 @@
+    -a
+    +b
+    diff --git a/logo.png b/logo.png
+    new file mode 100644
+    Binary files /dev/null and b/logo.png differ
+    diff --git a/run b/run
+    old mode 100644
+    new mode 100755
+    diff --git i/gone w/gone
+    deleted file mode 100644
+    --- i/gone
+    +++ /dev/null
+    @@ -1 +0,0 @@
+    -a
+    """
+  expect files(text) == [
+    "renamed old name.c > new.c",
+    "created logo.png > logo.png",
+    "edited run > run",
+    "deleted gone > gone",
+  ]
+  expect parse(text).hunks.map(hunk => hunk.file) == [0, 3]
+  expect parse(text).files.map(file => file.is_binary) == [false, true, false, false]
+  expect parse(text).files.map(file => file.new_mode) == [none, none, "100755", none]
+}
+
+test "diff -ru has timestamps, and a line for each binary file" {
+  text = "--- v1/x.c\t2027-01-01\n+++ v2/x.c\t2027-01-02\n@@ -1 +1 @@\n-a\n+b\nBinary files v1/p and v2/p differ"
+  expect files(text) == ["edited v1/x.c > v2/x.c", "edited v1/p > v2/p"]
+}
+
+test "a damaged patch is refused at the line that shows it" {
+  expect parse("Hello") fails Unreadable { problem: :no_changes, at: none }
+  expect parse("{markers}-a\n+b") fails Unreadable { problem: :no_hunk, at: 0 }
+  expect parse("@@ -1 +1 @@\n-a\n+b") fails Unreadable { problem: :no_file, at: 0 }
+  expect parse("{markers}@@ -1 +x @@\n") fails Unreadable { problem: :bad_header, at: 2 }
+  expect parse("{markers}@@ -0,1 +1 @@\n a") fails Unreadable { problem: :bad_header, at: 2 }
+  expect parse("{markers}@@@ -1 -1 +1 @@@\n") fails Unreadable { problem: :merge, at: 2 }
+  expect parse("{markers}@@ -1,2 +1,2 @@\n-a\n+b\n") fails Unreadable {
+    problem: :too_few_lines,
+    at: 2,
+  }
+
+  expect parse("{markers}@@ -1 +1 @@\n-a long\nline\n+b") fails Unreadable {
+    problem: :stray_line,
+    at: 4,
+  }
+
+  expect parse("{markers}@@ -1 +1 @@\n-a\n-b\n+c") fails Unreadable {
+    problem: :too_many_lines,
+    at: 4,
+  }
+}
+
+test "a change can't hide after the end of a hunk" {
+  hunk = "{markers}@@ -1 +1 @@\n-a\n+b\n"
+  expect parse("{hunk}+c\n") fails Unreadable { problem: :too_many_lines, at: 5 }
+  expect parse("{hunk}\n d\n-c\n") fails Unreadable { problem: :too_many_lines, at: 7 }
+}
+
+table Awkward | text: Str {
+  plain       | "x"
+  empty       | ""
+  old_marker  | "-- a/y"
+  new_marker  | "++ b/y"
+  signature   | "- "
+  header      | "@@ -1 +1 @@"
+  git_line    | "diff --git a/y b/y"
+}
+
+data Stretch { skipped: u8, lines: List<(Change, Awkward)> } where lines.size > 0
+
+test "each number is where the line stands in the whole file" (
+  first: Stretch,
+  more: List<Stretch>,
+) {
+  var before = List<Text>(), after = List<Text>(), expected = List<Text>(), text: Text = markers
+  for stretch in [first] + more {
+    before.grow_by(stretch.skipped, "unseen")
+    after.grow_by(stretch.skipped, "unseen")
+    (old_size, new_size) = (before.size, after.size)
+    var body = ""
+    for (change, line) in stretch.lines {
+      if change != :added { before.push(line.text) }
+      if change != :removed { after.push(line.text) }
+      body.add("{change.sign}{line.text}\n")
+      expected.push(match change {
+        :unchanged => "{before.size} {after.size} {line.text}"
+        :removed => "{before.size} . {line.text}"
+        :added => ". {after.size} {line.text}"
+      })
+    }
+
+    text.add(
+      "@@ -{old_size + 1},{before.size - old_size} +{new_size + 1},{after.size - new_size} @@\n{body}"
+    )
+  }
+
+  expect listing(text) == expected
+}

@@ -1,0 +1,73 @@
+// Reading the names of files from a patch's headers.
+import ./patch { PatchedFile }
+
+const nowhere = "/dev/null"
+
+// Reads what follows "--- " and "+++ ".
+pub fn from_markers(old_marker: Str, new_marker: Str) -> PatchedFile {
+  // A timestamp may follow the name, after a tab.
+  old_path = unquote(old_marker.cut('\t').0.trim_end())
+  new_path = unquote(new_marker.cut('\t').0.trim_end())
+  if old_path == nowhere {
+    path = new_path.trim_prefix("b/")
+    PatchedFile { old_path: path, new_path: path, fate: :created }
+  } else if new_path == nowhere {
+    path = old_path.trim_prefix("a/")
+    PatchedFile { old_path: path, new_path: path, fate: :deleted }
+  } else {
+    without_prefixes(old_path, new_path)
+  }
+}
+
+// Reads what follows "diff --git ". Names may have spaces, so the line is cut in the middle. That
+// gives none for a file that's renamed or copied, whose names git writes again on the next lines.
+pub fn from_git_line(names: Str) -> PatchedFile? {
+  middle = names.size / 2
+  if names.get(middle) != ' ' { return none }
+  file = without_prefixes(unquote(names[..middle]), unquote(names[middle + 1..]))
+  if file.old_path == file.new_path { file } else { none }
+}
+
+// Git's prefixes are usually "a/" and "b/", but it can be set to use other letters, or none.
+fn without_prefixes(old_path: Str, new_path: Str) -> PatchedFile {
+  if old_path.get(1) == '/' and new_path.get(1) == '/' and old_path[0] != new_path[0] {
+    return PatchedFile { old_path: old_path[2..], new_path: new_path[2..] }
+  }
+
+  PatchedFile { old_path, new_path }
+}
+
+// Git writes an unusual name as a C string, with the bytes outside ASCII in octal.
+pub fn unquote(name: Str) -> Text {
+  opened = name.strip_prefix(`"`) else return name
+  var rest = (opened.strip_suffix(`"`) else return name).bytes
+  var bytes = List<u8>()
+  while rest is [first, ..] {
+    if first != '\\' or rest.size == 1 {
+      bytes.push(first)
+      rest = rest[1..]
+    } else if rest.size >= 4 and rest[1..4].parse_digits(8) is some(code) and code < 256 {
+      bytes.push(u8(code))
+      rest = rest[4..]
+    } else {
+      bytes.push(escaped(rest[1]))
+      rest = rest[2..]
+    }
+  }
+
+  // A name that can't be shown on one line stays as git wrote it.
+  text = bytes.utf8() else return name
+  if text.has_controls() { name } else { text }
+}
+
+// Git's other escapes are all control characters.
+table escaped(letter: u8) -> u8 {
+  '"' or '\\' => letter
+  else        => 0
+}
+
+expect unquote(`"caf\303\251 \"1\".txt"`) == `café "1".txt`
+expect unquote(`"two\nlines"`) == `"two\nlines"`
+expect from_git_line("a/my b/c.txt b/my b/c.txt")?.new_path == "my b/c.txt"
+expect from_git_line("a/x.c a/x.c")?.new_path == "a/x.c"
+expect from_git_line("a/x.c b/y.c") is none
