@@ -1,4 +1,5 @@
 // Reading a unified diff, as `git diff`, `git format-patch` or `diff -u` writes it.
+import ./mail
 import ./parse_hunk { Unreadable, has_markers, parse_hunk }
 import ./patch { Patch, PatchedFile }
 import ./paths
@@ -6,16 +7,38 @@ import ./paths
 // What the last line belonged to.
 type Place = prose | git_header | hunks
 
-type Reader { patch: Patch = Patch {}, place: Place = :prose, at: Size = 0 }
+// The last three fields are about the mail that's being read: where its files begin, its text
+// before the first of them, and its text since.
+type Reader {
+  patch: Patch = Patch {},
+  place: Place = :prose,
+  at: Size = 0,
+  first_file: Size = 0,
+  above: List<Text> = [],
+  below: List<Text> = [],
+}
 
 pub fn parse(text: Str) -> Patch fails Unreadable {
   var source = text.trim_prefix("\u{feff}").split('\n').list()
   if text.ends_with("\n") { _ = source.pop() }
 
+  while is_quoted(source) {
+    source = source.map(line => line.trim_prefix(">").trim_prefix(" "))
+  }
+
   var reader = Reader {}
   while reader.at < source.size { reader.step(source) }
+  reader.finish_mail()
   if reader.patch.files.is_empty() { fail Unreadable { problem: :no_changes, at: none } }
   take reader.patch
+}
+
+// A forwarded patch has "> " before each line.
+fn is_quoted(source: [Str]) -> Bool {
+  not source.any(line => line.starts_with("@@ -") or line.starts_with("diff --git "))
+    and source.any(
+      line => line.starts_with(">") and line.trim_start_chars(ascii_set("> ")).starts_with("@@ -")
+    )
 }
 
 fn Reader.step(edit self, source: [Str]) {
@@ -41,7 +64,7 @@ fn Reader.read_hunk(edit self, source: [Str]) {
   @patch.hunks.push(parse_hunk(source, edit @at, @patch.files.size - 1))
 }
 
-// The names in a git header are the better ones, since their prefixes are certain.
+// A rename or a copy has already given its names, and without any prefix to guess at.
 fn Reader.read_markers(edit self, take file: PatchedFile) {
   if @place != :git_header {
     @add_file(file)
@@ -56,21 +79,51 @@ fn Reader.read_line(edit self, line: Str) {
   if line.strip_prefix("diff --git ") is some(names) {
     @add_file(paths.from_git_line(names) else PatchedFile { old_path: names, new_path: names })
     @place = :git_header
-  } else if @place == :git_header
-      and not line.is_blank()
-      and edit @patch.files.last() is some(file) {
-    read_git_header(edit file, line)
-  } else if binary_file(line) is some(file) {
-    @add_file(file)
-    @place = :prose
-  } else if @place != :hunks or not line.is_blank() {
-    @place = :prose
+    return
   }
+
+  if @place == :git_header and edit @patch.files.last() is some(file) {
+    if read_git_header(edit file, line) { return }
+  }
+
+  if @place == :hunks and line.is_blank() { return }
+  @place = :prose
+  if binary_file(line) is some(file) { @add_file(file) } else { @read_prose(line) }
 }
 
-fn Reader.add_file(edit self, take file: PatchedFile) { @patch.files.push(file) }
+fn Reader.read_prose(edit self, line: Str) {
+  if line.lower_ascii().strip_prefix("content-transfer-encoding: ")
+      is some("quoted-printable" | "base64") {
+    fail Unreadable { problem: :encoded, at: @at }
+  }
 
-fn read_git_header(edit file: PatchedFile, line: Str) {
+  if mail.begins_commit(line) or (@mail_has_files() and mail.is_header(line)) { @finish_mail() }
+  if @mail_has_files() { @below.push(line) } else { @above.push(line) }
+}
+
+fn Reader.mail_has_files(self) -> Bool { @first_file < @patch.files.size }
+
+// A file that's changed a second time is numbered afresh, so that begins another patch.
+fn Reader.add_file(edit self, take file: PatchedFile) {
+  if @patch.files[@first_file..].any(
+    other => other.new_path == file.old_path and other.fate != :deleted
+  ) {
+    @finish_mail()
+  }
+
+  @patch.files.push(PatchedFile { ..file, mail: @patch.mails.size })
+}
+
+fn Reader.finish_mail(edit self) {
+  if @mail_has_files() or @above.any(line => not line.is_blank()) {
+    @patch.mails.push(mail.read_mail(@above, @below))
+  }
+
+  (@first_file, @above, @below) = (@patch.files.size, [], [])
+}
+
+// Returns false if the line isn't one of git's headers.
+fn read_git_header(edit file: PatchedFile, line: Str) -> Bool {
   match line.words_n(3) {
     ["new", "file", mode] => {
       file.fate = :created
@@ -82,8 +135,11 @@ fn read_git_header(edit file: PatchedFile, line: Str) {
     ["copy", "from", name] => (file.old_path, file.fate) = (paths.unquote(name), :copied)
     ["rename" | "copy", "to", name] => file.new_path = paths.unquote(name)
     ["Binary", "files", _] | ["GIT", "binary", _] => file.is_binary = true
-    else => {}
+    ["index" | "similarity" | "dissimilarity", ..] | ["old", "mode", _] => {}
+    else => return false
   }
+
+  true
 }
 
 // This one line is all that `diff -r` says about a binary file.

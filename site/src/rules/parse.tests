@@ -115,6 +115,48 @@ test "a change can't hide after the end of a hunk" {
   expect parse("{hunk}\n d\n-c\n") fails Unreadable { problem: :too_many_lines, at: 7 }
 }
 
+const small_diff = "diff --git a/x.c b/x.c\n{markers}@@ -1,2 +1,2 @@\n \n-a\n+b\n"
+
+fn mailed(subject: Str, body: Str) -> Text {
+  "From {"0".repeat(40)} Mon Sep 17 00:00:00 2001\nFrom: Ada <ada@example.org>\nSubject: {subject}\n\n{body}"
+}
+
+test "the mail around a patch is kept" {
+  patch = parse(
+    mailed("[PATCH] Mend\n the x", "It was bent.\n---\n x.c | 2 +-\n\n{small_diff}-- \n2.43.0\n")
+  )
+  [letter] = patch.mails else panic("there's one mail")
+  expect (patch.title(), letter.author_name(), letter.message)
+    == ("Mend the x", "Ada", "It was bent.")
+  expect letter.rest == " x.c | 2 +-\n\n-- \n2.43.0"
+  expect patch.part_name(0) is none
+}
+
+expect parse(small_diff).title() == "Changes to x.c"
+
+test "each patch of a series goes by the number in its subject" {
+  patch = parse(
+    mailed("[PATCH 0/5] Cover", "Hello.\n")
+      + mailed("[PATCH v2 3/5] A", small_diff)
+      + mailed("[PATCH 4/5] B", small_diff)
+  )
+  expect patch.mails.size == 3
+  expect (patch.part_name(0), patch.part_name(1)) == ("patch 3/5", "patch 4/5")
+}
+
+expect parse(small_diff + small_diff).part_name(1) == "patch 2"
+
+test "a forwarded patch is read through its quotation marks, unless there's one beside it" {
+  quoted = small_diff.lines().map(line => "{"> > {line}".trim_end()}\n").join("")
+  expect listing(quoted) == listing(small_diff)
+  expect listing(quoted + small_diff.replace("+b", "+c")) == ["1 1 ", "2 . a", ". 2 c"]
+}
+
+expect parse("Content-Transfer-Encoding: quoted-printable\n\n{small_diff}") fails Unreadable {
+  problem: :encoded,
+  at: 0,
+}
+
 table Awkward | text: Str {
   plain       | "x"
   empty       | ""

@@ -4,6 +4,7 @@ import ./hunk { Hunk, Line }
 
 pub table Problem | advice: Str {
   no_changes      | "There's no patch here. Look for lines that begin with “diff”, “---” and “@@”, as git diff writes them."
+  encoded         | "This is the encoded source of an email. Open it in your mail program, and copy the patch from there."
   no_file         | "This hunk doesn't say which file it changes. Copy the “---” and “+++” lines above it too."
   no_hunk         | "A file's changes should follow these two lines, under a header that begins with “@@”. They may have been cut off."
   bad_header      | "This hunk's header can't be read. It should look like “@@ -12,7 +12,9 @@”."

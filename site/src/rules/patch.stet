@@ -1,12 +1,15 @@
 // A patch as the page knows it, once its text has been read.
 import ./hunk { Hunk, Side }
+import ./mail { Mail }
 
 pub type Fate = edited | created | deleted | renamed | copied
 
-// A file that's created or deleted has the same path on both sides.
+// A file that's created or deleted has the same path on both sides. `mail` is the position of
+// the mail that it came in.
 pub data PatchedFile {
   old_path: Text,
   new_path: Text,
+  mail: Size = 0,
   fate: Fate = :edited,
   is_binary: Bool = false,
   new_mode: Text? = none,
@@ -16,5 +19,27 @@ pub fn PatchedFile.path(self, side: Side) -> Str {
   if side == :old { @old_path } else { @new_path }
 }
 
-// The hunks of all the files are in one list, in the order that they were written.
-pub data Patch { files: List<PatchedFile> = [], hunks: List<Hunk> = [] }
+// The hunks of all the files are in one list, in the order that they were written. There are
+// several mails if a whole series was pasted.
+pub data Patch { mails: List<Mail> = [], files: List<PatchedFile> = [], hunks: List<Hunk> = [] }
+
+pub fn Patch.title(self) -> Text {
+  if @mails.first_where(mail => not mail.title().is_empty()) is some(mail) { return mail.title() }
+  path = @files.first()?.new_path else return "An empty patch"
+  if @files.size == 1 {
+    "Changes to {path}"
+  } else {
+    "Changes to {path} and {@files.size - 1} more"
+  }
+}
+
+// In a series, a path and a line number mean nothing without the patch that they belong to.
+pub fn Patch.part_name(self, file: Size) -> Text? {
+  (first, mail) = (@files[0].mail, @files[file].mail)
+  if first == @files[@files.size - 1].mail { return none }
+  if @mails[mail].place_in_series() is some(place) {
+    "patch {place}"
+  } else {
+    "patch {mail - first + 1}"
+  }
+}
