@@ -90,6 +90,25 @@ pub fn Hunk.number(self, index: Size, side: Side) -> Int? {
   if side == :old { @old_numbers[index] } else { @new_numbers[index] }
 }
 
+// The lowest and highest numbers on one side, among the lines from `first` to `last`.
+pub fn Hunk.number_range(self, first: Size, last: Size, side: Side) -> (Int, Int) {
+  require first <= last < @lines.size
+  proved require any i in first..=last { @lines[i].is_on(side) }
+  claim any i in first..=last { @number(i, side) == result.0 }
+  claim any i in first..=last { @number(i, side) == result.1 }
+  claim every i in 0..@lines.size {
+    if @number(i, side) is some(number) { (result.0 <= number <= result.1) == (first <= i <= last) }
+  }
+
+  lines = @lines[first..=last]
+  top = first
+    + (lines.find_where(line => line.is_on(side)) else panic("callers prove that there's one"))
+  bottom =
+    first + (lines.find_last_where(line => line.is_on(side)) else panic("one was just found"))
+  numbers = if side == :old { @old_numbers[..] } else { @new_numbers[..] }
+  (numbers[top], numbers[bottom])
+}
+
 // Whether a whole file has one side of the hunk at the place that the hunk's header gives.
 pub spec fn Hunk.describes(self, file: [Text], side: Side) -> Bool {
   shown = @lines.filter(line => line.is_on(side))

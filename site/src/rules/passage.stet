@@ -1,0 +1,40 @@
+// Places in a patch: one line, or a run of them.
+import json { Json }
+import ./hunk { Line, Side }
+import ./patch { Patch }
+
+// A line, by its hunk and its position there. These aren't line numbers, which depend on the side.
+pub data Spot is Json { hunk: Size, index: Size }
+pub Spot is Ordered
+
+// A passage stays within one hunk, since the lines between two hunks aren't in the patch. One that
+// was selected in a single column has `only` that side's lines.
+pub data Passage is Json { hunk: Size, first: Size, last: Size, only: Side? = none }
+
+pub fn line_at(patch: Patch, spot: Spot) -> read Line { patch.hunks[spot.hunk].lines[spot.index] }
+
+pub fn Spot.alone(self) -> Passage { Passage { hunk: @hunk, first: @index, last: @index } }
+
+pub fn whole_hunk(patch: Patch, hunk: Size) -> Passage {
+  Passage { hunk, first: 0, last: patch.hunks[hunk].lines.size - 1 }
+}
+
+pub fn Passage.start(self) -> Spot { Spot { hunk: @hunk, index: @first } }
+pub fn Passage.end(self) -> Spot { Spot { hunk: @hunk, index: @last } }
+
+// Whether the patch has this passage, and it begins and ends with lines of its own.
+pub fn Passage.fits(self, patch: Patch) -> Bool {
+  @hunk < patch.hunks.size
+    and @first <= @last < patch.hunks[@hunk].lines.size
+    and @covers(patch, @start())
+    and @covers(patch, @end())
+}
+
+pub fn Passage.surrounds(self, spot: Spot) -> Bool {
+  spot.hunk == @hunk and @first <= spot.index <= @last
+}
+
+pub fn Passage.covers(self, patch: Patch, spot: Spot) -> Bool {
+  if not @surrounds(spot) { return false }
+  if @only is some(side) { line_at(patch, spot).is_on(side) } else { true }
+}
