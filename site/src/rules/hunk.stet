@@ -6,6 +6,10 @@ import json { Json }
 pub type Side = old | new
 pub Side is Json
 
+pub fn Side.other(self) -> Side {
+  if self == :old { :new } else { :old }
+}
+
 pub table Change | sign: Str {
   unchanged      | " "
   removed        | "-"

@@ -13,6 +13,8 @@ pub data Passage is Json { hunk: Size, first: Size, last: Size, only: Side? = no
 
 pub fn line_at(patch: Patch, spot: Spot) -> read Line { patch.hunks[spot.hunk].lines[spot.index] }
 
+pub fn Spot.below(self, lines: Int) -> Spot { Spot { hunk: @hunk, index: @index + lines } }
+
 pub fn Spot.alone(self) -> Passage { Passage { hunk: @hunk, first: @index, last: @index } }
 
 pub fn whole_hunk(patch: Patch, hunk: Size) -> Passage {
@@ -30,11 +32,11 @@ pub fn Passage.fits(self, patch: Patch) -> Bool {
     and @covers(patch, @end())
 }
 
-pub fn Passage.surrounds(self, spot: Spot) -> Bool {
-  spot.hunk == @hunk and @first <= spot.index <= @last
+pub fn Passage.surrounds(self, hunk: Int, index: Int) -> Bool {
+  hunk == @hunk and @first <= index <= @last
 }
 
 pub fn Passage.covers(self, patch: Patch, spot: Spot) -> Bool {
-  if not @surrounds(spot) { return false }
+  if not @surrounds(spot.hunk, spot.index) { return false }
   if @only is some(side) { line_at(patch, spot).is_on(side) } else { true }
 }
