@@ -1,0 +1,33 @@
+// All that a reviewer has written and ticked. This is what's saved, and review.stet has its rules.
+import json { Json }
+import ./passage { Passage, Spot }
+
+pub table Kind | label: Str | noun: Str {
+  question     | "Question" | "question"
+  nitpick      | "Nitpick"  | "nitpick"
+  blocking     | "Blocking" | "blocking comment"
+}
+
+pub table Verdict | label: Str        | outcome: Str {
+  approve         | "Approve"         | "Approved"
+  comment         | "Just comment"    | "No verdict yet"
+  request_changes | "Request changes" | "Changes requested"
+}
+
+pub Kind is Json
+pub Verdict is Json
+
+pub data Comment is Json {
+  key id: Text,
+  kind: Kind,
+  passage: Passage,
+  text: Text,
+  is_resolved: Bool = false,
+}
+
+// `choice` is none until the reviewer has picked a verdict.
+pub data Notes is Json {
+  read_lines: Set<Spot> = Set(),
+  comments: List<Comment> = [],
+  choice: Verdict? = none,
+}

@@ -1,0 +1,120 @@
+// A patch together with the notes on it. Every change to the notes is made here, so none can leave
+// an approval standing that shouldn't.
+import ./notes { Comment, Notes, Verdict }
+import ./passage { Spot }
+import ./patch { Patch }
+
+pub type Review { pub readonly patch: Frozen<Patch>, pub readonly notes: Notes }
+  claim if @notes.choice == Verdict.approve { deserves_approval(@patch.value, @notes) }
+  claim every comment in @notes.comments { comment.passage.fits(@patch.value) }
+
+spec fn is_all_read(patch: Patch, notes: Notes) -> Bool {
+  every hunk in 0..patch.hunks.size {
+    every index, line in patch.hunks[hunk].lines {
+      line.change == :unchanged or notes.read_lines.has(Spot { hunk, index })
+    }
+  }
+}
+
+spec fn has_objection(notes: Notes) -> Bool {
+  any comment in notes.comments { comment.kind == :blocking and not comment.is_resolved }
+}
+
+pub spec fn deserves_approval(patch: Patch, notes: Notes) -> Bool {
+  is_all_read(patch, notes) and not has_objection(notes)
+}
+
+// Saved notes may have been edited by hand, so they're held to the rules too.
+pub fn Review.new(take patch: Frozen<Patch>, saved: Notes) -> Review {
+  claim identical(result.notes.read_lines, saved.read_lines)
+  claim every comment in saved.comments {
+    if comment.passage.fits(result.patch.value) { result.notes.comments.has(comment) }
+  }
+
+  comments = saved.comments.filter(comment => comment.passage.fits(patch.value))
+  var notes = Notes { ..saved, comments }
+  withdraw_if_undeserved(patch.value, edit notes)
+  Review { patch, notes }
+}
+
+pub fn Review.can_approve(self) -> Bool {
+  claim result == deserves_approval(@patch.value, @notes)
+
+  is_approvable(@patch.value, @notes)
+}
+
+fn is_approvable(patch: Patch, notes: Notes) -> Bool {
+  claim result == deserves_approval(patch, notes)
+
+  for hunk in 0..patch.hunks.size {
+    for index, line in patch.hunks[hunk].lines {
+      if line.is_changed() and not notes.read_lines.has(Spot { hunk, index }) { return false }
+    }
+  }
+
+  not notes.comments.any(blocks)
+}
+
+pub fn blocks(comment: Comment) -> Bool { comment.kind == :blocking and not comment.is_resolved }
+
+// An approval that's withdrawn doesn't come back by itself. The reviewer has to give it again.
+fn withdraw_if_undeserved(patch: Patch, edit notes: Notes) {
+  if notes.choice == Verdict.approve and not is_approvable(patch, notes) { notes.choice = none }
+}
+
+// Until the reviewer picks a verdict, it follows her comments.
+pub fn Review.verdict(self) -> Verdict {
+  claim if result == :approve {
+    is_all_read(@patch.value, @notes) and not has_objection(@notes)
+  }
+
+  // Nobody's name goes on an approval that they didn't give.
+  claim (result == :approve) == (@notes.choice == Verdict.approve)
+
+  @notes.choice else if @notes.comments.any(blocks) { :request_changes } else { :comment }
+}
+
+pub fn Review.choose(edit self, verdict: Verdict) {
+  spec is_allowed = verdict != :approve or deserves_approval(old @patch.value, old @notes)
+  claim if is_allowed { @verdict() == verdict } else { identical(self, old self) }
+
+  if verdict != :approve or @can_approve() { @notes.choice = verdict }
+}
+
+pub fn Review.is_read(self, spot: Spot) -> Bool { @notes.read_lines.has(spot) }
+
+pub fn Review.mark(edit self, spots: [Spot], is_read: Bool) {
+  claim every spot: Spot {
+    @is_read(spot) == if spots.has(spot) { is_read } else { old @is_read(spot) }
+  }
+
+  claim identical(@notes.comments, old @notes.comments)
+
+  if is_read {
+    @notes.read_lines.extend(spots)
+  } else {
+    @notes.read_lines.remove_all(Set.of(spots))
+  }
+
+  withdraw_if_undeserved(@patch.value, edit @notes)
+}
+
+// Adds a comment, or replaces the one that has its id.
+pub fn Review.put(edit self, comment: Comment) {
+  require comment.passage.fits(@patch.value)
+  claim @notes.comments.has(comment)
+  claim every other in old @notes.comments { other.id == comment.id or @notes.comments.has(other) }
+
+  match @notes.comments.find_where(other => other.id == comment.id) {
+    some(position) => @notes.comments[position] = comment
+    none => @notes.comments.push(comment)
+  }
+
+  withdraw_if_undeserved(@patch.value, edit @notes)
+}
+
+pub fn Review.remove(edit self, id: Str) {
+  claim @notes.comments == (old @notes.comments).filter(comment => comment.id != id)
+
+  @notes.comments.retain(comment => comment.id != id)
+}
