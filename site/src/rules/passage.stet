@@ -40,3 +40,17 @@ pub fn Passage.covers(self, patch: Patch, spot: Spot) -> Bool {
   if not @surrounds(spot.hunk, spot.index) { return false }
   if @only is some(side) { line_at(patch, spot).is_on(side) } else { true }
 }
+
+pub fn Passage.spots(self, patch: Patch) -> List<Spot> {
+  require @fits(patch)
+  claim every spot: Spot { result.has(spot) == @covers(patch, spot) }
+  claim every i in 1..result.size { result[i - 1].index < result[i].index }
+
+  var spots = List<Spot>()
+  for index in @first..=@last {
+    spot = Spot { hunk: @hunk, index }
+    if @covers(patch, spot) { spots.push(spot) }
+  }
+
+  spots
+}

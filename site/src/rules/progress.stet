@@ -1,0 +1,78 @@
+// How much of a patch has been read, and what to read next.
+import ./passage { Passage, Spot, whole_hunk }
+import ./patch { Patch }
+import ./review { Review }
+
+pub data Progress { added: Int = 0, removed: Int = 0, unread: Int = 0 }
+
+pub fn Progress.changed(self) -> Int { @added + @removed }
+pub fn Progress.done(self) -> Int { @changed() - @unread }
+
+pub fn Progress.add(edit self, other: Progress) {
+  @added += other.added
+  @removed += other.removed
+  @unread += other.unread
+}
+
+pub fn of_hunk(review: Review, hunk: Size) -> Progress {
+  var progress = Progress {}
+  for index, line in review.patch.hunks[hunk].lines {
+    if line.change == :added { progress.added += 1 }
+    if line.change == :removed { progress.removed += 1 }
+    if line.is_changed() and not review.is_read(Spot { hunk, index }) { progress.unread += 1 }
+  }
+
+  progress
+}
+
+pub fn of_files(review: Review) -> List<Progress> {
+  var files = List.filled(review.patch.files.size, Progress {})
+  for position, hunk in review.patch.hunks { files[hunk.file].add(of_hunk(review, position)) }
+
+  files
+}
+
+pub fn total(parts: [Progress]) -> Progress {
+  var sum = Progress {}
+  for part in parts { sum.add(part) }
+
+  sum
+}
+
+pub fn changed_lines(patch: Patch, passage: Passage) -> List<Spot> {
+  passage.spots(patch).filter(spot => patch.hunks[spot.hunk].lines[spot.index].is_changed())
+}
+
+pub fn changed_lines_of_file(patch: Patch, file: Size) -> List<Spot> {
+  var spots = List<Spot>()
+  for position, hunk in patch.hunks {
+    if hunk.file == file {
+      spots.append(changed_lines(patch, whole_hunk(patch, position)))
+    }
+  }
+
+  spots
+}
+
+// The first run of unread lines that begins after a line, going round to the top if it has to.
+pub fn next_unread(review: Review, after: Spot?) -> Passage? {
+  runs = unread_runs(review)
+  if after is some(spot) and runs.first_where(run => run.start() > spot) is some(run) { return run }
+  runs.first()
+}
+
+fn unread_runs(review: Review) -> List<Passage> {
+  var runs = List<Passage>()
+  for hunk in 0..review.patch.hunks.size {
+    for spot in changed_lines(review.patch.value, whole_hunk(review.patch.value, hunk)) {
+      if review.is_read(spot) { continue }
+      if edit runs.last() is some(run) and run.end().below(1) == spot {
+        run.last += 1
+      } else {
+        runs.push(spot.alone())
+      }
+    }
+  }
+
+  runs
+}

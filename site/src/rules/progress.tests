@@ -1,0 +1,29 @@
+import ../sample
+import ./notes { Notes }
+import ./parse { parse }
+
+fn start() -> Review { Review(Frozen.of(parse(sample.text)), Notes {}) }
+
+test "the counts agree with git's own" {
+  files = of_files(start())
+  expect files.map(file => (file.added, file.removed)) == [(5, 12), (19, 0), (6, 1), (1, 1)]
+  expect total(files) == Progress { added: 31, removed: 14, unread: 45 }
+}
+
+test "reading one file leaves the others unread" {
+  var review = start()
+  review.mark(changed_lines_of_file(review.patch.value, 0), true)
+  expect of_files(review).map(file => file.unread) == [0, 19, 7, 2]
+}
+
+test "going from one unread run to the next reads everything, wherever it starts" {
+  var review = start(), at = Spot { hunk: each(0..5), index: each(0, 4) }, count = 0
+  while next_unread(review, at) is some(run) {
+    expect not review.can_approve()
+    spots = run.spots(review.patch.value)
+    review.mark(spots, true)
+    (at, count) = (run.end(), count + spots.size)
+  }
+
+  expect count == 45 and review.can_approve()
+}
