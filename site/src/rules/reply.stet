@@ -1,0 +1,139 @@
+// Writing a review out, to send to the patch's author.
+import json { Json }
+import ./citation { describe }
+import ./moves { Move, echoes }
+import ./notes { Comment, Kind }
+import ./patch { Patch }
+import ./progress
+import ./remarks { Quoted, open_comments, quote }
+import ./review { Review }
+
+pub table Format | label: Str | file_name: Str {
+  email          | "Email"    | "review.txt"
+  markdown       | "Markdown" | "review.md"
+}
+
+pub Format is Json
+
+pub data Options { format: Format = :email, opening: Text = "", reviewer: Text = "" }
+
+pub fn subject(patch: Patch) -> Text {
+  original =
+    patch.mails.first_where(mail => not mail.subject.is_empty())?.subject else patch.title()
+  "Re: {original.trim_prefix("Re: ")}"
+}
+
+pub fn write(review: Review, moves: [Move], options: Options) -> Text {
+  var parts = List<Text>()
+  if not options.opening.is_blank() { parts.push(options.opening.trim()) }
+  parts.push("{verdict_line(review)}\n{coverage_line(review)}")
+  for comment in open_comments(review) {
+    parts.push(write_comment(review.patch.value, moves, comment, options.format))
+  }
+
+  if review.verdict() == :approve and not options.reviewer.is_blank() {
+    parts.push("Reviewed-by: {options.reviewer.trim()}")
+  }
+
+  parts.join("\n\n") + "\n"
+}
+
+fn verdict_line(review: Review) -> Text {
+  comments = open_comments(review)
+  var counts = List<Text>()
+  for kind in [Kind.blocking, :question, :nitpick] {
+    count = comments.count(comment => comment.kind == kind)
+    if count > 0 { counts.push(count.with_noun(kind.noun, "{kind.noun}s")) }
+  }
+
+  outcome = review.verdict().outcome
+  if counts.is_empty() { "{outcome}." } else { "{outcome} ({counts.join(", ")})." }
+}
+
+fn coverage_line(review: Review) -> Text {
+  lines = progress.total(progress.of_files(review))
+  var text: Text = if lines.changed() == 0 {
+    "There were no changed lines to read."
+  } else if lines.unread == 0 {
+    "I've read every changed line."
+  } else {
+    "I've read {lines.done().with_commas()} of {lines.changed().with_noun("changed line", "changed lines")}."
+  }
+
+  for file in review.patch.files {
+    if file.is_binary {
+      text.add("\nThis review doesn't cover {file.new_path}, which is binary.")
+    }
+  }
+
+  text
+}
+
+fn write_comment(patch: Patch, moves: [Move], comment: Comment, format: Format) -> Text {
+  quoted = quote(patch, comment.passage)
+  (lines, label) = match format {
+    :email => (email_quote(quoted), "{comment.kind.label}:")
+    :markdown => (markdown_quote(quoted), "**{comment.kind.label}:**")
+  }
+
+  var text =
+    "In {verbatim(describe(patch, comment.passage), format)}:\n{lines}\n{label} {comment.text}"
+  for other in echoes(moves, comment.passage) {
+    if comment.passage.covers(patch, other.start()) and comment.passage.covers(patch, other.end()) {
+      continue
+    }
+
+    text.add("\n(Moved code. Its other end is {verbatim(describe(patch, other), format)}.)")
+  }
+
+  text
+}
+
+const no_newline = `\ No newline at end of file`
+
+// The old numbers are in one column and the new in the next, as they are on the page.
+fn email_quote(lines: [Quoted]) -> Text {
+  width = lines
+      .map(quoted => "{max(quoted.old_number else 0, quoted.new_number else 0)}".size)
+      .max()
+    else 0
+  var text = ""
+  for quoted in lines {
+    numbers = "{column(quoted.old_number, width)} {column(quoted.new_number, width)}"
+    text.add("> {numbers} {quoted.line.change.sign}{quoted.line.text}\n")
+    if quoted.line.lacks_newline { text.add("> {no_newline}\n") }
+  }
+
+  text
+}
+
+fn column(number: Int?, width: Int) -> Text { (number.map(n => "{n}") else "").pad_start(width) }
+
+fn markdown_quote(lines: [Quoted]) -> Text {
+  var code = ""
+  for quoted in lines {
+    code.add("{quoted.line.change.sign}{quoted.line.text}\n")
+    if quoted.line.lacks_newline { code.add("{no_newline}\n") }
+  }
+
+  fence = fence_for(code, 3)
+  "{fence}diff\n{code}{fence}\n"
+}
+
+// Markdown would take the underscores of a path such as __init__.py for emphasis.
+fn verbatim(text: Str, format: Format) -> Text {
+  if format == :email { return text }
+  fence = fence_for(text, 1)
+  if fence.size == 1 { "`{text}`" } else { "{fence} {text} {fence}" }
+}
+
+// More backticks than the text has in a row.
+fn fence_for(text: Str, least: Int) -> Text {
+  var longest = 0, run = 0
+  for byte in text.bytes {
+    run = if byte == '`' { run + 1 } else { 0 }
+    longest = max(longest, run)
+  }
+
+  "`".repeat(max(least, longest + 1))
+}
