@@ -1,0 +1,56 @@
+import test_tabs { css, open_tab, role }
+import ../helpers { open_patch, open_sample, sample_title }
+
+with test_tabs
+
+const small_patch = "--- a/x.c\n+++ b/x.c\n@@ -1 +1 @@\n-a\n+b\n"
+
+test "a pasted patch opens, and is still there after a reload" {
+  tab = open_patch(small_patch)
+  tab.reload()
+  expect tab.texts(css("h1")) == ["Changes to x.c"]
+  tab.click("All reviews")
+  expect tab.texts(css(".standing")) == ["0 of 2 read · 0 comments"]
+  expect tab.is_disabled("Start reviewing")
+}
+
+test "a damaged patch stays in the box, with the line at fault" {
+  damaged = small_patch.replace("-a\n", "-a\nwrapped\n")
+  tab = open_patch(damaged)
+  expect tab.has_text(role(:alert), "Line 5: wrapped")
+  expect tab.value("Patch") == damaged
+  tab.type("Patch", "x")
+  expect tab.count(css(".refusal")) == 0
+}
+
+test "the same patch twice is one review" {
+  tab = open_sample()
+  tab.back()
+  tab.click("Try a sample patch")
+  tab.click("All reviews")
+  expect tab.texts(css(".reviews a")) == [sample_title]
+}
+
+test "dropped files are read in the order of their names" {
+  tab = open_tab("/")
+  tab.add_file("photo.png", "image/png", [0xff, 0xd8, 0xff])
+  tab.add_file("1.patch", "text/plain", small_patch.trim().bytes)
+  tab.add_file("2.patch", "text/plain", small_patch.replace("x.c", "y.c").bytes)
+  tab.drop_files("Patch", ["photo.png"])
+  expect tab.is_visible("photo.png couldn't be read as UTF-8 text.")
+  tab.drop_files("Patch", ["2.patch", "1.patch"])
+  expect tab.texts(css("h1")) == ["Changes to x.c and 1 more"]
+}
+
+test "a review is deleted only after a yes, and its address then says so" {
+  tab = open_sample()
+  address = tab.address()
+  tab.click("All reviews")
+  tab.click("Delete {sample_title}")
+  tab.click("Cancel")
+  tab.click("Delete {sample_title}")
+  tab.click("Delete")
+  expect tab.count(css(".reviews")) == 0
+  tab.visit(address)
+  expect tab.is_visible("That review isn't in this browser's notebook.")
+}

@@ -1,0 +1,73 @@
+// The box that a patch is pasted or dropped into.
+import icons { Icon }
+import uploads
+import ../rules/parse_hunk { Unreadable }
+import ../sample
+import ../state/notebook
+
+// `line` is the line at fault, with its number in the pasted text.
+data Refusal { advice: Text, line: (Int, Text)? = none }
+
+fn explain(failure: Unreadable, text: Str) -> Refusal {
+  Refusal {
+    advice: failure.problem.advice,
+    line: failure.at.map(at => (at + 1, Text(text.split('\n').list()[at].first_chars(200)))),
+  }
+}
+
+pub view PasteBox() {
+  var text = ""
+  var refusal: Refusal? = none
+
+  fn begin(patch: Str) {
+    notebook.begin(patch) catch failure { (@refusal, @text) = (explain(failure, patch), patch) }
+  }
+
+  // Several files are taken to be a series, which git numbers in their names.
+  action open_files(files: List<File>) {
+    skip if running
+
+    var series = ""
+    for file in files.sorted_by(file => Files.name(file)) {
+      contents = await Files.read_text(file) else {
+        @refusal = Refusal { advice: "{Files.name(file)} couldn't be read as UTF-8 text." }
+        return
+      }
+
+      series.add("{contents.trim_suffix("\n")}\n")
+    }
+
+    begin(series)
+  }
+
+  <uploads.DropZone class="paste" on.files={open_files(value)}>
+    <form on.submit={begin(@text)}>
+      <textarea
+        aria-label="Patch"
+        placeholder="Paste a patch here, email and all, or drop a .patch file."
+        spellcheck="false"
+        wrap="off"
+        autofocus
+        value={edit @text}
+        on.input={@refusal = none}
+      ></textarea>
+      if @refusal is some(refusal) {
+        <div class="refusal" role="alert">
+          if refusal.line is some((number, line)) {
+            <p><strong>"Line {number}: "</strong><code>{line}</code></p>
+          }
+          <p>{refusal.advice}</p>
+        </div>
+      }
+      <div class="row buttons">
+        <button class="primary" disabled={@text.is_blank()}>"Start reviewing"</button>
+        <uploads.FileButton class="ghost" on.files={open_files(value)}>
+          <Icon name={icons.folder_open}/>"Open a file"
+        </uploads.FileButton>
+        <button type="button" class="end" on.click={begin(sample.text)}>
+          "Try a sample patch"<Icon name={icons.arrow_right}/>
+        </button>
+      </div>
+    </form>
+  </uploads.DropZone>
+}
