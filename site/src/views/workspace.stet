@@ -1,12 +1,21 @@
 // The screen on which a patch is reviewed.
 import icons { Icon }
+import extra/viewer_parts
+import ../rules/rows { Layout }
 import ../state/notebook
+import ../state/screen
+import ./files { Sheets }
 
 pub view Workspace() {
   <div class="workspace">
     <title>"{notebook.patch.title()} · Patch Review Notebook"</title>
     <TopBar/>
+    <div class="body"><Desk/></div>
   </div>
+}
+
+view Desk() {
+  <viewer_parts.Themed class="desk"><Sheets/></viewer_parts.Themed>
 }
 
 view TopBar() {
@@ -15,5 +24,16 @@ view TopBar() {
       <Icon name={icons.arrow_left}/>
     </a>
     <h1>{notebook.patch.title()}</h1>
+    if not screen.is_narrow { <LayoutSwitch/> }
   </header>
+}
+
+view LayoutSwitch() {
+  <div class="segmented" role="group" aria-label="Layout">
+    for layout in Layout.all {
+      <button aria-pressed={screen.layout == layout} on.click={screen.set_layout(layout)}>
+        {layout.label}
+      </button>
+    }
+  </div>
 }

@@ -1,0 +1,44 @@
+main { height: 100%; overflow: auto; padding: 0 20px 120px; scroll-padding: 90px 0; outline: 0 }
+
+.letter { display: grid; gap: 8px; padding: 22px 4px 4px; overflow-wrap: anywhere }
+.letter h2 { font-size: 1.3rem }
+.message { white-space: pre-wrap }
+details { min-width: 0; padding: 0; border: 0 }
+summary { width: fit-content; padding: 0; color: var(--muted-foreground); font-size: 0.85rem; font-weight: 400 }
+
+.sheet {
+  margin-top: 18px;
+  scroll-margin-top: -90px;
+  overflow: clip;
+  border: 1px solid var(--rule);
+  border-radius: 8px;
+  background: var(--paper);
+  box-shadow: 0 1px 3px #3a2c0a14;
+}
+
+header {
+  position: sticky;
+  top: 0;
+  z-index: 2;
+  display: flex;
+  flex-wrap: wrap;
+  align-items: center;
+  gap: 4px 10px;
+  min-height: 42px;
+  padding: 6px 12px;
+  border-bottom: 1px solid var(--rule);
+  background: var(--paper);
+}
+
+h3 { font: 600 13px var(--font-code); overflow-wrap: anywhere }
+
+.counts { font: 12px var(--font-code) }
+ins, del { padding: 0; background: none; text-decoration: none }
+ins { color: var(--added) }
+del { color: var(--removed) }
+
+.no-lines { padding: 14px 12px }
+
+@media (max-width: 820px) {
+  main { padding-inline: 8px }
+}

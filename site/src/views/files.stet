@@ -1,0 +1,66 @@
+// The patch itself: each mail, and the files that came in it.
+import avatar { Avatar }
+import extra/viewers { escape_invisible }
+import ../rules/mail { Mail }
+import ../rules/patch { PatchedFile }
+import ../state/notebook
+import ../state/screen
+import ./lines { DiffRow }
+
+pub view Sheets() {
+  <main>
+    for position, mail in notebook.patch.mails key position {
+      if mail != (Mail {}) { <Letter mail={mail}/> }
+      for index, file in notebook.patch.files if file.mail == position key index {
+        <FileSheet index={index} file={file}/>
+      }
+    }
+  </main>
+}
+
+view Letter(mail: Mail) {
+  <article class="letter">
+    if not mail.subject.is_empty() { <h2>{mail.subject}</h2> }
+    if not mail.author.is_empty() {
+      <p class="row muted"><Avatar name={mail.author_name()}/>{mail.author}</p>
+    }
+    if not mail.message.is_empty() { <p class="message">{mail.message}</p> }
+    if not mail.rest.is_empty() {
+      <details><summary>"Other text in this mail"</summary><pre>{mail.rest}</pre></details>
+    }
+  </article>
+}
+
+view FileSheet(index: Size, file: PatchedFile) {
+  <section class="sheet" id="file-{index}" aria-label={file.new_path}>
+    <FileHeader index={index} file={file}/>
+    if screen.rows[index].is_empty() {
+      <p class="no-lines muted">
+        if file.is_binary {
+          "This file is binary, so it can't be read here."
+        } else {
+          "None of this file's lines have changed."
+        }
+      </p>
+    }
+    <div id="rows-{index}">
+      for position, row in screen.rows[index] key position row_height 22 { <DiffRow row={row}/> }
+    </div>
+  </section>
+}
+
+view FileHeader(index: Size, file: PatchedFile) {
+  live progress = notebook.file_progress[index]
+
+  <header>
+    <h3>
+      if file.old_path != file.new_path {
+        <span class="muted">"{escape_invisible(file.old_path)} → "</span>
+      }
+      {escape_invisible(file.new_path)}
+    </h3>
+    if file.fate != :edited { <span class="badge">{file.fate.name}</span> }
+    if file.new_mode is some(mode) { <span class="badge warning">"mode {mode}"</span> }
+    <span class="counts"><ins>"+{@progress.added}"</ins>" "<del>"−{@progress.removed}"</del></span>
+  </header>
+}

@@ -1,0 +1,42 @@
+import test_tabs { css }
+import ../helpers { open_patch, open_sample }
+
+with test_tabs
+
+test "each file has its name and its counts" {
+  tab = open_sample()
+  expect tab.texts(css(".sheet h3")) == [
+    "ferry/bookings.py",
+    "ferry/refunds.py",
+    "tests/test_cancel.py → tests/test_refunds.py",
+    "docs/fares.md",
+  ]
+  expect tab.texts(css(".sheet .counts")) == ["+5 −12", "+19 −0", "+6 −1", "+1 −1"]
+  expect tab.has_text(css(".letter"), "Noor Haddad <noor@example.org>")
+}
+
+test "lines have their old and new numbers, in either layout" {
+  tab = open_patch("--- a/x\n+++ b/x\n@@ -10,4 +20,3 @@\n a\n-b\n-c\n+d\n e\n")
+  expect tab.texts(css(".extent")) == ["old lines 10-13, new lines 20-22"]
+  expect tab.texts(css(".line code")) == ["a", "b", "c", "d", "e"]
+  expect tab.texts(css(".numbers :first-child:not(:empty)")) == ["10", "11", "12", "13"]
+  expect tab.texts(css(".numbers :last-child:not(:empty)")) == ["20", "21", "22"]
+  tab.click("Split")
+  tab.reload()
+  expect tab.texts(css("[data-side=old] :is(.numbers, code)")).join(" ") == "10 a 11 b 12 c 13 e"
+  expect tab.texts(css("[data-side=new] :is(.numbers, code)")).join(" ") == "20 a 21 d 22 e"
+}
+
+test "a character that can't be seen is named" {
+  tab = open_patch("--- a/x\n+++ b/x\n@@ -0,0 +1 @@\n+a\u{202e}b\n")
+  expect tab.has_text(css(".line"), "U+202E")
+}
+
+test "a file with no lines says why" {
+  tab = open_patch(
+    "diff --git a/p b/p\nBinary files a/p and b/p differ\ndiff --git a/r b/r\nold mode 100644\nnew mode 100755"
+  )
+  expect tab.texts(css(".no-lines"))
+    == ["This file is binary, so it can't be read here.", "None of this file's lines have changed."]
+  expect tab.is_visible("mode 100755")
+}

@@ -1,0 +1,63 @@
+.hunk {
+  display: flex;
+  align-items: center;
+  gap: 12px;
+  min-height: 32px;
+  padding: 0 12px;
+  background: color-mix(in srgb, var(--desk) 70%, var(--paper));
+  color: var(--muted-foreground);
+  font-size: 12px;
+  white-space: nowrap;
+}
+
+.heading { flex: 1; overflow: hidden; text-overflow: ellipsis; font-family: var(--font-code) }
+
+.pair { display: grid; grid-template-columns: repeat(2, minmax(0, 1fr)) }
+.half { display: grid; background: color-mix(in srgb, var(--desk) 50%, var(--paper)) }
+.half + .half { border-left: 1px solid var(--rule) }
+
+.line {
+  --tone: var(--paper);
+  --strength: 13%;
+  display: flex;
+  min-width: 0;
+  background: color-mix(in srgb, var(--tone) var(--strength), var(--paper));
+  font: 12.5px/22px var(--font-code);
+}
+
+.line[data-change=added] { --tone: #1fae4f }
+.line[data-change=removed] { --tone: #f0483c }
+
+.numbers {
+  display: flex;
+  flex: none;
+  align-items: start;
+  border-right: 1px solid var(--margin-rule);
+  color: var(--muted-foreground);
+  font: 11.5px/22px var(--font-code);
+  user-select: none;
+}
+
+.numbers span { min-width: calc(5ch + 6px); padding-right: 6px; text-align: right }
+
+.sign { flex: none; width: 22px; text-align: center; font-weight: 700; user-select: none }
+[data-change=added] .sign { color: var(--added) }
+[data-change=removed] .sign { color: var(--removed) }
+
+code {
+  flex: 1;
+  min-width: 0;
+  padding: 0 8px 0 0;
+  border: 0;
+  background: none;
+  font: inherit;
+  white-space: pre-wrap;
+  overflow-wrap: anywhere;
+  tab-size: 4;
+}
+
+@media (max-width: 820px) {
+  .line { font-size: 11.5px }
+  .numbers span { min-width: calc(3ch + 6px) }
+  .sign { width: 14px }
+}

@@ -1,0 +1,17 @@
+.workspace { display: flex; flex-direction: column; height: 100dvh }
+
+header {
+  display: flex;
+  align-items: center;
+  gap: 12px;
+  padding: 8px 12px;
+  border-bottom: 1px solid var(--rule);
+  background: var(--paper);
+}
+
+header > * { flex: none }
+
+h1 { flex: 1; min-width: 0; overflow: hidden; text-overflow: ellipsis; white-space: nowrap; font-size: 1.15rem }
+
+.body { flex: 1; min-height: 0 }
+.desk { position: relative; height: 100% }
