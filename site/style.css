@@ -18,6 +18,9 @@
   --nitpick: light-dark(#855c00, #e6bd5c);
 }
 
-body { background: var(--desk) }
+html, body { background: var(--desk) }
+
+h1, h2, h3, p, details { margin: 0 }
+h2 { font-family: var(--font-heading) }
 
 code, pre { font-family: var(--font-code) }

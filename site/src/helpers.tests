@@ -2,8 +2,10 @@ import test_tabs { BrowserTab, open_tab }
 
 pub const sample_title = "Refund storm-bound sailings in full"
 
+// The window is tall enough for all of the sample's rows to be drawn.
 pub fn open_sample() -> BrowserTab {
   tab = open_tab("/")
+  tab.resize(1280, 2600)
   tab.click("Try a sample patch")
   tab
 }
@@ -13,4 +15,12 @@ pub fn open_patch(text: Str) -> BrowserTab {
   tab.paste("Patch", text)
   tab.click("Start reviewing")
   tab
+}
+
+// Drags from one line to another, as in `select(tab, "a.c", "old line 3", "new line 4")`.
+pub fn select(tab: BrowserTab, path: Str, from: Str, to: Str) {
+  tab.hover("Select {path}, {from}")
+  tab.pointer_down()
+  tab.point_at("Select {path}, {to}", 10.0, 10.0)
+  tab.pointer_up()
 }

@@ -41,6 +41,11 @@ pub fn Passage.covers(self, patch: Patch, spot: Spot) -> Bool {
   if @only is some(side) { line_at(patch, spot).is_on(side) } else { true }
 }
 
+// An unchanged line is drawn in both columns, but a passage from one of them shows only there.
+pub fn Passage.shows_at(self, patch: Patch, spot: Spot, column: Side?) -> Bool {
+  @covers(patch, spot) and (@only is none or column is none or @only == column)
+}
+
 pub fn Passage.spots(self, patch: Patch) -> List<Spot> {
   require @fits(patch)
   claim every spot: Spot { result.has(spot) == @covers(patch, spot) }

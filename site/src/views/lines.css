@@ -32,13 +32,21 @@
   display: flex;
   flex: none;
   align-items: start;
+  padding: 0;
   border-right: 1px solid var(--margin-rule);
+  border-radius: 0;
+  cursor: pointer;
   color: var(--muted-foreground);
   font: 11.5px/22px var(--font-code);
   user-select: none;
 }
 
 .numbers span { min-width: calc(5ch + 6px); padding-right: 6px; text-align: right }
+
+.line:hover .numbers { color: var(--foreground); background: color-mix(in srgb, var(--highlighter) 35%, transparent) }
+
+.line.selected { box-shadow: inset 0 0 0 100vmax color-mix(in srgb, var(--highlighter) 38%, transparent) }
+.line.selected .numbers { color: var(--foreground); background: var(--highlighter) }
 
 .sign { flex: none; width: 22px; text-align: center; font-weight: 700; user-select: none }
 [data-change=added] .sign { color: var(--added) }

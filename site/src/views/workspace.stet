@@ -2,9 +2,11 @@
 import icons { Icon }
 import extra/viewer_parts
 import ../rules/rows { Layout }
+import ../state/cursor
 import ../state/notebook
 import ../state/screen
 import ./files { Sheets }
+import ./selection_bar { SelectionBar }
 
 pub view Workspace() {
   <div class="workspace">
@@ -15,7 +17,10 @@ pub view Workspace() {
 }
 
 view Desk() {
-  <viewer_parts.Themed class="desk"><Sheets/></viewer_parts.Themed>
+  <viewer_parts.Themed class="desk">
+    <Sheets/>
+    if cursor.selected is some(passage) { <SelectionBar passage={passage}/> }
+  </viewer_parts.Themed>
 }
 
 view TopBar() {

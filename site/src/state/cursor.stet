@@ -1,0 +1,59 @@
+// Which lines are selected.
+import ../rules/passage { Passage }
+import ../rules/selection { Point, Selection }
+import ./notebook
+
+// It's kept with its review's id, since Back can bring another patch at any moment.
+var picked: (Text, Selection)? = none
+pub var is_dragging = false
+
+live current: Selection? = if @picked is some((id, found))
+    and id == notebook.open_id
+    and notebook.is_open {
+  found
+} else {
+  none
+}
+
+pub live selected = @current?.passage()
+
+// The button may be let go anywhere, even over another window.
+task end_drag {
+  run while @is_dragging
+
+  await Window.wait_for(["pointerup", "pointercancel", "blur"])
+  @is_dragging = false
+}
+
+fn set(wanted: Selection) { @picked = (notebook.open_id, wanted) }
+
+pub fn clear() { (@picked, @is_dragging) = (none, false) }
+
+fn extend_to(point: Point) {
+  var grown = copy @current else Selection.at(point)
+  grown.extend_to(notebook.patch.value, point)
+  set(grown)
+}
+
+pub fn press(point: Point, extends: Bool) {
+  if extends { extend_to(point) } else { set(Selection.at(point)) }
+  @is_dragging = true
+}
+
+pub fn drag_over(point: Point) {
+  if @is_dragging { extend_to(point) }
+}
+
+// A finger that drags scrolls the page, so it selects a range by tapping one end and then the
+// other.
+pub fn tap(point: Point) {
+  if @current == Selection.at(point) {
+    clear()
+  } else if @selected is some(passage)
+      and passage.first == passage.last
+      and passage.hunk == point.spot.hunk {
+    extend_to(point)
+  } else {
+    set(Selection.at(point))
+  }
+}
