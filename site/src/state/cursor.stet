@@ -2,6 +2,7 @@
 import ../rules/passage { Passage }
 import ../rules/selection { Point, Selection }
 import ./notebook
+import ./screen
 
 // It's kept with its review's id, since Back can bring another patch at any moment.
 var picked: (Text, Selection)? = none
@@ -56,4 +57,9 @@ pub fn tap(point: Point) {
   } else {
     set(Selection.at(point))
   }
+}
+
+pub fn go_to(passage: Passage) {
+  set(Selection.of(passage))
+  screen.scroll_to(passage.start())
 }

@@ -5,6 +5,7 @@ import router
 import storage
 import ../rules/find_moves { find_moves }
 import ../rules/notes { Notes }
+import ../rules/origins { trace_origins }
 import ../rules/parse { parse }
 import ../rules/patch { Patch }
 import ../rules/progress
@@ -35,6 +36,7 @@ live source = @saved_entries.all.get(@open_id)?.source else ""
 pub live patch = Frozen.of(parse(@source) catch _ { Patch {} })
 pub live is_open = not @patch.files.is_empty()
 pub live moves = find_moves(@patch.value)
+pub live origins = trace_origins(@patch.value, @moves)
 pub live review = Review(@patch, notes_on(@open_id))
 pub live file_progress = progress.of_files(@review)
 pub live total = progress.total(@file_progress)

@@ -12,8 +12,17 @@
 
 .heading { flex: 1; overflow: hidden; text-overflow: ellipsis; font-family: var(--font-code) }
 
-.pair { display: grid; grid-template-columns: repeat(2, minmax(0, 1fr)) }
-.half { display: grid; background: color-mix(in srgb, var(--desk) 50%, var(--paper)) }
+/* The halves share three tracks, so that their lines stay level whatever is above or below them. */
+.pair { display: grid; grid-template: repeat(3, auto) / repeat(2, minmax(0, 1fr)) }
+.half .line { grid-row: 2 }
+
+.half {
+  display: grid;
+  grid-row: span 3;
+  grid-template: subgrid / minmax(0, 1fr);
+  background: color-mix(in srgb, var(--desk) 50%, var(--paper));
+}
+
 .half + .half { border-left: 1px solid var(--rule) }
 
 .line {
@@ -27,6 +36,7 @@
 
 .line[data-change=added] { --tone: #1fae4f }
 .line[data-change=removed] { --tone: #f0483c }
+.line.moved { --tone: #8b5cf6; box-shadow: inset 3px 0 var(--moved) }
 
 .numbers {
   display: flex;
@@ -63,6 +73,9 @@ code {
   overflow-wrap: anywhere;
   tab-size: 4;
 }
+
+.word { border-radius: 2px; background: color-mix(in srgb, var(--tone) 30%, transparent) }
+code small { margin-left: 2ch; color: var(--warning); font: italic 11px var(--font-sans); user-select: none }
 
 @media (max-width: 820px) {
   .line { font-size: 11.5px }

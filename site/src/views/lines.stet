@@ -1,19 +1,21 @@
 // One row of a file: a hunk's header, a line, or two lines side by side.
 import extra/viewer_parts
-import extra/viewers
+import extra/viewers { Span }
 import ../rules/citation
-import ../rules/hunk { Side }
+import ../rules/hunk { Line, Side }
 import ../rules/passage { Passage, Spot, line_at, whole_hunk }
 import ../rules/rows { Row }
 import ../rules/selection { Point }
 import ../state/cursor
 import ../state/notebook
+import ../state/screen
+import ./move_banner { MoveBanner }
 
 pub view DiffRow(row: Row) {
   <div>
     match row {
       :header(hunk) => <HunkHeader hunk={hunk}/>
-      :single(spot) => <CodeLine spot={spot} column={none}/>
+      :single(spot) => <AnnotatedLine spot={spot} column={none}/>
       :pair(left, right) => <div class="pair">
         <Half spot={left} side={:old}/><Half spot={right} side={:new}/>
       </div>
@@ -32,8 +34,13 @@ view HunkHeader(hunk: Size) {
 
 view Half(spot: Spot?, side: Side) {
   <div class="half" data-side={side.name}>
-    if spot is some(shown) { <CodeLine spot={shown} column={side}/> }
+    if spot is some(shown) { <AnnotatedLine spot={shown} column={side}/> }
   </div>
+}
+
+view AnnotatedLine(spot: Spot, column: Side?) {
+  <MoveBanner spot={spot}/>
+  <CodeLine spot={spot} column={column}/>
 }
 
 // `column` is none if the line has the whole width, and so shows both of its numbers.
@@ -45,6 +52,7 @@ view CodeLine(spot: Spot, column: Side?) {
   <div
     class="line"
     class.selected={@is_selected}
+    class.moved={notebook.origins.get(spot) is some(:moved(_))}
     data-change={@change.name}
     on.pointerdown={
       if event.button == 0 and not event.touch { cursor.press(Point { spot, column }, event.shift) }
@@ -53,10 +61,26 @@ view CodeLine(spot: Spot, column: Side?) {
   >
     <Numbers spot={spot} column={column}/>
     <span class="sign">{@change.sign}</span>
-    <code>
-      <viewer_parts.Spans spans={viewers.spans(line_at(notebook.patch.value, spot).text, [], [])}/>
-    </code>
+    <Code spot={spot}/>
   </div>
+}
+
+view Code(spot: Spot) {
+  live line = line_at(notebook.patch.value, spot)
+  live partner: Line? = match notebook.origins.get(spot) {
+    some(:edited(other) | :edited_in_move(other)) => line_at(notebook.patch.value, other)
+    else => none
+  }
+
+  <code>
+    for i, span in screen.syntax[spot.hunk].color(spot.index, @line, @partner) key i {
+      // The viewers' own mark is the same yellow on a removed line as on an added one.
+      <span class.word={span.is_marked}>
+        <viewer_parts.Spans spans={[Span { ..span, is_marked: false }]}/>
+      </span>
+    }
+    if @line.lacks_newline { <small>"no newline at end of file"</small> }
+  </code>
 }
 
 view Numbers(spot: Spot, column: Side?) {
