@@ -2,6 +2,7 @@
 // views/.
 import site
 import widgets/dialog
+import widgets/tooltips
 import ./state/notebook
 import ./views/home { Home }
 import ./views/workspace { Workspace }
@@ -20,5 +21,6 @@ view Page() {
       <Home/>
     }
     <dialog.ConfirmDialog/>
+    <tooltips.Tooltips/>
   </div>
 }

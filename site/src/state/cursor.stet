@@ -1,5 +1,6 @@
 // Which lines are selected.
 import ../rules/passage { Passage }
+import ../rules/progress
 import ../rules/selection { Point, Selection }
 import ./notebook
 import ./screen
@@ -62,4 +63,24 @@ pub fn tap(point: Point) {
 pub fn go_to(passage: Passage) {
   set(Selection.of(passage))
   screen.scroll_to(passage.start())
+}
+
+pub live selected_changes =
+  @selected.map(passage => progress.changed_lines(notebook.patch.value, passage)) else []
+
+pub live is_selection_read = @selected_changes.all(spot => notebook.review.is_read(spot))
+
+pub fn toggle_read() { notebook.mark(@selected_changes, not @is_selection_read) }
+
+pub fn go_to_unread() {
+  if progress.next_unread(notebook.review, @selected?.start()) is some(run) {
+    go_to(run)
+  } else {
+    clear()
+  }
+}
+
+pub fn read_and_go_on() {
+  notebook.mark(@selected_changes, true)
+  go_to_unread()
 }

@@ -7,6 +7,7 @@ import ../rules/find_moves { find_moves }
 import ../rules/notes { Notes }
 import ../rules/origins { trace_origins }
 import ../rules/parse { parse }
+import ../rules/passage { Passage, Spot }
 import ../rules/patch { Patch }
 import ../rules/progress
 import ../rules/review { Review }
@@ -65,4 +66,17 @@ pub fn begin(text: Str) {
 pub fn delete(id: Str) {
   @saved_entries.remove(id)
   @saved_notes.remove(id)
+}
+
+// The notes are only ever saved from a Review, which has kept them to its rules.
+fn change(make_change: fn(edit Review)) {
+  var changed = copy @review
+  make_change(edit changed)
+  @saved_notes.set(@open_id, changed.notes)
+}
+
+pub fn mark(spots: [Spot], is_read: Bool) { change(it => it.mark(spots, is_read)) }
+
+pub fn mark_passage(passage: Passage, is_read: Bool) {
+  mark(progress.changed_lines(@patch.value, passage), is_read)
 }

@@ -27,6 +27,8 @@ task follow_width {
 
 pub fn set_layout(wanted: Layout) { @chosen_layout.set(wanted) }
 
+pub fn scroll_to_file(file: Size) { Window.scroll_to("file-{file}") }
+
 // Scrolls so that a line is a little way down the window, with what leads up to it in sight.
 pub fn scroll_to(spot: Spot) {
   (list, row) = locate(spot)

@@ -32,6 +32,8 @@ header {
 
 h3 { font: 600 13px var(--font-code); overflow-wrap: anywhere }
 
+label { margin-inline-start: auto; font-size: 12px }
+
 .counts { font: 12px var(--font-code) }
 ins, del { padding: 0; background: none; text-decoration: none }
 ins { color: var(--added) }

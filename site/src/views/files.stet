@@ -3,6 +3,7 @@ import avatar { Avatar }
 import extra/viewers { escape_invisible }
 import ../rules/mail { Mail }
 import ../rules/patch { PatchedFile }
+import ../rules/progress { changed_lines_of_file }
 import ../state/notebook
 import ../state/screen
 import ./lines { DiffRow }
@@ -62,5 +63,16 @@ view FileHeader(index: Size, file: PatchedFile) {
     if file.fate != :edited { <span class="badge">{file.fate.name}</span> }
     if file.new_mode is some(mode) { <span class="badge warning">"mode {mode}"</span> }
     <span class="counts"><ins>"+{@progress.added}"</ins>" "<del>"−{@progress.removed}"</del></span>
+    if @progress.changed() > 0 {
+      <label>
+        <input
+          type="checkbox"
+          aria-label="Read all of {file.new_path}"
+          checked={@progress.unread == 0}
+          on.change={notebook.mark(changed_lines_of_file(notebook.patch.value, index), checked)}
+        />
+        "File read"
+      </label>
+    }
   </header>
 }

@@ -10,6 +10,7 @@
   white-space: nowrap;
 }
 
+.hunk label { font-size: inherit; color: inherit }
 .heading { flex: 1; overflow: hidden; text-overflow: ellipsis; font-family: var(--font-code) }
 
 /* The halves share three tracks, so that their lines stay level whatever is above or below them. */
@@ -37,6 +38,12 @@
 .line[data-change=added] { --tone: #1fae4f }
 .line[data-change=removed] { --tone: #f0483c }
 .line.moved { --tone: #8b5cf6; box-shadow: inset 3px 0 var(--moved) }
+
+/* What's been read fades, which leaves the rest standing out. */
+.line.read { --strength: 4% }
+
+.tick { display: grid; flex: none; place-items: center end; width: 25px; height: 22px }
+.tick input { width: 14px; height: 14px; margin: 0 }
 
 .numbers {
   display: flex;

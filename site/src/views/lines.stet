@@ -4,6 +4,7 @@ import extra/viewers { Span }
 import ../rules/citation
 import ../rules/hunk { Line, Side }
 import ../rules/passage { Passage, Spot, line_at, whole_hunk }
+import ../rules/progress
 import ../rules/rows { Row }
 import ../rules/selection { Point }
 import ../state/cursor
@@ -29,6 +30,15 @@ view HunkHeader(hunk: Size) {
   <div class="hunk">
     <span class="extent">{citation.describe_lines(notebook.patch.value, @passage)}</span>
     <span class="heading">{notebook.patch.hunks[hunk].heading}</span>
+    <label>
+      <input
+        type="checkbox"
+        aria-label="Read the hunk at {citation.describe(notebook.patch.value, @passage)}"
+        checked={progress.of_hunk(notebook.review, hunk).unread == 0}
+        on.change={notebook.mark_passage(@passage, checked)}
+      />
+      "Hunk read"
+    </label>
   </div>
 }
 
@@ -53,16 +63,31 @@ view CodeLine(spot: Spot, column: Side?) {
     class="line"
     class.selected={@is_selected}
     class.moved={notebook.origins.get(spot) is some(:moved(_))}
+    class.read={notebook.review.is_read(spot)}
     data-change={@change.name}
     on.pointerdown={
       if event.button == 0 and not event.touch { cursor.press(Point { spot, column }, event.shift) }
     }
     on.pointerenter={cursor.drag_over(Point { spot, column })}
   >
+    <span class="tick">
+      if @change != :unchanged { <Tick spot={spot}/> }
+    </span>
     <Numbers spot={spot} column={column}/>
     <span class="sign">{@change.sign}</span>
     <Code spot={spot}/>
   </div>
+}
+
+view Tick(spot: Spot) {
+  <input
+    type="checkbox"
+    tabindex="-1"
+    aria-label="Read {name_line(spot, none)}"
+    checked={notebook.review.is_read(spot)}
+    on.pointerdown={event.stop_propagation()}
+    on.change={notebook.mark([spot], checked)}
+  />
 }
 
 view Code(spot: Spot) {

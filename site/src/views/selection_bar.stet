@@ -13,6 +13,14 @@ pub view SelectionBar(passage: Passage) {
     aria-label="Selected lines"
   >
     <output>{citation.describe(notebook.patch.value, passage)}</output>
+    if not cursor.is_selection_read {
+      // The second half of a double click would tick lines that have only just come into view.
+      <button class="small primary" on.click={if event.click_count < 2 { cursor.read_and_go_on() }}>
+        <Icon name={icons.check}/>"Read, go on"
+      </button>
+    } else if not cursor.selected_changes.is_empty() {
+      <button class="small" on.click={cursor.toggle_read()}>"Mark unread"</button>
+    }
     <button class="ghost icon small" aria-label="Clear the selection" on.click={cursor.clear()}>
       <Icon name={icons.x}/>
     </button>

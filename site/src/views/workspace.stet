@@ -6,12 +6,14 @@ import ../state/cursor
 import ../state/notebook
 import ../state/screen
 import ./files { Sheets }
+import ./ribbon { Ribbon }
 import ./selection_bar { SelectionBar }
 
 pub view Workspace() {
   <div class="workspace">
     <title>"{notebook.patch.title()} · Patch Review Notebook"</title>
     <TopBar/>
+    <Ribbon/>
     <div class="body"><Desk/></div>
   </div>
 }
@@ -29,6 +31,12 @@ view TopBar() {
       <Icon name={icons.arrow_left}/>
     </a>
     <h1>{notebook.patch.title()}</h1>
+    <span class="total muted">
+      "{notebook.total.done().with_commas()} of {notebook.total.changed().with_commas()} read"
+    </span>
+    <button disabled={notebook.total.unread == 0} on.click={cursor.go_to_unread()}>
+      "Next unread"
+    </button>
     if not screen.is_narrow { <LayoutSwitch/> }
   </header>
 }
