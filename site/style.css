@@ -24,3 +24,9 @@ h1, h2, h3, p, details { margin: 0 }
 h2 { font-family: var(--font-heading) }
 
 code, pre { font-family: var(--font-code) }
+
+/* Each kind of comment has its own ink, wherever it shows. */
+[data-tone=question] { --ink: var(--question) }
+[data-tone=nitpick] { --ink: var(--nitpick) }
+[data-tone=blocking] { --ink: var(--removed) }
+[data-tone].resolved { --ink: var(--muted-foreground) }

@@ -2,6 +2,7 @@
 // views/.
 import site
 import widgets/dialog
+import widgets/toasts
 import widgets/tooltips
 import ./state/notebook
 import ./views/home { Home }
@@ -21,6 +22,7 @@ view Page() {
       <Home/>
     }
     <dialog.ConfirmDialog/>
+    <toasts.ToastList/>
     <tooltips.Tooltips/>
   </div>
 }

@@ -24,3 +24,10 @@ pub fn select(tab: BrowserTab, path: Str, from: Str, to: Str) {
   tab.point_at("Select {path}, {to}", 10.0, 10.0)
   tab.pointer_up()
 }
+
+// Comments on whatever is selected.
+pub fn write(tab: BrowserTab, kind: Str, text: Str) {
+  tab.click(kind)
+  tab.paste("Comment", text)
+  tab.click("Save comment")
+}

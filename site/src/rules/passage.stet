@@ -36,6 +36,10 @@ pub fn Passage.surrounds(self, hunk: Int, index: Int) -> Bool {
   hunk == @hunk and @first <= index <= @last
 }
 
+pub fn Passage.includes(self, other: Passage) -> Bool {
+  @only is none and @surrounds(other.hunk, other.first) and @surrounds(other.hunk, other.last)
+}
+
 pub fn Passage.covers(self, patch: Patch, spot: Spot) -> Bool {
   if not @surrounds(spot.hunk, spot.index) { return false }
   if @only is some(side) { line_at(patch, spot).is_on(side) } else { true }

@@ -1,7 +1,8 @@
 // Writing a review out, to send to the patch's author.
 import json { Json }
 import ./citation { describe }
-import ./moves { Move, echoes }
+import ./margins { other_ends }
+import ./moves { Move }
 import ./notes { Comment, Kind }
 import ./patch { Patch }
 import ./progress
@@ -78,11 +79,7 @@ fn write_comment(patch: Patch, moves: [Move], comment: Comment, format: Format) 
 
   var text =
     "In {verbatim(describe(patch, comment.passage), format)}:\n{lines}\n{label} {comment.text}"
-  for other in echoes(moves, comment.passage) {
-    if comment.passage.covers(patch, other.start()) and comment.passage.covers(patch, other.end()) {
-      continue
-    }
-
+  for other in other_ends(moves, comment.passage) {
     text.add("\n(Moved code. Its other end is {verbatim(describe(patch, other), format)}.)")
   }
 

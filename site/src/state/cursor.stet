@@ -60,8 +60,10 @@ pub fn tap(point: Point) {
   }
 }
 
+pub fn select(passage: Passage) { set(Selection.of(passage)) }
+
 pub fn go_to(passage: Passage) {
-  set(Selection.of(passage))
+  select(passage)
   screen.scroll_to(passage.start())
 }
 

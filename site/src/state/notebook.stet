@@ -4,7 +4,7 @@ import page
 import router
 import storage
 import ../rules/find_moves { find_moves }
-import ../rules/notes { Notes }
+import ../rules/notes { Comment, Notes }
 import ../rules/origins { trace_origins }
 import ../rules/parse { parse }
 import ../rules/passage { Passage, Spot }
@@ -21,11 +21,16 @@ pub data Entry is Json {
   changed_lines: Int,
 }
 
+// What has been typed so far. It's saved at each key, so that a reload loses nothing.
+pub data Writing is Json { draft: Comment? = none }
+
 // These have the same keys. They're kept apart so that a tick doesn't write the whole patch again.
 live saved_entries = storage.records<Entry>("patches")
 live saved_notes = storage.records<Notes>("notes")
+live saved_writing = storage.records<Writing>("writing")
 
-pub live is_loading = @saved_entries.is_loading or @saved_notes.is_loading
+pub live is_loading =
+  @saved_entries.is_loading or @saved_notes.is_loading or @saved_writing.is_loading
 
 pub live entries =
   @saved_entries.all.map((id, entry) => (id, entry)).sorted_by(((_, entry)) => -entry.added.ms())
@@ -39,6 +44,7 @@ pub live is_open = not @patch.files.is_empty()
 pub live moves = find_moves(@patch.value)
 pub live origins = trace_origins(@patch.value, @moves)
 pub live review = Review(@patch, notes_on(@open_id))
+pub live writing = @saved_writing.all.get(@open_id) else Writing {}
 pub live file_progress = progress.of_files(@review)
 pub live total = progress.total(@file_progress)
 
@@ -66,6 +72,7 @@ pub fn begin(text: Str) {
 pub fn delete(id: Str) {
   @saved_entries.remove(id)
   @saved_notes.remove(id)
+  @saved_writing.remove(id)
 }
 
 // The notes are only ever saved from a Review, which has kept them to its rules.
@@ -79,4 +86,21 @@ pub fn mark(spots: [Spot], is_read: Bool) { change(it => it.mark(spots, is_read)
 
 pub fn mark_passage(passage: Passage, is_read: Bool) {
   mark(progress.changed_lines(@patch.value, passage), is_read)
+}
+
+pub fn put(comment: Comment) { change(it => it.put(comment)) }
+pub fn remove(comment_id: Str) { change(it => it.remove(comment_id)) }
+
+// Undo may be pressed after the comment's review has been closed.
+pub fn put_back(id: Str, comment: Comment) {
+  entry = @saved_entries.all.get(id) else return
+  var its_review = Review(Frozen.of(parse(entry.source) catch _ { return }), notes_on(id))
+  its_review.put(comment)
+  @saved_notes.set(id, its_review.notes)
+}
+
+pub fn change_writing(make_change: fn(edit Writing)) {
+  var changed = @writing
+  make_change(edit changed)
+  @saved_writing.set(@open_id, changed)
 }

@@ -35,6 +35,12 @@ pub fn scroll_to(spot: Spot) {
   Window.scroll_to_row(list, row, -160.0)
 }
 
+// Scrolls only as far as it has to.
+pub fn bring_into_view(spot: Spot) {
+  (list, row) = locate(spot)
+  Window.reveal_row(list, row)
+}
+
 // The id of the list that a line is drawn in, and the key of its row.
 fn locate(spot: Spot) -> (Text, Text) {
   file = notebook.patch.hunks[spot.hunk].file

@@ -13,13 +13,13 @@
 .hunk label { font-size: inherit; color: inherit }
 .heading { flex: 1; overflow: hidden; text-overflow: ellipsis; font-family: var(--font-code) }
 
-/* The halves share three tracks, so that their lines stay level whatever is above or below them. */
-.pair { display: grid; grid-template: repeat(3, auto) / repeat(2, minmax(0, 1fr)) }
+/* The halves share two tracks, so that their lines stay level if only one has a banner. */
+.pair { display: grid; grid-template: auto auto / repeat(2, minmax(0, 1fr)) }
 .half .line { grid-row: 2 }
 
 .half {
   display: grid;
-  grid-row: span 3;
+  grid-row: span 2;
   grid-template: subgrid / minmax(0, 1fr);
   background: color-mix(in srgb, var(--desk) 50%, var(--paper));
 }
@@ -60,6 +60,7 @@
 
 .numbers span { min-width: calc(5ch + 6px); padding-right: 6px; text-align: right }
 
+.numbers[data-tone] { border-color: var(--ink); box-shadow: inset -3px 0 var(--ink) }
 .line:hover .numbers { color: var(--foreground); background: color-mix(in srgb, var(--highlighter) 35%, transparent) }
 
 .line.selected { box-shadow: inset 0 0 0 100vmax color-mix(in srgb, var(--highlighter) 38%, transparent) }

@@ -7,10 +7,12 @@ import ../rules/passage { Passage, Spot, line_at, whole_hunk }
 import ../rules/progress
 import ../rules/rows { Row }
 import ../rules/selection { Point }
+import ../state/comments
 import ../state/cursor
 import ../state/notebook
 import ../state/screen
 import ./move_banner { MoveBanner }
+import ./thread { Thread }
 
 pub view DiffRow(row: Row) {
   <div>
@@ -21,6 +23,7 @@ pub view DiffRow(row: Row) {
         <Half spot={left} side={:old}/><Half spot={right} side={:new}/>
       </div>
     }
+    <Thread row={row}/>
   </div>
 }
 
@@ -111,9 +114,13 @@ view Code(spot: Spot) {
 view Numbers(spot: Spot, column: Side?) {
   // A mouse has already selected the line by the time that it clicks.
   var was_mouse = false
+  live pin = comments.pins.last_where(
+    pin => not pin.comment.is_resolved and pin.passage.shows_at(notebook.patch.value, spot, column)
+  )
 
   <button
     class="numbers plain"
+    data-tone={@pin?.comment.kind.name}
     tabindex="-1"
     aria-label="Select {name_line(spot, column)}"
     on.pointerdown={@was_mouse = not event.touch}

@@ -21,6 +21,8 @@
 /* A drag has to reach the lines behind it. */
 .dragging { pointer-events: none; opacity: 0.85 }
 
+button[data-tone] { color: var(--ink) }
+
 output { margin-right: 6px; font: 12px var(--font-code); overflow-wrap: anywhere }
 
 @media (max-width: 820px) {

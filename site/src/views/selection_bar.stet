@@ -1,9 +1,12 @@
 // The bar that says what's selected, and what can be done with it.
 import icons { Icon }
 import ../rules/citation
+import ../rules/notes { Kind }
 import ../rules/passage { Passage }
+import ../state/comments
 import ../state/cursor
 import ../state/notebook
+import ./thread { KindIcon }
 
 pub view SelectionBar(passage: Passage) {
   <div
@@ -13,6 +16,11 @@ pub view SelectionBar(passage: Passage) {
     aria-label="Selected lines"
   >
     <output>{citation.describe(notebook.patch.value, passage)}</output>
+    for kind in Kind.all {
+      <button class="small ghost" data-tone={kind.name} on.click={comments.begin(kind)}>
+        <KindIcon kind={kind}/>{kind.label}
+      </button>
+    }
     if not cursor.is_selection_read {
       // The second half of a double click would tick lines that have only just come into view.
       <button class="small primary" on.click={if event.click_count < 2 { cursor.read_and_go_on() }}>

@@ -2,6 +2,7 @@
 import icons { Icon }
 import extra/viewer_parts
 import ../rules/rows { Layout }
+import ../state/comments
 import ../state/cursor
 import ../state/notebook
 import ../state/screen
@@ -21,7 +22,9 @@ pub view Workspace() {
 view Desk() {
   <viewer_parts.Themed class="desk">
     <Sheets/>
-    if cursor.selected is some(passage) { <SelectionBar passage={passage}/> }
+    if cursor.selected is some(passage) and comments.draft?.passage != passage {
+      <SelectionBar passage={passage}/>
+    }
   </viewer_parts.Themed>
 }
 

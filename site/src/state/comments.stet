@@ -1,0 +1,83 @@
+// Writing, changing and deleting comments. One at a time may be unfinished.
+import page
+import unicode
+import widgets/dialog
+import widgets/toasts
+import ../rules/margins
+import ../rules/notes { Comment, Kind }
+import ./cursor
+import ./notebook
+import ./screen
+
+pub live pins = margins.pins(notebook.moves, notebook.review.notes.comments)
+
+pub live draft: Comment? = match notebook.writing.draft {
+  some(comment) if comment.passage.fits(notebook.patch.value) => comment
+  else => none
+}
+
+pub live can_save = @draft is some(comment) and not unicode.trim(comment.text).is_empty()
+
+// Whether any words would be lost with the draft.
+pub live has_unsaved_words = @can_save
+  and @draft is some(comment)
+  and not notebook.review.notes.comments.any(
+    saved => saved.id == comment.id and saved.text == comment.text
+  )
+
+pub fn set_draft(comment: Comment?) { notebook.change_writing(it => it.draft = comment) }
+
+pub fn begin(kind: Kind) {
+  passage = cursor.selected else return
+  open(Comment { id: page.uuid(), kind, passage, text: "" })
+}
+
+pub fn open(comment: Comment) {
+  if @has_unsaved_words {
+    toasts.show("Save or discard this comment first.")
+  } else {
+    set_draft(comment)
+  }
+
+  return_to_draft()
+}
+
+pub fn return_to_draft() {
+  comment = @draft else return
+  cursor.select(comment.passage)
+  screen.bring_into_view(comment.passage.end())
+  Window.focus("comment-text")
+}
+
+pub fn save() {
+  comment = @draft else return
+  if not @can_save { return }
+  notebook.put(Comment { ..comment, text: unicode.trim(comment.text) })
+  set_draft(none)
+}
+
+pub action discard() {
+  skip if running
+
+  if @has_unsaved_words {
+    is_sure = await dialog.confirm(
+      "Discard what you've written?",
+      accept: "Discard it",
+      decline: "Keep writing",
+      is_destructive: true,
+    )
+    if not is_sure { return }
+  }
+
+  set_draft(none)
+}
+
+pub action delete(comment: Comment) {
+  overlap if running
+
+  review_id = notebook.open_id
+  notebook.remove(comment.id)
+  if await toasts.show_with_button("Comment deleted", "Undo") {
+    notebook.put_back(review_id, comment)
+  }
+}

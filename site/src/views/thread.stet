@@ -1,0 +1,127 @@
+// The comments under a row, and the form in which one is written.
+import icons { Icon }
+import ../rules/citation { describe, describe_lines }
+import ../rules/margins { Pin }
+import ../rules/notes { Comment, Kind }
+import ../rules/rows { Row }
+import ../state/comments
+import ../state/cursor
+import ../state/notebook
+
+pub view Thread(row: Row) {
+  live here = comments.pins.filter(pin => row.shows(pin.passage.end()))
+
+  for pin in @here
+      if pin.comment.id != comments.draft?.id
+      key (pin.comment.id, pin.passage.hunk, pin.passage.first) {
+    <Card pin={pin}/>
+  }
+  if comments.draft is some(draft) and row.shows(draft.passage.end()) {
+    <Composer key={draft.id} draft={draft}/>
+  }
+}
+
+pub view KindIcon(kind: Kind) {
+  match kind {
+    :question => <Icon name={icons.circle_help}/>
+    :nitpick => <Icon name={icons.feather}/>
+    :blocking => <Icon name={icons.octagon_alert}/>
+  }
+}
+
+pub view KindLabel(comment: Comment) {
+  <strong class="kind">
+    <KindIcon kind={comment.kind}/>{comment.kind.label}if comment.is_resolved { ", resolved" }
+  </strong>
+}
+
+view Card(pin: Pin) {
+  <article
+    class="note"
+    class.echo={pin.is_echo()}
+    class.resolved={pin.comment.is_resolved}
+    data-tone={pin.comment.kind.name}
+  >
+    <header>
+      <KindLabel comment={pin.comment}/>
+      <span class="place">{describe_lines(notebook.patch.value, pin.passage)}</span>
+      <CardButtons comment={pin.comment}/>
+    </header>
+    <p>{pin.comment.text}</p>
+    if pin.is_echo() {
+      <small>
+        "Written at the other end, on "
+        <button class="link" on.click={cursor.go_to(pin.comment.passage)}>
+          {describe(notebook.patch.value, pin.comment.passage)}
+        </button>
+      </small>
+    }
+  </article>
+}
+
+view CardButtons(comment: Comment) {
+  <div class="buttons">
+    if not comment.is_resolved {
+      <button class="ghost small" on.click={comments.open(comment)}>"Edit"</button>
+    }
+    <button
+      class="ghost small"
+      on.click={notebook.put(Comment { ..comment, is_resolved: not comment.is_resolved })}
+    >
+      if comment.is_resolved { "Reopen" } else { "Resolve" }
+    </button>
+    <button class="ghost small" on.click={comments.delete(comment)}>"Delete"</button>
+  </div>
+}
+
+table prompt(kind: Kind) -> Str {
+  :question => "What would you like to know?"
+  :nitpick  => "What small thing could be better?"
+  :blocking => "What has to change before you can approve?"
+}
+
+view Composer(draft: Comment) {
+  fn press(event: KeyEvent) {
+    match event.key {
+      "Enter" if event.ctrl or event.meta => comments.save()
+      "Escape" => comments.discard()
+      else => return
+    }
+
+    event.prevent_default()
+    event.stop_propagation()
+  }
+
+  <form
+    class="note"
+    data-tone={draft.kind.name}
+    on.submit={comments.save()}
+    on.keydown={press(event)}
+  >
+    <header>
+      <div class="segmented" role="group" aria-label="Kind of comment">
+        for kind in Kind.all {
+          <button
+            type="button"
+            aria-pressed={draft.kind == kind}
+            on.click={comments.set_draft(Comment { ..draft, kind })}
+          >
+            <KindIcon kind={kind}/>{kind.label}
+          </button>
+        }
+      </div>
+      <span class="place">{describe(notebook.patch.value, draft.passage)}</span>
+    </header>
+    <textarea
+      id="comment-text"
+      aria-label="Comment"
+      placeholder={prompt(draft.kind)}
+      value={draft.text}
+      on.input={comments.set_draft(Comment { ..draft, text: value })}
+    ></textarea>
+    <div class="row">
+      <button class="primary small" disabled={not comments.can_save}>"Save comment"</button>
+      <button type="button" class="ghost small" on.click={comments.discard()}>"Discard"</button>
+    </div>
+  </form>
+}
