@@ -4,7 +4,7 @@ import page
 import router
 import storage
 import ../rules/find_moves { find_moves }
-import ../rules/notes { Comment, Notes }
+import ../rules/notes { Comment, Notes, Verdict }
 import ../rules/origins { trace_origins }
 import ../rules/parse { parse }
 import ../rules/passage { Passage, Spot }
@@ -22,7 +22,7 @@ pub data Entry is Json {
 }
 
 // What has been typed so far. It's saved at each key, so that a reload loses nothing.
-pub data Writing is Json { draft: Comment? = none }
+pub data Writing is Json { draft: Comment? = none, opening: Text = "" }
 
 // These have the same keys. They're kept apart so that a tick doesn't write the whole patch again.
 live saved_entries = storage.records<Entry>("patches")
@@ -88,6 +88,7 @@ pub fn mark_passage(passage: Passage, is_read: Bool) {
   mark(progress.changed_lines(@patch.value, passage), is_read)
 }
 
+pub fn choose(verdict: Verdict) { change(it => it.choose(verdict)) }
 pub fn put(comment: Comment) { change(it => it.put(comment)) }
 pub fn remove(comment_id: Str) { change(it => it.remove(comment_id)) }
 

@@ -7,15 +7,24 @@ import ../state/cursor
 import ../state/notebook
 import ../state/screen
 import ./files { Sheets }
+import ./finish { FinishDialog }
 import ./ribbon { Ribbon }
 import ./selection_bar { SelectionBar }
 
+type Overlay = finish
+
 pub view Workspace() {
+  var overlay: Overlay? = none
+
   <div class="workspace">
     <title>"{notebook.patch.title()} · Patch Review Notebook"</title>
-    <TopBar/>
+    <TopBar on.open={@overlay = value}/>
     <Ribbon/>
     <div class="body"><Desk/></div>
+    match @overlay {
+      some(:finish) => <FinishDialog on.close={@overlay = none}/>
+      none => {}
+    }
   </div>
 }
 
@@ -28,7 +37,7 @@ view Desk() {
   </viewer_parts.Themed>
 }
 
-view TopBar() {
+view TopBar(on.open: Overlay) {
   <header>
     <a class="button ghost icon" href="?" aria-label="All reviews">
       <Icon name={icons.arrow_left}/>
@@ -41,6 +50,7 @@ view TopBar() {
       "Next unread"
     </button>
     if not screen.is_narrow { <LayoutSwitch/> }
+    <button class="primary" on.click={on.open(:finish)}>"Finish review"</button>
   </header>
 }
 

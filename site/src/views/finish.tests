@@ -1,0 +1,98 @@
+import test_tabs { BrowserTab, css, open_tab, wait }
+import ../helpers { open_sample, select, write }
+
+with test_tabs
+
+const changed_rule = "Select ferry/refunds.py, new line 14"
+
+fn read_everything(tab: BrowserTab) {
+  for path in ["ferry/bookings.py", "ferry/refunds.py", "tests/test_refunds.py", "docs/fares.md"] {
+    tab.click("Read all of {path}")
+  }
+}
+
+fn checklist(tab: BrowserTab) -> List<Text> { tab.texts(css(".checklist li > span")) }
+
+fn copied_reply(tab: BrowserTab) -> Text {
+  tab.click("Copy reply")
+  tab.copied() else panic("nothing was copied")
+}
+
+test "one unread line is enough to hold back approval" {
+  tab = open_sample()
+  read_everything(tab)
+  tab.click("Read docs/fares.md, old line 9")
+  tab.click("Finish review")
+  expect checklist(tab) == ["1 changed line is unread", "No blocking comment is open"]
+  expect tab.is_disabled("Approve")
+  tab.click("Read on")
+  tab.click("Read, go on")
+  tab.click("Finish review")
+  tab.click("Approve")
+  tab.type("Reviewed by", "Ada")
+  expect copied_reply(tab) == "Approved.\nI've read every changed line.\n\nReviewed-by: Ada\n"
+}
+
+test "an objection holds back approval until it's resolved" {
+  tab = open_sample()
+  read_everything(tab)
+  tab.click(changed_rule)
+  write(tab, "Blocking", "This was >=.")
+  tab.click("Finish review")
+  expect checklist(tab) == ["No changed line is unread", "1 blocking comment is open"]
+  expect tab.is_disabled("Approve") and tab.is_checked("Request changes")
+  tab.click("Show me")
+  tab.click("Resolve")
+  tab.click("Finish review")
+  expect tab.is_enabled("Approve") and tab.is_checked("Just comment")
+}
+
+test "an objection in another tab withdraws an approval" {
+  tab = open_sample()
+  read_everything(tab)
+  tab.click("Finish review")
+  tab.click("Approve")
+  other = open_tab(tab.address())
+  other.click("Select ferry/bookings.py, old line 2")
+  write(other, "Blocking", "Wait.")
+  wait(1s)
+  expect tab.is_disabled("Approve") and tab.is_checked("Request changes")
+  expect copied_reply(tab).starts_with("Changes requested (1 blocking comment).")
+}
+
+test "the reply that's copied or downloaded quotes the selected lines" {
+  tab = open_sample()
+  select(tab, "ferry/refunds.py", "new line 14", "new line 15")
+  write(tab, "Blocking", "This was >=.")
+  tab.click("Finish review")
+  tab.type("Opening words", "Hi Noor,")
+  expect copied_reply(tab) == """
+    Hi Noor,
+
+    Changes requested (1 blocking comment).
+    I've read 0 of 45 changed lines.
+
+    In ferry/refunds.py, new lines 14-15:
+    >    14 +        elif notice > timedelta(hours=48):
+    >    15 +            return_share = 0.5
+
+    Blocking: This was >=.
+    (Moved code. Its other end is ferry/bookings.py, old line 23.)
+
+    """
+  tab.click("Markdown")
+  tab.click("Download")
+  expect tab.downloads().map(file => (file.name, file.text())) == [("review.md", copied_reply(tab))]
+  expect copied_reply(tab).contains("**Blocking:** This was >=.")
+}
+
+test "an unsaved comment is pointed out" {
+  tab = open_sample()
+  tab.click(changed_rule)
+  tab.click("Question")
+  tab.type("Comment", "Why")
+  tab.click("Finish review")
+  expect checklist(tab).last() == "An unsaved comment isn't in the reply"
+  tab.click("Finish it")
+  expect tab.is_focused("Comment")
+}
