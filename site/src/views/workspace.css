@@ -15,3 +15,9 @@ h1 { flex: 1; min-width: 0; overflow: hidden; text-overflow: ellipsis; white-spa
 
 .body { flex: 1; min-height: 0 }
 .desk { position: relative; height: 100% }
+
+@media (max-width: 820px) {
+  header { flex-wrap: wrap; gap: 6px }
+  h1 { flex-basis: calc(100% - 60px) }
+  .total { flex: 1; font-size: 12px }
+}

@@ -1,17 +1,25 @@
 // The screen on which a patch is reviewed.
 import icons { Icon }
+import extra/panes { Pane, Panes }
 import extra/viewer_parts
+import widgets/dialog
 import ../rules/rows { Layout }
 import ../state/comments
 import ../state/cursor
 import ../state/notebook
 import ../state/screen
+import ./contents { Contents }
 import ./files { Sheets }
 import ./finish { FinishDialog }
 import ./ribbon { Ribbon }
 import ./selection_bar { SelectionBar }
 
-type Overlay = finish
+const columns = [
+  Pane { label: "Contents", size: 280, least: 220, most: 520, collapses: true },
+  Pane { label: "Changes", least: 420 },
+]
+
+type Overlay = finish | contents
 
 pub view Workspace() {
   var overlay: Overlay? = none
@@ -20,9 +28,26 @@ pub view Workspace() {
     <title>"{notebook.patch.title()} · Patch Review Notebook"</title>
     <TopBar on.open={@overlay = value}/>
     <Ribbon/>
-    <div class="body"><Desk/></div>
+    <div class="body">
+      if screen.is_narrow {
+        <Desk/>
+      } else {
+        <Panes panes={columns}>
+          view pane(index) {
+            if index == 0 { <Contents/> } else { <Desk/> }
+          }
+        </Panes>
+      }
+    </div>
     match @overlay {
       some(:finish) => <FinishDialog on.close={@overlay = none}/>
+      some(:contents) => <dialog.Sheet
+        side={:left}
+        aria-label="Files and comments"
+        on.close={@overlay = none}
+      >
+        <Contents on.leave={@overlay = none}/>
+      </dialog.Sheet>
       none => {}
     }
   </div>
@@ -49,7 +74,13 @@ view TopBar(on.open: Overlay) {
     <button disabled={notebook.total.unread == 0} on.click={cursor.go_to_unread()}>
       "Next unread"
     </button>
-    if not screen.is_narrow { <LayoutSwitch/> }
+    if screen.is_narrow {
+      <button class="icon" aria-label="Files and comments" on.click={on.open(:contents)}>
+        <Icon name={icons.list_tree}/>
+      </button>
+    } else {
+      <LayoutSwitch/>
+    }
     <button class="primary" on.click={on.open(:finish)}>"Finish review"</button>
   </header>
 }

@@ -1,0 +1,92 @@
+// The lists of files and of comments, which lead to their places in the patch.
+import icons { Icon }
+import extra/tree_view
+import widgets/tabs
+import ../rules/citation { describe }
+import ../rules/file_tree { file_tree }
+import ../rules/remarks { in_patch_order }
+import ../state/cursor
+import ../state/notebook
+import ../state/screen
+import ./thread { KindLabel }
+
+type Section = files | comments
+
+pub view Contents(on.leave) {
+  var section = Section.files
+
+  <nav aria-label="Contents">
+    <tabs.Tabs
+      id="contents"
+      class="tabs"
+      aria-label="Lists"
+      items={Section.all}
+      selected={@section}
+      on.select={@section = value}
+    >
+      view label(tab) {
+        match tab {
+          :files => "Files ({notebook.patch.files.size})"
+          :comments => "Comments ({notebook.review.notes.comments.size})"
+        }
+      }
+    </tabs.Tabs>
+    <tabs.Panel id="contents" class="panel">
+      match @section {
+        :files => <FileList on.leave={on.leave()}/>
+        :comments => <CommentList on.leave={on.leave()}/>
+      }
+    </tabs.Panel>
+  </nav>
+}
+
+view FileList(on.leave) {
+  live items = file_tree(notebook.patch.value)
+
+  fn show(id: Str) {
+    screen.scroll_to_file(id.to_int() else return)
+    on.leave()
+  }
+
+  <tree_view.Tree class="tree" items={@items} label="Files" on.select={show(value)}>
+    view text(row) {
+      <span class="name">{row.label}</span>
+      if row.id.to_int() is some(index) and notebook.file_progress.get(index) is some(progress) {
+        <span class="left">
+          if progress.unread > 0 {
+            "{progress.unread} unread"
+          } else if progress.changed() > 0 {
+            <Icon name={icons.check}/>"read"
+          } else {
+            "no lines"
+          }
+        </span>
+      }
+    }
+  </tree_view.Tree>
+}
+
+view CommentList(on.leave) {
+  live comments = in_patch_order(notebook.review.notes.comments)
+
+  if @comments.is_empty() {
+    <p class="muted none-yet">
+      "There are none yet. Click a line, or drag over several, to comment."
+    </p>
+  }
+  for comment in @comments {
+    <button
+      class="plain entry"
+      class.resolved={comment.is_resolved}
+      data-tone={comment.kind.name}
+      on.click={
+        cursor.go_to(comment.passage)
+        on.leave()
+      }
+    >
+      <KindLabel comment={comment}/>
+      <span class="words">{comment.text}</span>
+      <small>{describe(notebook.patch.value, comment.passage)}</small>
+    </button>
+  }
+}

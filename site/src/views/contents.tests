@@ -1,0 +1,44 @@
+import test_tabs { css }
+import ../helpers { open_patch, open_sample, write }
+
+with test_tabs
+
+test "the list of files says what's left of each, and leads there" {
+  tab = open_sample()
+  tab.click("Read all of docs/fares.md")
+  tab.click("Read ferry/refunds.py, new line 1")
+  expect tab.texts(css("nav :is(.name, .left)")).join(", ")
+    == "ferry, bookings.py, 17 unread, refunds.py, 18 unread, tests, test_refunds.py, 7 unread, docs, fares.md, read"
+  tab.resize(1280, 600)
+  tab.click(css("nav .name", text: "refunds.py"))
+  expect 40.0 < tab.bounding_box(css("#file-1")).y < 100.0
+}
+
+test "a series is listed by patch" {
+  tab = open_patch("--- a/src/x\n+++ b/src/x\n@@ -1 +1 @@\n-a\n+b\n".repeat(2))
+  expect tab.texts(css("nav .name")) == ["patch 1", "src/x", "patch 2", "src/x"]
+}
+
+test "comments are listed once each, in the patch's order" {
+  tab = open_sample()
+  tab.click("Comments (0)")
+  expect tab.count(css(".none-yet")) == 1
+  tab.click("Select tests/test_cancel.py, old line 17")
+  write(tab, "Question", "Why?")
+  tab.click("Select ferry/bookings.py, old line 19")
+  write(tab, "Nitpick", "Rename.")
+  expect tab.texts(css(".entry small"))
+    == ["ferry/bookings.py, old line 19", "tests/test_cancel.py, old line 17"]
+  tab.click(css(".entry", showing: "Why?"))
+  expect tab.texts(css(".bar output")) == ["tests/test_cancel.py, old line 17"]
+}
+
+test "on a phone the page fits, and the lists are in a drawer" {
+  tab = open_sample()
+  tab.resize(360, 640)
+  expect not tab.overflows_horizontally(css("html, main"))
+  tab.click("Files and comments")
+  tab.click(css("nav .name", text: "refunds.py"))
+  expect tab.count(css("nav")) == 0
+  expect 40.0 < tab.bounding_box(css("#file-1")).y < 140.0
+}
