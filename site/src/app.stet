@@ -4,6 +4,7 @@ import site
 import widgets/dialog
 import widgets/toasts
 import widgets/tooltips
+import ./state/commands
 import ./state/notebook
 import ./views/home { Home }
 import ./views/workspace { Workspace }
@@ -13,7 +14,7 @@ const config = site.Config { base: "./" }
 claim before notebook.delete(_) { dialog.confirm returned true }
 
 view Page() {
-  <div>
+  <div on.keydown={commands.press(event)}>
     if notebook.is_loading {
       <p class="sr-only" role="status">"Opening your notebook…"</p>
     } else if notebook.is_open {

@@ -1,7 +1,8 @@
 // Which lines are selected.
-import ../rules/passage { Passage }
+import ../rules/moves { echoes }
+import ../rules/passage { Passage, Spot }
 import ../rules/progress
-import ../rules/selection { Point, Selection }
+import ../rules/selection { Direction, Point, Selection, neighbor }
 import ./notebook
 import ./screen
 
@@ -85,4 +86,28 @@ pub fn go_to_unread() {
 pub fn read_and_go_on() {
   notebook.mark(@selected_changes, true)
   go_to_unread()
+}
+
+pub fn go_to_other_end() {
+  passage = @selected else return
+  go_to(echoes(notebook.moves, passage).first() else return)
+}
+
+// With nothing selected, this starts at the patch's first line.
+pub fn step(direction: Direction) {
+  if notebook.patch.hunks.is_empty() { return }
+  next = match @current {
+    some(found) => neighbor(notebook.patch.value, found.cursor, direction) else found.cursor
+    none => Point { spot: Spot { hunk: 0, index: 0 } }
+  }
+
+  set(Selection.at(next))
+  screen.bring_into_view(next.spot)
+}
+
+pub fn extend(direction: Direction) {
+  var grown = copy @current else return
+  if not grown.extend(notebook.patch.value, direction) { return }
+  set(grown)
+  screen.bring_into_view(grown.cursor.spot)
 }

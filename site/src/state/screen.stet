@@ -1,4 +1,4 @@
-// How the open patch is laid out.
+// How the open patch is laid out, and what's open above it.
 import storage
 import ../rules/coloring { read_syntax }
 import ../rules/rows { Layout, rows_by_file }
@@ -7,8 +7,11 @@ import ../rules/passage { Spot }
 
 const narrow_window = "(max-width: 820px)"
 
+pub type Overlay = finish | contents | help | palette
+
 live chosen_layout = storage.slot("layout", Layout.unified)
 
+pub var overlay: Overlay? = none
 pub var is_narrow = Window.matches_media(narrow_window)
 
 // A phone has no room for two columns.
@@ -24,6 +27,15 @@ task follow_width {
     @is_narrow = Window.matches_media(narrow_window)
   }
 }
+
+task close_on_leaving {
+  restart on notebook.open_id
+
+  close()
+}
+
+pub fn open(wanted: Overlay) { @overlay = wanted }
+pub fn close() { @overlay = none }
 
 pub fn set_layout(wanted: Layout) { @chosen_layout.set(wanted) }
 

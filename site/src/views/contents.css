@@ -9,6 +9,9 @@ nav { display: flex; flex-direction: column; height: 100% }
 .left { display: flex; flex: none; align-items: center; gap: 3px; color: var(--muted-foreground); font-size: 12px }
 .left:has(:global(svg)) { color: var(--success) }
 
+.hints { display: grid; justify-items: start; gap: 5px; padding: 12px 16px; border-top: 1px solid var(--rule); font-size: 12px }
+.hints p { display: flex; align-items: center; gap: 8px }
+
 .none-yet { padding: 8px }
 
 .entry {

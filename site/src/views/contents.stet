@@ -1,10 +1,12 @@
 // The lists of files and of comments, which lead to their places in the patch.
 import icons { Icon }
 import extra/tree_view
+import widgets/shortcuts
 import widgets/tabs
 import ../rules/citation { describe }
 import ../rules/file_tree { file_tree }
 import ../rules/remarks { in_patch_order }
+import ../state/commands { Command }
 import ../state/cursor
 import ../state/notebook
 import ../state/screen
@@ -37,7 +39,17 @@ pub view Contents(on.leave) {
         :comments => <CommentList on.leave={on.leave()}/>
       }
     </tabs.Panel>
+    if not screen.is_narrow { <KeyHints/> }
   </nav>
+}
+
+view KeyHints() {
+  <div class="hints muted">
+    for command in [Command.next_unread, :read_on, :question, :nitpick, :blocking] {
+      <p><shortcuts.KeyCaps keys={command.keys}/>{command.label}</p>
+    }
+    <button class="link" on.click={screen.open(:help)}>"All shortcuts"</button>
+  </div>
 }
 
 view FileList(on.leave) {
@@ -45,10 +57,18 @@ view FileList(on.leave) {
 
   fn show(id: Str) {
     screen.scroll_to_file(id.to_int() else return)
+    Window.focus("changes")
     on.leave()
   }
 
-  <tree_view.Tree class="tree" items={@items} label="Files" on.select={show(value)}>
+  // Letters that are typed in the tree look for a file, and aren't shortcuts.
+  <tree_view.Tree
+    class="tree"
+    items={@items}
+    label="Files"
+    on.select={show(value)}
+    on.keydown={event.stop_propagation()}
+  >
     view text(row) {
       <span class="name">{row.label}</span>
       if row.id.to_int() is some(index) and notebook.file_progress.get(index) is some(progress) {

@@ -9,7 +9,7 @@ import ../state/screen
 import ./lines { DiffRow }
 
 pub view Sheets() {
-  <main>
+  <main id="changes" tabindex="-1" autofocus>
     for position, mail in notebook.patch.mails key position {
       if mail != (Mail {}) { <Letter mail={mail}/> }
       for index, file in notebook.patch.files if file.mail == position key index {

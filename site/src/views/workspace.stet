@@ -2,7 +2,6 @@
 import icons { Icon }
 import extra/panes { Pane, Panes }
 import extra/viewer_parts
-import widgets/dialog
 import ../rules/rows { Layout }
 import ../state/comments
 import ../state/cursor
@@ -10,7 +9,7 @@ import ../state/notebook
 import ../state/screen
 import ./contents { Contents }
 import ./files { Sheets }
-import ./finish { FinishDialog }
+import ./overlays { OverlayDialog }
 import ./ribbon { Ribbon }
 import ./selection_bar { SelectionBar }
 
@@ -19,14 +18,10 @@ const columns = [
   Pane { label: "Changes", least: 420 },
 ]
 
-type Overlay = finish | contents
-
 pub view Workspace() {
-  var overlay: Overlay? = none
-
   <div class="workspace">
     <title>"{notebook.patch.title()} · Patch Review Notebook"</title>
-    <TopBar on.open={@overlay = value}/>
+    <TopBar/>
     <Ribbon/>
     <div class="body">
       if screen.is_narrow {
@@ -39,17 +34,7 @@ pub view Workspace() {
         </Panes>
       }
     </div>
-    match @overlay {
-      some(:finish) => <FinishDialog on.close={@overlay = none}/>
-      some(:contents) => <dialog.Sheet
-        side={:left}
-        aria-label="Files and comments"
-        on.close={@overlay = none}
-      >
-        <Contents on.leave={@overlay = none}/>
-      </dialog.Sheet>
-      none => {}
-    }
+    if screen.overlay is some(overlay) { <OverlayDialog overlay={overlay}/> }
   </div>
 }
 
@@ -62,7 +47,7 @@ view Desk() {
   </viewer_parts.Themed>
 }
 
-view TopBar(on.open: Overlay) {
+view TopBar() {
   <header>
     <a class="button ghost icon" href="?" aria-label="All reviews">
       <Icon name={icons.arrow_left}/>
@@ -75,13 +60,13 @@ view TopBar(on.open: Overlay) {
       "Next unread"
     </button>
     if screen.is_narrow {
-      <button class="icon" aria-label="Files and comments" on.click={on.open(:contents)}>
+      <button class="icon" aria-label="Files and comments" on.click={screen.open(:contents)}>
         <Icon name={icons.list_tree}/>
       </button>
     } else {
       <LayoutSwitch/>
     }
-    <button class="primary" on.click={on.open(:finish)}>"Finish review"</button>
+    <button class="primary" on.click={screen.open(:finish)}>"Finish review"</button>
   </header>
 }
 
