@@ -1,4 +1,4 @@
-import test_tabs { BrowserTab, css }
+import test_tabs { BrowserTab, css, open_tab }
 import ./helpers { open_sample }
 
 with test_tabs
@@ -54,4 +54,33 @@ test "nothing that's done at random breaks the page" {
   tab.resize(1280, 800)
   press_all(tab, each("u", "u u u b a ctrl+enter"))
   tab.run_random_steps(60)
+}
+
+// Each file's lines move to the one before, and the first file's move to the last.
+fn large_patch(files: Int, lines: Int) -> Text {
+  var text = ""
+  for file in 0..files {
+    text.add("--- a/f{file}.py\n+++ b/f{file}.py\n@@ -1,{lines} +1,{lines} @@\n")
+    for i in 0..lines { text.add("-value_{file}_{i} = compute()\n") }
+    for i in 0..lines { text.add("+value_{(file + 1) % files}_{i} = compute()\n") }
+  }
+
+  text
+}
+
+test "the far end of a patch of 20,000 lines can be reached, and commented on" {
+  set_time_limit(120s)
+  (files, lines) = each((500, 20), (2, 5000))
+  tab = open_tab("/")
+  tab.add_file("large.patch", "text/plain", large_patch(files, lines).bytes)
+  tab.drop_files("Patch", ["large.patch"])
+  expect tab.texts(css(".total")) == ["0 of 20,000 read"]
+  press_all(tab, "j m")
+  expect 60.0 < tab.bounding_box("Select f{files - 1}.py, new line 1").y < 700.0
+
+  // An unfinished comment is returned to, from wherever the next one is begun.
+  press_all(tab, "q a")
+  tab.click("Next unread")
+  press_all(tab, "q b")
+  expect tab.value("Comment") == "ab" and 60.0 < tab.bounding_box("Comment").y < 750.0
 }

@@ -1,6 +1,7 @@
 // Laying a patch's lines out in rows, in one column or two.
 import json { Json }
 import ./hunk { Line }
+import ./mail { Mail }
 import ./passage { Spot }
 import ./patch { Patch }
 
@@ -56,4 +57,20 @@ fn pair_lines(hunk: Size, lines: [Line]) -> List<Row> {
 
 fn side_by_side(removed: [Spot], added: [Spot]) -> List<Row> {
   List.filled_by(max(removed.size, added.size), i => Row.pair(removed.get(i), added.get(i)))
+}
+
+// One of the things that the page stacks up, by its position in the patch's mails or files.
+pub type Part = mail(Size) | file(Size)
+
+// Each mail, and then the files that came in it.
+pub fn parts_in_order(patch: Patch) -> List<Part> {
+  var parts = List<Part>()
+  for position, mail in patch.mails {
+    if mail != (Mail {}) { parts.push(:mail(position)) }
+    for index, file in patch.files {
+      if file.mail == position { parts.push(:file(index)) }
+    }
+  }
+
+  parts
 }

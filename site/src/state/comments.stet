@@ -45,8 +45,7 @@ pub fn open(comment: Comment) {
 pub fn return_to_draft() {
   comment = @draft else return
   cursor.select(comment.passage)
-  screen.bring_into_view(comment.passage.end())
-  Window.focus("comment-text")
+  screen.bring_into_view(comment.passage.end(), focus: "comment-text")
 }
 
 pub fn save() {

@@ -1,7 +1,8 @@
 // How the open patch is laid out, and what's open above it.
+import page
 import storage
 import ../rules/coloring { read_syntax }
-import ../rules/rows { Layout, rows_by_file }
+import ../rules/rows { Layout, parts_in_order, rows_by_file }
 import ./notebook
 import ../rules/passage { Spot }
 
@@ -16,6 +17,7 @@ pub var is_narrow = Window.matches_media(narrow_window)
 
 // A phone has no room for two columns.
 pub live layout = if @is_narrow { Layout.unified } else { @chosen_layout.value }
+pub live parts = parts_in_order(notebook.patch.value)
 pub live rows = rows_by_file(notebook.patch.value, @layout)
 
 pub live syntax =
@@ -39,23 +41,37 @@ pub fn close() { @overlay = none }
 
 pub fn set_layout(wanted: Layout) { @chosen_layout.set(wanted) }
 
-pub fn scroll_to_file(file: Size) { Window.scroll_to("file-{file}") }
+pub fn scroll_to_file(file: Size) {
+  position = @parts.find(:file(file)) else panic("each file is one of the parts")
+  Window.scroll_to_row("changes", "{position}", 0.0)
+}
 
 // Scrolls so that a line is a little way down the window, with what leads up to it in sight.
-pub fn scroll_to(spot: Spot) {
-  (list, row) = locate(spot)
+pub action scroll_to(spot: Spot) {
+  restart if running
+
+  (list, row) = await draw_file_of(spot)
   Window.scroll_to_row(list, row, -160.0)
 }
 
-// Scrolls only as far as it has to.
-pub fn bring_into_view(spot: Spot) {
-  (list, row) = locate(spot)
+// Scrolls only as far as it has to, and then gives the focus to the element with the id `focus`.
+pub action bring_into_view(spot: Spot, focus: Text = "changes") {
+  restart if running
+
+  (list, row) = await draw_file_of(spot)
   Window.reveal_row(list, row)
+  Window.focus(focus)
 }
 
-// The id of the list that a line is drawn in, and the key of its row.
-fn locate(spot: Spot) -> (Text, Text) {
+// Only the files near the window are drawn, so a far one has to be reached before its lines can be.
+// Returns the id of the file's list of rows, and the key of the line's row.
+fn draw_file_of(spot: Spot) -> (Text, Text) {
   file = notebook.patch.hunks[spot.hunk].file
   row = @rows[file].find_where(row => row.shows(spot)) else panic("each line has a row")
+  if not page.exists("#rows-{file}") {
+    scroll_to_file(file)
+    await Window.wait_for_match("#rows-{file}")
+  }
+
   ("rows-{file}", "{row}")
 }

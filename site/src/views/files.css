@@ -1,14 +1,14 @@
 main { height: 100%; overflow: auto; padding: 0 20px 120px; scroll-padding: 90px 0; outline: 0 }
 
-.letter { display: grid; gap: 8px; padding: 22px 4px 4px; overflow-wrap: anywhere }
+.part { padding-top: 18px }
+
+.letter { display: grid; gap: 8px; padding: 4px; overflow-wrap: anywhere }
 .letter h2 { font-size: 1.3rem }
 .message { white-space: pre-wrap }
 details { min-width: 0; padding: 0; border: 0 }
 summary { width: fit-content; padding: 0; color: var(--muted-foreground); font-size: 0.85rem; font-weight: 400 }
 
 .sheet {
-  margin-top: 18px;
-  scroll-margin-top: -90px;
   overflow: clip;
   border: 1px solid var(--rule);
   border-radius: 8px;

@@ -10,11 +10,13 @@ import ./lines { DiffRow }
 
 pub view Sheets() {
   <main id="changes" tabindex="-1" autofocus>
-    for position, mail in notebook.patch.mails key position {
-      if mail != (Mail {}) { <Letter mail={mail}/> }
-      for index, file in notebook.patch.files if file.mail == position key index {
-        <FileSheet index={index} file={file}/>
-      }
+    for position, part in screen.parts key position row_height 600 {
+      <div class="part">
+        match part {
+          :mail(index) => <Letter mail={notebook.patch.mails[index]}/>
+          :file(index) => <FileSheet index={index} file={notebook.patch.files[index]}/>
+        }
+      </div>
     }
   </main>
 }
