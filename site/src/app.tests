@@ -18,6 +18,7 @@ test "a whole review can be made from the keyboard" {
   press_all(tab, "f r u x ctrl+enter")
   expect tab.texts(css(".total")) == ["3 of 45 read"]
   press_all(tab, "r r r r r r r f")
+  expect tab.is_visible("There's nothing left to read.")
   tab.click("Approve")
   expect tab.has_text("Reply", "Approved (1 nitpick).") and tab.has_text("Reply", "Nitpick: frux")
 }

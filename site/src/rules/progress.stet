@@ -3,6 +3,9 @@ import ./passage { Passage, Spot, whole_hunk }
 import ./patch { Patch }
 import ./review { Review }
 
+// A long change is offered a screenful at a time, so that one key doesn't tick lines out of sight.
+const longest_run = 20
+
 pub data Progress { added: Int = 0, removed: Int = 0, unread: Int = 0 }
 
 pub fn Progress.changed(self) -> Int { @added + @removed }
@@ -66,7 +69,9 @@ fn unread_runs(review: Review) -> List<Passage> {
   for hunk in 0..review.patch.hunks.size {
     for spot in changed_lines(review.patch.value, whole_hunk(review.patch.value, hunk)) {
       if review.is_read(spot) { continue }
-      if edit runs.last() is some(run) and run.end().below(1) == spot {
+      if edit runs.last() is some(run)
+          and run.end().below(1) == spot
+          and spot.index - run.first < longest_run {
         run.last += 1
       } else {
         runs.push(spot.alone())

@@ -27,3 +27,9 @@ test "going from one unread run to the next reads everything, wherever it starts
 
   expect count == 45 and review.can_approve()
 }
+
+test "a long change comes twenty lines at a time" {
+  review =
+    Review(Frozen.of(parse("--- a/x\n+++ b/x\n@@ -0,0 +1,45 @@\n" + "+a\n".repeat(45))), Notes {})
+  expect unread_runs(review).map(run => (run.first, run.last)) == [(0, 19), (20, 39), (40, 44)]
+}

@@ -1,4 +1,5 @@
 // Which lines are selected.
+import widgets/toasts
 import ../rules/moves { echoes }
 import ../rules/passage { Passage, Spot }
 import ../rules/progress
@@ -80,6 +81,7 @@ pub fn go_to_unread() {
     go_to(run)
   } else {
     clear()
+    toasts.show("There's nothing left to read.", kind: :success)
   }
 }
 
