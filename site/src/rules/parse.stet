@@ -30,7 +30,19 @@ pub fn parse(text: Str) -> Patch fails Unreadable {
   while reader.at < source.size { reader.step(source) }
   reader.finish_mail()
   if reader.patch.files.is_empty() { fail Unreadable { problem: :no_changes, at: none } }
+  if has_unexplained_file(reader.patch) { fail Unreadable { problem: :no_hunk, at: none } }
   take reader.patch
+}
+
+// Git doesn't name a file unless something has happened to it, so the rest must have been lost.
+fn has_unexplained_file(patch: Patch) -> Bool {
+  with_hunks = Set.of(patch.hunks.map(hunk => hunk.file))
+  any index, file in patch.files {
+    file.fate == :edited
+      and not file.is_binary
+      and file.new_mode is none
+      and not with_hunks.has(index)
+  }
 }
 
 // A forwarded patch has "> " before each line.

@@ -89,6 +89,7 @@ test "diff -ru has timestamps, and a line for each binary file" {
 test "a damaged patch is refused at the line that shows it" {
   expect parse("Hello") fails Unreadable { problem: :no_changes, at: none }
   expect parse("{markers}-a\n+b") fails Unreadable { problem: :no_hunk, at: 0 }
+  expect parse("diff --git a/x b/x\nindex 12..34 100644") fails Unreadable { problem: :no_hunk, .. }
   expect parse("@@ -1 +1 @@\n-a\n+b") fails Unreadable { problem: :no_file, at: 0 }
   expect parse("{markers}@@ -1 +x @@\n") fails Unreadable { problem: :bad_header, at: 2 }
   expect parse("{markers}@@ -0,1 +1 @@\n a") fails Unreadable { problem: :bad_header, at: 2 }

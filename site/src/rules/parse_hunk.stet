@@ -6,12 +6,12 @@ pub table Problem | advice: Str {
   no_changes      | "There's no patch here. Look for lines that begin with “diff”, “---” and “@@”, as git diff writes them."
   encoded         | "This is the encoded source of an email. Open it in your mail program, and copy the patch from there."
   no_file         | "This hunk doesn't say which file it changes. Copy the “---” and “+++” lines above it too."
-  no_hunk         | "A file's changes should follow these two lines, under a header that begins with “@@”. They may have been cut off."
+  no_hunk         | "A file is named, but its changes don't follow. The patch may have been cut short."
   bad_header      | "This hunk's header can't be read. It should look like “@@ -12,7 +12,9 @@”."
   merge           | "This is the combined diff of a merge, which has more than one old side. Compare with one parent instead."
   stray_line      | "This line is inside a hunk, but doesn't begin with +, - or a space. A mail program may have wrapped it, or lost some lines above it."
   too_few_lines   | "This hunk has fewer lines than its header says, so the end of the patch may be missing."
-  too_many_lines  | "This line is beyond what its hunk's header counts, so its number can't be trusted."
+  too_many_lines  | "This line is beyond what its hunk's header counts, so its number can't be trusted. If it isn't part of the patch, delete it."
 }
 
 // `at` is the position of the line at fault, from 0.
