@@ -42,5 +42,5 @@ del { color: var(--removed) }
 .no-lines { padding: 14px 12px }
 
 @media (max-width: 820px) {
-  main { padding-inline: 8px }
+  main { padding: 0 8px 140px; scroll-padding-bottom: 140px }
 }

@@ -26,5 +26,6 @@ h2 { display: flex; align-items: center; gap: 8px; margin-bottom: 6px; font-size
 .introduction p { color: var(--muted-foreground) }
 .introduction :global(svg) { color: var(--primary-text) }
 
-.reviews { outline: 0 }
+.reviews { padding: 4px 16px; border: 1px solid var(--rule); border-radius: 12px; background: var(--paper); outline: 0 }
+.reviews small { white-space: normal }
 .reviews a { font-weight: 600; overflow-wrap: anywhere }

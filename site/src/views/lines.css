@@ -42,7 +42,7 @@
 /* What's been read fades, which leaves the rest standing out. */
 .line.read { --strength: 4% }
 
-.tick { display: grid; flex: none; place-items: center end; width: 25px; height: 22px }
+.tick { display: grid; flex: none; place-items: center; width: 28px; padding-left: 3px; height: 22px }
 .tick input { width: 14px; height: 14px; margin: 0 }
 
 .numbers {
@@ -63,7 +63,7 @@
 .numbers[data-tone] { border-color: var(--ink); box-shadow: inset -3px 0 var(--ink) }
 .line:hover .numbers { color: var(--foreground); background: color-mix(in srgb, var(--highlighter) 35%, transparent) }
 
-.line.selected { box-shadow: inset 0 0 0 100vmax color-mix(in srgb, var(--highlighter) 38%, transparent) }
+.line.selected { box-shadow: inset 0 0 0 100vmax color-mix(in srgb, var(--highlighter) 13%, transparent) }
 .line.selected .numbers { color: var(--foreground); background: var(--highlighter) }
 
 .sign { flex: none; width: 22px; text-align: center; font-weight: 700; user-select: none }
@@ -89,4 +89,5 @@ code small { margin-left: 2ch; color: var(--warning); font: italic 11px var(--fo
   .line { font-size: 11.5px }
   .numbers span { min-width: calc(3ch + 6px) }
   .sign { width: 14px }
+  code { word-break: break-all }
 }

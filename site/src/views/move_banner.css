@@ -12,6 +12,6 @@
 
 .edited { --ink: var(--warning); font-weight: 600 }
 
-code { padding: 0; border: 0; background: none; font-size: 11.5px; font-weight: 400; overflow-wrap: anywhere }
+code { display: inline-block; padding: 0; border: 0; background: none; font-size: 11.5px; font-weight: 400; overflow-wrap: anywhere }
 
 button { color: inherit; font: inherit; text-align: start; text-decoration: underline; white-space: normal; overflow-wrap: anywhere }

@@ -18,6 +18,18 @@
   box-shadow: 0 10px 30px #0005;
 }
 
+.hint {
+  max-width: 250px;
+  margin-inline-end: 36px;
+  padding: 12px 14px;
+  border-radius: 2px;
+  background: #fff0a0;
+  color: #3d3306;
+  box-shadow: 0 6px 14px #0003;
+  rotate: -1.5deg;
+  pointer-events: none;
+}
+
 /* A drag has to reach the lines behind it. */
 .dragging { pointer-events: none; opacity: 0.85 }
 

@@ -1,12 +1,23 @@
 // The bar that says what's selected, and what can be done with it.
 import icons { Icon }
 import ../rules/citation
-import ../rules/notes { Kind }
+import ../rules/notes { Kind, Notes }
 import ../rules/passage { Passage }
 import ../state/comments
 import ../state/cursor
 import ../state/notebook
 import ./thread { KindIcon }
+
+// This stands in for the bar until the reviewer has found out how to begin.
+pub view FirstHint() {
+  if notebook.review.notes == (Notes {})
+      and comments.draft is none
+      and notebook.total.changed() > 0 {
+    <p class="bar hint">
+      "Select lines by their numbers to comment, and tick the ones you've read."
+    </p>
+  }
+}
 
 pub view SelectionBar(passage: Passage) {
   <div

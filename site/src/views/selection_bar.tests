@@ -49,3 +49,10 @@ test "a selection doesn't follow you into another review" {
   tab.click("Try a sample patch")
   expect selection(tab) == ""
 }
+
+test "the hint goes once the review is under way" {
+  tab = open_sample()
+  expect tab.count(css(".hint")) == 1
+  tab.click("Read {bookings}, old line 2")
+  expect tab.count(css(".hint")) == 0
+}

@@ -3,7 +3,7 @@
   grid-template-columns: minmax(0, 1fr);
   gap: 2px;
   max-width: 680px;
-  margin: 8px 12px 10px 106px;
+  margin: 8px 12px 10px 109px;
   padding: 5px 6px 10px 12px;
   border: 1px solid color-mix(in srgb, var(--ink) 45%, var(--paper));
   border-radius: 2px 10px 10px;

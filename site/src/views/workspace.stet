@@ -11,7 +11,7 @@ import ./contents { Contents }
 import ./files { Sheets }
 import ./overlays { OverlayDialog }
 import ./ribbon { Ribbon }
-import ./selection_bar { SelectionBar }
+import ./selection_bar { FirstHint, SelectionBar }
 
 const columns = [
   Pane { label: "Contents", size: 280, least: 220, most: 520, collapses: true },
@@ -43,6 +43,8 @@ view Desk() {
     <Sheets/>
     if cursor.selected is some(passage) and comments.draft?.passage != passage {
       <SelectionBar passage={passage}/>
+    } else {
+      <FirstHint/>
     }
   </viewer_parts.Themed>
 }
