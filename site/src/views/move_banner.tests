@@ -1,5 +1,5 @@
 import test_tabs { css }
-import ../helpers { open_sample }
+import ../helpers { open_patch, open_sample }
 
 with test_tabs
 
@@ -25,4 +25,10 @@ test "a banner leads to the other end" {
   tab.click("ferry/refunds.py, new lines 15-18")
   expect tab.texts(css(".line.selected .numbers")) == ["15", "16", "17", "18"]
   expect 100.0 < tab.bounding_box("Select ferry/refunds.py, new line 15").y < 400.0
+}
+
+test "a pasted change of line endings is shown, and isn't a move" {
+  (one, two) = ("first = open(path)", "second = first.read()")
+  tab = open_patch("--- a/x\n+++ b/x\n@@ -1,2 +1,2 @@\n-{one}\n-{two}\n+{one}\r\n+{two}\r\n")
+  expect tab.count(css(".moved")) == 0 and tab.count(css(".line"), showing: "U+000D") == 2
 }

@@ -17,7 +17,11 @@ fn explain(failure: Unreadable, text: Str) -> Refusal {
 
 pub view PasteBox() {
   var text = ""
+  var last_paste = ""
   var refusal: Refusal? = none
+
+  // A field drops each CR, and a change of line endings would then pass for a move.
+  live exact_text = if @last_paste.replace("\r\n", "\n") == @text { @last_paste } else { @text }
 
   fn begin(patch: Str) {
     notebook.begin(patch) catch failure { (@refusal, @text) = (explain(failure, patch), patch) }
@@ -41,7 +45,7 @@ pub view PasteBox() {
   }
 
   <uploads.DropZone class="paste" on.files={open_files(value)}>
-    <form on.submit={begin(@text)}>
+    <form on.submit={begin(@exact_text)}>
       <textarea
         aria-label="Patch"
         placeholder="Paste a patch here, email and all, or drop a .patch file."
@@ -49,6 +53,7 @@ pub view PasteBox() {
         wrap="off"
         autofocus
         value={edit @text}
+        on.paste={@last_paste = event.text}
         on.input={@refusal = none}
       ></textarea>
       if @refusal is some(refusal) {
