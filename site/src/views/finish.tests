@@ -31,6 +31,11 @@ test "one unread line is enough to hold back approval" {
   tab.click("Approve")
   tab.type("Reviewed by", "Ada")
   expect copied_reply(tab) == "Approved.\nI've read every changed line.\n\nReviewed-by: Ada\n"
+  expect tab.texts(css(".reply pre"))
+    == ["Approved. I've read every changed line. Reviewed-by: Ada"]
+  tab.click("Back to the patch")
+  tab.click("All reviews")
+  expect tab.texts(css(".reviews .badge")) == ["Approved"]
 }
 
 test "an objection holds back approval until it's resolved" {
@@ -84,6 +89,14 @@ test "the reply that's copied or downloaded quotes the selected lines" {
   tab.click("Download")
   expect tab.downloads().map(file => (file.name, file.text())) == [("review.md", copied_reply(tab))]
   expect copied_reply(tab).contains("**Blocking:** This was >=.")
+}
+
+test "a verdict that was picked shows in the list of reviews" {
+  tab = open_sample()
+  tab.click("Finish review")
+  tab.click("Request changes")
+  tab.back()
+  expect tab.texts(css(".reviews .badge")) == ["Changes requested"]
 }
 
 test "an unsaved comment is pointed out" {

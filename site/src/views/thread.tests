@@ -33,6 +33,11 @@ test "a comment on moved lines shows at both ends, and is resolved from either" 
   expect notes_in(tab, 0) == ["Blocking", "old lines 25-26, new line 18", "Round down."]
   expect notes_in(tab, 1) == ["Blocking", "new lines 17-18", "Round down."]
   expect tab.texts(css(".numbers[data-tone]")) == ["25", "26", "18", "17", "18"]
+  place = "{bookings}, old lines 25-26, new line 18"
+  expect tab.texts(css(".echo small")) == ["Written at the other end, on {place}"]
+  tab.click(css(".echo button", text: "Edit"))
+  expect tab.texts(css("form .place")) == [place]
+  tab.click("Discard")
   tab.click(css(".echo button", text: "Resolve"))
   expect notes_in(tab, 0)[0] == "Blocking, resolved"
 }
