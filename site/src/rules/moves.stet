@@ -43,6 +43,16 @@ pub fn could_have_moved(before: Line, after: Line) -> Bool {
 
 // Whether both ends are in the patch, and each line matches its partner.
 pub fn Move.is_true(self, patch: Patch) -> Bool {
+  claim if result {
+    every offset in 0..@size {
+      before = patch.hunks[@from.hunk].lines[@from.index + offset]
+      after = patch.hunks[@to.hunk].lines[@to.index + offset]
+      before.change == :removed
+        and after.change == :added
+        and differ_only_by_indent(before.text, after.text)
+    }
+  }
+
   @size > 0
     and @passage(:old).fits(patch)
     and @passage(:new).fits(patch)

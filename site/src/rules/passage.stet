@@ -37,6 +37,10 @@ pub fn Passage.surrounds(self, hunk: Int, index: Int) -> Bool {
 }
 
 pub fn Passage.includes(self, other: Passage) -> Bool {
+  claim if result {
+    other.hunk == @hunk and @first <= other.first and other.last <= @last
+  }
+
   @only is none and @surrounds(other.hunk, other.first) and @surrounds(other.hunk, other.last)
 }
 
