@@ -128,9 +128,6 @@ pub proof fn numbers_lead_to_their_lines(hunk: Hunk, file: [Text], side: Side, i
 
   // The line is the first that's left on its side, once those above it have been counted.
   (above, rest) = (hunk.lines[..index], hunk.lines[index..])
-  prove identical(above + rest, hunk.lines)
   prove identical([rest[0]] + rest[1..], rest)
   filter_is(above, line => line.is_on(side))
-  filter_join(above, rest, line => line.is_on(side))
-  filter_join([rest[0]], rest[1..], line => line.is_on(side))
 }
