@@ -56,7 +56,7 @@ reloads, two tabs, a phone's screen and patches of 20,000 lines.
 
 - A hunk that was wrapped or cut short is refused, with the line at fault, since its numbers would
   be wrong. So are a merge's combined diff and an email's encoded source. A patch that lost whole
-  hunks from its end can't be told from a shorter one.
+  hunks from its end is taken for a shorter one.
 - A selection stays within one hunk. It's cited on the sides that it changes, or on both if it
   changes neither. One from a single column of the split view is cited on that side.
 - In a series, a citation names its patch too, and no block moves from one patch to another.
