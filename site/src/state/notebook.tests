@@ -1,0 +1,74 @@
+// saved_2027_01 has a review as the page saved it in January 2027. People have reviews like it in
+// their browsers, so if a test here fails, mend the code and leave those files as they are.
+import test_tabs { BrowserTab, css, open_tab }
+
+const series: Str = embed "saved_2027_01/series.patch"
+const its_notes: Str = embed "saved_2027_01/notes.json"
+const its_writing: Str = embed "saved_2027_01/writing.json"
+
+fn open_saved(notes_json: Str) -> BrowserTab {
+  entry = """
+    \{"source":{json.encode(Text(series))},"added":"2027-03-01T09:00:00.000252Z",
+    "title":"Sail twice a day","author":"Noor Haddad","changed_lines":15}
+    """
+  tab = open_tab("/")
+  tab.resize(1280, 3200)
+  tab.store_file("patches/kept", entry.bytes)
+  tab.store_file("notes/kept", notes_json.bytes)
+  tab.store_file("writing/kept", its_writing.bytes)
+  tab.visit("/?review=kept")
+  tab.reload()
+  tab
+}
+
+test "a saved review opens with its ticks and comments on the same lines" with test_tabs {
+  tab = open_saved(its_notes)
+  expect tab.texts(css(".total")) == ["6 of 15 read"]
+  ticked = [
+    "isles.txt, old line 2 (patch 1/2)",
+    "old.py, old line 1 (patch 1/2)",
+    "schema.sql, new line 3 (patch 1/2)",
+    "schema.sql, old line 14 (patch 1/2)",
+    "fares.py, new line 1 (patch 2/2)",
+    "tides.txt, old line 4 (patch 2/2)",
+  ]
+  for line in ticked { expect tab.is_checked("Read {line}") }
+
+  expect tab.texts(css("form .place")) == ["schema.sql, new line 5 (patch 2/2)"]
+  expect tab.value("Comment") == "What about"
+  tab.click("Comments (3)")
+  expect tab.texts(css(".entry.resolved :is(.words, small)"))
+    == ["Spell it out.", "waves.txt, new line 4 (patch 2/2)"]
+  tab.click("Finish review")
+  tab.click("Copy reply")
+  expect tab.copied() == """
+    Hi Noor,
+
+    No verdict yet (1 blocking comment, 1 question).
+    I've read 6 of 15 changed lines.
+    This review doesn't cover logo.png, which is binary.
+
+    In isles.txt, new line 3 (patch 1/2):
+    >   3 +Tiree
+
+    Question: Is there a pier?
+
+    In schema.sql, old lines 4-5 (patch 1/2):
+    > 4   -  day date,
+    > 5 5    seats int
+
+    Blocking: Reports use the day.
+
+    """
+}
+
+test "each line keeps the position that notes are saved by, however the patch was mailed" {
+  text = each(
+    Text(series),
+    series.replace("\n", "\r\n"),
+    series.replace(" \n", "\n"),
+    series.lines().map(line => "> {line}\n").join(""),
+  )
+  expect parse(text).hunks.map(hunk => hunk.lines.map(line => Text(line.change.sign)).join(""))
+    == [" -++", "-", "  --++  ", "  -+", "+", "  -+  ", "  -+ "]
+}
