@@ -4,14 +4,23 @@ import site
 import widgets/dialog
 import widgets/toasts
 import widgets/tooltips
+import ./rules/review { Review }
 import ./state/commands
+import ./state/cursor
 import ./state/notebook
+import ./views/files { FileHeader }
+import ./views/finish { Verdicts }
 import ./views/home { Home }
+import ./views/lines { HunkHeader, Tick }
 import ./views/workspace { Workspace }
 
 const config = site.Config { base: "./" }
 
 claim before notebook.delete(_) { dialog.confirm returned true }
+
+// Nothing is ticked or approved on the reviewer's behalf. These are her controls for doing so.
+claim never uses Review.mark except [Tick, HunkHeader, FileHeader, cursor.toggle_read, cursor.read_and_go_on]
+claim never uses Review.choose except [Verdicts]
 
 view Page() {
   <div on.keydown={commands.press(event)}>

@@ -24,9 +24,17 @@ pub spec fn deserves_approval(patch: Patch, notes: Notes) -> Bool {
   is_all_read(patch, notes) and not has_objection(notes)
 }
 
+// What's left of a verdict once the notes have changed. An approval can go, and nothing can come.
+spec fn what_stands(choice: Verdict?, patch: Patch, notes: Notes) -> Verdict? {
+  if choice == Verdict.approve and not deserves_approval(patch, notes) { none } else { choice }
+}
+
 // Saved notes may have been edited by hand, so they're held to the rules too.
 pub fn Review.new(take patch: Frozen<Patch>, saved: Notes) -> Review {
+  claim identical(result.patch, patch)
   claim identical(result.notes.read_lines, saved.read_lines)
+  claim result.notes.choice == what_stands(saved.choice, result.patch.value, result.notes)
+  claim every comment in result.notes.comments { saved.comments.has(comment) }
   claim every comment in saved.comments {
     if comment.passage.fits(result.patch.value) { result.notes.comments.has(comment) }
   }
@@ -77,6 +85,8 @@ pub fn Review.verdict(self) -> Verdict {
 pub fn Review.choose(edit self, verdict: Verdict) {
   spec is_allowed = verdict != :approve or deserves_approval(old @patch.value, old @notes)
   claim if is_allowed { @verdict() == verdict } else { identical(self, old self) }
+  claim identical(@patch, old @patch)
+  claim identical(@notes, Notes { ..old @notes, choice: @notes.choice })
 
   if verdict != :approve or @can_approve() { @notes.choice = verdict }
 }
@@ -85,10 +95,12 @@ pub fn Review.is_read(self, spot: Spot) -> Bool { @notes.read_lines.has(spot) }
 
 pub fn Review.mark(edit self, spots: [Spot], is_read: Bool) {
   claim every spot: Spot {
-    @is_read(spot) == if spots.has(spot) { is_read } else { old @is_read(spot) }
+    @notes.read_lines.has(spot)
+      == if spots.has(spot) { is_read } else { (old @notes.read_lines).has(spot) }
   }
 
-  claim identical(@notes.comments, old @notes.comments)
+  claim identical(@patch, old @patch) and identical(@notes.comments, old @notes.comments)
+  claim @notes.choice == what_stands(old @notes.choice, @patch.value, @notes)
 
   if is_read {
     @notes.read_lines.extend(spots)
@@ -104,6 +116,11 @@ pub fn Review.put(edit self, comment: Comment) {
   require comment.passage.fits(@patch.value)
   claim @notes.comments.has(comment)
   claim every other in old @notes.comments { other.id == comment.id or @notes.comments.has(other) }
+  claim every other in @notes.comments { other == comment or (old @notes.comments).has(other) }
+  spec is_known = any other in old @notes.comments { other.id == comment.id }
+  claim @notes.comments.size == old @notes.comments.size + if is_known { 0 } else { 1 }
+  claim identical(@patch, old @patch) and identical(@notes.read_lines, old @notes.read_lines)
+  claim @notes.choice == what_stands(old @notes.choice, @patch.value, @notes)
 
   match @notes.comments.find_where(other => other.id == comment.id) {
     some(position) => @notes.comments[position] = comment
@@ -115,6 +132,8 @@ pub fn Review.put(edit self, comment: Comment) {
 
 pub fn Review.remove(edit self, id: Str) {
   claim @notes.comments == (old @notes.comments).filter(comment => comment.id != id)
+  claim identical(@patch, old @patch)
+  claim identical(@notes, Notes { ..old @notes, comments: @notes.comments })
 
   @notes.comments.retain(comment => comment.id != id)
 }

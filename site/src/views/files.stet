@@ -52,7 +52,7 @@ view FileSheet(index: Size, file: PatchedFile) {
   </section>
 }
 
-view FileHeader(index: Size, file: PatchedFile) {
+pub view FileHeader(index: Size, file: PatchedFile) {
   live progress = notebook.file_progress[index]
 
   <header>

@@ -84,7 +84,7 @@ view Outstanding(label: Str, children: view(), on.show) {
   </li>
 }
 
-view Verdicts() {
+pub view Verdicts() {
   <fieldset>
     <legend class="sr-only">"Verdict"</legend>
     for verdict in Verdict.all {

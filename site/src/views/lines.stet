@@ -27,7 +27,7 @@ pub view DiffRow(row: Row) {
   </div>
 }
 
-view HunkHeader(hunk: Size) {
+pub view HunkHeader(hunk: Size) {
   live passage = whole_hunk(notebook.patch.value, hunk)
 
   <div class="hunk">
@@ -82,7 +82,7 @@ view CodeLine(spot: Spot, column: Side?) {
   </div>
 }
 
-view Tick(spot: Spot) {
+pub view Tick(spot: Spot) {
   <input
     type="checkbox"
     tabindex="-1"
