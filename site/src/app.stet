@@ -19,7 +19,14 @@ const config = site.Config { base: "./" }
 claim before notebook.delete(_) { dialog.confirm returned true }
 
 // Nothing is ticked or approved on the reviewer's behalf. These are her controls for doing so.
-claim never uses Review.mark except [Tick, HunkHeader, FileHeader, cursor.toggle_read, cursor.read_and_go_on]
+claim never uses Review.mark except [
+  Tick,
+  HunkHeader,
+  FileHeader,
+  cursor.toggle_read,
+  cursor.read_and_go_on,
+]
+
 claim never uses Review.choose except [Verdicts]
 
 view Page() {

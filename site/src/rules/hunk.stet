@@ -7,6 +7,8 @@ pub type Side = old | new
 pub Side is Json
 
 pub fn Side.other(self) -> Side {
+  claim result != self
+
   if self == :old { :new } else { :old }
 }
 

@@ -1,5 +1,6 @@
 // Where each comment shows.
-import ./moves { Move, echoes }
+import ./hunk { Side }
+import ./moves { Move, echoes, has_line }
 import ./notes { Comment }
 import ./passage { Passage }
 
@@ -8,9 +9,57 @@ pub data Pin { comment: Comment, passage: Passage }
 
 pub fn Pin.is_echo(self) -> Bool { @passage != @comment.passage }
 
+// Whether each of `far`'s lines is the partner, in one block, of a line that `near` has.
+spec fn has_only_partners(far: Passage, near: Passage, moves: [Move]) -> Bool {
+  any move in moves {
+    any side: Side {
+      top = if side == :old { move.to } else { move.from }
+      far.hunk == top.hunk
+        and top.index <= far.first <= far.last < top.index + move.size
+        and has_line(near, move, side, far.first - top.index)
+        and has_line(near, move, side, far.last - top.index)
+    }
+  }
+}
+
 // A passage that takes in both ends of a block isn't echoed onto itself.
 pub fn other_ends(moves: [Move], passage: Passage) -> List<Passage> {
+  claim every far in echoes(moves, passage) { passage.includes(far) or result.has(far) }
+  claim every move in moves {
+    every side: Side {
+      every offset in 0..move.size {
+        if has_line(passage, move, side, offset)
+            and not has_line(passage, move, side.other(), offset) {
+          any far in result { has_line(far, move, side.other(), offset) }
+        }
+      }
+    }
+  }
+
+  claim every far in result { has_only_partners(far, passage, moves) }
+  claim every far in result {
+    passage.only is not none
+      or far.hunk != passage.hunk
+      or far.first < passage.first
+      or far.last > passage.last
+  }
+
   echoes(moves, passage).filter(other => not passage.includes(other))
+}
+
+// Whether the comment is pinned to the partner of each moved line that it was written on.
+spec fn shows_at_both_ends(comment: Comment, moves: [Move], found: [Pin]) -> Bool {
+  every move in moves {
+    every side: Side {
+      every offset in 0..move.size {
+        if has_line(comment.passage, move, side, offset) {
+          any pin in found {
+            pin.comment == comment and has_line(pin.passage, move, side.other(), offset)
+          }
+        }
+      }
+    }
+  }
 }
 
 pub fn pins(moves: [Move], comments: [Comment]) -> List<Pin> {
@@ -21,11 +70,26 @@ pub fn pins(moves: [Move], comments: [Comment]) -> List<Pin> {
     }
   }
 
-  var found = List<Pin>()
-  for comment in comments {
-    found.push(Pin { comment, passage: comment.passage })
-    for passage in other_ends(moves, comment.passage) { found.push(Pin { comment, passage }) }
+  claim every comment in comments { shows_at_both_ends(comment, moves, result) }
+
+  // A comment shows nowhere else.
+  claim every pin in result {
+    comments.has(pin.comment)
+      and (pin.passage == pin.comment.passage
+        or has_only_partners(pin.passage, pin.comment.passage, moves))
   }
+
+  var found = List<Pin>()
+  for comment in comments { found.append(pins_of(moves, comment)) }
+
+  found
+}
+
+fn pins_of(moves: [Move], comment: Comment) -> List<Pin> {
+  claim shows_at_both_ends(comment, moves, result)
+
+  var found: List<Pin> = [Pin { comment, passage: comment.passage }]
+  for passage in other_ends(moves, comment.passage) { found.push(Pin { comment, passage }) }
 
   found
 }

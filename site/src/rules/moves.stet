@@ -75,12 +75,31 @@ pub fn Move.is_in_place(self, patch: Patch) -> Bool {
     )
 }
 
+// Whether a passage has the line that's `offset` below the top of one end of a block. This calls
+// none of Passage's methods, so a slip in one of those can't weaken the claims that use it.
+pub spec fn has_line(passage: Passage, move: Move, side: Side, offset: Int) -> Bool {
+  top = if side == :old { move.from } else { move.to }
+  passage.hunk == top.hunk
+    and passage.first <= top.index + offset <= passage.last
+    and (passage.only is none or passage.only == side)
+}
+
 // The other places where a comment on this passage shows. There's one for each end of a moved
 // block that it touches.
 pub fn echoes(moves: [Move], passage: Passage) -> List<Passage> {
   claim every move in moves {
     every side: Side {
       if echo(move, side, passage) is some(other) { result.has(other) }
+    }
+  }
+
+  claim every move in moves {
+    every side: Side {
+      every offset in 0..move.size {
+        if has_line(passage, move, side, offset) {
+          any other in result { has_line(other, move, side.other(), offset) }
+        }
+      }
     }
   }
 

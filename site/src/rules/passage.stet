@@ -36,9 +36,10 @@ pub fn Passage.surrounds(self, hunk: Int, index: Int) -> Bool {
   hunk == @hunk and @first <= index <= @last
 }
 
+// One from a single column passes over the other column's lines, so it's never sure to have them.
 pub fn Passage.includes(self, other: Passage) -> Bool {
   claim if result {
-    other.hunk == @hunk and @first <= other.first and other.last <= @last
+    @only is none and other.hunk == @hunk and @first <= other.first and other.last <= @last
   }
 
   @only is none and @surrounds(other.hunk, other.first) and @surrounds(other.hunk, other.last)

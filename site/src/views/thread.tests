@@ -51,6 +51,17 @@ test "a comment isn't echoed from a line that changed, or onto its own lines" {
   expect tab.texts(css(".note p")) == ["One", "Two"]
 }
 
+test "a comment from one column is echoed on lines that it passes over in the other" {
+  tab = open_sample()
+  tab.click("Split")
+  select(tab, bookings, "old line 31", "old line 32")
+  write(tab, "Question", "Even for nothing?")
+  expect tab.texts(css("article:not(.echo) .place")) == ["old lines 31-32"]
+  expect tab.texts(css(".echo .place")) == ["new line 24"]
+  expect tab.texts(css("[data-side=old] .numbers[data-tone]")) == ["31", "32"]
+  expect tab.texts(css("[data-side=new] .numbers[data-tone]")) == ["24"]
+}
+
 test "a blank comment can't be saved, and goes without a question" {
   tab = open_sample()
   tab.click(typo)
