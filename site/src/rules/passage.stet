@@ -46,6 +46,14 @@ pub fn Passage.includes(self, other: Passage) -> Bool {
 }
 
 pub fn Passage.covers(self, patch: Patch, spot: Spot) -> Bool {
+  // The claims on citations, quotations and ticks all take this for the meaning of "selected".
+  claim result
+    == (spot.hunk == @hunk and @first <= spot.index <= @last and match @only {
+      none => true
+      some(:old) => patch.hunks[@hunk].lines[spot.index].change != :added
+      some(:new) => patch.hunks[@hunk].lines[spot.index].change != :removed
+    })
+
   if not @surrounds(spot.hunk, spot.index) { return false }
   if @only is some(side) { line_at(patch, spot).is_on(side) } else { true }
 }

@@ -1,7 +1,7 @@
 // How much of a patch has been read, and what to read next.
 import ./passage { Passage, Spot, whole_hunk }
 import ./patch { Patch }
-import ./review { Review }
+import ./review { Review, is_all_read }
 
 // A long change is offered a screenful at a time, so that one key doesn't tick lines out of sight.
 const longest_run = 20
@@ -17,7 +17,25 @@ pub fn Progress.add(edit self, other: Progress) {
   @unread += other.unread
 }
 
+spec fn is_change(patch: Patch, hunk: Int, index: Int) -> Bool {
+  0 <= hunk < patch.hunks.size
+    and 0 <= index < patch.hunks[hunk].lines.size
+    and patch.hunks[hunk].lines[index].change != :unchanged
+}
+
+spec fn is_unread(review: Review, hunk: Int, index: Int) -> Bool {
+  is_change(review.patch.value, hunk, index)
+    and not review.notes.read_lines.has(Spot { hunk, index })
+}
+
 pub fn of_hunk(review: Review, hunk: Size) -> Progress {
+  require hunk < review.patch.hunks.size
+  spec lines = review.patch.hunks[hunk].lines
+  claim result.added == lines.count(line => line.change == :added)
+  claim result.removed == lines.count(line => line.change == :removed)
+  claim result.unread == range_list(0, lines.size).count(index => is_unread(review, hunk, index))
+  claim (result.unread == 0) == every index in 0..lines.size { not is_unread(review, hunk, index) }
+
   var progress = Progress {}
   for index, line in review.patch.hunks[hunk].lines {
     if line.change == :added { progress.added += 1 }
@@ -29,6 +47,9 @@ pub fn of_hunk(review: Review, hunk: Size) -> Progress {
 }
 
 pub fn of_files(review: Review) -> List<Progress> {
+  claim every file in result { file.unread >= 0 }
+  claim (every file in result { file.unread == 0 }) == is_all_read(review.patch.value, review.notes)
+
   var files = List.filled(review.patch.files.size, Progress {})
   for position, hunk in review.patch.hunks { files[hunk.file].add(of_hunk(review, position)) }
 
@@ -36,17 +57,37 @@ pub fn of_files(review: Review) -> List<Progress> {
 }
 
 pub fn total(parts: [Progress]) -> Progress {
+  claim result.added == parts.sum(part => part.added)
+  claim result.removed == parts.sum(part => part.removed)
+  claim result.unread == parts.sum(part => part.unread)
+
   var sum = Progress {}
   for part in parts { sum.add(part) }
 
   sum
 }
 
+pub fn of_review(review: Review) -> Progress {
+  claim (result.unread == 0) == is_all_read(review.patch.value, review.notes)
+
+  total(of_files(review))
+}
+
 pub fn changed_lines(patch: Patch, passage: Passage) -> List<Spot> {
+  require passage.fits(patch)
+  claim every spot: Spot {
+    result.has(spot) == (is_change(patch, spot.hunk, spot.index) and passage.covers(patch, spot))
+  }
+
   passage.spots(patch).filter(spot => patch.hunks[spot.hunk].lines[spot.index].is_changed())
 }
 
 pub fn changed_lines_of_file(patch: Patch, file: Size) -> List<Spot> {
+  claim every spot: Spot {
+    result.has(spot)
+      == (is_change(patch, spot.hunk, spot.index) and patch.hunks[spot.hunk].file == file)
+  }
+
   var spots = List<Spot>()
   for position, hunk in patch.hunks {
     if hunk.file == file {

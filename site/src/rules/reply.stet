@@ -52,7 +52,7 @@ fn verdict_line(review: Review) -> Text {
 }
 
 fn coverage_line(review: Review) -> Text {
-  lines = progress.total(progress.of_files(review))
+  lines = progress.of_review(review)
   var text: Text = if lines.changed() == 0 {
     "There were no changed lines to read."
   } else if lines.unread == 0 {

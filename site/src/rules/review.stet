@@ -8,7 +8,7 @@ pub type Review { pub readonly patch: Frozen<Patch>, pub readonly notes: Notes }
   claim if @notes.choice == Verdict.approve { deserves_approval(@patch.value, @notes) }
   claim every comment in @notes.comments { comment.passage.fits(@patch.value) }
 
-spec fn is_all_read(patch: Patch, notes: Notes) -> Bool {
+pub spec fn is_all_read(patch: Patch, notes: Notes) -> Bool {
   every hunk in 0..patch.hunks.size {
     every index, line in patch.hunks[hunk].lines {
       line.change == :unchanged or notes.read_lines.has(Spot { hunk, index })
