@@ -15,6 +15,9 @@ pub fn open_comments(review: Review) -> List<Comment> {
 }
 
 pub fn in_patch_order(comments: [Comment]) -> List<Comment> {
+  claim is_permutation(result, comments)
+  claim every i in 1..result.size { result[i - 1].passage.start() <= result[i].passage.start() }
+
   comments.sorted_by(comment => (comment.passage.hunk, comment.passage.first))
 }
 

@@ -3,11 +3,11 @@ import json { Json }
 import ./citation { describe }
 import ./margins { other_ends }
 import ./moves { Move }
-import ./notes { Comment, Kind }
+import ./notes { Comment, Kind, Verdict }
 import ./patch { Patch }
 import ./progress
 import ./remarks { Quoted, open_comments, quote }
-import ./review { Review }
+import ./review { Review, is_all_read }
 
 pub table Format | label: Str | file_name: Str {
   email          | "Email"    | "review.txt"
@@ -25,21 +25,37 @@ pub fn subject(patch: Patch) -> Text {
 }
 
 pub fn write(review: Review, moves: [Move], options: Options) -> Text {
-  var parts = List<Text>()
-  if not options.opening.is_blank() { parts.push(options.opening.trim()) }
-  parts.push("{verdict_line(review)}\n{coverage_line(review)}")
-  for comment in open_comments(review) {
-    parts.push(write_comment(review.patch.value, moves, comment, options.format))
+  // Her name goes on a reply just when she has chosen to approve.
+  claim result
+    == if review.notes.choice == Verdict.approve and not options.reviewer.is_blank() {
+      "{unsigned(review, moves, options.opening, options.format)}\nReviewed-by: {options.reviewer.trim()}\n"
+    } else {
+      unsigned(review, moves, options.opening, options.format)
+    }
+
+  var text = unsigned(review, moves, options.opening, options.format)
+  if review.verdict() == :approve and not options.reviewer.is_blank() {
+    text.add("\nReviewed-by: {options.reviewer.trim()}\n")
   }
 
-  if review.verdict() == :approve and not options.reviewer.is_blank() {
-    parts.push("Reviewed-by: {options.reviewer.trim()}")
+  text
+}
+
+// This isn't given the reviewer's name, so it can't sign for her.
+fn unsigned(review: Review, moves: [Move], opening: Str, format: Format) -> Text {
+  var parts = List<Text>()
+  if not opening.is_blank() { parts.push(opening.trim()) }
+  parts.push("{verdict_line(review)}\n{coverage_line(review)}")
+  for comment in open_comments(review) {
+    parts.push(write_comment(review.patch.value, moves, comment, format))
   }
 
   parts.join("\n\n") + "\n"
 }
 
 fn verdict_line(review: Review) -> Text {
+  claim result.starts_with("Approved") == (review.notes.choice == Verdict.approve)
+
   comments = open_comments(review)
   var counts = List<Text>()
   for kind in [Kind.blocking, :question, :nitpick] {
@@ -52,15 +68,7 @@ fn verdict_line(review: Review) -> Text {
 }
 
 fn coverage_line(review: Review) -> Text {
-  lines = progress.of_review(review)
-  var text: Text = if lines.changed() == 0 {
-    "There were no changed lines to read."
-  } else if lines.unread == 0 {
-    "I've read every changed line."
-  } else {
-    "I've read {lines.done().with_commas()} of {lines.changed().with_noun("changed line", "changed lines")}."
-  }
-
+  var text = reading_line(review)
   for file in review.patch.files {
     if file.is_binary {
       text.add("\nThis review doesn't cover {file.new_path}, which is binary.")
@@ -68,6 +76,21 @@ fn coverage_line(review: Review) -> Text {
   }
 
   text
+}
+
+fn reading_line(review: Review) -> Text {
+  claim if result == "I've read every changed line." {
+    is_all_read(review.patch.value, review.notes)
+  }
+
+  lines = progress.of_review(review)
+  if lines.changed() == 0 {
+    "There were no changed lines to read."
+  } else if lines.unread == 0 {
+    "I've read every changed line."
+  } else {
+    "I've read {lines.done().with_commas()} of {lines.changed().with_noun("changed line", "changed lines")}."
+  }
 }
 
 fn write_comment(patch: Patch, moves: [Move], comment: Comment, format: Format) -> Text {

@@ -62,6 +62,41 @@ test "an approval is signed, and owns up to what it couldn't cover" {
     """
 }
 
+test "a reply that could have been an approval isn't signed unless it is one" {
+  var review = reviewed("--- a/x\n+++ b/x\n@@ -1 +1 @@\n-a\n+b\n", [])
+  review.mark(progress.changed_lines_of_file(review.patch.value, 0), true)
+  options = Options { format: each(Format.email, :markdown), reviewer: "Ada" }
+  expect written(review, options) == "No verdict yet.\nI've read every changed line.\n"
+  review.choose(:request_changes)
+  expect written(review, options) == "Changes requested.\nI've read every changed line.\n"
+  review.choose(:approve)
+  expect written(review, Options { reviewer: " " }) == "Approved.\nI've read every changed line.\n"
+}
+
+test "a patch with no lines can be approved, and the reply doesn't say that any were read" {
+  var review = reviewed(
+    "diff --git a/x b/y\nrename from x\nrename to y\ndiff --git a/r b/r\nold mode 100644\nnew mode 100755\n",
+    [],
+  )
+  review.choose(:approve)
+  expect written(review, Options {}) == "Approved.\nThere were no changed lines to read.\n"
+}
+
+test "an email keeps the old and new numbers in their own columns, however wide they get" {
+  patch = "--- a/x\n+++ b/x\n@@ -9,2 +99,2 @@\n a\n-b\n\\ No newline at end of file\n+b\n"
+  expect written(reviewed(patch, [on(0, 0, 2, :nitpick, "Hm.")]), Options {}).cut_text("\n\n").1
+    == """
+      In x, old lines 9-10, new lines 99-100:
+      >   9  99  a
+      >  10     -b
+      > \\ No newline at end of file
+      >     100 +b
+
+      Nitpick: Hm.
+
+      """
+}
+
 test "quoted Markdown can't close its own fence" {
   patch = "--- a/_x_.md\n+++ b/_x_.md\n@@ -4 +4,2 @@\n ```\n+end\n\\ No newline at end of file"
   text = written(reviewed(patch, [on(0, 0, 1, :nitpick, "Hm.")]), Options { format: :markdown })
