@@ -44,6 +44,37 @@ test "a chance match isn't a move" {
   expect found([one + two, ""], [one + two, ""]).is_empty()
 }
 
+test "a block needs twenty letters or digits, and nothing else counts toward them" {
+  nine = each("azAZ09mM5", "éжß漢字かなöñ", "a_b c.d(e)f+g@[h]`\{i/:")
+  expect found(["{nine}x", nine], ["{nine}x", nine]).is_empty()
+  expect found(["{nine}x", "{nine}y"], ["{nine}x", "{nine}y"]).size == 1
+}
+
+test "what's left of a block beside a longer one has to be large enough by itself" {
+  expect found([one, two, three, "x", three, four], [one, two, three, four])
+    == ["a.py, old lines 10-12 > b.py, new lines 50-52"]
+}
+
+test "a block is found however common its lines are" {
+  expect found([one, one], List.filled(41, one))
+    == ["a.py, old lines 10-11 > b.py, new lines 50-51"]
+  expect found(List.filled(498, one), List.filled(201, one))
+    == ["a.py, old lines 10-210 > b.py, new lines 50-250"]
+}
+
+test "a check that's reindented in fifty places is paired with itself in each" {
+  var text = "--- a/a.py\n+++ b/a.py\n"
+  for i in 1..=50 {
+    text.add("@@ -{10 * i},2 +{10 * i},2 @@\n-{one}\n-{two}\n+  {one}\n+  {two}\n")
+  }
+
+  expect find_moves(parse(text)) == List.filled_by(50, hunk => Move {
+    from: Spot { hunk, index: 0 },
+    to: Spot { hunk, index: 2 },
+    size: 2,
+  })
+}
+
 test "the longer of two matches wins" {
   expect found([one, two, "x", one, two, three], [one, two, three])
     == ["a.py, old lines 13-15 > b.py, new lines 50-52"]
@@ -87,6 +118,33 @@ test "the ends of a block match, and no line is in two blocks" (removed: Stocks,
       (from, to) = (move.from.below(offset), move.to.below(offset))
       expect removed[from.index].meaning == added[to.index].meaning
       expect seen.add(from) and seen.add(to)
+    }
+  }
+}
+
+// Any two of these lines that aren't blank have letters enough for a block.
+test "no block is left among the lines that the search didn't take" (
+  removed: Stocks,
+  arrived: Stocks,
+  are_common: Bool,
+) {
+  copies = Stock.all.flat_map(line => List.filled(if are_common { 41 } else { 0 }, line))
+  added = arrived + copies
+  var before = removed.map(line => line.meaning), after = added.map(line => line.meaning)
+  for move in find_moves(swap(removed.map(line => line.text), added.map(line => line.text))) {
+    // What's taken no longer matches anything.
+    before[move.from.index..move.from.index + move.size].fill(-1)
+    after[move.to.index..move.to.index + move.size].fill(-2)
+  }
+
+  for from in 0..before.size {
+    for to in 0..after.size {
+      var size = 0
+      while before.get(from + size) is some(meaning) and after.get(to + size) == meaning {
+        size += 1
+      }
+
+      expect removed[from..from + size].count(line => line != :blank) < 2
     }
   }
 }

@@ -18,6 +18,11 @@ pub fn Move.passage(self, side: Side) -> Passage {
   Passage { hunk: start.hunk, first: start.index, last: start.index + @size - 1 }
 }
 
+pub spec fn Move.has(self, side: Side, spot: Spot) -> Bool {
+  top = if side == :old { @from } else { @to }
+  spot.hunk == top.hunk and top.index <= spot.index < top.index + @size
+}
+
 pub fn unindented(text: Str) -> Str { text[text.bytes.skip(0, indentation)..] }
 
 spec fn is_indent(bytes: [u8]) -> Bool {
@@ -34,6 +39,11 @@ pub fn could_have_moved(before: Line, after: Line) -> Bool {
   claim if result { before.change == :removed and after.change == :added }
   claim if result { differ_only_by_indent(before.text, after.text) }
   claim if result { before.lacks_newline == after.lacks_newline }
+  claim if before.change == :removed
+      and after.change == :added
+      and before.lacks_newline == after.lacks_newline {
+    result == differ_only_by_indent(before.text, after.text)
+  }
 
   before.change == :removed
     and after.change == :added
