@@ -18,6 +18,8 @@ pub fn cite(patch: Patch, passage: Passage) -> List<Citation> {
   spec its_hunk = patch.hunks[passage.hunk]
   spec file = patch.files[its_hunk.file]
 
+  claim 1 <= result.size <= 2
+
   // A file that was renamed goes by the name that it has on the cited side.
   claim every cited in result {
     cited.path == if cited.side == :old { file.old_path } else { file.new_path }
@@ -26,6 +28,15 @@ pub fn cite(patch: Patch, passage: Passage) -> List<Citation> {
   // A selection in one column is cited on that side alone.
   claim if passage.only is some(side) {
     every cited in result { cited.side == side }
+  }
+
+  // Any other is cited on the sides that it changes, or on both if it changes neither.
+  spec lines = its_hunk.lines[passage.first..=passage.last]
+  spec removes = any line in lines { line.change == :removed }
+  spec adds = any line in lines { line.change == :added }
+  claim if passage.only is none {
+    (any cited in result { cited.side == :old }) == (removes or not adds)
+      and (any cited in result { cited.side == :new }) == (adds or not removes)
   }
 
   // Every selected line is cited, and no other.
@@ -67,6 +78,9 @@ fn cite_side(patch: Patch, passage: Passage, side: Side) -> Citation {
 }
 
 pub fn Citation.lines_text(self) -> Text {
+  claim result.starts_with(if @side == :old { "old line" } else { "new line" })
+  claim result.ends_with(if @first == @last { " {@first}" } else { " {@first}-{@last}" })
+
   if @first == @last { "{@side.name} line {@first}" } else { "{@side.name} lines {@first}-{@last}" }
 }
 
@@ -77,6 +91,10 @@ pub fn describe_lines(patch: Patch, passage: Passage) -> Text {
 
 // Such as "src/a.c, old line 4, new lines 4-6".
 pub fn describe(patch: Patch, passage: Passage) -> Text {
+  require passage.fits(patch)
+  spec leading = cite(patch, passage)[0]
+  claim result.starts_with("{leading.path}, {leading.lines_text()}")
+
   place = match cite(patch, passage) {
     [before, after] if before.path != after.path =>
       "{before.path}, {before.lines_text()}; {after.path}, {after.lines_text()}"

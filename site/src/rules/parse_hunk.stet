@@ -1,6 +1,6 @@
 // Reading one hunk. It has to have just the lines that its header promises, since a line that was
 // lost or wrapped on the way would put every number after it out by one.
-import ./hunk { Hunk, Line }
+import ./hunk { Hunk, Line, Side }
 
 pub table Problem | advice: Str {
   no_changes      | "There's no patch here. Look for lines that begin with “diff”, “---” and “@@”, as git diff writes them."
@@ -22,8 +22,20 @@ data Extent { start: u32, count: u32 }
 
 data Header { before: Extent, after: Extent, heading: Text }
 
+spec fn has_extent(hunk: Hunk, side: Side, extent: Extent) -> Bool {
+  hunk.start(side) == extent.start and hunk.lines.count(line => line.is_on(side)) == extent.count
+}
+
 // Reads the hunk whose header is at `at`, and moves `at` past it.
 pub fn parse_hunk(source: [Str], edit at: Size, file: Size) -> Hunk {
+  require at < source.size
+  claim if succeeds {
+    parse_header(source[old at]) is some(promised)
+      and has_extent(result, :old, promised.before)
+      and has_extent(result, :new, promised.after)
+      and result.file == file
+  }
+
   header = parse_header(source[at]) else fail Unreadable { problem: :bad_header, at }
   lines = parse_lines(source, edit at, header)
   if overruns(source, at) is some(extra) { fail Unreadable { problem: :too_many_lines, at: extra } }

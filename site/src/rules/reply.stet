@@ -43,14 +43,20 @@ pub fn write(review: Review, moves: [Move], options: Options) -> Text {
 
 // This isn't given the reviewer's name, so it can't sign for her.
 fn unsigned(review: Review, moves: [Move], opening: Str, format: Format) -> Text {
-  var parts = List<Text>()
-  if not opening.is_blank() { parts.push(opening.trim()) }
-  parts.push("{verdict_line(review)}\n{coverage_line(review)}")
+  // Each open comment is written out once, and nothing comes after them.
+  claim result.ends_with(
+    open_comments(review)
+      .flat_map(comment => "\n{write_comment(review.patch.value, moves, comment, format)}\n".bytes)
+  )
+
+  var text = ""
+  if not opening.is_blank() { text.add("{opening.trim()}\n\n") }
+  text.add("{verdict_line(review)}\n{coverage_line(review)}\n")
   for comment in open_comments(review) {
-    parts.push(write_comment(review.patch.value, moves, comment, format))
+    text.add("\n{write_comment(review.patch.value, moves, comment, format)}\n")
   }
 
-  parts.join("\n\n") + "\n"
+  text
 }
 
 fn verdict_line(review: Review) -> Text {

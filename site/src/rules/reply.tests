@@ -1,5 +1,6 @@
 import ../sample
 import ./find_moves { find_moves }
+import ./hunk { Change, Side }
 import ./notes { Notes }
 import ./parse { parse }
 import ./passage { Passage }
@@ -111,4 +112,74 @@ test "quoted Markdown can't close its own fence" {
     **Nitpick:** Hm.
 
     """
+}
+
+// One hunk of a file, below `skipped` lines that the patch doesn't show.
+data Edit { skipped: u8, changes: List<Change>, is_renamed: Bool } where changes.size > 0
+
+// A patch, and the whole files that it's about, by path and side. No two of their lines are alike.
+data World { patch: Text = "", files: Map<(Text, Text), List<Text>> = Map() }
+
+fn World.add(edit self, number: Int, change: Edit) {
+  (old_path, new_path) = ("f{number}", "{if change.is_renamed { "g" } else { "f" }}{number}")
+  var before = List.filled(change.skipped, Text("unseen"))
+  var after = List.filled(change.skipped, Text("unseen"))
+  var body = ""
+  for index, kind in change.changes {
+    if kind != :added { before.push("line {number}.{index}") }
+    if kind != :removed { after.push("line {number}.{index}") }
+    body.add("{kind.sign}line {number}.{index}\n")
+  }
+
+  start = Int(change.skipped) + 1
+  @patch.add("--- a/{old_path}\n+++ b/{new_path}\n")
+  @patch.add(
+    "@@ -{start},{before.size - change.skipped} +{start},{after.size - change.skipped} @@\n{body}"
+  )
+  @files[(old_path, "old")] = before
+  @files[(new_path, "new")] = after
+}
+
+// Follows a citation such as "a.c, old lines 3-4, new line 3" as the patch's author would.
+fn World.look_up(self, citation: Str) -> Set<Text>? {
+  var lines = Set<Text>()
+  for part in citation.split_text("; ") {
+    (path, places) = part.cut_text(", ")
+    for place in (try places).split_text(", ") {
+      [side, _, numbers] = place.words().list() else return none
+      (first, last) = numbers.cut('-')
+      file = try @files.get((path, side))
+      for number in (try first.to_int())..=(try (last else first).to_int()) {
+        _ = lines.add(try file.get(number - 1))
+      }
+    }
+  }
+
+  lines
+}
+
+test "a reply's citation leads to just the selected lines in the whole files" (
+  others: (Edit, Edit),
+  chosen: Edit,
+  ends: (u8, u8),
+  only: Side?,
+) {
+  var world = World {}
+  for number, change in [others.0, chosen, others.1] { world.add(number, change) }
+
+  hidden: Change? = only.map(side => if side == :old { Change.added } else { :removed })
+  shown = List.filled_by(chosen.changes.size, i => Size(i)).filter(i => chosen.changes[i] != hidden)
+  if shown.is_empty() { return }
+  (a, b) = (Int(ends.0) % shown.size, Int(ends.1) % shown.size)
+  selected = shown[min(a, b)..=max(a, b)]
+  var comment = on(1, selected[0], selected[selected.size - 1], :question, "Why?")
+  comment.passage.only = only
+  wanted = selected.map(index => "line 1.{index}")
+
+  lines = written(reviewed(world.patch, [comment]), Options {}).lines()
+  expect world.look_up(lines[3].trim_prefix("In ").trim_suffix(":")) == Set.of(wanted)
+  expect lines
+      .filter(line => line.starts_with(">"))
+      .map(line => "line{line.cut_text("line").1 else ""}")
+    == wanted
 }
