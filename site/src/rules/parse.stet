@@ -4,8 +4,8 @@ import ./parse_hunk { Unreadable, has_markers, parse_hunk }
 import ./patch { Patch, PatchedFile }
 import ./paths
 
-// What the last line belonged to.
-type Place = prose | git_header | hunks
+// What the last line belonged to. `names` is what followed "diff --git ".
+type Place = prose | git_header(names: Text) | hunks
 
 // The last three fields are about the mail that's being read: where its files begin, its text
 // before the first of them, and its text since.
@@ -37,12 +37,11 @@ pub fn parse(text: Str) -> Patch fails Unreadable {
 // Git doesn't name a file unless something has happened to it, so the rest must have been lost.
 fn has_unexplained_file(patch: Patch) -> Bool {
   with_hunks = Set.of(patch.hunks.map(hunk => hunk.file))
-  any index, file in patch.files {
-    file.fate == :edited
-      and not file.is_binary
-      and file.new_mode is none
-      and not with_hunks.has(index)
-  }
+  any index, file in patch.files { needs_hunks(file) and not with_hunks.has(index) }
+}
+
+fn needs_hunks(file: PatchedFile) -> Bool {
+  file.fate == :edited and not file.is_binary and file.new_mode is none
 }
 
 // A forwarded patch has "> " before each line.
@@ -63,7 +62,7 @@ fn Reader.step(edit self, source: [Str]) {
   if has_markers(source, @at) {
     has_hunk = source.get(@at + 2) is some(next) and next.starts_with("@@")
     if not has_hunk { fail Unreadable { problem: :no_hunk, at: @at } }
-    @read_markers(paths.from_markers(line[4..], source[@at + 1][4..]))
+    @read_markers(line[4..], source[@at + 1][4..])
     @at += 2
   } else {
     @read_line(line)
@@ -76,12 +75,19 @@ fn Reader.read_hunk(edit self, source: [Str]) {
   @patch.hunks.push(parse_hunk(source, edit @at, @patch.files.size - 1))
 }
 
-// A rename or a copy has already given its names, and without any prefix to guess at.
-fn Reader.read_markers(edit self, take file: PatchedFile) {
-  if @place != :git_header {
+fn Reader.read_markers(edit self, old_marker: Str, new_marker: Str) {
+  file = paths.from_markers(old_marker, new_marker)
+
+  // A header that's complete in itself, such as a bare rename, may be followed by another's diff.
+  if @place is :git_header(names)
+      and edit @patch.files.last() is some(last)
+      and (needs_hunks(last) or paths.name_same_file(names, old_marker, new_marker)) {
+    // A rename or a copy has already given its names, and without any prefix to guess at.
+    if last.fate == :edited or last.new_path == names {
+      (last.old_path, last.new_path, last.fate) = (file.old_path, file.new_path, file.fate)
+    }
+  } else {
     @add_file(file)
-  } else if edit @patch.files.last() is some(last) and last.fate == :edited {
-    (last.old_path, last.new_path, last.fate) = (file.old_path, file.new_path, file.fate)
   }
 
   @place = :hunks
@@ -90,11 +96,11 @@ fn Reader.read_markers(edit self, take file: PatchedFile) {
 fn Reader.read_line(edit self, line: Str) {
   if line.strip_prefix("diff --git ") is some(names) {
     @add_file(paths.from_git_line(names) else PatchedFile { old_path: names, new_path: names })
-    @place = :git_header
+    @place = :git_header(names)
     return
   }
 
-  if @place == :git_header and edit @patch.files.last() is some(file) {
+  if @place is :git_header(_) and edit @patch.files.last() is some(file) {
     if read_git_header(edit file, line) { return }
   }
 

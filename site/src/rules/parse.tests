@@ -81,6 +81,31 @@ test "git's headers say what became of each file" {
   expect parse(text).files.map(file => file.new_mode) == [none, none, "100755", none]
 }
 
+test "a plain diff isn't taken for more of a file whose header was complete" {
+  header = each(
+    "diff --git a/p b/q\nrename from p\nrename to q\n",
+    "diff --git a/p b/q\ncopy from p\ncopy to q\n",
+    "diff --git a/q b/q\nold mode 100644\nnew mode 100755\n",
+    "diff --git a/q b/q\nnew file mode 100644\nindex 0000000..e69de29\n",
+    "diff --git a/q b/q\nBinary files a/q and b/q differ\n",
+  )
+  patch = parse("{header}{markers}@@ -1 +1 @@\n-a\n+b\n")
+  expect patch.files.map(file => file.new_path) == ["q", "x.c"]
+  expect patch.hunks.map(hunk => hunk.file) == [1]
+}
+
+test "a new file has its name, whatever prefixes git was given" {
+  (names, marker, path) = each(
+    ("old/x new/x", "new/x", "new/x"),
+    ("b/x b/x", "b/x", "b/x"),
+    ("a/x y b/x y", "b/x y\t", "x y"),
+    (`"a/\303\251" "b/\303\251"`, `"b/\303\251"`, "é"),
+  )
+  text =
+    "diff --git {names}\nnew file mode 100755\n--- /dev/null\n+++ {marker}\n@@ -0,0 +1 @@\n+a\n"
+  expect files(text) == ["created {path} > {path}"]
+}
+
 test "diff -ru has timestamps, and a line for each binary file" {
   text = "--- v1/x.c\t2027-01-01\n+++ v2/x.c\t2027-01-02\n@@ -1 +1 @@\n-a\n+b\nBinary files v1/p and v2/p differ"
   expect files(text) == ["edited v1/x.c > v2/x.c", "edited v1/p > v2/p"]

@@ -5,9 +5,7 @@ const nowhere = "/dev/null"
 
 // Reads what follows "--- " and "+++ ".
 pub fn from_markers(old_marker: Str, new_marker: Str) -> PatchedFile {
-  // A timestamp may follow the name, after a tab.
-  old_path = unquote(old_marker.cut('\t').0.trim_end())
-  new_path = unquote(new_marker.cut('\t').0.trim_end())
+  (old_path, new_path) = (unquote(name_in(old_marker)), unquote(name_in(new_marker)))
   if old_path == nowhere {
     path = new_path.trim_prefix("b/")
     PatchedFile { old_path: path, new_path: path, fate: :created }
@@ -17,6 +15,16 @@ pub fn from_markers(old_marker: Str, new_marker: Str) -> PatchedFile {
   } else {
     without_prefixes(old_path, new_path)
   }
+}
+
+// A timestamp may follow the name, after a tab.
+fn name_in(marker: Str) -> Str { marker.cut('\t').0.trim_end() }
+
+// Whether the markers repeat the names that followed "diff --git ".
+pub fn name_same_file(names: Str, old_marker: Str, new_marker: Str) -> Bool {
+  (old_name, new_name) = (name_in(old_marker), name_in(new_marker))
+  (old_name == nowhere or names.starts_with("{old_name} "))
+    and (new_name == nowhere or names.trim_end().ends_with(" {new_name}"))
 }
 
 // Reads what follows "diff --git ". Names may have spaces, so the line is cut in the middle. That
