@@ -101,7 +101,14 @@ fn Reader.read_line(edit self, line: Str) {
   }
 
   if @place is :git_header(_) and edit @patch.files.last() is some(file) {
-    if read_git_header(edit file, line) { return }
+    if read_git_header(edit file, line) {
+      // Only now is it known which file this is, and so which patch it belongs to.
+      if line.starts_with("rename to ") and @patch.files.pop() is some(renamed) {
+        @add_file(renamed)
+      }
+
+      return
+    }
   }
 
   if @place == :hunks and line.is_blank() { return }
@@ -123,13 +130,19 @@ fn Reader.mail_has_files(self) -> Bool { @first_file < @patch.files.size }
 
 // A file that's changed a second time is numbered afresh, so that begins another patch.
 fn Reader.add_file(edit self, take file: PatchedFile) {
-  if @patch.files[@first_file..].any(
-    other => other.new_path == file.old_path and other.fate != :deleted
-  ) {
-    @finish_mail()
-  }
-
+  if @patch.files[@first_file..].any(other => changes_again(file, other)) { @finish_mail() }
   @patch.files.push(PatchedFile { ..file, mail: @patch.mails.size })
+}
+
+fn changes_again(file: PatchedFile, earlier: PatchedFile) -> Bool {
+  // One patch may replace a file by a link, copy a file that it edits, or swap two names.
+  if earlier.fate == :deleted { return false }
+  if earlier.new_path == file.new_path { return true }
+  earlier.new_path == file.old_path and match file.fate {
+    :copied => false
+    :renamed => earlier.fate is :edited | :created
+    else => true
+  }
 }
 
 fn Reader.finish_mail(edit self) {

@@ -172,6 +172,25 @@ test "each patch of a series goes by the number in its subject" {
 
 expect parse(small_diff + small_diff).part_name(1) == "patch 2"
 
+const one_hunk = "@@ -1 +1 @@\n-a\n+b\n"
+
+fn derived(verb: Str, from: Str, to: Str) -> Text {
+  "diff --git a/{from} b/{to}\n{verb} from {from}\n{verb} to {to}\n--- a/{from}\n+++ b/{to}\n{one_hunk}"
+}
+
+test "a file that's changed again under another old name begins another patch" {
+  expect parse("--- x.orig\n+++ x\n{one_hunk}".repeat(2)).part_name(1) == "patch 2"
+  expect parse(small_diff + derived("rename", "x.c", "y.c")).part_name(1) == "patch 2"
+}
+
+test "one patch can name a file twice" {
+  replaced_by_link =
+    "diff --git a/x b/x\ndeleted file mode 100644\ndiff --git a/x b/x\nnew file mode 120000\n"
+  expect parse(replaced_by_link).part_name(1) is none
+  expect parse(small_diff + derived("copy", "x.c", "y.c")).part_name(1) is none
+  expect parse(derived("rename", "p", "q") + derived("rename", "q", "p")).part_name(1) is none
+}
+
 test "a forwarded patch is read through its quotation marks, unless there's one beside it" {
   quoted = small_diff.lines().map(line => "{"> > {line}".trim_end()}\n").join("")
   expect listing(quoted) == listing(small_diff)
