@@ -45,12 +45,29 @@ pub fn Mail.title(self) -> Str {
   }
 }
 
-// This is "2/5" if the subject's tag is "[PATCH v3 2/5]".
-pub fn Mail.place_in_series(self) -> Str? {
-  (tag, some(_)) = @subject.cut(']') else return none
-  tag.words()
-    .list()
-    .first_where(word => word.cut('/') is (number, some(_)) and number.to_int() is not none)
+pub fn Mail.place_in_series(self) -> Str? { place_in(@subject) }
+
+// This is "2/5" if the subject's tag is "[PATCH v3 2/5]". A mailing list may put its own tag first.
+fn place_in(subject: Str) -> Str? {
+  var rest = subject
+  while rest.cut(']') is (tag, some(after)) {
+    for word in (tag.cut('[').1 else tag).words() {
+      if word.cut('/') is (number, some(_)) and number.to_int() is not none { return word }
+    }
+
+    rest = after.trim_start()
+    if not rest.starts_with("[") { break }
+  }
+
+  none
+}
+
+// Nothing parts the mails that are copied from a mail program. So if the last line is the subject
+// of one in a series, this finds where its headers begin, below a cover letter or other text.
+pub fn start_of_another(lines: [Text]) -> Size? {
+  _ = try place_in(try (try lines.last()).strip_prefix("Subject: "))
+  gap = try lines.find_last_where(line => line.is_blank())
+  gap + try lines[gap..].find_where(line => is_header(line))
 }
 
 fn split_headers(text: Str) -> (Str, Str) {

@@ -124,6 +124,12 @@ fn Reader.read_prose(edit self, line: Str) {
 
   if mail.begins_commit(line) or (@mail_has_files() and mail.is_header(line)) { @finish_mail() }
   if @mail_has_files() { @below.push(line) } else { @above.push(line) }
+  if not @mail_has_files() and mail.start_of_another(@above) is some(start) {
+    headers: List<Text> = copy @above[start..]
+    @above.truncate(start)
+    @finish_mail()
+    @above = headers
+  }
 }
 
 fn Reader.mail_has_files(self) -> Bool { @first_file < @patch.files.size }

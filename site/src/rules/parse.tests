@@ -170,6 +170,20 @@ test "each patch of a series goes by the number in its subject" {
   expect (patch.part_name(0), patch.part_name(1)) == ("patch 3/5", "patch 4/5")
 }
 
+test "a series that's copied from a mail program goes by its own numbers too" {
+  tag = each("", "[ferry-dev] ", "[RFC]", "Re: ")
+  preface = each("", "See below.\n\n", "From: Ada\nSubject: [PATCH 0/5] Cover\n\nHello.\n")
+  patch = parse(
+    "{preface}From: Bo\nSubject: {tag}[PATCH 3/5] A\n\n{small_diff}"
+      + "From: Cy\nSubject: {tag}[PATCH 4/5] B\n\n{small_diff}"
+  )
+  expect (patch.part_name(0), patch.part_name(1)) == ("patch 3/5", "patch 4/5")
+  expect patch.files.map(file => patch.mails[file.mail].author) == ["Bo", "Cy"]
+  expect preface.trim_end().ends_with(patch.mails[0].message)
+  expect patch.mails[0].message.is_empty() == preface.is_empty()
+}
+
+expect parse(mailed("[PATCH] Mend x[1/2]", small_diff).repeat(2)).part_name(1) == "patch 2"
 expect parse(small_diff + small_diff).part_name(1) == "patch 2"
 
 const one_hunk = "@@ -1 +1 @@\n-a\n+b\n"
