@@ -1,4 +1,4 @@
-import test_tabs { css }
+import test_tabs { css, open_tab }
 import ../helpers { open_patch, open_sample }
 
 with test_tabs
@@ -31,4 +31,15 @@ test "a pasted change of line endings is shown, and isn't a move" {
   (one, two) = ("first = open(path)", "second = first.read()")
   tab = open_patch("--- a/x\n+++ b/x\n@@ -1,2 +1,2 @@\n-{one}\n-{two}\n+{one}\r\n+{two}\r\n")
   expect tab.count(css(".moved")) == 0 and tab.count(css(".line"), showing: "U+000D") == 2
+}
+
+test "a change of line endings still isn't a move if more is typed or pasted after it" {
+  (one, two) = ("first = open(path)", "second = first.read()")
+  tab = open_tab("/")
+  tab.paste("Patch", "--- a/x\n+++ b/x\n@@ -1,2 +1,2 @@\n-{one}\n-{two}\n+{one}\r\n+{two}\r\n")
+  tab.press("enter")
+  tab.paste("Patch", "--- a/y\n+++ b/y\n@@ -1 +1 @@\n-a\n+a\r\n")
+  tab.click("Start reviewing")
+  expect tab.texts(css(".sheet h3")) == ["x", "y"]
+  expect tab.count(css(".moved")) == 0 and tab.count(css(".line"), showing: "U+000D") == 3
 }

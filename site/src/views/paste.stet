@@ -1,6 +1,7 @@
 // The box that a patch is pasted or dropped into.
 import icons { Icon }
 import uploads
+import ../rules/field_text { FieldText }
 import ../rules/parse_hunk { Unreadable }
 import ../sample
 import ../state/notebook
@@ -16,15 +17,17 @@ fn explain(failure: Unreadable, text: Str) -> Refusal {
 }
 
 pub view PasteBox() {
-  var text = ""
-  var last_paste = ""
+  var text = FieldText("")
+  var being_pasted = ""
   var refusal: Refusal? = none
 
-  // A field drops each CR, and a change of line endings would then pass for a move.
-  live exact_text = if @last_paste.replace("\r\n", "\n") == @text { @last_paste } else { @text }
+  fn take_input(shown: Str) {
+    @text = @text.after_edit(shown, @being_pasted)
+    (@being_pasted, @refusal) = ("", none)
+  }
 
   fn begin(patch: Str) {
-    notebook.begin(patch) catch failure { (@refusal, @text) = (explain(failure, patch), patch) }
+    notebook.begin(patch) catch failure { (@refusal, @text) = (explain(failure, patch), FieldText(patch)) }
   }
 
   // Several files are taken to be a series, which git numbers in their names.
@@ -45,16 +48,16 @@ pub view PasteBox() {
   }
 
   <uploads.DropZone class="paste" on.files={open_files(value)}>
-    <form on.submit={begin(@exact_text)}>
+    <form on.submit={begin(@text.exact())}>
       <textarea
         aria-label="Patch"
         placeholder="Paste a patch here, email and all, or drop a .patch file."
         spellcheck="false"
         wrap="off"
         autofocus
-        value={edit @text}
-        on.paste={@last_paste = event.text}
-        on.input={@refusal = none}
+        value={@text.shown}
+        on.paste={@being_pasted = event.text}
+        on.input={take_input(value)}
       ></textarea>
       if @refusal is some(refusal) {
         <div class="refusal" role="alert">
@@ -65,7 +68,7 @@ pub view PasteBox() {
         </div>
       }
       <div class="row buttons">
-        <button class="primary" disabled={@text.is_blank()}>"Start reviewing"</button>
+        <button class="primary" disabled={@text.shown.is_blank()}>"Start reviewing"</button>
         <uploads.FileButton class="ghost" on.files={open_files(value)}>
           <Icon name={icons.folder_open}/>"Open a file"
         </uploads.FileButton>
