@@ -1,6 +1,6 @@
 // saved_2027_01 has a review as the page saved it in January 2027. People have reviews like it in
 // their browsers, so if a test here fails, mend the code and leave those files as they are.
-import test_tabs { BrowserTab, css, open_tab }
+import test_tabs { BrowserTab, css, open_tab, wait }
 
 const series: Str = embed "saved_2027_01/series.patch"
 const its_notes: Str = embed "saved_2027_01/notes.json"
@@ -71,4 +71,28 @@ test "each line keeps the position that notes are saved by, however the patch wa
   )
   expect parse(text).hunks.map(hunk => hunk.lines.map(line => Text(line.change.sign)).join(""))
     == [" -++", "-", "  --++  ", "  -+", "+", "  -+  ", "  -+ "]
+}
+
+test "an approval that's saved without being earned shows nowhere" with test_tabs {
+  tab = open_saved(its_notes.replace(`"choice": "comment"`, `"choice": "approve"`))
+  tab.click("Finish review")
+  expect tab.is_disabled("Approve") and tab.is_checked("Request changes")
+  tab.click("Back to the patch")
+  tab.click("All reviews")
+  expect tab.texts(css(".standing")) == ["6 of 15 read · 3 comments"]
+  expect tab.texts(css(".reviews .badge")).is_empty()
+}
+
+test "deleting a review removes all that was saved of it, and nothing of another" with test_tabs {
+  tab = open_saved(its_notes)
+  tab.click("All reviews")
+  tab.click("Try a sample patch")
+  tab.click("Read ferry/bookings.py, old line 2")
+  tab.click("All reviews")
+  tab.click("Delete Sail twice a day")
+  tab.click("Delete")
+  wait(1s)
+  tab.reload()
+  expect tab.texts(css(".standing")) == ["1 of 45 read · 0 comments"]
+  for name in ["patches", "notes", "writing"] { expect tab.stored_file("{name}/kept") is none }
 }

@@ -2,6 +2,7 @@
 import icons { Icon }
 import widgets/dialog
 import widgets/relative_time { RelativeTime }
+import ../rules/review { listed_choice }
 import ../state/notebook { Entry }
 import ./paste { PasteBox }
 
@@ -69,7 +70,7 @@ view SavedReview(id: Str, entry: Entry) {
         <RelativeTime at={entry.added} is_past={true}/>
       </small>
     </div>
-    if @notes.choice is some(verdict) {
+    if listed_choice(@notes, entry.changed_lines) is some(verdict) {
       <span
         class="badge"
         class.success={verdict == :approve}
