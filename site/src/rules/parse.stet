@@ -10,6 +10,7 @@ type Place = prose | git_header(names: Text) | hunks
 // The last three fields are about the mail that's being read: where its files begin, its text
 // before the first of them, and its text since.
 type Reader {
+  is_saved: Bool,
   patch: Patch = Patch {},
   place: Place = :prose,
   at: Size = 0,
@@ -18,7 +19,8 @@ type Reader {
   below: List<Text> = [],
 }
 
-pub fn parse(text: Str) -> Patch fails Unreadable {
+// A patch that `is_saved` has notes on it, so it's let off any check that's newer than it may be.
+pub fn parse(text: Str, is_saved: Bool = false) -> Patch fails Unreadable {
   var source = text.trim_prefix("\u{feff}").split('\n').list()
   if text.ends_with("\n") { _ = source.pop() }
 
@@ -26,7 +28,7 @@ pub fn parse(text: Str) -> Patch fails Unreadable {
     source = source.map(line => line.trim_prefix(">").trim_prefix(" "))
   }
 
-  var reader = Reader {}
+  var reader = Reader { is_saved }
   while reader.at < source.size { reader.step(source) }
   reader.finish_mail()
   if reader.patch.files.is_empty() { fail Unreadable { problem: :no_changes, at: none } }
@@ -73,6 +75,11 @@ fn Reader.step(edit self, source: [Str]) {
 fn Reader.read_hunk(edit self, source: [Str]) {
   if @place != :hunks { fail Unreadable { problem: :no_file, at: @at } }
   @patch.hunks.push(parse_hunk(source, edit @at, @patch.files.size - 1))
+
+  // A hunk that gained a line has pushed its last one out, and that may be a blank one.
+  if not @is_saved and source.get(@at)?.trim_suffix("\r") == " " {
+    fail Unreadable { problem: :too_many_lines, at: @at }
+  }
 }
 
 fn Reader.read_markers(edit self, old_marker: Str, new_marker: Str) {

@@ -1,3 +1,4 @@
+import ../sample
 import ./hunk { Change, Side }
 
 const markers = "--- a/x.c\n+++ b/x.c\n"
@@ -139,6 +140,33 @@ test "a change can't hide after the end of a hunk" {
   hunk = "{markers}@@ -1 +1 @@\n-a\n+b\n"
   expect parse("{hunk}+c\n") fails Unreadable { problem: :too_many_lines, at: 5 }
   expect parse("{hunk}\n d\n-c\n") fails Unreadable { problem: :too_many_lines, at: 7 }
+}
+
+test "no line that's lost, repeated or wrapped in a hunk gets a wrong number accepted" {
+  lines = sample.text.lines()
+  var is_in_hunk = false, tried = 0
+  for at, line in lines {
+    if line.starts_with("diff ") or line.starts_with("@@") {
+      is_in_hunk = line.starts_with("@@")
+    } else if is_in_hunk {
+      (above, below) = (lines[..at].join("\n"), lines[at + 1..].map(next => "\n{next}").join(""))
+      expect parse("{above}{below}") fails _
+      expect parse("{above}\n{line}\n{line}{below}") fails _
+      wrapped = "{above}\n{line}\nwrapped{below}"
+      if below.is_empty() or below.starts_with("\ndiff ") {
+        // After a file's last line, nothing tells this from a signature or the next subject in
+        // `git log --oneline -p`. It puts no number out, and is kept as the mail's own text.
+        expect listing(wrapped) == listing(sample.text)
+        expect parse(wrapped).mails[0].rest.ends_with("\nwrapped")
+      } else {
+        expect parse(wrapped) fails _
+      }
+
+      tried += 1
+    }
+  }
+
+  expect tried == listing(sample.text).size
 }
 
 const small_diff = "diff --git a/x.c b/x.c\n{markers}@@ -1,2 +1,2 @@\n \n-a\n+b\n"

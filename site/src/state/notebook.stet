@@ -39,7 +39,7 @@ pub live open_id = router.query("review") else ""
 live source = @saved_entries.all.get(@open_id)?.source else ""
 
 // The patch is empty while no review is open.
-pub live patch = Frozen.of(parse(@source) catch _ { Patch {} })
+pub live patch = Frozen.of(parse(@source, is_saved: true) catch _ { Patch {} })
 pub live is_open = not @patch.files.is_empty()
 pub live moves = find_moves(@patch.value)
 pub live origins = trace_origins(@patch.value, @moves)
@@ -95,7 +95,8 @@ pub fn remove(comment_id: Str) { change(it => it.remove(comment_id)) }
 // Undo may be pressed after the comment's review has been closed.
 pub fn put_back(id: Str, comment: Comment) {
   entry = @saved_entries.all.get(id) else return
-  var its_review = Review(Frozen.of(parse(entry.source) catch _ { return }), notes_on(id))
+  var its_review =
+    Review(Frozen.of(parse(entry.source, is_saved: true) catch _ { return }), notes_on(id))
   its_review.put(comment)
   @saved_notes.set(id, its_review.notes)
 }

@@ -6,9 +6,9 @@ const series: Str = embed "saved_2027_01/series.patch"
 const its_notes: Str = embed "saved_2027_01/notes.json"
 const its_writing: Str = embed "saved_2027_01/writing.json"
 
-fn open_saved(notes_json: Str) -> BrowserTab {
+fn open_saved(notes_json: Str, pasted: Str = series) -> BrowserTab {
   entry = """
-    \{"source":{json.encode(Text(series))},"added":"2027-03-01T09:00:00.000252Z",
+    \{"source":{json.encode(Text(pasted))},"added":"2027-03-01T09:00:00.000252Z",
     "title":"Sail twice a day","author":"Noor Haddad","changed_lines":15}
     """
   tab = open_tab("/")
@@ -71,6 +71,12 @@ test "each line keeps the position that notes are saved by, however the patch wa
   )
   expect parse(text).hunks.map(hunk => hunk.lines.map(line => Text(line.change.sign)).join(""))
     == [" -++", "-", "  --++  ", "  -+", "+", "  -+  ", "  -+ "]
+}
+
+test "a saved patch that would be refused today still opens" with test_tabs {
+  pasted = series.replace(" );\n@@", " );\n \n@@")
+  expect parse(pasted) fails _
+  expect open_saved(its_notes, pasted: pasted).texts(css(".total")) == ["6 of 15 read"]
 }
 
 test "an approval that's saved without being earned shows nowhere" with test_tabs {
