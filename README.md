@@ -20,33 +20,53 @@ been tried in Chromium.
    it and goes on, and `?` lists the other keys.
 4. **Finish the review.** Pick a verdict, and copy or download the reply, as an email or Markdown.
 
-Moved blocks are purple, and a comment on one shows at both ends. A line that was edited in the
-middle of one is flagged as "Changed on the way".
+Moved blocks are purple, and a comment on one shows at both ends. Up to three lines that were edited
+between two halves of one are flagged as "Changed on the way", if each half is a block by itself and
+no line was put in or taken out between them.
 
 ## The rules
 
+The proofs start from the parsed patch, end at the values that are handed to the views, and are
+about calls that don't panic.
+
 **Every comment cites the right file, side and line numbers.**
 - Proved: if a hunk's header is right about a file, each line's number leads to that line in it.
-- Proved: a hunk's lines are accepted only if each side has as many as its header says.
-- Proved: a citation's numbers take in every selected line and no other, and its path is the one
-  that the file has on that side.
-- Proved: the comments that are picked for the reply are just the open ones, and the lines that are
-  picked to quote are just the selected ones, in order and with their own numbers.
-- Only tested: reading paths, headers and lines from the pasted text, and wording the citations
-  and the reply.
+- Proved: a hunk is accepted only if each side has as many lines as were read from its header, and
+  it's numbered from the starts that were read there.
+- Proved: a citation's numbers take in every selected line and no other, it's on the sides given
+  below, and its path is the one that the file has on that side. Its text begins with the first
+  side's path, name and numbers.
+- Proved: the reply has one entry for each open comment, and the lines that are picked to quote are
+  just the selected ones, in order and with their own numbers.
+- Only tested: reading paths, headers and lines from the pasted text, telling a series' patches
+  apart, and the rest of an entry's wording. One test follows a reply's citations into whole files.
+- Tested, and checked at run time: that what the pointer or the keys select is in the patch.
 
 **A block counts as moved only when its text matches apart from indentation.**
 - Each block that the search proposes is checked, on every search. It's proved that a block passes
   only if it was removed at one end and added at the other, and each pair of lines differs in
   nothing but leading spaces and tabs.
-- Proved: a comment on moved lines is also pinned to their partners at the other end, unless its
-  own range already has them.
-- Only tested: that the search finds the blocks that are there, and puts no line in two.
+- Proved: no block is smaller than the size given below, or crosses from one patch to another, and
+  no line is in two. What counts as a letter is only tested.
+- Proved: a line is taken to have moved just when it's in one of those blocks.
+- Proved: a comment is pinned to its own lines, to the partner of each one that moved, and nowhere
+  else.
+- Only tested: that the search finds the blocks that are there, and that pasted line endings are
+  kept, so that a change in them isn't taken for a move.
 
 **Approval isn't offered while a changed line is unread or a blocking comment is open.**
 - Proved: a review can be approved exactly when every changed line is ticked and every blocking
   comment is resolved. Its verdict is never an approval otherwise, whatever is done afterward or
-  was saved before.
+  was saved before. The badge in the list of reviews goes by the number of ticks, and not by which
+  lines they're on.
+- Proved: ticking changes just the lines that it's given, and no comment. Those of a selection or a
+  file are just its changed lines. Opening a review, writing or deleting a comment and picking a
+  verdict change no tick, and only picking a verdict can give an approval.
+- Checked by the compiler: only the tick boxes and the commands for reading call for a tick, and
+  only the verdict's buttons for a verdict.
+- Proved: the reply's verdict is "Approved", and your name is signed if you gave one, just when you
+  chose to approve. It says that you've read every changed line only if each is ticked.
+- Only tested: the figures in "I've read 17 of 45", and that the page saves what these rules give.
 
 It's also proved that the page calls for a review to be deleted only after a yes in a dialog. No
 proof covers what's drawn, including that Approve is disabled. Page tests read that back, and try
@@ -55,12 +75,16 @@ reloads, two tabs, a phone's screen and patches of 20,000 lines.
 ## Where the brief was silent
 
 - A hunk that was wrapped or cut short is refused, with the line at fault, since its numbers would
-  be wrong. So are a merge's combined diff and an email's encoded source. A patch that lost whole
-  hunks from its end is taken for a shorter one.
+  be wrong. So are a merge's combined diff and an email's encoded source.
+- Damage that leaves a valid patch can't be seen. One that lost whole hunks from its end is taken
+  for a shorter one, and what's wrapped off a file's last line is taken for the mail's own text.
+  Empty lines after a hunk, or a plain diff's `---` and `+++`, can also hide a wrong count.
 - A selection stays within one hunk. It's cited on the sides that it changes, or on both if it
   changes neither. One from a single column of the split view is cited on that side.
 - In a series, a citation names its patch too, and no block moves from one patch to another.
-- A moved block has at least two lines that aren't blank, and twenty letters or digits.
+  Without mail headers, the next patch begins at the first file that's changed again.
+- A moved block has at least two lines that aren't blank, and twenty letters or digits. Any
+  character outside ASCII counts as a letter.
 - Nothing is read until you say so. Each end of a moved block has to be read, since code can mean
   something else in its new place.
 - A binary file, a bare rename or a change of mode has no lines, so it doesn't hold back approval.
@@ -74,7 +98,8 @@ reloads, two tabs, a phone's screen and patches of 20,000 lines.
 
 site/src/rules has the rules and their claims, with no vars or views. state has what the page
 remembers, and views what it draws. Notes are saved by the positions of their lines in the parsed
-patch, so a change to the parser has to keep those positions.
+patch, so a change to the parser has to keep those positions, and can't refuse a patch that's saved.
+state/notebook.tests opens a review from January 2027 to test that.
 
 It uses Stet's look, panes, tree_view, uploads, icons, dialog, toasts, tabs, tooltips and shortcuts,
 and the viewers' syntax colors. These were left:
