@@ -73,7 +73,9 @@ fn withdraw_if_undeserved(patch: Patch, edit notes: Notes) {
 // The list of reviews doesn't parse their patches, so it can only count the ticks.
 pub fn listed_choice(notes: Notes, changed_lines: Int) -> Verdict? {
   claim result is none or result == notes.choice
-  claim if result == Verdict.approve { notes.read_lines.size >= changed_lines and not has_objection(notes) }
+  claim if result == Verdict.approve {
+    notes.read_lines.size >= changed_lines and not has_objection(notes)
+  }
 
   is_held_back = notes.read_lines.size < changed_lines or notes.comments.any(blocks)
   if notes.choice == Verdict.approve and is_held_back { none } else { notes.choice }

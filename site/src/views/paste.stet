@@ -27,7 +27,9 @@ pub view PasteBox() {
   }
 
   fn begin(patch: Str) {
-    notebook.begin(patch) catch failure { (@refusal, @text) = (explain(failure, patch), FieldText(patch)) }
+    notebook.begin(patch) catch failure {
+      (@refusal, @text) = (explain(failure, patch), FieldText(patch))
+    }
   }
 
   // Several files are taken to be a series, which git numbers in their names.
