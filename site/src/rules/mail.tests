@@ -26,3 +26,51 @@ test "a log with short hashes has a patch for each commit" {
   expect part_names("c574791 One\n{diff_of("x")}890f8ac Two\n{diff_of("y")}")
     == ["patch 1", "patch 2"]
 }
+
+// Lines that people write in a commit's message.
+table Remark   | text: Str {
+  plain        | "It was bent."
+  blank        | ""
+  upstream     | "commit c5747912689b8307ca1a60d2e5e3f4f0141c6667 upstream."
+  quoted_log   | "commit c5747912689b8307ca1a60d2e5e3f4f0141c6667\nAuthor: Bo"
+  since        | "From c5747912689b8307ca1a60d2e5e3f4f0141c6667 on, it was bent."
+  short_hash   | "c574791 bent it."
+  other_author | "From: Bo <bo@example.org>"
+}
+
+test "a mailed patch goes by its own number, whatever is said around it" (
+  first: (List<Remark>, List<Remark>),
+  second: (List<Remark>, List<Remark>),
+  is_numbered: Bool,
+) {
+  var series = "", expected = List<Text>()
+  for index, (message, footer) in [first, second] {
+    tag = if is_numbered { "PATCH {index + 4}/9" } else { "PATCH" }
+    series.add(formatted(tag, message.map(line => line.text).join("\n"), "f{index}"))
+    for line in footer { series.add("{line.text}\n") }
+    expected.push(if is_numbered { "patch {index + 4}/9" } else { "patch {index + 1}" })
+  }
+
+  expect part_names(series) == expected
+}
+
+test "each commit of a log is one patch, however its hash is written" (
+  first: Set<u8>,
+  second: Set<u8>,
+  digits: u8,
+) {
+  short = hash[..7 + Int(digits) % 34]
+  heading = each(
+    "{short} Mend it\n",
+    "\ncommit {short}\nAuthor: Ada\n\n    Mend it\n\n",
+    "\ncommit {short} (tag: v2)\nAuthor: Ada\n\n    Mend it\n\n",
+  )
+  var log = "", expected = List<Text>()
+  for index, files in [first, second] {
+    log.add(heading + diff_of("only{index}"))
+    for file in files { log.add(diff_of("f{file}")) }
+    expected.grow_by(files.size + 1, "patch {index + 1}")
+  }
+
+  expect part_names(log) == expected
+}
