@@ -19,15 +19,45 @@ pub fn read_mail(above: [Text], below: [Text]) -> Mail {
   }
 }
 
-// This is how a commit begins in `git format-patch` and in `git log`.
-pub fn begins_commit(line: Str) -> Bool {
-  line.split_n(' ', 3) is ["From" | "commit", hash, ..]
-    and hash.size >= 40
-    and codec.from_hex(hash) is not none
+fn is_hash(word: Str) -> Bool {
+  word.size >= 7 and word.bytes.all(byte => byte is '0'..='9' | 'a'..='f')
 }
 
-pub fn is_header(line: Str) -> Bool {
-  begins_commit(line) or line.starts_with("From: ") or line.starts_with("Subject: ")
+// `git format-patch` always writes this date.
+fn begins_formatted(line: Str) -> Bool {
+  line.split_n(' ', 3) is ["From", hash, date] and is_hash(hash) and date.starts_with("Mon Sep 17 ")
+}
+
+// `git log` may put the names of branches after the hash.
+fn begins_logged(line: Str) -> Bool {
+  match line.split_n(' ', 3) {
+    ["commit", hash] => is_hash(hash)
+    ["commit", hash, names] => is_hash(hash) and names.starts_with("(") and not names.has('"')
+    else => false
+  }
+}
+
+fn is_header(line: Str) -> Bool {
+  begins_formatted(line)
+    or begins_logged(line)
+    or line.starts_with("From: ")
+    or line.starts_with("Subject: ")
+}
+
+// Whether a line below a diff begins the next mail or commit. `git log --oneline` has only a hash.
+pub fn begins_next(line: Str) -> Bool { is_header(line) or is_hash(line.cut(' ').0) }
+
+// Whether a line ends a mail or a commit that has had no diff, and only the text `above`. One whose
+// subject promises a diff may quote a log on the way there.
+pub fn ends_without_diff(above: [Text], line: Str) -> Bool {
+  begins_formatted(line) or (begins_logged(line) and not above.any(other => promises_diff(other)))
+}
+
+// A cover letter's number is 0.
+fn promises_diff(line: Str) -> Bool {
+  subject = line.strip_prefix("Subject: ") else return false
+  place = place_in(subject) else return true
+  place.cut('/').0.to_int() != 0
 }
 
 // The author's name without the address, unless there's only an address.

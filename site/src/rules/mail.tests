@@ -27,6 +27,11 @@ test "a log with short hashes has a patch for each commit" {
     == ["patch 1", "patch 2"]
 }
 
+test "a log below a cover letter isn't taken for part of it" {
+  commit = "commit {hash}\nAuthor: Ada\n\n{diff_of("x")}\n"
+  expect part_names("Subject: [PATCH 00/12] Cover\n\n{commit}{commit}") == ["patch 1", "patch 2"]
+}
+
 // Lines that people write in a commit's message.
 table Remark   | text: Str {
   plain        | "It was bent."

@@ -129,7 +129,13 @@ fn Reader.read_prose(edit self, line: Str) {
     fail Unreadable { problem: :encoded, at: @at }
   }
 
-  if mail.begins_commit(line) or (@mail_has_files() and mail.is_header(line)) { @finish_mail() }
+  is_over = if @mail_has_files() {
+    mail.begins_next(line)
+  } else {
+    mail.ends_without_diff(@above, line)
+  }
+
+  if is_over { @finish_mail() }
   if @mail_has_files() { @below.push(line) } else { @above.push(line) }
   if not @mail_has_files() and mail.start_of_another(@above) is some(start) {
     headers: List<Text> = copy @above[start..]

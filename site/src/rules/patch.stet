@@ -35,11 +35,14 @@ pub fn Patch.title(self) -> Text {
 
 // In a series, a path and a line number mean nothing without the patch that they belong to.
 pub fn Patch.part_name(self, file: Size) -> Text? {
-  (first, mail) = (@files[0].mail, @files[file].mail)
-  if first == @files[@files.size - 1].mail { return none }
-  if @mails[mail].place_in_series() is some(place) {
-    "patch {place}"
-  } else {
-    "patch {mail - first + 1}"
+  if @files[0].mail == @files[@files.size - 1].mail { return none }
+  if @mails[@files[file].mail].place_in_series() is some(place) { return "patch {place}" }
+
+  // A mail with no diff isn't a patch, so it isn't counted.
+  var number = 1
+  for index in 0..file {
+    if @files[index].mail != @files[index + 1].mail { number += 1 }
   }
+
+  "patch {number}"
 }
