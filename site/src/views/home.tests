@@ -54,3 +54,19 @@ test "a review is deleted only after a yes, and its address then says so" {
   tab.visit(address)
   expect tab.is_visible("That review isn't in this browser's notebook.")
 }
+
+test "a file that only the second dropped patch changes is listed under that one" {
+  tab = open_tab("/")
+  tab.add_file("1.diff", "text/plain", small_patch.bytes)
+  tab.add_file("2.diff", "text/plain", (small_patch.replace("x.c", "w.c") + small_patch).bytes)
+  tab.drop_files("Patch", ["1.diff", "2.diff"])
+  expect tab.texts(css("nav .name")) == ["patch 1", "x.c", "patch 2", "w.c", "x.c"]
+}
+
+test "the ninth dropped patch comes before the tenth" {
+  tab = open_tab("/")
+  tab.add_file("9.diff", "text/plain", small_patch.bytes)
+  tab.add_file("10.diff", "text/plain", small_patch.replace("-a\n+b", "-b\n+c").bytes)
+  tab.drop_files("Patch", ["9.diff", "10.diff"])
+  expect tab.texts(css(".line code")) == ["a", "b", "b", "c"]
+}
