@@ -70,3 +70,19 @@ test "the ninth dropped patch comes before the tenth" {
   tab.drop_files("Patch", ["9.diff", "10.diff"])
   expect tab.texts(css(".line code")) == ["a", "b", "b", "c"]
 }
+
+test "each dropped file is one patch, whatever it begins with" {
+  set_time_limit(120s)
+  openings = ["", "Description: Mend it\n\n", "Date: today\nSubject: Mend it\n\n"]
+  tab = open_tab("/")
+  for number, opening in [openings[each(0..3)], openings[each(0..3)]] {
+    tab.add_file(
+      "{number + 9}.diff",
+      "text/plain",
+      "{opening}{small_patch.replace("x.c", "f{number}")}".bytes,
+    )
+  }
+
+  tab.drop_files("Patch", ["10.diff", "9.diff"])
+  expect tab.texts(css("nav .name")) == ["patch 1", "f0", "patch 2", "f1"]
+}
