@@ -24,8 +24,22 @@ fn is_hash(word: Str) -> Bool {
 }
 
 // `git format-patch` always writes this date.
-fn begins_formatted(line: Str) -> Bool {
+pub fn begins_formatted(line: Str) -> Bool {
   line.split_n(' ', 3) is ["From", hash, date] and is_hash(hash) and date.starts_with("Mon Sep 17 ")
+}
+
+// Each of these is one patch. Plain diffs would run together, so they're parted as git would do it.
+pub fn join_series(patches: [Text]) -> Text {
+  var series = ""
+  for text in patches {
+    if not series.is_empty() and not begins_formatted(text.cut('\n').0) {
+      series.add("From {"0".repeat(40)} Mon Sep 17 00:00:00 2001\n")
+    }
+
+    series.add("{text.trim_suffix("\n")}\n")
+  }
+
+  series
 }
 
 // `git log` may put the names of branches after the hash.

@@ -32,6 +32,14 @@ test "a log below a cover letter isn't taken for part of it" {
   expect part_names("Subject: [PATCH 00/12] Cover\n\n{commit}{commit}") == ["patch 1", "patch 2"]
 }
 
+test "joining patches loses none of their words, and adds nothing to git's own" {
+  plain = "It was bent.\n\n{diff_of("x")}"
+  expect parse(join_series([plain, plain])).mails
+    == List.filled(2, Mail { message: "It was bent." })
+  mailed = formatted("PATCH", "", "x")
+  expect join_series([mailed, mailed]) == mailed + mailed
+}
+
 // Lines that people write in a commit's message.
 table Remark   | text: Str {
   plain        | "It was bent."

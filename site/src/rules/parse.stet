@@ -136,6 +136,9 @@ fn Reader.read_prose(edit self, line: Str) {
   }
 
   if is_over { @finish_mail() }
+
+  // This line only parts two mails, and what follows it needn't be headers.
+  if mail.begins_formatted(line) { return }
   if @mail_has_files() { @below.push(line) } else { @above.push(line) }
   if not @mail_has_files() and mail.start_of_another(@above) is some(start) {
     headers: List<Text> = copy @above[start..]

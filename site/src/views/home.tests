@@ -72,17 +72,19 @@ test "the ninth dropped patch comes before the tenth" {
 }
 
 test "each dropped file is one patch, whatever it begins with" {
-  set_time_limit(120s)
   openings = ["", "Description: Mend it\n\n", "Date: today\nSubject: Mend it\n\n"]
   tab = open_tab("/")
-  for number, opening in [openings[each(0..3)], openings[each(0..3)]] {
-    tab.add_file(
-      "{number + 9}.diff",
-      "text/plain",
-      "{opening}{small_patch.replace("x.c", "f{number}")}".bytes,
-    )
+  tab.resize(1280, 1600)
+  var names = List<Text>(), expected = List<Text>()
+
+  // Each opening follows each of the three once.
+  for index, opening in [0, 0, 1, 0, 2, 1, 1, 2, 2, 0] {
+    text = "{openings[opening]}{small_patch.replace("x.c", "f{index}")}"
+    tab.add_file("{index + 1}.diff", "text/plain", text.bytes)
+    names.push("{index + 1}.diff")
+    expected.extend(["patch {index + 1}", "f{index}"])
   }
 
-  tab.drop_files("Patch", ["10.diff", "9.diff"])
-  expect tab.texts(css("nav .name")) == ["patch 1", "f0", "patch 2", "f1"]
+  tab.drop_files("Patch", names.reversed())
+  expect tab.texts(css("nav .name")) == expected
 }

@@ -1,7 +1,9 @@
 // The box that a patch is pasted or dropped into.
 import icons { Icon }
 import uploads
+import extra/text_order
 import ../rules/field_text { FieldText }
+import ../rules/mail { join_series }
 import ../rules/parse_hunk { Unreadable }
 import ../sample
 import ../state/notebook
@@ -36,17 +38,17 @@ pub view PasteBox() {
   action open_files(files: List<File>) {
     skip if running
 
-    var series = ""
-    for file in files.sorted_by(file => Files.name(file)) {
+    var patches = List<Text>()
+    for file in files.sorted_by(file => text_order.sort_key(Files.name(file))) {
       contents = await Files.read_text(file) else {
         @refusal = Refusal { advice: "{Files.name(file)} couldn't be read as UTF-8 text." }
         return
       }
 
-      series.add("{contents.trim_suffix("\n")}\n")
+      patches.push(contents)
     }
 
-    begin(series)
+    begin(join_series(patches))
   }
 
   <uploads.DropZone class="paste" on.files={open_files(value)}>
