@@ -169,6 +169,16 @@ test "no line that's lost, repeated or wrapped in a hunk gets a wrong number acc
   expect tried == listing(sample.text).size
 }
 
+test "a hunk that lost a line isn't made up from the signature" {
+  text = "{markers}@@ -1,3 +1 @@\n-second\n third\n-- \n2.39.5\n"
+  expect parse(text) fails Unreadable { problem: :too_few_lines, at: 2 }
+}
+
+test "a hunk that lost a line isn't made up from the next file's names" {
+  text = "{markers}@@ -7,2 +7,2 @@\n-a\n+b\n--- a/y.c\n+++ b/y.c\n@@ -1 +1 @@\n-c\n+d\n"
+  expect parse(text) fails Unreadable { problem: :too_few_lines, at: 2 }
+}
+
 const small_diff = "diff --git a/x.c b/x.c\n{markers}@@ -1,2 +1,2 @@\n \n-a\n+b\n"
 
 fn mailed(subject: Str, body: Str) -> Text {
