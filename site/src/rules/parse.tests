@@ -179,6 +179,38 @@ test "a hunk that lost a line isn't made up from the next file's names" {
   expect parse(text) fails Unreadable { problem: :too_few_lines, at: 2 }
 }
 
+// What tools write directly below a hunk.
+const sequels = [
+  "",
+  "-- \n2.39.5\n",
+  "--\nAda\n",
+  "--- a/y.c\n+++ b/y.c\n{one_hunk}",
+  "--- y.orig\t2027-01-08 09:00:00\n+++ y\t2027-01-08 09:00:00\n@@ -900 +900 @@\n-a\n+b\n",
+  "diff --git a/y.c b/y.c\n--- a/y.c\n+++ b/y.c\n{one_hunk}",
+  "Index: y.c\n--- y.c\n+++ y.c\n{one_hunk}",
+  "Only in v2: y.c\n",
+  "Binary files v1/p and v2/p differ\n",
+  "c574791 Mend it\n",
+]
+
+test "whatever follows a hunk, it's read if it's whole and refused if it lost a line" (
+  above: List<Change>,
+  last: (Change, Awkward),
+  lost: u8,
+) {
+  lines = above.map(change => (change, Awkward.plain)) + [last]
+  (removed, added) =
+    (lines.count(line => line.0 == :removed), lines.count(line => line.0 == :added))
+  header = "{markers}@@ -7,{lines.size - added} +7,{lines.size - removed} @@\n"
+  whole = lines.map(((change, line)) => "{change.sign}{line.text}\n")
+  var short = copy whole
+  _ = short.remove(Int(lost) % short.size)
+  for sequel in sequels {
+    expect parse("{header}{whole.join("")}{sequel}").hunks[0].lines.size == lines.size
+    expect parse("{header}{short.join("")}{sequel}") fails _
+  }
+}
+
 const small_diff = "diff --git a/x.c b/x.c\n{markers}@@ -1,2 +1,2 @@\n \n-a\n+b\n"
 
 fn mailed(subject: Str, body: Str) -> Text {
