@@ -1,6 +1,6 @@
 // Reading a unified diff, as `git diff`, `git format-patch` or `diff -u` writes it.
 import ./mail
-import ./parse_hunk { Unreadable, has_markers, parse_hunk }
+import ./parse_hunk { Unreadable, has_markers, parse_hunk, took_from_below }
 import ./patch { Patch, PatchedFile }
 import ./paths
 
@@ -74,10 +74,16 @@ fn Reader.step(edit self, source: [Str]) {
 
 fn Reader.read_hunk(edit self, source: [Str]) {
   if @place != :hunks { fail Unreadable { problem: :no_file, at: @at } }
+  header_at = @at
   @patch.hunks.push(parse_hunk(source, edit @at, @patch.files.size - 1))
+  if @is_saved { return }
+
+  if took_from_below(source, header_at, @at) {
+    fail Unreadable { problem: :too_few_lines, at: header_at }
+  }
 
   // A hunk that gained a line has pushed its last one out, and that may be a blank one.
-  if not @is_saved and source.get(@at)?.trim_suffix("\r") == " " {
+  if source.get(@at)?.trim_suffix("\r") == " " {
     fail Unreadable { problem: :too_many_lines, at: @at }
   }
 }

@@ -172,6 +172,7 @@ test "no line that's lost, repeated or wrapped in a hunk gets a wrong number acc
 test "a hunk that lost a line isn't made up from the signature" {
   text = "{markers}@@ -1,3 +1 @@\n-second\n third\n-- \n2.39.5\n"
   expect parse(text) fails Unreadable { problem: :too_few_lines, at: 2 }
+  expect parse(text, is_saved: true).hunks[0].lines.size == 3
 }
 
 test "a hunk that lost a line isn't made up from the next file's names" {

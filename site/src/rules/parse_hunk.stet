@@ -1,6 +1,8 @@
 // Reading one hunk. It has to have just the lines that its header promises, since a line that was
 // lost or wrapped on the way would put every number after it out by one.
 import ./hunk { Hunk, Line, Side }
+import ./mail
+import ./paths
 
 pub table Problem | advice: Str {
   no_changes      | "There's no patch here. Look for lines that begin with “diff”, “---” and “@@”, as git diff writes them."
@@ -120,4 +122,30 @@ fn overruns(source: [Str], end: Size) -> Size? {
   }
 
   none
+}
+
+// Whether a hunk that was read up to `end` only met its count by taking lines from what follows it.
+// A signature's dashes look like a removed line, and a file's two names like an edited one.
+pub fn took_from_below(source: [Str], header_at: Size, end: Size) -> Bool {
+  next = source.get(end) else return false
+  if source[end - 1].trim_end() == "--" { return not can_follow_hunk(next.trim_end()) }
+  if not has_markers(source, end - 2) { return false }
+  following = parse_header(next) else return false
+  header = parse_header(source[header_at]) else panic("the hunk has been read")
+  paths.has_timestamp(source[end - 1]) or not following.follows(header)
+}
+
+const sequels: List<Text> = ["@@", "--", "diff ", "Index: ", "Only in ", "Binary files "]
+
+fn can_follow_hunk(line: Str) -> Bool {
+  line.is_empty() or mail.begins_next(line) or sequels.any(start => line.starts_with(start))
+}
+
+// Two hunks of one file have as many lines between them on the old side as on the new. Tools differ
+// by one on where an empty side starts.
+fn Header.follows(self, above: Header) -> Bool {
+  old_gap = Int(@before.start) - above.before.start - above.before.count
+  new_gap = Int(@after.start) - above.after.start - above.after.count
+  slack = [@before, @after, above.before, above.after].count(extent => extent.count == 0)
+  old_gap >= -slack and (old_gap - new_gap).abs() <= slack
 }

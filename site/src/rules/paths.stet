@@ -1,4 +1,5 @@
 // Reading the names of files from a patch's headers.
+import time
 import ./patch { PatchedFile }
 
 const nowhere = "/dev/null"
@@ -19,6 +20,10 @@ pub fn from_markers(old_marker: Str, new_marker: Str) -> PatchedFile {
 
 // A timestamp may follow the name, after a tab.
 fn name_in(marker: Str) -> Str { marker.cut('\t').0.trim_end() }
+
+pub fn has_timestamp(marker: Str) -> Bool {
+  marker.cut('\t').1 is some(after) and time.Date.parse(after.first_bytes(10)) is not none
+}
 
 // Whether the markers repeat the names that followed "diff --git ".
 pub fn name_same_file(names: Str, old_marker: Str, new_marker: Str) -> Bool {
