@@ -16,3 +16,25 @@ test "a binary file from git diff --no-index has one path on each side" {
   expect both_paths("diff --git a/p.png b/q.png\nBinary files a/p.png and b/q.png differ\n")
     == ("p.png", "q.png")
 }
+
+const names: List<Text> = [
+  "x.c", "src/a/x.c", "my  notes", "é", "log 2027-01-08", "this and that", "x ",
+]
+
+test "a path is read back from every kind of header" {
+  (before, after) = (names[each(0..names.size)], names[each(0..names.size)])
+  git_line = "diff --git a/{before} b/{after}\n"
+  expect both_paths("{git_line}--- a/{before}\t\n+++ b/{after}\t\n{one_hunk}") == (before, after)
+  expect both_paths("{git_line}Binary files a/{before} and b/{after} differ\n") == (before, after)
+  expect both_paths("{git_line}GIT binary patch\nliteral 2\n") == (before, after)
+}
+
+test "a path is read back from before any timestamp" {
+  path = names[each(0..names.size)].trim_end()
+  gap = each("\t", " ", "      ")
+  stamp =
+    each("2027-01-08 09:07:53.405662127 +0000", "1969-12-31 19:00:00 -0500", "2027-01-08 09:07:53")
+  expect both_paths("--- {path}{gap}{stamp}\n+++ {path}{gap}{stamp}\r\n{one_hunk}") == (path, path)
+  expect both_paths("--- /dev/null{gap}{stamp}\n+++ {path}{gap}{stamp}\n@@ -0,0 +1 @@\n+a")
+    == (path, path)
+}
