@@ -113,8 +113,12 @@ fn Reader.read_line(edit self, line: Str) {
     return
   }
 
-  if @place is :git_header(_) and edit @patch.files.last() is some(file) {
+  if @place is :git_header(names) and edit @patch.files.last() is some(file) {
     if read_git_header(edit file, line) {
+      if file.is_binary and file.new_path == names and paths.from_unlike_names(names) is some(named) {
+        (file.old_path, file.new_path) = (named.old_path, named.new_path)
+      }
+
       // Only now is it known which file this is, and so which patch it belongs to.
       if line.starts_with("rename to ") and @patch.files.pop() is some(renamed) {
         @add_file(renamed)

@@ -1,5 +1,4 @@
 // Reading the names of files from a patch's headers.
-import time
 import ./patch { PatchedFile }
 
 const nowhere = "/dev/null"
@@ -18,18 +17,27 @@ pub fn from_markers(old_marker: Str, new_marker: Str) -> PatchedFile {
   }
 }
 
-// A timestamp may follow the name, after a tab.
-fn name_in(marker: Str) -> Str { marker.cut('\t').0.trim_end() }
+// A tab ends the name, but a terminal makes the one before a timestamp into spaces.
+fn name_in(marker: Str) -> Str {
+  if marker.cut('\t') is (name, some(_)) { return name }
+  marker[..(find_timestamp(marker) else marker.size)].trim_end()
+}
 
-pub fn has_timestamp(marker: Str) -> Bool {
-  marker.cut('\t').1 is some(after) and time.Date.parse(after.first_bytes(10)) is not none
+pub fn has_timestamp(marker: Str) -> Bool { find_timestamp(marker) is not none }
+
+// Only a fraction of a second and a zone can come after the time.
+fn find_timestamp(marker: Str) -> Size? {
+  shape =
+    marker.replace("\t", " ").trim_end().bytes.map(byte => if byte.is_digit() { '0' } else { byte })
+  (before, some(after)) = shape.cut_bytes(" 0000-00-00 00:00:00") else return none
+  if after.all(byte => byte is '0' | '.' | ' ' | '+' | '-') { before.size } else { none }
 }
 
 // Whether the markers repeat the names that followed "diff --git ".
 pub fn name_same_file(names: Str, old_marker: Str, new_marker: Str) -> Bool {
   (old_name, new_name) = (name_in(old_marker), name_in(new_marker))
   (old_name == nowhere or names.starts_with("{old_name} "))
-    and (new_name == nowhere or names.trim_end().ends_with(" {new_name}"))
+    and (new_name == nowhere or names.trim_end().ends_with(" {new_name.trim_end()}"))
 }
 
 // Reads what follows "diff --git ". Names may have spaces, so the line is cut in the middle. That
@@ -39,6 +47,12 @@ pub fn from_git_line(names: Str) -> PatchedFile? {
   if names.get(middle) != ' ' { return none }
   file = without_prefixes(unquote(names[..middle]), unquote(names[middle + 1..]))
   if file.old_path == file.new_path { file } else { none }
+}
+
+// Reads two different names after "diff --git ", for a file that nothing else is going to name.
+pub fn from_unlike_names(names: Str) -> PatchedFile? {
+  gap = names.find_bytes(" b/") else names.find_bytes(` "b/`) else try names.find(' ')
+  without_prefixes(unquote(names[..gap]), unquote(names[gap + 1..]))
 }
 
 // Git's prefixes are usually "a/" and "b/", but it can be set to use other letters, or none.
