@@ -115,7 +115,9 @@ fn Reader.read_line(edit self, line: Str) {
 
   if @place is :git_header(names) and edit @patch.files.last() is some(file) {
     if read_git_header(edit file, line) {
-      if file.is_binary and file.new_path == names and paths.from_unlike_names(names) is some(named) {
+      if file.is_binary
+          and file.new_path == names
+          and paths.from_unlike_names(names) is some(named) {
         (file.old_path, file.new_path) = (named.old_path, named.new_path)
       }
 

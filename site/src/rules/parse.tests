@@ -282,6 +282,12 @@ test "a forwarded patch is read through its quotation marks, unless there's one 
   expect listing(quoted + small_diff.replace("+b", "+c")) == ["1 1 ", "2 . a", ". 2 c"]
 }
 
+test "a patch that's quoted with no space after the mark keeps its unchanged lines" {
+  expect listing(">--- a/x\n>+++ b/x\n>@@ -1,2 +1 @@\n>     a\n>-    b\n")
+    == ["1 1     a", "2 .     b"]
+  expect listing(">--- a/x\n>+++ b/x\n>@@ -1,2 +1 @@\n> a\n>-b\n") == ["1 1 a", "2 . b"]
+}
+
 expect parse("Content-Transfer-Encoding: quoted-printable\n\n{small_diff}") fails Unreadable {
   problem: :encoded,
   at: 0,
