@@ -288,6 +288,16 @@ test "a patch that's quoted with no space after the mark keeps its unchanged lin
   expect listing(">--- a/x\n>+++ b/x\n>@@ -1,2 +1 @@\n> a\n>-b\n") == ["1 1 a", "2 . b"]
 }
 
+test "quoting a patch changes nothing in it, however often and with whichever marks" {
+  var lines = sample.text.lines().map(line => Text(line))
+  for _ in 0..each(1..=3) {
+    mark = each("> ", ">")
+    lines = lines.map(line => "{mark}{line}")
+  }
+
+  expect parse(lines.join("\n")) == parse(sample.text)
+}
+
 expect parse("Content-Transfer-Encoding: quoted-printable\n\n{small_diff}") fails Unreadable {
   problem: :encoded,
   at: 0,
