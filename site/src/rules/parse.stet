@@ -25,9 +25,22 @@ pub fn parse(text: Str, is_saved: Bool = false) -> Patch fails Unreadable {
   if text.ends_with("\n") { _ = source.pop() }
 
   while is_quoted(source) {
-    source = source.map(line => line.trim_prefix(">").trim_prefix(" "))
+    // If the marks have no space of their own, a space after one begins an unchanged line.
+    is_bare = source.any(line => line.starts_with(">@@ -"))
+    bare = source.map(line => line.trim_prefix(">"))
+    source = bare.map(line => line.trim_prefix(" "))
+    if is_bare {
+      return read_source(bare, is_saved) catch failure {
+        if not is_saved { fail failure }
+        read_source(source, is_saved)
+      }
+    }
   }
 
+  read_source(source, is_saved)
+}
+
+fn read_source(source: [Str], is_saved: Bool) -> Patch fails Unreadable {
   var reader = Reader { is_saved }
   while reader.at < source.size { reader.step(source) }
   reader.finish_mail()

@@ -298,6 +298,12 @@ test "quoting a patch changes nothing in it, however often and with whichever ma
   expect parse(lines.join("\n")) == parse(sample.text)
 }
 
+test "a saved patch that mixes the two marks still opens" {
+  text = ">--- a/x\n>+++ b/x\n>@@ -1 +1 @@\n> -a\n> +b\n"
+  expect parse(text) fails _
+  expect parse(text, is_saved: true).hunks[0].lines.map(line => line.change) == [:removed, :added]
+}
+
 expect parse("Content-Transfer-Encoding: quoted-printable\n\n{small_diff}") fails Unreadable {
   problem: :encoded,
   at: 0,
