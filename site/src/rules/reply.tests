@@ -83,6 +83,13 @@ test "a patch with no lines can be approved, and the reply doesn't say that any 
   expect written(review, Options {}) == "Approved.\nThere were no changed lines to read.\n"
 }
 
+test "an approval owns up to a new file whose lines were cut off" {
+  var review = reviewed("diff --git a/x b/x\nnew file mode 100644\nindex 0000000..49cdd0d\n", [])
+  review.choose(:approve)
+  expect written(review, Options {})
+    .ends_with("This review doesn't cover x, whose changed lines aren't in the patch.\n")
+}
+
 test "an email keeps the old and new numbers in their own columns, however wide they get" {
   patch = "--- a/x\n+++ b/x\n@@ -9,2 +99,2 @@\n a\n-b\n\\ No newline at end of file\n+b\n"
   expect written(reviewed(patch, [on(0, 0, 2, :nitpick, "Hm.")]), Options {}).cut_text("\n\n").1
