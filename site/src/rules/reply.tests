@@ -90,6 +90,25 @@ test "an approval owns up to a new file whose lines were cut off" {
     .ends_with("This review doesn't cover x, whose changed lines aren't in the patch.\n")
 }
 
+test "a reply owns up to a file just when its contents changed and its lines aren't there" {
+  (header, has_changed) = each(
+    ("new file mode 100644\nindex 0000000..49cdd0d", true),
+    ("new file mode 100644\nindex 0000000..e69de29", false),
+    ("new file mode 100644\nindex 000000000000..473a0f4c3be8", false),
+    ("deleted file mode 100644\nindex 7cde822..0000000", true),
+    ("deleted file mode 100644\nindex e69de29bb2d1..000000000000", false),
+    ("old mode 100644\nnew mode 100755\nindex 7cde822..e69de29", true),
+    ("old mode 100644\nnew mode 100755", false),
+    ("rename from w\nrename to x\nindex 7cde822..49cdd0d 100644", true),
+    ("similarity index 67%\ncopy from w\ncopy to x", true),
+    ("similarity index 100%\nrename from w\nrename to x", false),
+  )
+  cut = "diff --git a/x b/x\n{header}\n"
+  expect written(reviewed(cut, []), Options {}).contains("doesn't cover x") == has_changed
+  whole = "{cut}--- a/x\n+++ b/x\n@@ -1 +1 @@\n-a\n+b\n"
+  expect not written(reviewed(whole, []), Options {}).contains("doesn't cover")
+}
+
 test "an email keeps the old and new numbers in their own columns, however wide they get" {
   patch = "--- a/x\n+++ b/x\n@@ -9,2 +99,2 @@\n a\n-b\n\\ No newline at end of file\n+b\n"
   expect written(reviewed(patch, [on(0, 0, 2, :nitpick, "Hm.")]), Options {}).cut_text("\n\n").1
