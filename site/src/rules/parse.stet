@@ -108,6 +108,8 @@ fn Reader.read_markers(edit self, old_marker: Str, new_marker: Str) {
   if @place is :git_header(names)
       and edit @patch.files.last() is some(last)
       and (needs_hunks(last) or paths.name_same_file(names, old_marker, new_marker)) {
+    last.lacks_hunks = false
+
     // A rename or a copy has already given its names, and without any prefix to guess at.
     if last.fate == :edited or last.new_path == names {
       (last.old_path, last.new_path, last.fate) = (file.old_path, file.new_path, file.fate)
@@ -213,12 +215,17 @@ fn read_git_header(edit file: PatchedFile, line: Str) -> Bool {
     ["copy", "from", name] => (file.old_path, file.fate) = (paths.unquote(name), :copied)
     ["rename" | "copy", "to", name] => file.new_path = paths.unquote(name)
     ["Binary", "files", _] | ["GIT", "binary", _] => file.is_binary = true
+    ["index", hashes, ..] => file.lacks_hunks = not hashes.split_text("..").all(hash => is_hash_of_nothing(hash))
+    ["similarity", "index", share] => file.lacks_hunks = share != "100%"
     ["index" | "similarity" | "dissimilarity", ..] | ["old", "mode", _] => {}
     else => return false
   }
 
   true
 }
+
+// What git writes for no file, and for an empty one under SHA-1 or SHA-256.
+fn is_hash_of_nothing(hash: Str) -> Bool { hash.first_bytes(7) is "0000000" | "e69de29" | "473a0f4" }
 
 // This one line is all that `diff -r` says about a binary file.
 fn binary_file(line: Str) -> PatchedFile? {

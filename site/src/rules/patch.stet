@@ -5,13 +5,15 @@ import ./mail { Mail }
 pub type Fate = edited | created | deleted | renamed | copied
 
 // A file that's created or deleted has the same path on both sides. `mail` is the position of
-// the mail that it came in.
+// the mail that it came in. It `lacks_hunks` if git's header says that its contents changed, and
+// none follow.
 pub data PatchedFile {
   old_path: Text,
   new_path: Text,
   mail: Size = 0,
   fate: Fate = :edited,
   is_binary: Bool = false,
+  lacks_hunks: Bool = false,
   new_mode: Text? = none,
 }
 

@@ -78,6 +78,10 @@ fn coverage_line(review: Review) -> Text {
   for file in review.patch.files {
     if file.is_binary {
       text.add("\nThis review doesn't cover {file.new_path}, which is binary.")
+    } else if file.lacks_hunks {
+      text.add(
+        "\nThis review doesn't cover {file.new_path}, whose changed lines aren't in the patch."
+      )
     }
   }
 

@@ -41,6 +41,8 @@ view FileSheet(index: Size, file: PatchedFile) {
       <p class="no-lines muted">
         if file.is_binary {
           "This file is binary, so it can't be read here."
+        } else if file.lacks_hunks {
+          "This file's changed lines aren't in the patch, which may have been cut short."
         } else {
           "None of this file's lines have changed."
         }

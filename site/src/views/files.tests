@@ -40,3 +40,9 @@ test "a file with no lines says why" {
     == ["This file is binary, so it can't be read here.", "None of this file's lines have changed."]
   expect tab.is_visible("mode 100755")
 }
+
+test "a file whose lines were cut off isn't called unchanged" {
+  tab = open_patch("diff --git a/x b/x\nnew file mode 100644\nindex 0000000..49cdd0d\n")
+  expect tab.texts(css(".no-lines"))
+    == ["This file's changed lines aren't in the patch, which may have been cut short."]
+}
