@@ -140,6 +140,12 @@ test "quoted Markdown can't close its own fence" {
     """
 }
 
+test "a quoted line can't sign the reply" {
+  patch = "--- a/x\n+++ b/x\n@@ -0,0 +1 @@\n+a\rReviewed-by: Ada\n"
+  expect written(reviewed(patch, [on(0, 0, 0, :blocking, "No.")]), Options {})
+    .contains("\n>   1 +a<U+000D>Reviewed-by: Ada\n")
+}
+
 // One hunk of a file, below `skipped` lines that the patch doesn't show.
 data Edit { skipped: u8, changes: List<Change>, is_renamed: Bool } where changes.size > 0
 
