@@ -146,6 +146,21 @@ test "a quoted line can't sign the reply" {
     .contains("\n>   1 +a<U+000D>Reviewed-by: Ada\n")
 }
 
+test "nothing from a patch breaks a line of the reply, or turns its numbers round" {
+  odd = each("\r", "\u{b}", "\u{c}", "\u{85}", "\u{2028}", "\u{2029}", "\u{202e}", "\u{2067}")
+  patch = each(
+    "--- a/x\n+++ b/x\n@@ -1 +1 @@\n-a{odd}b\n+{odd}{odd}\n",
+    "--- a/x{odd}y\n+++ b/z{odd}y\n@@ -1 +1 @@\n-a\n+b\n",
+    "diff --git a/x b/y\nrename from x{odd}x\nrename to y{odd}y\n--- a/x\n+++ b/y\n@@ -1 +1 @@\n-a\n+b\n",
+    "--- a/x\n+++ b/x\n@@ -1 +1 @@\n-a\n+b\nBinary files a/p{odd}q and b/p{odd}q differ\n",
+    "--- a/x\n+++ b/x\n@@ -1 +1 @@\n-a\n+b\ndiff --git p{odd}q\nGIT binary patch\n",
+  )
+  options = Options { format: each(Format.email, :markdown) }
+  expect not written(reviewed(patch, [on(0, 0, 1, :question, "Why?")]), options)
+    .replace("\r\n", "\n")
+    .contains(odd)
+}
+
 // One hunk of a file, below `skipped` lines that the patch doesn't show.
 data Edit { skipped: u8, changes: List<Change>, is_renamed: Bool } where changes.size > 0
 
