@@ -1,4 +1,5 @@
 // Reading a unified diff, as `git diff`, `git format-patch` or `diff -u` writes it.
+import extra/viewers { escape_invisible }
 import ./mail
 import ./parse_hunk { Unreadable, has_markers, parse_hunk, took_from_below }
 import ./patch { Patch, PatchedFile }
@@ -46,6 +47,12 @@ fn read_source(source: [Str], is_saved: Bool) -> Patch fails Unreadable {
   reader.finish_mail()
   if reader.patch.files.is_empty() { fail Unreadable { problem: :no_changes, at: none } }
   if has_unexplained_file(reader.patch) { fail Unreadable { problem: :no_hunk, at: none } }
+
+  // A direction mark in a path would turn round the numbers that are cited after it.
+  for edit file in reader.patch.files {
+    (file.old_path, file.new_path) = (escape_invisible(file.old_path), escape_invisible(file.new_path))
+  }
+
   take reader.patch
 }
 

@@ -1,6 +1,8 @@
 // Writing a review out, to send to the patch's author.
 import json { Json }
+import extra/viewers { escape_invisible }
 import ./citation { describe }
+import ./hunk { Line }
 import ./margins { other_ends }
 import ./moves { Move }
 import ./notes { Comment, Kind, Verdict }
@@ -121,6 +123,13 @@ fn write_comment(patch: Patch, moves: [Move], comment: Comment, format: Format) 
 
 const no_newline = `\ No newline at end of file`
 
+// A break inside a line would let the rest of it pass for the reviewer's words. A CR at its end is
+// only the file's line ending.
+fn write_line(line: Line) -> Text {
+  words = line.text.trim_suffix("\r")
+  "{line.change.sign}{escape_invisible(words)}{line.text[words.size..]}"
+}
+
 // The old numbers are in one column and the new in the next, as they are on the page.
 fn email_quote(lines: [Quoted]) -> Text {
   width = lines
@@ -130,7 +139,7 @@ fn email_quote(lines: [Quoted]) -> Text {
   var text = ""
   for quoted in lines {
     numbers = "{column(quoted.old_number, width)} {column(quoted.new_number, width)}"
-    text.add("> {numbers} {quoted.line.change.sign}{quoted.line.text}\n")
+    text.add("> {numbers} {write_line(quoted.line)}\n")
     if quoted.line.lacks_newline { text.add("> {no_newline}\n") }
   }
 
@@ -142,7 +151,7 @@ fn column(number: Int?, width: Int) -> Text { (number.map(n => "{n}") else "").p
 fn markdown_quote(lines: [Quoted]) -> Text {
   var code = ""
   for quoted in lines {
-    code.add("{quoted.line.change.sign}{quoted.line.text}\n")
+    code.add("{write_line(quoted.line)}\n")
     if quoted.line.lacks_newline { code.add("{no_newline}\n") }
   }
 

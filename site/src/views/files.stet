@@ -1,6 +1,5 @@
 // The patch itself: each mail, and the files that came in it.
 import avatar { Avatar }
-import extra/viewers { escape_invisible }
 import ../rules/mail { Mail }
 import ../rules/patch { PatchedFile }
 import ../rules/progress { changed_lines_of_file }
@@ -60,9 +59,9 @@ pub view FileHeader(index: Size, file: PatchedFile) {
   <header>
     <h3>
       if file.old_path != file.new_path {
-        <span class="muted">"{escape_invisible(file.old_path)} → "</span>
+        <span class="muted">"{file.old_path} → "</span>
       }
-      {escape_invisible(file.new_path)}
+      {file.new_path}
     </h3>
     if file.fate != :edited { <span class="badge">{file.fate.name}</span> }
     if file.new_mode is some(mode) { <span class="badge warning">"mode {mode}"</span> }
