@@ -109,3 +109,13 @@ test "an unsaved comment is pointed out" {
   tab.click("Finish it")
   expect tab.is_focused("Comment")
 }
+
+test "a nitpick that's being made into an objection is pointed out" {
+  tab = open_sample()
+  tab.click(changed_rule)
+  write(tab, "Nitpick", "This was >=.")
+  tab.click("Edit")
+  tab.click("Blocking")
+  tab.click("Finish review")
+  expect checklist(tab).last() == "An unsaved comment isn't in the reply"
+}
