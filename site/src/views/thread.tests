@@ -101,3 +101,21 @@ test "Undo brings a deleted comment back to its own review" {
   tab.click(sample_title)
   expect notes_in(tab, 1) == ["Nitpick", "new line 7", "Weather."]
 }
+
+test "an edit is kept from being lost just when it has changed something" {
+  set_time_limit(120s)
+  tab = open_sample()
+  tab.click(typo)
+  write(tab, "Nitpick", "Weather.")
+  for kind in ["Question", "Nitpick", "Blocking"] {
+    for text in ["Weather.", "Why?"] {
+      tab.click("Edit")
+      tab.click(kind)
+      tab.type("Comment", text)
+      tab.press("escape")
+      is_changed = kind != "Nitpick" or text != "Weather."
+      expect tab.is_visible("Discard it") == is_changed
+      if is_changed { tab.click("Discard it") }
+    }
+  }
+}
