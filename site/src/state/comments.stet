@@ -18,11 +18,11 @@ pub live draft: Comment? = match notebook.writing.draft {
 
 pub live can_save = @draft is some(comment) and not unicode.trim(comment.text).is_empty()
 
-// Whether any words would be lost with the draft.
-pub live has_unsaved_words = @can_save
+// Whether any words, or a change of kind, would be lost with the draft.
+pub live has_unsaved_work = @can_save
   and @draft is some(comment)
   and not notebook.review.notes.comments.any(
-    saved => saved.id == comment.id and saved.text == comment.text
+    saved => saved.id == comment.id and saved.kind == comment.kind and saved.text == comment.text
   )
 
 pub fn set_draft(comment: Comment?) { notebook.change_writing(it => it.draft = comment) }
@@ -33,7 +33,7 @@ pub fn begin(kind: Kind) {
 }
 
 pub fn open(comment: Comment) {
-  if @has_unsaved_words {
+  if @has_unsaved_work {
     toasts.show("Save or discard this comment first.")
   } else {
     set_draft(comment)
@@ -58,7 +58,7 @@ pub fn save() {
 pub action discard() {
   skip if running
 
-  if @has_unsaved_words {
+  if @has_unsaved_work {
     is_sure = await dialog.confirm(
       "Discard what you've written?",
       accept: "Discard it",

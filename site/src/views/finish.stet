@@ -58,7 +58,7 @@ view Checklist(on.leave) {
     } else {
       <Settled>"No blocking comment is open"</Settled>
     }
-    if comments.has_unsaved_words {
+    if comments.has_unsaved_work {
       <Outstanding
         label="Finish it"
         on.show={
