@@ -102,3 +102,9 @@ test "deleting a review removes all that was saved of it, and nothing of another
   expect tab.texts(css(".standing")) == ["1 of 45 read · 0 comments"]
   for name in ["patches", "notes", "writing"] { expect tab.stored_file("{name}/kept") is none }
 }
+
+test "a review isn't opened without its objection because its notes can't be read" with test_tabs {
+  tab = open_saved(its_notes.replace("question", "praise"))
+  expect tab.count(css(".total")) == 0
+  expect tab.has_text(css(".alert"), "can't be read")
+}
