@@ -108,3 +108,20 @@ test "a review isn't opened without its objection because its notes can't be rea
   expect tab.count(css(".total")) == 0
   expect tab.has_text(css(".alert"), "can't be read")
 }
+
+test "nothing that can't be read is ever written over" with test_tabs {
+  (name, damaged) = each(
+    ("notes/kept", its_notes.replace("question", "praise")),
+    ("notes/kept", Text(its_notes[..300])),
+    ("writing/kept", its_writing.replace("question", "praise")),
+  )
+  tab = open_saved(its_notes)
+  tab.click(css("[data-tone=blocking] button", text: "Delete"))
+  wait(1s)
+  tab.store_file(name, damaged.bytes)
+  wait(1s)
+  tab.click("Undo")
+  for key in ["u", "r", "q", "a"] { tab.press(key) }
+  wait(1s)
+  expect tab.stored_file(name)?.text() == damaged
+}
