@@ -36,11 +36,18 @@ pub live entries =
   @saved_entries.all.map((id, entry) => (id, entry)).sorted_by(((_, entry)) => -entry.added.ms())
 
 pub live open_id = router.query("review") else ""
-live source = @saved_entries.all.get(@open_id)?.source else ""
+live source = source_of(@open_id) else ""
+
+// A review whose notes can't be read stays shut, or the next save would write over them.
+fn source_of(id: Str) -> Text? {
+  if @saved_notes.unreadable.has(id) or @saved_writing.unreadable.has(id) { return none }
+  @saved_entries.all.get(id)?.source
+}
 
 // The patch is empty while no review is open.
 pub live patch = Frozen.of(parse(@source, is_saved: true) catch _ { Patch {} })
 pub live is_open = not @patch.files.is_empty()
+pub live is_unreadable = @saved_entries.all.has(@open_id) and not @is_open
 pub live moves = find_moves(@patch.value)
 pub live origins = trace_origins(@patch.value, @moves)
 pub live review = Review(@patch, notes_on(@open_id))
@@ -94,9 +101,8 @@ pub fn remove(comment_id: Str) { change(it => it.remove(comment_id)) }
 
 // Undo may be pressed after the comment's review has been closed.
 pub fn put_back(id: Str, comment: Comment) {
-  entry = @saved_entries.all.get(id) else return
-  var its_review =
-    Review(Frozen.of(parse(entry.source, is_saved: true) catch _ { return }), notes_on(id))
+  text = source_of(id) else return
+  var its_review = Review(Frozen.of(parse(text, is_saved: true) catch _ { return }), notes_on(id))
   its_review.put(comment)
   @saved_notes.set(id, its_review.notes)
 }

@@ -17,7 +17,12 @@ pub view Home() {
         "It never leaves this browser."
       </p>
     </header>
-    if not notebook.open_id.is_empty() {
+    if notebook.is_unreadable {
+      <p class="alert warning">
+        "What was saved of that review can't be read, so it's been left as it is. "
+        "To start afresh, delete it and paste the patch again."
+      </p>
+    } else if not notebook.open_id.is_empty() {
       <p class="alert warning">"That review isn't in this browser's notebook."</p>
     }
     <PasteBox/>
