@@ -40,6 +40,30 @@ test "keys do no harm with nothing selected, or in the list of files" {
   expect tab.texts(css(".total")) == ["0 of 45 read"]
 }
 
+test "J doesn't skip added lines after leaving the split view" {
+  tab = open_sample()
+  tab.click("Split")
+  tab.click("Select ferry/bookings.py, old line 5")
+  tab.click("Unified")
+  tab.press("j")
+  expect selection(tab) == "ferry/bookings.py, new line 4"
+}
+
+test "J starts in the file that was picked from the list" {
+  tab = open_sample()
+  tab.press("j")
+  tab.press_in(css("[role=tree]"), "end")
+  press_all(tab, "enter j")
+  expect selection(tab) == "docs/fares.md, old line 6, new line 6"
+}
+
+test "the keys can select in one column" {
+  tab = open_sample()
+  tab.click("Split")
+  press_all(tab, "j l shift+j")
+  expect selection(tab) == "ferry/bookings.py, new lines 1-2"
+}
+
 test "the palette runs a command, and a dialog doesn't outlast its review" {
   tab = open_sample()
   press_all(tab, "ctrl+k v e r d enter")
