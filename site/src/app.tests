@@ -1,5 +1,5 @@
 import test_tabs { BrowserTab, css, open_tab }
-import ./helpers { open_sample }
+import ./helpers { open_patch, open_sample }
 
 with test_tabs
 
@@ -62,6 +62,26 @@ test "the keys can select in one column" {
   tab.click("Split")
   press_all(tab, "j l shift+j")
   expect selection(tab) == "ferry/bookings.py, new lines 1-2"
+}
+
+test "the keys reach every range of each column, and get back to both" {
+  set_time_limit(120s)
+  tab = open_patch("--- a/x\n+++ b/x\n@@ -1,3 +1,3 @@\n a\n-b\n+c\n d\n")
+  tab.click("Split")
+  for (key, side) in [("h", "old"), ("l", "new")] {
+    for first in 1..=3 {
+      for last in first..=3 {
+        press_all(tab, "escape j {key} {"j ".repeat(first - 1)} {"shift+j ".repeat(last - first)}")
+        lines = if first == last { "line {first}" } else { "lines {first}-{last}" }
+        expect selection(tab) == "x, {side} {lines}"
+      }
+    }
+
+    tab.press(key)
+    expect selection(tab) == "x, old line 3, new line 3"
+    press_all(tab, "k shift+k {key}")
+    expect selection(tab) == "x, {side} line 2"
+  }
 }
 
 test "the palette runs a command, and a dialog doesn't outlast its review" {
