@@ -50,7 +50,8 @@ fn read_source(source: [Str], is_saved: Bool) -> Patch fails Unreadable {
 
   // A direction mark in a path would turn round the numbers that are cited after it.
   for edit file in reader.patch.files {
-    (file.old_path, file.new_path) = (escape_invisible(file.old_path), escape_invisible(file.new_path))
+    (file.old_path, file.new_path) =
+      (escape_invisible(file.old_path), escape_invisible(file.new_path))
   }
 
   take reader.patch
@@ -222,7 +223,8 @@ fn read_git_header(edit file: PatchedFile, line: Str) -> Bool {
     ["copy", "from", name] => (file.old_path, file.fate) = (paths.unquote(name), :copied)
     ["rename" | "copy", "to", name] => file.new_path = paths.unquote(name)
     ["Binary", "files", _] | ["GIT", "binary", _] => file.is_binary = true
-    ["index", hashes, ..] => file.lacks_hunks = not hashes.split_text("..").all(hash => is_hash_of_nothing(hash))
+    ["index", hashes, ..] =>
+      file.lacks_hunks = not hashes.split_text("..").all(hash => is_hash_of_nothing(hash))
     ["similarity", "index", share] => file.lacks_hunks = share != "100%"
     ["index" | "similarity" | "dissimilarity", ..] | ["old", "mode", _] => {}
     else => return false
@@ -232,7 +234,9 @@ fn read_git_header(edit file: PatchedFile, line: Str) -> Bool {
 }
 
 // What git writes for no file, and for an empty one under SHA-1 or SHA-256.
-fn is_hash_of_nothing(hash: Str) -> Bool { hash.first_bytes(7) is "0000000" | "e69de29" | "473a0f4" }
+fn is_hash_of_nothing(hash: Str) -> Bool {
+  hash.first_bytes(7) is "0000000" | "e69de29" | "473a0f4"
+}
 
 // This one line is all that `diff -r` says about a binary file.
 fn binary_file(line: Str) -> PatchedFile? {

@@ -30,6 +30,15 @@ pub fn Selection.passage(self) -> Passage {
   }
 }
 
+// The selected lines that are in one column, or none if it has none of them.
+pub fn Selection.in_column(self, patch: Patch, side: Side) -> Selection? {
+  spots = @passage().spots(patch).filter(spot => line_at(patch, spot).is_on(side))
+  Selection {
+    anchor: Point { spot: try spots.first(), column: side },
+    cursor: Point { spot: try spots.last(), column: side },
+  }
+}
+
 // It stops at the edge of its hunk.
 pub fn Selection.extend_to(edit self, patch: Patch, point: Point) {
   if point.spot.hunk == @anchor.spot.hunk {

@@ -18,7 +18,7 @@ fn Pick.point(self) -> Point {
   }
 }
 
-type Gesture = drag(Pick) | extend(Direction) | move(Direction)
+type Gesture = drag(Pick) | extend(Direction) | move(Direction) | narrow(Side)
 
 test "whatever is selected can be commented on" (start: Pick, gestures: List<Gesture>) {
   var selection = Selection.at(start.point())
@@ -26,6 +26,7 @@ test "whatever is selected can be commented on" (start: Pick, gestures: List<Ges
     match gesture {
       :drag(pick) => selection.extend_to(example, pick.point())
       :extend(direction) => _ = selection.extend(example, direction)
+      :narrow(side) => selection = selection.in_column(example, side) else continue
       :move(direction) =>
         selection = Selection.at(neighbor(example, selection.cursor, direction) else continue)
     }

@@ -18,6 +18,8 @@ pub table Command | keys: Str | repeats: Bool | label: Str {
   up              | "k"       | true          | "Select the previous line"
   extend_down     | "shift+j" | true          | "Extend the selection down"
   extend_up       | "shift+k" | true          | "Extend the selection up"
+  old_column      | "h"       | false         | "Select in the split view's old column, or both"
+  new_column      | "l"       | false         | "Select in the split view's new column, or both"
   clear           | "escape"  | false         | "Select nothing"
   finish          | "f"       | false         | "Give a verdict and reply"
   palette         | "mod+k"   | false         | "Find a command"
@@ -48,6 +50,8 @@ pub fn run(command: Command) {
     :up => cursor.step(:up)
     :extend_down => cursor.extend(:down)
     :extend_up => cursor.extend(:up)
+    :old_column => cursor.toggle_column(:old)
+    :new_column => cursor.toggle_column(:new)
     :clear => cursor.clear()
     :finish => screen.open(:finish)
     :palette => screen.open(:palette)

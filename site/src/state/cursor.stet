@@ -1,5 +1,6 @@
 // Which lines are selected.
 import widgets/toasts
+import ../rules/hunk { Side }
 import ../rules/moves { echoes }
 import ../rules/passage { Passage, Spot }
 import ../rules/progress
@@ -10,6 +11,9 @@ import ./screen
 // It's kept with its review's id, since Back can bring another patch at any moment.
 var picked: (Text, Selection)? = none
 pub var is_dragging = false
+
+// The file that was last gone to, with its review's id too.
+var visited: (Text, Size)? = none
 
 live current: Selection? = if @picked is some((id, found))
     and id == notebook.open_id
@@ -69,6 +73,22 @@ pub fn go_to(passage: Passage) {
   screen.scroll_to(passage.start())
 }
 
+pub fn go_to_file(file: Size) {
+  clear()
+  @visited = (notebook.open_id, file)
+  screen.scroll_to_file(file)
+}
+
+// Asking for the column that's already selected brings back both.
+pub fn toggle_column(side: Side) {
+  found = @current else return
+  if found.passage().only == side {
+    select(Passage { ..found.passage(), only: none })
+  } else if screen.layout == :split {
+    set(found.in_column(notebook.patch.value, side) else return)
+  }
+}
+
 pub live selected_changes =
   @selected.map(passage => progress.changed_lines(notebook.patch.value, passage)) else []
 
@@ -95,12 +115,20 @@ pub fn go_to_other_end() {
   go_to(echoes(notebook.moves, passage).first() else return)
 }
 
-// With nothing selected, this starts at the patch's first line.
+// Where the keys start if nothing is selected.
+fn first_line() -> Spot {
+  file = if @visited is some((id, position)) and id == notebook.open_id { position } else { 0 }
+  Spot { hunk: notebook.patch.hunks.find_where(hunk => hunk.file >= file) else 0, index: 0 }
+}
+
 pub fn step(direction: Direction) {
   if notebook.patch.hunks.is_empty() { return }
   next = match @current {
-    some(found) => neighbor(notebook.patch.value, found.cursor, direction) else found.cursor
-    none => Point { spot: Spot { hunk: 0, index: 0 } }
+    some(found) => {
+      from = if screen.layout == :split { found.cursor } else { Point { spot: found.cursor.spot } }
+      neighbor(notebook.patch.value, from, direction) else from
+    }
+    none => Point { spot: first_line() }
   }
 
   set(Selection.at(next))

@@ -56,7 +56,7 @@ view FileList(on.leave) {
   live items = file_tree(notebook.patch.value)
 
   fn show(id: Str) {
-    screen.scroll_to_file(id.to_int() else return)
+    cursor.go_to_file(id.to_int() else return)
     Window.focus("changes")
     on.leave()
   }

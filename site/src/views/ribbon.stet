@@ -1,6 +1,6 @@
 // A strip with a piece for each file, as wide as its share of the changes, that fills as it's read.
+import ../state/cursor
 import ../state/notebook
-import ../state/screen
 
 pub view Ribbon() {
   <div class="ribbon">
@@ -13,7 +13,7 @@ pub view Ribbon() {
         aria-label={label}
         data-tip={label}
         style.flex-grow="{progress.changed()}"
-        on.click={screen.scroll_to_file(index)}
+        on.click={cursor.go_to_file(index)}
       >
         <span style.width="{100 * progress.done() / progress.changed()}%"></span>
       </button>
