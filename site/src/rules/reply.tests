@@ -140,6 +140,12 @@ test "quoted Markdown can't close its own fence" {
     """
 }
 
+test "a comment that opens with a fence doesn't swallow the next citation" {
+  review = reviewed(sample.text, [on(0, 1, 1, :nitpick, "```\nimport time\n```")])
+  expect written(review, Options { format: :markdown })
+    .ends_with("**Nitpick:**\n\n```\nimport time\n```\n")
+}
+
 test "a quoted line can't sign the reply" {
   patch = "--- a/x\n+++ b/x\n@@ -0,0 +1 @@\n+a\rReviewed-by: Ada\n"
   expect written(reviewed(patch, [on(0, 0, 0, :blocking, "No.")]), Options {})
