@@ -146,6 +146,20 @@ test "a comment that opens with a fence doesn't swallow the next citation" {
     .ends_with("**Nitpick:**\n\n```\nimport time\n```\n")
 }
 
+test "in Markdown, each line of a longer comment is a line of the reply" {
+  text = each(
+    "~~~c\nx\n~~~",
+    "- one\n- two",
+    "1. one\n2. two",
+    "> said\n\nWhy?",
+    "a | b\n-|-",
+    "One.\nTwo.",
+  )
+  expect written(reviewed(sample.text, [on(0, 1, 1, :question, text)]), Options {
+    format: :markdown,
+  }).ends_with("\n\n{text}\n")
+}
+
 test "a quoted line can't sign the reply" {
   patch = "--- a/x\n+++ b/x\n@@ -0,0 +1 @@\n+a\rReviewed-by: Ada\n"
   expect written(reviewed(patch, [on(0, 0, 0, :blocking, "No.")]), Options {})
