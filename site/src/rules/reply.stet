@@ -112,8 +112,10 @@ fn write_comment(patch: Patch, moves: [Move], comment: Comment, format: Format) 
     :markdown => (markdown_quote(quoted), "**{comment.kind.label}:**")
   }
 
+  // Markdown sees a fence or a list only at the start of a line.
+  gap = if format == :markdown and comment.text.has('\n') { "\n\n" } else { " " }
   var text =
-    "In {verbatim(describe(patch, comment.passage), format)}:\n{lines}\n{label} {comment.text}"
+    "In {verbatim(describe(patch, comment.passage), format)}:\n{lines}\n{label}{gap}{comment.text}"
   for other in other_ends(moves, comment.passage) {
     text.add("\n(Moved code. Its other end is {verbatim(describe(patch, other), format)}.)")
   }
