@@ -12,6 +12,7 @@ import ./views/files { FileHeader }
 import ./views/finish { Verdicts }
 import ./views/home { Home }
 import ./views/lines { HunkHeader, Tick }
+import ./views/thread { CardButtons, Composer }
 import ./views/workspace { Workspace }
 
 const config = site.Config { base: "./" }
@@ -28,6 +29,10 @@ claim never uses Review.mark except [
 ]
 
 claim never uses Review.choose except [Verdicts]
+
+// Nor is an objection resolved or deleted for her.
+claim never uses Review.put except [CardButtons, Composer]
+claim never uses Review.remove except [CardButtons]
 
 view Page() {
   <div on.keydown={commands.press(event)}>

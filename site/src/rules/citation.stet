@@ -95,6 +95,12 @@ pub fn describe(patch: Patch, passage: Passage) -> Text {
   spec leading = cite(patch, passage)[0]
   claim result.starts_with("{leading.path}, {leading.lines_text()}")
 
+  // The second side comes next, under its own path if that's another.
+  claim if cite(patch, passage) is [_, second] {
+    joint = if second.path == leading.path { ", " } else { "; {second.path}, " }
+    result.starts_with("{leading.path}, {leading.lines_text()}{joint}{second.lines_text()}")
+  }
+
   place = match cite(patch, passage) {
     [before, after] if before.path != after.path =>
       "{before.path}, {before.lines_text()}; {after.path}, {after.lines_text()}"

@@ -45,6 +45,10 @@ pub fn write(review: Review, moves: [Move], options: Options) -> Text {
 
 // This isn't given the reviewer's name, so it can't sign for her.
 fn unsigned(review: Review, moves: [Move], opening: Str, format: Format) -> Text {
+  // Only her own words come before the verdict, and what she has read comes directly after it.
+  spec greeting = if opening.is_blank() { "" } else { "{opening.trim()}\n\n" }
+  claim result.starts_with("{greeting}{verdict_line(review)}\n{reading_line(review)}\n")
+
   // Each open comment is written out once, and nothing comes after them.
   claim result.ends_with(
     open_comments(review)
@@ -106,6 +110,14 @@ fn reading_line(review: Review) -> Text {
 }
 
 fn write_comment(patch: Patch, moves: [Move], comment: Comment, format: Format) -> Text {
+  require comment.passage.fits(patch)
+
+  // An entry cites and quotes its own comment's passage.
+  spec place = verbatim(describe(patch, comment.passage), format)
+  spec selected = quote(patch, comment.passage)
+  spec quotation = if format == :email { email_quote(selected) } else { markdown_quote(selected) }
+  claim result.starts_with("In {place}:\n{quotation}")
+
   quoted = quote(patch, comment.passage)
   (lines, label) = match format {
     :email => (email_quote(quoted), "{comment.kind.label}:")
@@ -163,6 +175,8 @@ fn markdown_quote(lines: [Quoted]) -> Text {
 
 // Markdown would take the underscores of a path such as __init__.py for emphasis.
 fn verbatim(text: Str, format: Format) -> Text {
+  claim result.contains(text)
+
   if format == :email { return text }
   fence = fence_for(text, 1)
   if fence.size == 1 { "`{text}`" } else { "{fence} {text} {fence}" }

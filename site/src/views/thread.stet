@@ -59,7 +59,7 @@ view Card(pin: Pin) {
   </article>
 }
 
-view CardButtons(comment: Comment) {
+pub view CardButtons(comment: Comment) {
   <div class="buttons">
     if not comment.is_resolved {
       <button class="ghost small" on.click={comments.open(comment)}>"Edit"</button>
@@ -80,7 +80,7 @@ table prompt(kind: Kind) -> Str {
   :blocking => "What has to change before you can approve?"
 }
 
-view Composer(draft: Comment) {
+pub view Composer(draft: Comment) {
   fn press(event: KeyEvent) {
     match event.key {
       "Enter" if event.ctrl or event.meta => comments.save()
