@@ -26,19 +26,24 @@ pub fn parse(text: Str, is_saved: Bool = false) -> Patch fails Unreadable {
   if text.ends_with("\n") { _ = source.pop() }
 
   while is_quoted(source) {
-    // If the marks have no space of their own, a space after one begins an unchanged line.
-    is_bare = source.any(line => line.starts_with(">@@ -"))
-    bare = source.map(line => line.trim_prefix(">"))
-    source = bare.map(line => line.trim_prefix(" "))
-    if is_bare {
-      return read_source(bare, is_saved) catch failure {
-        if not is_saved { fail failure }
-        read_source(source, is_saved)
-      }
+    if source.any(line => line.starts_with(">@@ -")) {
+      return read_bare_quotation(source, is_saved)
     }
+
+    source = source.map(line => line.trim_prefix(">").trim_prefix(" "))
   }
 
   read_source(source, is_saved)
+}
+
+// These marks have no space of their own, so a space after one begins an unchanged line. A saved
+// patch may have marks of both kinds.
+fn read_bare_quotation(quoted: [Str], is_saved: Bool) -> Patch fails Unreadable {
+  source = quoted.map(line => line.trim_prefix(">"))
+  read_source(source, is_saved) catch failure {
+    if not is_saved { fail failure }
+    read_source(source.map(line => line.trim_prefix(" ")), is_saved)
+  }
 }
 
 fn read_source(source: [Str], is_saved: Bool) -> Patch fails Unreadable {
