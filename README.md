@@ -10,6 +10,26 @@ been tried in Chromium.
     stet prove
     stet release        # writes the site to site/dist
 
+## Questions for the owner
+
+The brief doesn't settle these, and each can let a wrong review out.
+
+1. **Should changes that aren't in the diff hold back approval?** Today they don't. The reply names
+   a binary file, and one whose lines are missing. But a quoted patch beside an unquoted one, a
+   context diff, an "Only in" line from `diff -r` and what's wrapped off a file's last line are all
+   shown as the mail's own text, and the reply doesn't mention them. That text could need a tick.
+2. **Should a patch be refused if its hunks' headers don't add up?** Today they're believed. If a
+   whole hunk was lost or cut out, the new numbers below it are those of the author's file, and not
+   of the patched one. Refusing would also turn away patches that were trimmed by hand.
+3. **Should a hunk that may have lost a line be refused?** Today it's accepted if the text is still
+   a valid patch: when an empty line follows it, or the next file's `---` and `+++` with no
+   timestamp and a hunk whose numbers happen to fit. Its numbers, or that file's name, are then
+   wrong. Refusing would also turn away sound patches whose blank lines a mail program trimmed.
+4. **Should a blocking comment that isn't saved yet hold back approval?** Today the checklist points
+   it out, and Approve is still offered.
+5. **Should two tabs' changes be merged?** If they change one review at the same moment, the later
+   save wins, which can lose a comment. Saving each comment by itself would prevent that.
+
 ## Using it
 
 1. **Paste or drop a patch** from `git diff`, `git format-patch` or `diff -u`. It can be a whole
@@ -17,7 +37,7 @@ been tried in Chromium.
 2. **Select lines** by dragging or with Shift, or tap two line numbers. Write a question, a nitpick
    or a blocking comment.
 3. **Tick what you've read,** by line, hunk or file. `U` selects the next unread change, `R` ticks
-   it and goes on, and `?` lists the other keys.
+   it and goes on, `H` and `L` pick a column of the split view, and `?` lists the other keys.
 4. **Finish the review.** Pick a verdict, and copy or download the reply, as an email or Markdown.
 
 Moved blocks are purple, and a comment on one shows at both ends. Up to three lines that were edited
@@ -34,12 +54,13 @@ about calls that don't panic.
 - Proved: a hunk is accepted only if each side has as many lines as were read from its header, and
   it's numbered from the starts that were read there.
 - Proved: a citation's numbers take in every selected line and no other, it's on the sides given
-  below, and its path is the one that the file has on that side. Its text begins with the first
-  side's path, name and numbers.
-- Proved: the reply has one entry for each open comment, and the lines that are picked to quote are
-  just the selected ones, in order and with their own numbers.
+  below, and its path is the one that the file has on that side. Its text gives each side's path,
+  name and numbers.
+- Proved: the reply has one entry for each open comment, which begins with that comment's citation.
+  The lines that are picked to quote are just the selected ones, in order and with their own numbers.
 - Only tested: reading paths, headers and lines from the pasted text, telling a series' patches
-  apart, and the rest of an entry's wording. One test follows a reply's citations into whole files.
+  apart, laying out the quoted lines, and the rest of an entry's wording. One test follows a reply's
+  citations into whole files.
 - Tested, and checked at run time: that what the pointer or the keys select is in the patch.
 
 **A block counts as moved only when its text matches apart from indentation.**
@@ -52,7 +73,8 @@ about calls that don't panic.
 - Proved: a comment is pinned to its own lines, to the partner of each one that moved, and nowhere
   else.
 - Only tested: that the search finds the blocks that are there, and that pasted line endings are
-  kept, so that a change in them isn't taken for a move.
+  kept, so that a change in them isn't taken for a move. The browser drops those of text that's
+  dragged into the box or brought back by Undo, so paste it again or drop its file.
 
 **Approval isn't offered while a changed line is unread or a blocking comment is open.**
 - Proved: a review can be approved exactly when every changed line is ticked and every blocking
@@ -62,8 +84,8 @@ about calls that don't panic.
 - Proved: ticking changes just the lines that it's given, and no comment. Those of a selection or a
   file are just its changed lines. Opening a review, writing or deleting a comment and picking a
   verdict change no tick, and only picking a verdict can give an approval.
-- Checked by the compiler: only the tick boxes and the commands for reading call for a tick, and
-  only the verdict's buttons for a verdict.
+- Checked by the compiler: only the tick boxes and the commands for reading call for a tick, only
+  the verdict's buttons for a verdict, and only a comment's form and buttons for a change to it.
 - Proved: the reply's verdict is "Approved", and your name is signed if you gave one, just when you
   chose to approve. It says that you've read every changed line only if each is ticked.
 - Only tested: the figures in "I've read 17 of 45", and that the page saves what these rules give.
@@ -76,23 +98,27 @@ reloads, two tabs, a phone's screen and patches of 20,000 lines.
 
 - A hunk that was wrapped or cut short is refused, with the line at fault, since its numbers would
   be wrong. So are a merge's combined diff and an email's encoded source.
-- Damage that leaves a valid patch can't be seen. One that lost whole hunks from its end is taken
-  for a shorter one, and what's wrapped off a file's last line is taken for the mail's own text.
-  Empty lines after a hunk, or a plain diff's `---` and `+++`, can also hide a wrong count.
+- A patch that lost whole hunks from its end is taken for a shorter one. The questions above list
+  the other damage that isn't seen.
+- A path loses a prefix of one letter, such as `a/`, and keeps a longer one.
 - A selection stays within one hunk. It's cited on the sides that it changes, or on both if it
   changes neither. One from a single column of the split view is cited on that side.
 - In a series, a citation names its patch too, and no block moves from one patch to another.
-  Without mail headers, the next patch begins at the first file that's changed again.
+  A patch goes by the number in its subject, or else by its place among those that have a diff.
+  Each mail, commit or dropped file is a patch. Where plain diffs are pasted together, the next
+  patch begins at the first file that's changed again.
 - A moved block has at least two lines that aren't blank, and twenty letters or digits. Any
   character outside ASCII counts as a letter.
 - Nothing is read until you say so. Each end of a moved block has to be read, since code can mean
   something else in its new place.
 - A binary file, a bare rename or a change of mode has no lines, so it doesn't hold back approval.
-  The reply says that it doesn't cover a binary file.
+  The reply says that it doesn't cover a binary file, or one whose git header shows that it has
+  changed lines which aren't in the patch.
 - Unticking a line or raising an objection withdraws an approval, and you have to give it again.
 - Resolved comments are left out of the reply.
+- A line break or a direction mark inside a path or a quoted line is written out, as `<U+202E>`.
 - Pasting the same text again opens the review that it already has.
-- If two tabs change one review at the same moment, the later save wins.
+- A review whose saved notes can't be read doesn't open, so that they aren't written over.
 
 ## The code
 
