@@ -43,3 +43,12 @@ test "a change of line endings still isn't a move if more is typed or pasted aft
   expect tab.texts(css(".sheet h3")) == ["x", "y"]
   expect tab.count(css(".moved")) == 0 and tab.count(css(".line"), showing: "U+000D") == 3
 }
+
+test "a change of line endings still isn't a move if it's deleted and brought back by Undo" {
+  (one, two) = ("first = open(path)", "second = first.read()")
+  tab = open_tab("/")
+  tab.paste("Patch", "--- a/x\n+++ b/x\n@@ -1,2 +1,2 @@\n-{one}\n-{two}\n+{one}\r\n+{two}\r\n")
+  for key in ["ctrl+a", "backspace", "ctrl+z"] { tab.press(key) }
+  tab.click("Start reviewing")
+  expect tab.count(css(".moved")) == 0 and tab.count(css(".line"), showing: "U+000D") == 2
+}
