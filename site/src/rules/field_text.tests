@@ -31,3 +31,21 @@ test "no edit changes anything but line endings" (before: Text, after: Text, pas
   exact = FieldText(before).after_edit(shown, pasted).exact()
   expect exact.replace("\r", "").replace("\n", "") == shown.replace("\n", "")
 }
+
+test "undoing any run of edits brings back each text with its endings" (
+  endings: List<Ending>,
+  deleted: List<u8>,
+) {
+  var lines = numbered("line", endings), field = FieldText(lines.join("")), texts = List<Text>()
+  for position in deleted {
+    if lines.is_empty() { break }
+    texts.push(lines.join(""))
+    _ = lines.remove(Int(position) % lines.size)
+    field = field.after_edit(FieldText(lines.join("")).shown, "")
+  }
+
+  for text in reverse texts {
+    field = field.after_edit(FieldText(text).shown, "")
+    expect field.exact() == text
+  }
+}
