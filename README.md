@@ -73,8 +73,8 @@ about calls that don't panic.
 - Proved: a comment is pinned to its own lines, to the partner of each one that moved, and nowhere
   else.
 - Only tested: that the search finds the blocks that are there, and that pasted line endings are
-  kept, so that a change in them isn't taken for a move. The browser drops those of text that's
-  dragged into the box or brought back by Undo, so paste it again or drop its file.
+  kept, so that a change in them isn't taken for a move. They aren't kept for text that's dragged
+  into the box, or cut from it and pasted back.
 
 **Approval isn't offered while a changed line is unread or a blocking comment is open.**
 - Proved: a review can be approved exactly when every changed line is ticked and every blocking
