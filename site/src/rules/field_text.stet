@@ -13,7 +13,7 @@ table Ending | text: Str {
 pub type FieldText {
   pub readonly shown: Text,
   endings: List<Ending>,
-  earlier: Map<(Int, u32), List<Ending>> = Map(),
+  earlier: Map<(Int, u32), Frozen<List<Ending>>> = Map(),
 }
 
 fn fingerprint(shown: Str) -> (Int, u32) { (count_lines(shown), crc.crc32(0, shown)) }
@@ -44,9 +44,9 @@ pub fn FieldText.exact(self) -> Text {
 // The field now shows `shown`. `pasted` is what was on the clipboard, if a paste made the change.
 pub fn FieldText.after_edit(self, shown: Str, pasted: Str) -> FieldText {
   var earlier = @earlier
-  earlier[fingerprint(@shown)] = @endings
+  earlier[fingerprint(@shown)] = Frozen.of(@endings)
   endings = match earlier.get(fingerprint(shown)) {
-    some(known) if pasted.is_empty() => known
+    some(known) if pasted.is_empty() => known.value
     else => @endings_after(shown, pasted)
   }
 
