@@ -2,6 +2,10 @@ import test_tabs { BrowserTab, open_tab }
 
 pub const sample_title = "Refund storm-bound sailings in full"
 
+// A mail program has wrapped the end of the last line onto one of its own.
+pub const wrapped_patch =
+  "--- a/a.c\n+++ b/a.c\n@@ -1 +1,2 @@\n one\n+ok = check(user)\n|| is_guest(user);\n"
+
 // The window is tall enough for all of the sample's rows to be drawn.
 pub fn open_sample() -> BrowserTab {
   tab = open_tab("/")

@@ -1,5 +1,5 @@
 import test_tabs { BrowserTab, css, open_tab, wait }
-import ../helpers { open_sample, select, write }
+import ../helpers { open_patch, open_sample, select, wrapped_patch, write }
 
 with test_tabs
 
@@ -118,4 +118,21 @@ test "a nitpick that's being made into an objection is pointed out" {
   tab.click("Blocking")
   tab.click("Finish review")
   expect checklist(tab).last() == "An unsaved comment isn't in the reply"
+}
+
+const strays_unread = """
+  No verdict yet.
+  I've read every changed line.
+  I haven't read some text outside the diff that may hold changes.
+
+  """
+
+test "what was wrapped off a file's last line is shown, and holds back approval" {
+  tab = open_patch(wrapped_patch)
+  tab.click("Read all of a.c")
+  expect tab.screen().contains("|| is_guest(user);")
+  expect tab.texts(css(".total")) == ["1 of 1 read"]
+  tab.click("Finish review")
+  expect tab.is_disabled("Approve")
+  expect copied_reply(tab) == strays_unread
 }
