@@ -1,5 +1,6 @@
 import ./notes { Kind }
 import ./parse { parse }
+import ./progress { changed_lines_of_file }
 
 const removed_line = Spot { hunk: 0, index: 1 }
 const added_line = Spot { hunk: 1, index: 0 }
@@ -70,4 +71,73 @@ test "approval is offered just when a simple model says so" (steps: List<Step>) 
     expect review.can_approve() == not (unread.has(true) or blocked.has(true))
     expect review.can_approve() or review.verdict() != :approve
   }
+}
+
+// Text that may stand anywhere outside a diff, and whether it may be part of a change.
+table Aside    | is_stray: Bool | text: Str {
+  words        | false          | "It was bent."
+  quoted_words | false          | "> It was bent."
+  mention      | false          | "See @@ -1 +1 @@ above."
+  no_number    | false          | "> @@ -x"
+  emphasis     | false          | "*** 1 of them ****"
+  blurb        | false          | "*** BLURB HERE ***"
+  quoted       | true           | "> @@ -1,3 +1,3 @@"
+  requoted     | true           | ">> >@@ -0,0 +1 @@"
+  indented     | true           | "  @@ -9"
+  tabbed       | true           | "\t> @@ -1 +1 @@ main"
+  old_range    | true           | "*** 1,3 ****"
+  new_range    | true           | "--- 12,30 ----"
+  quoted_range | true           | "> *** 1 ****"
+}
+
+// The same for text that's directly below a hunk.
+table Sequel | is_stray: Bool | text: Str {
+  nothing    | false          | ""
+  gap        | false          | "\nThanks\n"
+  signature  | false          | "-- \n2.39.5\n"
+  trimmed    | false          | "--\nAda\n"
+  only_in    | false          | "Only in b: y\n"
+  names      | false          | "--- a/y\n+++ b/y\n@@ -1 +1 @@\n-a\n+b\n"
+  command    | false          | "diff -ru a/y b/y\n--- a/y\n+++ b/y\n@@ -1 +1 @@\n-a\n+b\n"
+  index      | false          | "Index: y\n========\n--- y\n+++ y\n@@ -1 +1 @@\n-a\n+b\n"
+  bare_index | false          | "Index: y\n--- y\n+++ y\n@@ -1 +1 @@\n-a\n+b\n"
+  git        | false          | "diff --git a/y b/y\nold mode 100644\nnew mode 100755\n"
+  binary     | false          | "Binary files a/y and b/y differ\n"
+  code       | true           | "|| is_guest(user);\n"
+  sum        | true           | "diff - 1;\n"
+  field      | true           | "Index: 5,\n"
+  sentence   | true           | "Only in summer.\n"
+  rule       | true           | "---\n+hidden\n"
+  above_file | true           | "diff = 0;\n--- a/y\n+++ b/y\n@@ -1 +1 @@\n-a\n+b\n"
+}
+
+type Where = headers | message | notes | footer
+
+// A mail with no `sequel` has no diff.
+data Letter { aside: Aside, place: Where, sequel: Sequel? }
+
+fn Letter.has_strays(self) -> Bool { @aside.is_stray or @sequel?.is_stray == true }
+
+fn Letter.at(self, place: Where) -> Text {
+  if place == @place { "{@aside.text}\n" } else { "" }
+}
+
+fn Letter.text(self) -> Text {
+  diff = @sequel.map(sequel => "--- a/x\n+++ b/x\n@@ -1 +1 @@\n-a\n+b\n{sequel.text}") else ""
+  "From c574791 Mon Sep 17 00:00:00 2001\nSubject: [PATCH] Mend it\n{@at(:headers)}\n"
+    + "{@at(:message)}---\n{@at(:notes)}{diff}\nAda\n{@at(:footer)}"
+}
+
+test "ticking every line earns approval just when no mail has stray changes" (
+  others: List<Letter>,
+  last: (Aside, Where, Sequel),
+  has_crs: Bool,
+) {
+  letters = others + [Letter { aside: last.0, place: last.1, sequel: last.2 }]
+  text = letters.map(letter => letter.text()).join("")
+  patch = parse(if has_crs { text.replace("\n", "\r\n") } else { text })
+  var review = Review(Frozen.of(patch), Notes {})
+  for file in 0..patch.files.size { review.mark(changed_lines_of_file(patch, file), true) }
+
+  expect review.can_approve() == not letters.any(letter => letter.has_strays())
 }
