@@ -76,23 +76,38 @@ about calls that don't panic.
   kept, so that a change in them isn't taken for a move. They aren't kept for text that's dragged
   into the box, or cut from it and pasted back.
 
-**Approval isn't offered while a changed line is unread or a blocking comment is open.**
-- Proved: a review can be approved exactly when every changed line is ticked and every blocking
-  comment is resolved. Its verdict is never an approval otherwise, whatever is done afterward or
-  was saved before. The badge in the list of reviews goes by the number of ticks, and not by which
-  lines they're on.
+**Approval isn't offered while a changed line is unread, stray changes are unticked, or a blocking
+comment is open.**
+- Proved: a review can be approved exactly when every changed line and every mail's stray changes
+  are ticked, and every blocking comment is resolved. Its verdict is never an approval otherwise,
+  whatever is done afterward or was saved before, and nor is its badge in the list of reviews.
+- Proved: a mail with a stray line needs a tick, and all its text is handed over to be shown. Which
+  lines are stray is only tested.
 - Proved: ticking changes just the lines that it's given, and no comment. Those of a selection or a
   file are just its changed lines. Opening a review, writing or deleting a comment and picking a
   verdict change no tick, and only picking a verdict can give an approval.
 - Checked by the compiler: only the tick boxes and the commands for reading call for a tick, only
   the verdict's buttons for a verdict, and only a comment's form and buttons for a change to it.
 - Proved: the reply's verdict is "Approved", and your name is signed if you gave one, just when you
-  chose to approve. It says that you've read every changed line only if each is ticked.
+  chose to approve. It says that you've read every changed line only if each is ticked, and directly
+  below that it owns up to any unticked stray changes.
 - Only tested: the figures in "I've read 17 of 45", and that the page saves what these rules give.
 
 It's also proved that the page calls for a review to be deleted only after a yes in a dialog. No
 proof covers what's drawn, including that Approve is disabled. Page tests read that back, and try
 reloads, two tabs, a phone's screen and patches of 20,000 lines.
+
+## Changes that aren't in the diff
+
+**Stray changes.** A mail has them if its text outside the diff has either of these:
+- A line that, after any spaces, tabs and `>`, begins with `@@ -` and a digit, or is a context
+  diff's range, such as `*** 1,3 ****` or `--- 1 ----`.
+- A line directly below a hunk that isn't blank, a signature's two dashes, an "Only in" line, or the
+  start of another file, mail or commit.
+
+All of that text is then shown line for line, headers too, with those lines marked and one tick for
+the mail. It isn't a changed line, and no other tick sets it. The checklist leads to it, and so does
+`U` once every line is read.
 
 ## Where the brief was silent
 
@@ -114,7 +129,7 @@ reloads, two tabs, a phone's screen and patches of 20,000 lines.
 - A binary file, a bare rename or a change of mode has no lines, so it doesn't hold back approval.
   The reply says that it doesn't cover a binary file, or one whose git header shows that it has
   changed lines which aren't in the patch.
-- Unticking a line or raising an objection withdraws an approval, and you have to give it again.
+- Unticking anything or raising an objection withdraws an approval, and you have to give it again.
 - Resolved comments are left out of the reply.
 - A line break or a direction mark inside a path or a quoted line is written out, as `<U+202E>`.
 - Pasting the same text again opens the review that it already has.

@@ -12,6 +12,7 @@ import ./views/files { FileHeader }
 import ./views/finish { Verdicts }
 import ./views/home { Home }
 import ./views/lines { HunkHeader, Tick }
+import ./views/stray_changes { StrayChanges }
 import ./views/thread { CardButtons, Composer }
 import ./views/workspace { Workspace }
 
@@ -28,6 +29,7 @@ claim never uses Review.mark except [
   cursor.read_and_go_on,
 ]
 
+claim never uses Review.mark_strays except [StrayChanges]
 claim never uses Review.choose except [Verdicts]
 
 // Nor is an objection resolved or deleted for her.

@@ -35,3 +35,7 @@ pub fn write(tab: BrowserTab, kind: Str, text: Str) {
   tab.paste("Comment", text)
   tab.click("Save comment")
 }
+
+pub fn patch_for(path: Str) -> Text {
+  "--- a/{path}\n+++ b/{path}\n@@ -1,3 +1,3 @@\n one\n-two\n+TWO\n three\n"
+}

@@ -1,21 +1,40 @@
 // The message around a patch: who sent it, and what they said.
 import codec
+import ./strays { OuterLine, is_number }
 
 // `rest` is whatever else stood outside the diff, such as notes, a list of files and a signature.
-pub data Mail { subject: Text = "", author: Text = "", message: Text = "", rest: Text = "" }
+// If it has stray changes, `unfolded` is every line outside the diff, even those of the headers.
+pub data Mail {
+  subject: Text = "",
+  author: Text = "",
+  message: Text = "",
+  rest: Text = "",
+  unfolded: List<OuterLine> = [],
+}
+
+pub fn Mail.has_strays(self) -> Bool { not @unfolded.is_empty() }
 
 // Reads the lines that came before a patch's first file, and those between and after its files.
-pub fn read_mail(above: [Text], below: [Text]) -> Mail {
+pub fn read_mail(above: [Text], below: [OuterLine]) -> Mail {
+  // One stray line is enough, and then no line is left out of sight.
+  claim result.has_strays()
+    == (above.any(line => OuterLine(line).is_stray) or below.any(line => line.is_stray))
+  claim if result.has_strays() {
+    result.unfolded == above.map(line => OuterLine(line)) + below
+  }
+
+  lines = above.map(line => OuterLine(line)) + below
   text = above.join("\n")
   (headers, body) = split_headers(text.trim_start())
   ended = "\n{body}\n"
   (message, notes) = ended.cut_text("\n---\n")
-  rest = "{notes else ""}{below.join("\n")}"
+  rest = "{notes else ""}{below.map(line => line.text).join("\n")}"
   Mail {
     subject: header(headers, "Subject") else "",
     author: header(headers, "From") else header(headers, "Author") else "",
     message: trim_lines(message),
     rest: trim_lines(rest),
+    unfolded: if lines.any(line => line.is_stray) { lines } else { [] },
   }
 }
 
@@ -60,6 +79,11 @@ fn is_header(line: Str) -> Bool {
 
 // Whether a line below a diff begins the next mail or commit. `git log --oneline` has only a hash.
 pub fn begins_next(line: Str) -> Bool { is_header(line) or is_hash(line.cut(' ').0) }
+
+// A long number looks like a hash, but is hardly one unless the commit `above` began with one too.
+pub fn begins_with_number(above: [Text], line: Str) -> Bool {
+  is_number(line.cut(' ').0) and not above.any(other => is_hash(other.cut(' ').0))
+}
 
 // Whether a line ends a mail or a commit that has had no diff, and only the text `above`. One whose
 // subject promises a diff may quote a log on the way there.

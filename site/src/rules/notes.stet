@@ -25,9 +25,11 @@ pub data Comment is Json {
   is_resolved: Bool = false,
 }
 
-// `choice` is none until the reviewer has picked a verdict.
+// `read_strays` has the positions of the mails whose stray changes are ticked. `choice` is none
+// until the reviewer has picked a verdict.
 pub data Notes is Json {
   read_lines: Set<Spot> = Set(),
+  read_strays: Set<Size> = Set(),
   comments: List<Comment> = [],
   choice: Verdict? = none,
 }

@@ -4,20 +4,23 @@ import ./mail
 import ./parse_hunk { Unreadable, has_markers, parse_hunk, took_from_below }
 import ./patch { Patch, PatchedFile }
 import ./paths
+import ./strays { OuterLine, is_from_tool }
 
 // What the last line belonged to. `names` is what followed "diff --git ".
 type Place = prose | git_header(names: Text) | hunks
 
-// The last three fields are about the mail that's being read: where its files begin, its text
-// before the first of them, and its text since.
+// `left_over` is where the last hunk ended, unless a tool wrote the line there. The last three
+// fields are about the mail that's being read: where its files begin, its text before the first of
+// them, and its text since.
 type Reader {
   is_saved: Bool,
   patch: Patch = Patch {},
   place: Place = :prose,
   at: Size = 0,
+  left_over: Size? = none,
   first_file: Size = 0,
   above: List<Text> = [],
-  below: List<Text> = [],
+  below: List<OuterLine> = [],
 }
 
 // A patch that `is_saved` has notes on it, so it's let off any check that's newer than it may be.
@@ -34,6 +37,10 @@ pub fn parse(text: Str, is_saved: Bool = false) -> Patch fails Unreadable {
   }
 
   read_source(source, is_saved)
+}
+
+pub fn parse_saved(text: Str) -> Patch? {
+  parse(text, is_saved: true) catch _ { return none }
 }
 
 // These marks have no space of their own, so a space after one begins an unchanged line. A saved
@@ -102,6 +109,10 @@ fn Reader.read_hunk(edit self, source: [Str]) {
   if @place != :hunks { fail Unreadable { problem: :no_file, at: @at } }
   header_at = @at
   @patch.hunks.push(parse_hunk(source, edit @at, @patch.files.size - 1))
+  if source.get(@at) is some(line) and not is_from_tool(line, next: source.get(@at + 1) else "") {
+    @left_over = @at
+  }
+
   if @is_saved { return }
 
   if took_from_below(source, header_at, @at) {
@@ -169,8 +180,9 @@ fn Reader.read_prose(edit self, line: Str) {
     fail Unreadable { problem: :encoded, at: @at }
   }
 
+  is_left_over = @left_over == @at
   is_over = if @mail_has_files() {
-    mail.begins_next(line)
+    mail.begins_next(line) and not (is_left_over and mail.begins_with_number(@above, line))
   } else {
     mail.ends_without_diff(@above, line)
   }
@@ -179,7 +191,12 @@ fn Reader.read_prose(edit self, line: Str) {
 
   // This line only parts two mails, and what follows it needn't be headers.
   if mail.begins_formatted(line) { return }
-  if @mail_has_files() { @below.push(line) } else { @above.push(line) }
+  if @mail_has_files() {
+    @below.push(OuterLine(line, is_left_over: is_left_over))
+  } else {
+    @above.push(line)
+  }
+
   if not @mail_has_files() and mail.start_of_another(@above) is some(start) {
     headers: List<Text> = copy @above[start..]
     @above.truncate(start)

@@ -154,8 +154,8 @@ test "no line that's lost, repeated or wrapped in a hunk gets a wrong number acc
       expect parse("{above}\n{line}\n{line}{below}") fails _
       wrapped = "{above}\n{line}\nwrapped{below}"
       if below.is_empty() or below.starts_with("\ndiff ") {
-        // After a file's last line, nothing tells this from a signature or the next subject in
-        // `git log --oneline -p`. It puts no number out, and is kept as the mail's own text.
+        // After a file's last line, this puts no number out, and is kept as a stray change.
+        expect parse(wrapped).mails[0].has_strays()
         expect listing(wrapped) == listing(sample.text)
         expect parse(wrapped).mails[0].rest.ends_with("\nwrapped")
       } else {

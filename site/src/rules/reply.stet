@@ -9,7 +9,7 @@ import ./notes { Comment, Kind, Verdict }
 import ./patch { Patch }
 import ./progress
 import ./remarks { Quoted, open_comments, quote }
-import ./review { Review, is_all_read }
+import ./review { Review, are_strays_read, is_all_read, unread_strays }
 
 pub table Format | label: Str | file_name: Str {
   email          | "Email"    | "review.txt"
@@ -49,6 +49,11 @@ fn unsigned(review: Review, moves: [Move], opening: Str, format: Format) -> Text
   spec greeting = if opening.is_blank() { "" } else { "{opening.trim()}\n\n" }
   claim result.starts_with("{greeting}{verdict_line(review)}\n{reading_line(review)}\n")
 
+  // Next it owns up to any stray changes that she hasn't ticked.
+  claim if not are_strays_read(review.patch.value, review.notes) {
+    result.starts_with("{greeting}{verdict_line(review)}\n{reading_line(review)}\n{strays_line}\n")
+  }
+
   // Each open comment is written out once, and nothing comes after them.
   claim result.ends_with(
     open_comments(review)
@@ -79,8 +84,11 @@ fn verdict_line(review: Review) -> Text {
   if counts.is_empty() { "{outcome}." } else { "{outcome} ({counts.join(", ")})." }
 }
 
+const strays_line = "I haven't read some text outside the diff that may hold changes."
+
 fn coverage_line(review: Review) -> Text {
   var text = reading_line(review)
+  if not unread_strays(review.patch.value, review.notes).is_empty() { text.add("\n{strays_line}") }
   for file in review.patch.files {
     if file.is_binary {
       text.add("\nThis review doesn't cover {file.new_path}, which is binary.")

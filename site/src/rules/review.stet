@@ -1,6 +1,7 @@
 // A patch together with the notes on it. Every change to the notes is made here, so none can leave
 // an approval standing that shouldn't.
 import ./notes { Comment, Notes, Verdict }
+import ./parse { parse_saved }
 import ./passage { Spot }
 import ./patch { Patch }
 
@@ -16,12 +17,16 @@ pub spec fn is_all_read(patch: Patch, notes: Notes) -> Bool {
   }
 }
 
+pub spec fn are_strays_read(patch: Patch, notes: Notes) -> Bool {
+  every position, mail in patch.mails { not mail.has_strays() or notes.read_strays.has(position) }
+}
+
 spec fn has_objection(notes: Notes) -> Bool {
   any comment in notes.comments { comment.kind == :blocking and not comment.is_resolved }
 }
 
 pub spec fn deserves_approval(patch: Patch, notes: Notes) -> Bool {
-  is_all_read(patch, notes) and not has_objection(notes)
+  is_all_read(patch, notes) and are_strays_read(patch, notes) and not has_objection(notes)
 }
 
 // What's left of a verdict once the notes have changed. An approval can go, and nothing can come.
@@ -33,6 +38,7 @@ spec fn what_stands(choice: Verdict?, patch: Patch, notes: Notes) -> Verdict? {
 pub fn Review.new(take patch: Frozen<Patch>, saved: Notes) -> Review {
   claim identical(result.patch, patch)
   claim identical(result.notes.read_lines, saved.read_lines)
+  claim identical(result.notes.read_strays, saved.read_strays)
   claim result.notes.choice == what_stands(saved.choice, result.patch.value, result.notes)
   claim every comment in result.notes.comments { saved.comments.has(comment) }
   claim every comment in saved.comments {
@@ -60,7 +66,19 @@ fn is_approvable(patch: Patch, notes: Notes) -> Bool {
     }
   }
 
-  not notes.comments.any(blocks)
+  unread_strays(patch, notes).is_empty() and not notes.comments.any(blocks)
+}
+
+// The positions of the mails whose stray changes have yet to be ticked.
+pub fn unread_strays(patch: Patch, notes: Notes) -> List<Size> {
+  claim result.is_empty() == are_strays_read(patch, notes)
+
+  var unread = List<Size>()
+  for position, mail in patch.mails {
+    if mail.has_strays() and not notes.read_strays.has(position) { unread.push(position) }
+  }
+
+  unread
 }
 
 pub fn blocks(comment: Comment) -> Bool { comment.kind == :blocking and not comment.is_resolved }
@@ -70,21 +88,24 @@ fn withdraw_if_undeserved(patch: Patch, edit notes: Notes) {
   if notes.choice == Verdict.approve and not is_approvable(patch, notes) { notes.choice = none }
 }
 
-// The list of reviews doesn't parse their patches, so it can only count the ticks.
-pub fn listed_choice(notes: Notes, changed_lines: Int) -> Verdict? {
+// The verdict to show in the list of reviews. Only an approval needs its patch to be parsed.
+pub fn listed_choice(source: Str, notes: Notes) -> Verdict? {
   claim result is none or result == notes.choice
-  claim if result == Verdict.approve {
-    notes.read_lines.size >= changed_lines and not has_objection(notes)
+  claim match parse_saved(source) {
+    some(patch) => result == what_stands(notes.choice, patch, notes)
+    none => result != Verdict.approve
   }
 
-  is_held_back = notes.read_lines.size < changed_lines or notes.comments.any(blocks)
-  if notes.choice == Verdict.approve and is_held_back { none } else { notes.choice }
+  if notes.choice != Verdict.approve { return notes.choice }
+  if is_approvable(try parse_saved(source), notes) { notes.choice } else { none }
 }
 
 // Until the reviewer picks a verdict, it follows her comments.
 pub fn Review.verdict(self) -> Verdict {
   claim if result == :approve {
-    is_all_read(@patch.value, @notes) and not has_objection(@notes)
+    is_all_read(@patch.value, @notes)
+      and are_strays_read(@patch.value, @notes)
+      and not has_objection(@notes)
   }
 
   // Nobody's name goes on an approval that they didn't give.
@@ -111,6 +132,7 @@ pub fn Review.mark(edit self, spots: [Spot], is_read: Bool) {
   }
 
   claim identical(@patch, old @patch) and identical(@notes.comments, old @notes.comments)
+  claim identical(@notes.read_strays, old @notes.read_strays)
   claim @notes.choice == what_stands(old @notes.choice, @patch.value, @notes)
 
   if is_read {
@@ -119,6 +141,20 @@ pub fn Review.mark(edit self, spots: [Spot], is_read: Bool) {
     @notes.read_lines.remove_all(Set.of(spots))
   }
 
+  withdraw_if_undeserved(@patch.value, edit @notes)
+}
+
+pub fn Review.mark_strays(edit self, mail: Size, is_read: Bool) {
+  claim every other: Size {
+    @notes.read_strays.has(other)
+      == if other == mail { is_read } else { (old @notes.read_strays).has(other) }
+  }
+
+  claim identical(@patch, old @patch) and identical(@notes.comments, old @notes.comments)
+  claim identical(@notes.read_lines, old @notes.read_lines)
+  claim @notes.choice == what_stands(old @notes.choice, @patch.value, @notes)
+
+  _ = if is_read { @notes.read_strays.add(mail) } else { @notes.read_strays.swap_remove(mail) }
   withdraw_if_undeserved(@patch.value, edit @notes)
 }
 
@@ -131,6 +167,7 @@ pub fn Review.put(edit self, comment: Comment) {
   spec is_known = any other in old @notes.comments { other.id == comment.id }
   claim @notes.comments.size == old @notes.comments.size + if is_known { 0 } else { 1 }
   claim identical(@patch, old @patch) and identical(@notes.read_lines, old @notes.read_lines)
+  claim identical(@notes.read_strays, old @notes.read_strays)
   claim @notes.choice == what_stands(old @notes.choice, @patch.value, @notes)
 
   match @notes.comments.find_where(other => other.id == comment.id) {

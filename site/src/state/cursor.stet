@@ -79,6 +79,11 @@ pub fn go_to_file(file: Size) {
   screen.scroll_to_file(file)
 }
 
+pub fn go_to_strays(mail: Size) {
+  clear()
+  screen.scroll_to_strays(mail)
+}
+
 // Asking for the column that's already selected brings back both.
 pub fn toggle_column(side: Side) {
   found = @current else return
@@ -99,6 +104,8 @@ pub fn toggle_read() { notebook.mark(@selected_changes, not @is_selection_read) 
 pub fn go_to_unread() {
   if progress.next_unread(notebook.review, @selected?.start()) is some(run) {
     go_to(run)
+  } else if notebook.mails_to_read.first() is some(mail) {
+    go_to_strays(mail)
   } else {
     clear()
     toasts.show("There's nothing left to read.", kind: :success)

@@ -6,11 +6,11 @@ import storage
 import ../rules/find_moves { find_moves }
 import ../rules/notes { Comment, Notes, Verdict }
 import ../rules/origins { trace_origins }
-import ../rules/parse { parse }
+import ../rules/parse { parse, parse_saved }
 import ../rules/passage { Passage, Spot }
 import ../rules/patch { Patch }
 import ../rules/progress
-import ../rules/review { Review }
+import ../rules/review { Review, unread_strays }
 
 // All but `source` and `added` is worked out from the source, so the list needn't parse each patch.
 pub data Entry is Json {
@@ -45,7 +45,7 @@ fn source_of(id: Str) -> Text? {
 }
 
 // The patch is empty while no review is open.
-pub live patch = Frozen.of(parse(@source, is_saved: true) catch _ { Patch {} })
+pub live patch = Frozen.of(parse_saved(@source) else Patch {})
 pub live is_open = not @patch.files.is_empty()
 pub live is_unreadable = @saved_entries.all.has(@open_id) and not @is_open
 pub live moves = find_moves(@patch.value)
@@ -54,6 +54,7 @@ pub live review = Review(@patch, notes_on(@open_id))
 pub live writing = @saved_writing.all.get(@open_id) else Writing {}
 pub live file_progress = progress.of_files(@review)
 pub live total = progress.total(@file_progress)
+pub live mails_to_read = unread_strays(@patch.value, @review.notes)
 
 pub fn notes_on(id: Str) -> Notes { @saved_notes.all.get(id) else Notes {} }
 
@@ -95,6 +96,7 @@ pub fn mark_passage(passage: Passage, is_read: Bool) {
   mark(progress.changed_lines(@patch.value, passage), is_read)
 }
 
+pub fn mark_strays(mail: Size, is_read: Bool) { change(it => it.mark_strays(mail, is_read)) }
 pub fn choose(verdict: Verdict) { change(it => it.choose(verdict)) }
 pub fn put(comment: Comment) { change(it => it.put(comment)) }
 pub fn remove(comment_id: Str) { change(it => it.remove(comment_id)) }
@@ -102,7 +104,7 @@ pub fn remove(comment_id: Str) { change(it => it.remove(comment_id)) }
 // Undo may be pressed after the comment's review has been closed.
 pub fn put_back(id: Str, comment: Comment) {
   text = source_of(id) else return
-  var its_review = Review(Frozen.of(parse(text, is_saved: true) catch _ { return }), notes_on(id))
+  var its_review = Review(Frozen.of(parse_saved(text) else return), notes_on(id))
   its_review.put(comment)
   @saved_notes.set(id, its_review.notes)
 }

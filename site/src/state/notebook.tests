@@ -1,6 +1,7 @@
 // saved_2027_01 has a review as the page saved it in January 2027. People have reviews like it in
 // their browsers, so if a test here fails, mend the code and leave those files as they are.
 import test_tabs { BrowserTab, css, open_tab, wait }
+import ../helpers { wrapped_patch }
 
 const series: Str = embed "saved_2027_01/series.patch"
 const its_notes: Str = embed "saved_2027_01/notes.json"
@@ -124,4 +125,29 @@ test "nothing that can't be read is ever written over" with test_tabs {
   for key in ["u", "r", "q", "a"] { tab.press(key) }
   wait(1s)
   expect tab.stored_file(name)?.text() == damaged
+}
+
+// An approval of a patch with one changed line, as it was saved in January 2027.
+fn list_approved(pasted: Str) -> BrowserTab {
+  entry = """
+    \{"source":{json.encode(Text(pasted))},"added":"2027-01-08T09:00:00Z",
+    "title":"Changes to a.c","author":"","changed_lines":1}
+    """
+  approval = `{"read_lines":[{"hunk":0,"index":1}],"comments":[],"choice":"approve"}`
+  tab = open_tab("/")
+  tab.store_file("patches/kept", entry.bytes)
+  tab.store_file("notes/kept", approval.bytes)
+  tab.reload()
+  tab
+}
+
+test "an old approval is lost just if its patch has stray changes" with test_tabs {
+  has_strays = each(false, true)
+  tab = list_approved(if has_strays { wrapped_patch } else { wrapped_patch.cut('|').0 })
+  expect tab.is_visible("Approved") == not has_strays
+  tab.click("Changes to a.c")
+  expect tab.is_checked("Read a.c, new line 2")
+  if has_strays { tab.click("Stray changes read in mail 1") }
+  tab.click("Finish review")
+  expect tab.is_enabled("Approve") and tab.is_checked("Approve") == not has_strays
 }

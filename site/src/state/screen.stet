@@ -46,6 +46,15 @@ pub fn scroll_to_file(file: Size) {
   Window.scroll_to_row("changes", "{position}", 0.0)
 }
 
+pub action scroll_to_strays(mail: Size) {
+  restart if running
+
+  position = @parts.find(:mail(mail)) else panic("a mail that has text is one of the parts")
+  Window.scroll_to_row("changes", "{position}", 0.0)
+  if not page.exists("#strays-{mail}") { await Window.wait_for_match("#strays-{mail}") }
+  Window.focus("strays-{mail}")
+}
+
 // Scrolls so that a line is a little way down the window, with what leads up to it in sight.
 pub action scroll_to(spot: Spot) {
   restart if running

@@ -6,13 +6,14 @@ import ../rules/progress { changed_lines_of_file }
 import ../state/notebook
 import ../state/screen
 import ./lines { DiffRow }
+import ./stray_changes { StrayChanges }
 
 pub view Sheets() {
   <main id="changes" tabindex="-1" autofocus>
     for position, part in screen.parts key position row_height 600 {
       <div class="part">
         match part {
-          :mail(index) => <Letter mail={notebook.patch.mails[index]}/>
+          :mail(index) => <Letter index={index} mail={notebook.patch.mails[index]}/>
           :file(index) => <FileSheet index={index} file={notebook.patch.files[index]}/>
         }
       </div>
@@ -20,15 +21,19 @@ pub view Sheets() {
   </main>
 }
 
-view Letter(mail: Mail) {
+view Letter(index: Size, mail: Mail) {
   <article class="letter">
     if not mail.subject.is_empty() { <h2>{mail.subject}</h2> }
     if not mail.author.is_empty() {
       <p class="row muted"><Avatar name={mail.author_name()}/>{mail.author}</p>
     }
-    if not mail.message.is_empty() { <p class="message">{mail.message}</p> }
-    if not mail.rest.is_empty() {
-      <details><summary>"Other text in this mail"</summary><pre>{mail.rest}</pre></details>
+    if mail.has_strays() {
+      <StrayChanges index={index} mail={mail}/>
+    } else {
+      if not mail.message.is_empty() { <p class="message">{mail.message}</p> }
+      if not mail.rest.is_empty() {
+        <details><summary>"Other text in this mail"</summary><pre>{mail.rest}</pre></details>
+      }
     }
   </article>
 }

@@ -45,6 +45,17 @@ view Checklist(on.leave) {
     } else {
       <Settled>"No changed line is unread"</Settled>
     }
+    if notebook.mails_to_read.first() is some(mail) {
+      <Outstanding
+        label="Read them"
+        on.show={
+          cursor.go_to_strays(mail)
+          on.leave()
+        }
+      >
+        "Stray changes are unread in {notebook.mails_to_read.size.with_noun("mail", "mails")}"
+      </Outstanding>
+    }
     if @objections.first() is some(first) {
       <Outstanding
         label="Show me"

@@ -61,6 +61,7 @@ view Introduction() {
 
 view SavedReview(id: Str, entry: Entry) {
   live notes = notebook.notes_on(id)
+  live choice = listed_choice(entry.source, @notes)
 
   <li>
     <div>
@@ -75,7 +76,7 @@ view SavedReview(id: Str, entry: Entry) {
         <RelativeTime at={entry.added} is_past={true}/>
       </small>
     </div>
-    if listed_choice(@notes, entry.changed_lines) is some(verdict) {
+    if @choice is some(verdict) {
       <span
         class="badge"
         class.success={verdict == :approve}

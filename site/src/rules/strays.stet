@@ -1,0 +1,39 @@
+// Stray changes: lines outside the diff that may be part of a change all the same.
+
+// A line of a mail's text outside the diff.
+pub data OuterLine { text: Text, is_stray: Bool }
+
+// A line `is_left_over` if it's directly below a hunk, and nothing explains it.
+pub fn OuterLine.new(text: Str, is_left_over: Bool = false) -> OuterLine {
+  OuterLine { text, is_stray: is_left_over or heads_changes(text) }
+}
+
+// Whether it's a hunk's header or a context diff's range, however it's quoted or indented.
+fn heads_changes(line: Str) -> Bool {
+  text = line.trim_start_chars(ascii_set(" \t>"))
+  if text.starts_with("@@ -") { return text.get(4) is some('0'..='9') }
+  match text.trim_end().split_n(' ', 3) {
+    ["***", range, "****"] | ["---", range, "----"] =>
+      range.split_n(',', 2).all(number => is_number(number))
+    else => false
+  }
+}
+
+pub fn is_number(word: Str) -> Bool {
+  not word.is_empty() and word.bytes.all(byte => byte.is_digit())
+}
+
+// Whether a tool wrote this line between two files or below the last. Code can begin with "diff "
+// or "Index: " too, so those words aren't enough.
+pub fn is_from_tool(line: Str, next: Str = "") -> Bool {
+  line.trim_end() == "--"
+    or only_in(line) is not none
+    or (line.starts_with("diff -") and line.get(6) is some('-' | 'a'..='z' | 'A'..='Z'))
+    or (line.starts_with("Index: ") and next.first_bytes(4) is "====" | "--- " | "diff")
+}
+
+// The folder and the name in "Only in DIR: NAME", which is all that `diff -r` says of such a file.
+pub fn only_in(line: Str) -> (Str, Str)? {
+  (folder, some(name)) = (try line.strip_prefix("Only in ")).cut_text(": ") else return none
+  if folder.is_empty() or name.is_empty() { none } else { (folder, name) }
+}
