@@ -1,3 +1,4 @@
+import ../helpers { patch_for }
 import ../sample
 import ./find_moves { find_moves }
 import ./hunk { Change, Side }
@@ -249,4 +250,18 @@ test "a reply's citation leads to just the selected lines in the whole files" (
       .filter(line => line.starts_with(">"))
       .map(line => "line{line.cut_text("line").1 else ""}")
     == wanted
+}
+
+test "an approval owns up to the files that are only in one folder" {
+  var review = reviewed("Only in b: evil.c\n{patch_for("a.c")}Only in a/docs: old.md\n", [])
+  expect review.patch.files.map(file => file.new_path) == ["evil.c", "a.c", "docs/old.md"]
+  review.mark(progress.changed_lines_of_file(review.patch.value, 1), true)
+  review.choose(:approve)
+  expect written(review, Options {}) == """
+    Approved.
+    I've read every changed line.
+    This review doesn't cover evil.c, whose changed lines aren't in the patch.
+    This review doesn't cover docs/old.md, whose changed lines aren't in the patch.
+
+    """
 }
