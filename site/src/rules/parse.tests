@@ -349,3 +349,35 @@ test "each number is where the line stands in the whole file" (
 
   expect listing(text) == expected
 }
+
+// What `diff -r` can say of a file.
+type Finding = differs | binary | only_old | only_new
+
+test "each file that diff -r names is listed in its place, with its own hunks and mail" (
+  first: (Finding, List<Finding>),
+  second: List<Finding>,
+) {
+  (before, after, kept) =
+    each(("a", "b", ""), ("a/my docs", "b/my docs", "my docs/"), ("src", "src", "src/"))
+  var text = "", expected = List<Text>(), with_hunks = List<Text>()
+  for number, findings in [[first.0] + first.1, second] {
+    var body = ""
+    for index, finding in findings {
+      body.add(match finding {
+        :differs => "--- {before}/f{index}\n+++ {after}/f{index}\n{one_hunk}"
+        :binary => "Binary files {before}/f{index} and {after}/f{index} differ\n"
+        :only_old => "Only in {before}: f{index}\n"
+        :only_new => "Only in {after}/: f{index}\n"
+      })
+
+      expected.push("{number} {kept}f{index} {finding is :only_old | :only_new}")
+      if finding == :differs { with_hunks.push("{number} {kept}f{index} false") }
+    }
+
+    text.add(mailed("Mend it", body))
+  }
+
+  patch = parse(text)
+  listed = patch.files.map(file => "{file.mail} {file.new_path} {file.lacks_hunks}")
+  expect listed == expected and patch.hunks.map(hunk => listed[hunk.file]) == with_hunks
+}
