@@ -109,6 +109,9 @@ All of that text is then shown line for line, headers too, with those lines mark
 the mail. It isn't a changed line, and no other tick sets it. The checklist leads to it, and so does
 `U` once every line is read.
 
+**A file that's only in one folder.** In a mail with no `diff --git` line, `Only in DIR: NAME` is the
+file DIR/NAME. It's listed, and the reply says that it isn't covered. It doesn't hold back approval.
+
 ## Where the brief was silent
 
 - A hunk that was wrapped or cut short is refused, with the line at fault, since its numbers would

@@ -1,13 +1,17 @@
 // Reading a unified diff, as `git diff`, `git format-patch` or `diff -u` writes it.
 import extra/viewers { escape_invisible }
+import ./hunk { Hunk }
 import ./mail
 import ./parse_hunk { Unreadable, has_markers, parse_hunk, took_from_below }
 import ./patch { Patch, PatchedFile }
 import ./paths
-import ./strays { OuterLine, is_from_tool }
+import ./strays { OuterLine, is_diff_command, is_from_tool }
 
 // What the last line belonged to. `names` is what followed "diff --git ".
 type Place = prose | git_header(names: Text) | hunks
+
+// What an "Only in" line names. It's kept aside, since a later line may show that it's just prose.
+data LoneFile { files_above: Size, file: PatchedFile }
 
 // `left_over` is where the last hunk ended, unless a tool wrote the line there. The last three
 // fields are about the mail that's being read: where its files begin, its text before the first of
@@ -15,6 +19,7 @@ type Place = prose | git_header(names: Text) | hunks
 type Reader {
   is_saved: Bool,
   patch: Patch = Patch {},
+  lone_files: List<LoneFile> = [],
   place: Place = :prose,
   at: Size = 0,
   left_over: Size? = none,
@@ -57,8 +62,15 @@ fn read_source(source: [Str], is_saved: Bool) -> Patch fails Unreadable {
   var reader = Reader { is_saved }
   while reader.at < source.size { reader.step(source) }
   reader.finish_mail()
-  if reader.patch.files.is_empty() { fail Unreadable { problem: :no_changes, at: none } }
+
+  // Lone files can be all that differs, but not beside a diff in a format that can't be read.
+  if reader.patch.files.is_empty()
+      and (reader.lone_files.is_empty() or source.any(is_diff_command)) {
+    fail Unreadable { problem: :no_changes, at: none }
+  }
+
   if has_unexplained_file(reader.patch) { fail Unreadable { problem: :no_hunk, at: none } }
+  add_lone_files(edit reader.patch, reader.lone_files)
 
   // A direction mark in a path would turn round the numbers that are cited after it.
   for edit file in reader.patch.files {
@@ -67,6 +79,18 @@ fn read_source(source: [Str], is_saved: Bool) -> Patch fails Unreadable {
   }
 
   take reader.patch
+}
+
+// Git never writes "Only in". The hunks keep their positions, which notes are saved by.
+fn add_lone_files(edit patch: Patch, named: [LoneFile]) {
+  from_git = Set.of(patch.files.filter(file => file.has_git_header).map(file => file.mail))
+  added = named.filter(lone => not from_git.has(lone.file.mail))
+  if added.is_empty() { return }
+  for index, lone in added { patch.files.insert(lone.files_above + index, lone.file) }
+  for edit hunk in patch.hunks {
+    file = hunk.file + added.partition_point(lone => lone.files_above <= hunk.file)
+    hunk = Hunk(file, hunk.old_start, hunk.new_start, hunk.lines, heading: hunk.heading)
+  }
 }
 
 // Git doesn't name a file unless something has happened to it, so the rest must have been lost.
@@ -147,7 +171,8 @@ fn Reader.read_markers(edit self, old_marker: Str, new_marker: Str) {
 
 fn Reader.read_line(edit self, line: Str) {
   if line.strip_prefix("diff --git ") is some(names) {
-    @add_file(paths.from_git_line(names) else PatchedFile { old_path: names, new_path: names })
+    file = paths.from_git_line(names) else PatchedFile { old_path: names, new_path: names }
+    @add_file(PatchedFile { ..file, has_git_header: true })
     @place = :git_header(names)
     return
   }
@@ -188,6 +213,10 @@ fn Reader.read_prose(edit self, line: Str) {
   }
 
   if is_over { @finish_mail() }
+  if paths.from_only_in(line) is some(named) {
+    file = PatchedFile { ..named, mail: @patch.mails.size }
+    @lone_files.push(LoneFile { files_above: @patch.files.size, file })
+  }
 
   // This line only parts two mails, and what follows it needn't be headers.
   if mail.begins_formatted(line) { return }

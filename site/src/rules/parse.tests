@@ -381,3 +381,16 @@ test "each file that diff -r names is listed in its place, with its own hunks an
   listed = patch.files.map(file => "{file.mail} {file.new_path} {file.lacks_hunks}")
   expect listed == expected and patch.hunks.map(hunk => listed[hunk.file]) == with_hunks
 }
+
+test "\"Only in\" is prose in a mail that git wrote, and a file in the plain one beside it" {
+  words = "Only in rare cases: a full disk.\n"
+  from_git = mailed("A", each("{words}---\n{small_diff}", small_diff + words))
+  plain = mailed("B", "Only in b: y\n")
+  expect files(from_git) == ["edited x.c > x.c"]
+  expect files(plain + from_git + plain) == ["edited y > y", "edited x.c > x.c", "edited y > y"]
+}
+
+test "a lone file doesn't get a diff accepted that can't be read" {
+  text = "Only in b: y\ndiff -r a/x b/x\n1c1\n< a\n---\n> b\n"
+  expect parse(text) fails Unreadable { problem: :no_changes, at: none }
+}

@@ -6,12 +6,13 @@ pub type Fate = edited | created | deleted | renamed | copied
 
 // A file that's created or deleted has the same path on both sides. `mail` is the position of
 // the mail that it came in. It `lacks_hunks` if git's header says that its contents changed, and
-// none follow.
+// none follow, or if it's "Only in" one folder.
 pub data PatchedFile {
   old_path: Text,
   new_path: Text,
   mail: Size = 0,
   fate: Fate = :edited,
+  has_git_header: Bool = false,
   is_binary: Bool = false,
   lacks_hunks: Bool = false,
   new_mode: Text? = none,

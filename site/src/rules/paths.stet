@@ -55,6 +55,15 @@ pub fn from_unlike_names(names: Str) -> PatchedFile? {
   without_prefixes(unquote(names[..gap]), unquote(names[gap + 1..]))
 }
 
+// Reads "Only in DIR: NAME", which is all that `diff -r` says of a file that one side lacks.
+pub fn from_only_in(line: Str) -> PatchedFile? {
+  (folder, some(name)) = (try line.strip_prefix("Only in ")).cut_text(": ") else return none
+  if folder.is_empty() or name.is_blank() { return none }
+  whole = "{unquote(folder).trim_suffix("/")}/{unquote(name)}"
+  path = if whole.get(1) == '/' { whole[2..] } else { whole[..] }
+  PatchedFile { old_path: path, new_path: path, lacks_hunks: true }
+}
+
 // Git's prefixes are usually "a/" and "b/", but it can be set to use other letters, or none.
 fn without_prefixes(old_path: Str, new_path: Str) -> PatchedFile {
   if old_path.get(1) == '/' and new_path.get(1) == '/' and old_path[0] != new_path[0] {

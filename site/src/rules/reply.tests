@@ -175,6 +175,7 @@ test "nothing from a patch breaks a line of the reply, or turns its numbers roun
     "diff --git a/x b/y\nrename from x{odd}x\nrename to y{odd}y\n--- a/x\n+++ b/y\n@@ -1 +1 @@\n-a\n+b\n",
     "--- a/x\n+++ b/x\n@@ -1 +1 @@\n-a\n+b\nBinary files a/p{odd}q and b/p{odd}q differ\n",
     "--- a/x\n+++ b/x\n@@ -1 +1 @@\n-a\n+b\ndiff --git p{odd}q\nGIT binary patch\n",
+    "--- a/x\n+++ b/x\n@@ -1 +1 @@\n-a\n+b\nOnly in b: p{odd}q\n",
   )
   options = Options { format: each(Format.email, :markdown) }
   expect not written(reviewed(patch, [on(0, 0, 1, :question, "Why?")]), options)

@@ -1,4 +1,5 @@
 // Stray changes: lines outside the diff that may be part of a change all the same.
+import ./paths
 
 // A line of a mail's text outside the diff.
 pub data OuterLine { text: Text, is_stray: Bool }
@@ -27,13 +28,11 @@ pub fn is_number(word: Str) -> Bool {
 // or "Index: " too, so those words aren't enough.
 pub fn is_from_tool(line: Str, next: Str = "") -> Bool {
   line.trim_end() == "--"
-    or only_in(line) is not none
-    or (line.starts_with("diff -") and line.get(6) is some('-' | 'a'..='z' | 'A'..='Z'))
+    or paths.from_only_in(line) is not none
+    or is_diff_command(line)
     or (line.starts_with("Index: ") and next.first_bytes(4) is "====" | "--- " | "diff")
 }
 
-// The folder and the name in "Only in DIR: NAME", which is all that `diff -r` says of such a file.
-pub fn only_in(line: Str) -> (Str, Str)? {
-  (folder, some(name)) = (try line.strip_prefix("Only in ")).cut_text(": ") else return none
-  if folder.is_empty() or name.is_empty() { none } else { (folder, name) }
+pub fn is_diff_command(line: Str) -> Bool {
+  line.starts_with("diff -") and line.get(6) is some('-' | 'a'..='z' | 'A'..='Z')
 }

@@ -141,6 +141,13 @@ fn list_approved(pasted: Str) -> BrowserTab {
   tab
 }
 
+test "an old review keeps its tick and its approval when it gains a lone file" with test_tabs {
+  tab = list_approved("Only in b: a.b\n{wrapped_patch.cut('|').0}")
+  expect tab.is_visible("Approved")
+  tab.click("Changes to a.c")
+  expect tab.texts(css(".sheet h3")) == ["a.b", "a.c"] and tab.is_checked("Read a.c, new line 2")
+}
+
 test "an old approval is lost just if its patch has stray changes" with test_tabs {
   has_strays = each(false, true)
   tab = list_approved(if has_strays { wrapped_patch } else { wrapped_patch.cut('|').0 })

@@ -1,5 +1,5 @@
 import test_tabs { css }
-import ../helpers { open_patch, open_sample }
+import ../helpers { open_patch, open_sample, patch_for }
 
 with test_tabs
 
@@ -45,4 +45,14 @@ test "a file whose lines were cut off isn't called unchanged" {
   tab = open_patch("diff --git a/x b/x\nnew file mode 100644\nindex 0000000..49cdd0d\n")
   expect tab.texts(css(".no-lines"))
     == ["This file's changed lines aren't in the patch, which may have been cut short."]
+}
+
+test "files that are only in one folder are listed, and need no tick" {
+  tab = open_patch("Only in b: evil.c\n{patch_for("a.c")}Only in a/docs: old.md\n")
+  tab.click("Read all of a.c")
+  expect tab.texts(css("nav :is(.name, .left)")).join(", ")
+    == "evil.c, no lines, a.c, read, docs, old.md, no lines"
+  expect tab.count(css(".no-lines"), showing: "aren't in the patch") == 2
+  tab.click("Finish review")
+  expect tab.is_enabled("Approve")
 }
