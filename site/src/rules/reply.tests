@@ -266,3 +266,15 @@ test "an approval owns up to the files that are only in one folder" {
 
     """
 }
+
+const miscounted = "The line numbers of a.c don't add up, so some of its changes may be missing.\n"
+const late_hunk = "@@ -20,2 +25,2 @@\n-x\n+y\n z\n"
+
+test "an approval owns up to a lost hunk, and cites the headers' numbers" {
+  var review = reviewed(patch_for("a.c") + late_hunk, [on(1, 1, 1, :question, "Why?")])
+  review.mark(progress.changed_lines_of_file(review.patch.value, 0), true)
+  review.choose(:approve)
+  expect written(review, Options {}).starts_with(
+    "Approved (1 question).\nI've read every changed line.\n{miscounted}\nIn a.c, new line 25:\n"
+  )
+}
