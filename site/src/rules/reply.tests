@@ -278,3 +278,33 @@ test "an approval owns up to a lost hunk, and cites the headers' numbers" {
     "Approved (1 question).\nI've read every changed line.\n{miscounted}\nIn a.c, new line 25:\n"
   )
 }
+
+// As git writes it, where an empty side has the number of the line above.
+fn extent(lines_above: Int, count: Int) -> Text { "{lines_above + min(count, 1)},{count}" }
+
+test "a reply owns up to lost hunks just when they put a later one's numbers out" (
+  earlier: List<(Edit, Bool)>,
+  last: Edit,
+) {
+  var text = "--- a/w\n+++ b/w\n@@ -1 +1,2 @@\n a\n+b\n--- a/a.c\n+++ b/a.c\n"
+  var old_size = 0, new_size = 0, lost_growth = 0, shows = false
+  for (change, is_lost) in earlier + [(last, false)] {
+    old_count = change.changes.count(kind => kind != :added)
+    new_count = change.changes.count(kind => kind != :removed)
+    old_size += change.skipped
+    new_size += change.skipped
+    if is_lost {
+      lost_growth += new_count - old_count
+    } else {
+      if lost_growth != 0 { shows = true }
+      text.add("@@ -{extent(old_size, old_count)} +{extent(new_size, new_count)} @@\n")
+      for kind in change.changes { text.add("{kind.sign}x\n") }
+    }
+
+    old_size += old_count
+    new_size += new_count
+  }
+
+  expect written(reviewed(text + patch_for("z"), []), Options {}).split_n('\n', 3)[2]
+    == if shows { miscounted } else { "" }
+}
