@@ -14,13 +14,6 @@ been tried in Chromium.
 
 The brief doesn't settle these, and each can let a wrong review out.
 
-1. **Should changes that aren't in the diff hold back approval?** Today they don't. The reply names
-   a binary file, and one whose lines are missing. But a quoted patch beside an unquoted one, a
-   context diff, an "Only in" line from `diff -r` and what's wrapped off a file's last line are all
-   shown as the mail's own text, and the reply doesn't mention them. That text could need a tick.
-2. **Should a patch be refused if its hunks' headers don't add up?** Today they're believed. If a
-   whole hunk was lost or cut out, the new numbers below it are those of the author's file, and not
-   of the patched one. Refusing would also turn away patches that were trimmed by hand.
 3. **Should a hunk that may have lost a line be refused?** Today it's accepted if the text is still
    a valid patch: when an empty line follows it, or the next file's `---` and `+++` with no
    timestamp and a hunk whose numbers happen to fit. Its numbers, or that file's name, are then
@@ -111,6 +104,11 @@ the mail. It isn't a changed line, and no other tick sets it. The checklist lead
 
 **A file that's only in one folder.** In a mail with no `diff --git` line, `Only in DIR: NAME` is the
 file DIR/NAME. It's listed, and the reply says that it isn't covered. It doesn't hold back approval.
+
+**A lost hunk.** The lines skipped above each hunk are counted, from the previous hunk or the file's
+start. If the two sides' counts differ, or one is negative, the page says at that file that its line
+numbers don't add up, and the reply says so once for its path. The headers' numbers are still cited,
+and approval isn't held back, since people trim patches by hand.
 
 ## Where the brief was silent
 

@@ -2,6 +2,7 @@
 import json { Json }
 import extra/viewers { escape_invisible }
 import ./citation { describe }
+import ./gaps
 import ./hunk { Line }
 import ./margins { other_ends }
 import ./moves { Move }
@@ -89,13 +90,20 @@ const strays_line = "I haven't read some text outside the diff that may hold cha
 fn coverage_line(review: Review) -> Text {
   var text = reading_line(review)
   if not unread_strays(review.patch.value, review.notes).is_empty() { text.add("\n{strays_line}") }
-  for file in review.patch.files {
+  miscounted = gaps.miscounted_files(review.patch.hunks)
+  var warned = Set<Text>()
+  for index, file in review.patch.files {
     if file.is_binary {
       text.add("\nThis review doesn't cover {file.new_path}, which is binary.")
     } else if file.lacks_hunks {
       text.add(
         "\nThis review doesn't cover {file.new_path}, whose changed lines aren't in the patch."
       )
+    }
+
+    // Several patches of a series may change one file.
+    if miscounted.has(index) and warned.add(file.new_path) {
+      text.add("\n{gaps.warning(file.new_path)}")
     }
   }
 

@@ -246,7 +246,8 @@ test "a reply's citation leads to just the selected lines in the whole files" (
   wanted = selected.map(index => "line 1.{index}")
 
   lines = written(reviewed(world.patch, [comment]), Options {}).lines()
-  expect world.look_up(lines[3].trim_prefix("In ").trim_suffix(":")) == Set.of(wanted)
+  gap = lines.find("") else panic("a blank line comes before each entry")
+  expect world.look_up(lines[gap + 1].trim_prefix("In ").trim_suffix(":")) == Set.of(wanted)
   expect lines
       .filter(line => line.starts_with(">"))
       .map(line => "line{line.cut_text("line").1 else ""}")
@@ -307,4 +308,18 @@ test "a reply owns up to lost hunks just when they put a later one's numbers out
 
   expect written(reviewed(text + patch_for("z"), []), Options {}).split_n('\n', 3)[2]
     == if shows { miscounted } else { "" }
+}
+
+test "numbers that don't add up are mentioned once, among the files that aren't covered" {
+  names = "--- a/a.c\n+++ b/a.c\n"
+  (patch, said) = each(
+    (names + late_hunk, miscounted),
+    ("{patch_for("a.c")}@@ -2,2 +2,2 @@\n-two\n+2\n three\n", miscounted),
+    ("{names}{late_hunk}@@ -40 +40 @@\n-x\n+y\n", miscounted),
+    ("{names}{late_hunk}".repeat(2), miscounted),
+    ("{names}@@ -2,0 +3 @@\n+x\n@@ -5 +5,0 @@\n-y\n", ""),
+  )
+  text = "Binary files a/p and b/p differ\n{patch}Only in b: q\n"
+  expect written(reviewed(text, []), Options {})
+    .contains("p, which is binary.\n{said}This review doesn't cover q")
 }

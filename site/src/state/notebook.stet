@@ -4,6 +4,7 @@ import page
 import router
 import storage
 import ../rules/find_moves { find_moves }
+import ../rules/gaps { miscounted_files }
 import ../rules/notes { Comment, Notes, Verdict }
 import ../rules/origins { trace_origins }
 import ../rules/parse { parse, parse_saved }
@@ -50,6 +51,7 @@ pub live is_open = not @patch.files.is_empty()
 pub live is_unreadable = @saved_entries.all.has(@open_id) and not @is_open
 pub live moves = find_moves(@patch.value)
 pub live origins = trace_origins(@patch.value, @moves)
+pub live miscounted = miscounted_files(@patch.hunks)
 pub live review = Review(@patch, notes_on(@open_id))
 pub live writing = @saved_writing.all.get(@open_id) else Writing {}
 pub live file_progress = progress.of_files(@review)

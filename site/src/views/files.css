@@ -40,6 +40,7 @@ ins { color: var(--added) }
 del { color: var(--removed) }
 
 .no-lines { padding: 14px 12px }
+.alert { margin: 8px 12px; overflow-wrap: anywhere }
 
 @media (max-width: 820px) {
   main { padding: 0 8px 140px; scroll-padding-bottom: 140px }

@@ -1,5 +1,6 @@
 // The patch itself: each mail, and the files that came in it.
 import avatar { Avatar }
+import ../rules/gaps
 import ../rules/mail { Mail }
 import ../rules/patch { PatchedFile }
 import ../rules/progress { changed_lines_of_file }
@@ -41,6 +42,7 @@ view Letter(index: Size, mail: Mail) {
 view FileSheet(index: Size, file: PatchedFile) {
   <section class="sheet" id="file-{index}" aria-label={file.new_path}>
     <FileHeader index={index} file={file}/>
+    if notebook.miscounted.has(index) { <p class="alert warning">{gaps.warning(file.new_path)}</p> }
     if screen.rows[index].is_empty() {
       <p class="no-lines muted">
         if file.is_binary {

@@ -56,3 +56,13 @@ test "files that are only in one folder are listed, and need no tick" {
   tab.click("Finish review")
   expect tab.is_enabled("Approve")
 }
+
+test "a file whose numbers don't add up says so, and can still be approved" {
+  tab = open_patch("Only in b: a.b\n{patch_for("a.c")}@@ -20,2 +25,2 @@\n-x\n+y\n z\n")
+  expect tab.texts(css("#file-1 .alert"))
+    == ["The line numbers of a.c don't add up, so some of its changes may be missing."]
+  expect tab.count(css(".alert")) == 1
+  tab.click("Read all of a.c")
+  tab.click("Finish review")
+  expect tab.is_enabled("Approve")
+}
