@@ -214,3 +214,36 @@ test "the checklist leads to stray changes that are too far down to be drawn" {
   tab.click("Read them")
   expect tab.is_focused(css(".strays")) and 40.0 < tab.bounding_box(css(".strays")).y < 500.0
 }
+
+fn open_approved() -> BrowserTab {
+  tab = open_patch(patch_for("a.c"))
+  tab.click("Read all of a.c")
+  tab.click("Finish review")
+  tab.click("Approve")
+  tab.type("Reviewed by", "Ada")
+  tab.click("Back to the patch")
+  tab.click("Select a.c, new line 2")
+  tab
+}
+
+const no_verdict = "No verdict yet.\nI've read every changed line.\n"
+
+test "a half-written objection withdraws an approval, which has to be given again" {
+  tab = open_approved()
+  tab.click("Blocking")
+  tab.paste("Comment", "No")
+  for _ in 0..2 {
+    tab.click("Finish review")
+    expect tab.is_disabled("Approve") and copied_reply(tab) == no_verdict
+    expect checklist(tab)[1] == "An unsaved blocking comment holds back approval"
+    tab.reload()
+  }
+
+  tab.click("Discard")
+  tab.click("Discard it")
+  for _ in 0..2 {
+    tab.click("Finish review")
+    expect tab.is_enabled("Approve") and copied_reply(tab) == no_verdict
+    tab.reload()
+  }
+}
