@@ -247,3 +247,29 @@ test "a half-written objection withdraws an approval, which has to be given agai
     tab.reload()
   }
 }
+
+test "a draft does to an approval just what saving it would do, in the list too" {
+  set_time_limit(120s)
+  tab = open_approved()
+  is_edit = each(false, true)
+  if is_edit { write(tab, "Question", "Why?") }
+  tab.click(if is_edit { "Edit" } else { "Question" })
+  (kind, text, stands) = each(
+    ("Question", "No", true),
+    ("Nitpick", "No", true),
+    ("Blocking", "", true),
+    ("Blocking", " \u{a0}", true),
+    ("Blocking", "Why?", false),
+  )
+  tab.type("Comment", text)
+  tab.click(css("form button", text: kind))
+  for _ in ["unsaved", "saved"] {
+    tab.back()
+    expect tab.is_visible("Approved") == stands
+    tab.forward()
+    tab.click("Finish review")
+    expect tab.is_enabled("Approve") == stands and tab.has_text("Reply", "Reviewed-by") == stands
+    tab.click("Back to the patch")
+    if tab.count(css("form.note")) == 1 { tab.press_in("Comment", "ctrl+enter") }
+  }
+}
