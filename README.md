@@ -10,19 +10,6 @@ been tried in Chromium.
     stet prove
     stet release        # writes the site to site/dist
 
-## Questions for the owner
-
-The brief doesn't settle these, and each can let a wrong review out.
-
-3. **Should a hunk that may have lost a line be refused?** Today it's accepted if the text is still
-   a valid patch: when an empty line follows it, or the next file's `---` and `+++` with no
-   timestamp and a hunk whose numbers happen to fit. Its numbers, or that file's name, are then
-   wrong. Refusing would also turn away sound patches whose blank lines a mail program trimmed.
-4. **Should a blocking comment that isn't saved yet hold back approval?** Today the checklist points
-   it out, and Approve is still offered.
-5. **Should two tabs' changes be merged?** If they change one review at the same moment, the later
-   save wins, which can lose a comment. Saving each comment by itself would prevent that.
-
 ## Using it
 
 1. **Paste or drop a patch** from `git diff`, `git format-patch` or `diff -u`. It can be a whole
@@ -70,10 +57,11 @@ about calls that don't panic.
   into the box, or cut from it and pasted back.
 
 **Approval isn't offered while a changed line is unread, stray changes are unticked, or a blocking
-comment is open.**
+comment is open, saved or not.**
 - Proved: a review can be approved exactly when every changed line and every mail's stray changes
-  are ticked, and every blocking comment is resolved. Its verdict is never an approval otherwise,
-  whatever is done afterward or was saved before, and nor is its badge in the list of reviews.
+  are ticked, every blocking comment is resolved, and the one being written isn't a blocking comment
+  with words. Its verdict is never an approval otherwise, whatever is done afterward or was saved
+  before, and nor is its badge in the list of reviews.
 - Proved: a mail with a stray line needs a tick, and all its text is handed over to be shown. Which
   lines are stray is only tested.
 - Proved: ticking changes just the lines that it's given, and no comment. Those of a selection or a
@@ -84,7 +72,9 @@ comment is open.**
 - Proved: the reply's verdict is "Approved", and your name is signed if you gave one, just when you
   chose to approve. It says that you've read every changed line only if each is ticked, and directly
   below that it owns up to any unticked stray changes.
-- Only tested: the figures in "I've read 17 of 45", and that the page saves what these rules give.
+- Only tested: the figures in "I've read 17 of 45", that the page gives these rules the comment
+  that's being written, that an approval stays withdrawn once that's discarded, and that the page
+  saves what the rules give.
 
 It's also proved that the page calls for a review to be deleted only after a yes in a dialog. No
 proof covers what's drawn, including that Approve is disabled. Page tests read that back, and try
@@ -110,12 +100,25 @@ start. If the two sides' counts differ, or one is negative, the page says at tha
 numbers don't add up, and the reply says so once for its path. The headers' numbers are still cited,
 and approval isn't held back, since people trim patches by hand.
 
+## Limits
+
+- A hunk that lost a line is accepted if the text is still a valid patch: when an empty line follows
+  it, or the next file's `---` and `+++` with no timestamp and a hunk whose numbers happen to fit.
+  Its numbers, or that file's name, are then wrong.
+- If two tabs change one review at the same moment, the later save wins, which can lose a comment.
+- These aren't seen as stray changes: code with no hunk's header or range, such as the output of
+  `diff` without `-u` or `-c`; a diff that's quoted with another mark than `>`; what's wrapped off a
+  hunk with a blank line between; and a wrapped line that reads like the start of a file, mail or
+  commit, such as "Subject: x" or "deadbeef".
+- An "Only in" line is just text if it's translated, or its mail has a `diff --git` line. In any
+  other mail, even a cover letter, a sentence such as "Only in rare cases: a full disk." is a file.
+- A lost hunk isn't seen if it was its file's last, or if what was lost there added as many lines as
+  it removed. Nor is a lost file.
+
 ## Where the brief was silent
 
 - A hunk that was wrapped or cut short is refused, with the line at fault, since its numbers would
   be wrong. So are a merge's combined diff and an email's encoded source.
-- A patch that lost whole hunks from its end is taken for a shorter one. The questions above list
-  the other damage that isn't seen.
 - A path loses a prefix of one letter, such as `a/`, and keeps a longer one.
 - A selection stays within one hunk. It's cited on the sides that it changes, or on both if it
   changes neither. One from a single column of the split view is cited on that side.
@@ -131,10 +134,12 @@ and approval isn't held back, since people trim patches by hand.
   The reply says that it doesn't cover a binary file, or one whose git header shows that it has
   changed lines which aren't in the patch.
 - Unticking anything or raising an objection withdraws an approval, and you have to give it again.
+  An objection counts from its first word, though it isn't in the reply until it's saved.
 - Resolved comments are left out of the reply.
 - A line break or a direction mark inside a path or a quoted line is written out, as `<U+202E>`.
 - Pasting the same text again opens the review that it already has.
-- A review whose saved notes can't be read doesn't open, so that they aren't written over.
+- A review whose saved notes can't be read doesn't open, so that they aren't written over, and
+  isn't listed as approved.
 
 ## The code
 

@@ -4,7 +4,8 @@ import ./hunk { Hunk, Side }
 // The positions of the files whose line numbers don't add up.
 pub fn miscounted_files(hunks: [Hunk]) -> Set<Size> {
   claim every file: Size {
-    result.has(file) == any position, hunk in hunks { hunk.file == file and not adds_up(hunks, position) }
+    result.has(file)
+      == any position, hunk in hunks { hunk.file == file and not adds_up(hunks, position) }
   }
 
   var files = Set<Size>()
@@ -20,11 +21,12 @@ fn adds_up(hunks: [Hunk], position: Size) -> Bool {
 
   // If it does, only the lines that the reviewer is shown have moved its new numbers from the old.
   claim if result {
-    drift(hunks[position]) == if position > 0 and hunks[position - 1].file == hunks[position].file {
-      drift(hunks[position - 1]) + growth(hunks[position - 1])
-    } else {
-      0
-    }
+    drift(hunks[position])
+      == if position > 0 and hunks[position - 1].file == hunks[position].file {
+        drift(hunks[position - 1]) + growth(hunks[position - 1])
+      } else {
+        0
+      }
   }
 
   old_gap = skipped(hunks, position, :old)
@@ -34,7 +36,8 @@ fn adds_up(hunks: [Hunk], position: Size) -> Bool {
 spec fn drift(hunk: Hunk) -> Int { lines_above(hunk, :new) - lines_above(hunk, :old) }
 
 spec fn growth(hunk: Hunk) -> Int {
-  hunk.lines.count(line => line.change == :added) - hunk.lines.count(line => line.change == :removed)
+  hunk.lines.count(line => line.change == :added)
+    - hunk.lines.count(line => line.change == :removed)
 }
 
 fn skipped(hunks: [Hunk], position: Size, side: Side) -> Int {

@@ -1,5 +1,6 @@
 // All that a reviewer has written and ticked. This is what's saved, and review.stet has its rules.
 import json { Json }
+import unicode
 import ./passage { Passage, Spot }
 
 pub table Kind | label: Str | noun: Str {
@@ -23,6 +24,12 @@ pub data Comment is Json {
   passage: Passage,
   text: Text,
   is_resolved: Bool = false,
+}
+
+// What saving a draft would give, which is nothing until it has words.
+pub fn Comment.finished(self) -> Comment? {
+  text = unicode.trim(@text)
+  if text.is_empty() { none } else { Comment { ..self, text } }
 }
 
 // `read_strays` has the positions of the mails whose stray changes are ticked. `choice` is none

@@ -2,7 +2,7 @@ import ../sample
 import ./notes { Notes }
 import ./parse { parse }
 
-fn start() -> Review { Review(Frozen.of(parse(sample.text)), Notes {}) }
+fn start() -> Review { Review(Frozen.of(parse(sample.text)), Notes {}, false) }
 
 test "the counts agree with git's own" {
   files = of_files(start())
@@ -29,7 +29,10 @@ test "going from one unread run to the next reads everything, wherever it starts
 }
 
 test "a long change comes twenty lines at a time" {
-  review =
-    Review(Frozen.of(parse("--- a/x\n+++ b/x\n@@ -0,0 +1,45 @@\n" + "+a\n".repeat(45))), Notes {})
+  review = Review(
+    Frozen.of(parse("--- a/x\n+++ b/x\n@@ -0,0 +1,45 @@\n" + "+a\n".repeat(45))),
+    Notes {},
+    false,
+  )
   expect unread_runs(review).map(run => (run.first, run.last)) == [(0, 19), (20, 39), (40, 44)]
 }

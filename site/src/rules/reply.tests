@@ -11,7 +11,7 @@ fn on(hunk: Size, first: Size, last: Size, kind: Kind, text: Str) -> Comment {
 }
 
 fn reviewed(text: Str, comments: [Comment]) -> Review {
-  Review(Frozen.of(parse(text)), Notes { comments })
+  Review(Frozen.of(parse(text)), Notes { comments }, false)
 }
 
 fn written(review: Review, options: Options) -> Text {

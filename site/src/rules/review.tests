@@ -5,8 +5,12 @@ import ./progress { changed_lines_of_file }
 const removed_line = Spot { hunk: 0, index: 1 }
 const added_line = Spot { hunk: 1, index: 0 }
 
-fn start(saved: Notes = Notes {}) -> Review {
-  Review(Frozen.of(parse("--- a/x\n+++ b/x\n@@ -1,2 +1 @@\n a\n-b\n@@ -9,0 +9 @@\n+c\n")), saved)
+fn start(saved: Notes = Notes {}, is_objecting: Bool = false) -> Review {
+  Review(
+    Frozen.of(parse("--- a/x\n+++ b/x\n@@ -1,2 +1 @@\n a\n-b\n@@ -9,0 +9 @@\n+c\n")),
+    saved,
+    is_objecting,
+  )
 }
 
 fn remark(id: Str, kind: Kind, is_resolved: Bool = false) -> Comment {
@@ -46,10 +50,10 @@ type Step =
   | put(id: Bool, kind: Kind, is_resolved: Bool)
   | remove(id: Bool)
   | choose(Verdict)
-  | reload
+  | reload(is_objecting: Bool)
 
 test "approval is offered just when a simple model says so" (steps: List<Step>) {
-  var review = start(), unread = [true, true], blocked = [false, false]
+  var review = start(), unread = [true, true], blocked = [false, false, false]
   for step in steps {
     match step {
       :mark(is_first, is_read) => {
@@ -65,7 +69,10 @@ test "approval is offered just when a simple model says so" (steps: List<Step>) 
         blocked[Int(id)] = false
       }
       :choose(verdict) => review.choose(verdict)
-      :reload => review = start(saved: review.notes)
+      :reload(is_objecting) => {
+        review = start(saved: review.notes, is_objecting: is_objecting)
+        blocked[2] = is_objecting
+      }
     }
 
     expect review.can_approve() == not (unread.has(true) or blocked.has(true))
@@ -136,7 +143,7 @@ test "ticking every line earns approval just when no mail has stray changes" (
   letters = others + [Letter { aside: last.0, place: last.1, sequel: last.2 }]
   text = letters.map(letter => letter.text()).join("")
   patch = parse(if has_crs { text.replace("\n", "\r\n") } else { text })
-  var review = Review(Frozen.of(patch), Notes {})
+  var review = Review(Frozen.of(patch), Notes {}, false)
   for file in 0..patch.files.size { review.mark(changed_lines_of_file(patch, file), true) }
 
   expect review.can_approve() == not letters.any(letter => letter.has_strays())

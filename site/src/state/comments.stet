@@ -1,6 +1,5 @@
 // Writing, changing and deleting comments. One at a time may be unfinished.
 import page
-import unicode
 import widgets/dialog
 import widgets/toasts
 import ../rules/margins
@@ -16,7 +15,7 @@ pub live draft: Comment? = match notebook.writing.draft {
   else => none
 }
 
-pub live can_save = @draft is some(comment) and not unicode.trim(comment.text).is_empty()
+pub live can_save = @draft?.finished() is not none
 
 // Whether any words, or a change of kind, would be lost with the draft.
 pub live has_unsaved_work = @can_save
@@ -49,9 +48,7 @@ pub fn return_to_draft() {
 }
 
 pub fn save() {
-  comment = @draft else return
-  if not @can_save { return }
-  notebook.put(Comment { ..comment, text: unicode.trim(comment.text) })
+  notebook.put(@draft?.finished() else return)
   set_draft(none)
 }
 

@@ -11,7 +11,7 @@ import ../rules/parse { parse, parse_saved }
 import ../rules/passage { Passage, Spot }
 import ../rules/patch { Patch }
 import ../rules/progress
-import ../rules/review { Review, unread_strays }
+import ../rules/review { Review, listed_choice, unread_strays, would_block }
 
 // All but `source` and `added` is worked out from the source, so the list needn't parse each patch.
 pub data Entry is Json {
@@ -52,13 +52,22 @@ pub live is_unreadable = @saved_entries.all.has(@open_id) and not @is_open
 pub live moves = find_moves(@patch.value)
 pub live origins = trace_origins(@patch.value, @moves)
 pub live miscounted = miscounted_files(@patch.hunks)
-pub live review = Review(@patch, notes_on(@open_id))
+pub live review = Review(@patch, notes_on(@open_id), @is_objecting)
 pub live writing = @saved_writing.all.get(@open_id) else Writing {}
 pub live file_progress = progress.of_files(@review)
 pub live total = progress.total(@file_progress)
 pub live mails_to_read = unread_strays(@patch.value, @review.notes)
 
+// This is a value of its own, so that the review isn't worked out again at each key.
+live is_objecting = would_block(@writing.draft, @patch.value)
+
 pub fn notes_on(id: Str) -> Notes { @saved_notes.all.get(id) else Notes {} }
+fn draft_on(id: Str) -> Comment? { @saved_writing.all.get(id)?.draft }
+
+// A review that stays shut shows no approval, since what can't be read may be an objection.
+pub fn choice_on(id: Str) -> Verdict? {
+  listed_choice(source_of(id) else "", notes_on(id), draft_on(id))
+}
 
 // Opens a review of this patch. If it's been pasted before, that's the review that it has already.
 pub fn begin(text: Str) {
@@ -106,12 +115,18 @@ pub fn remove(comment_id: Str) { change(it => it.remove(comment_id)) }
 // Undo may be pressed after the comment's review has been closed.
 pub fn put_back(id: Str, comment: Comment) {
   text = source_of(id) else return
-  var its_review = Review(Frozen.of(parse_saved(text) else return), notes_on(id))
+  its_patch = Frozen.of(parse_saved(text) else return)
+  var its_review = Review(its_patch, notes_on(id), would_block(draft_on(id), its_patch.value))
   its_review.put(comment)
   @saved_notes.set(id, its_review.notes)
 }
 
 pub fn change_writing(make_change: fn(edit Writing)) {
+  // An approval that the draft withdrew mustn't come back when the draft changes or goes.
+  if @saved_notes.all.get(@open_id)?.choice != @review.notes.choice {
+    @saved_notes.set(@open_id, @review.notes)
+  }
+
   var changed = @writing
   make_change(edit changed)
   @saved_writing.set(@open_id, changed)

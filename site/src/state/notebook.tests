@@ -158,3 +158,26 @@ test "an old approval is lost just if its patch has stray changes" with test_tab
   tab.click("Finish review")
   expect tab.is_enabled("Approve") and tab.is_checked("Approve") == not has_strays
 }
+
+const half_written =
+  `{"draft":{"id":"d","kind":"blocking","passage":{"hunk":0,"first":1,"last":1},"text":"No"}}`
+
+test "an old approval doesn't come back when the objection beside it goes" with test_tabs {
+  tab = list_approved(wrapped_patch.cut('|').0)
+  tab.store_file("writing/kept", half_written.bytes)
+  tab.reload()
+  expect not tab.is_visible("Approved")
+  tab.click("Changes to a.c")
+  if each(true, false) { tab.click("Question") } else { tab.type("Comment", "") }
+  tab.click("Finish review")
+  expect tab.is_enabled("Approve") and tab.is_checked("Just comment")
+}
+
+test "a draft that can't be read hides an approval, and one on no line doesn't" with test_tabs {
+  (draft, is_listed) =
+    each((Text(half_written[..40]), false), (half_written.replace("0", "9"), true))
+  tab = list_approved(wrapped_patch.cut('|').0)
+  tab.store_file("writing/kept", draft.bytes)
+  tab.reload()
+  expect tab.is_visible("Approved") == is_listed
+}

@@ -66,6 +66,16 @@ view Checklist(on.leave) {
       >
         "{@objections.size.with_noun("blocking comment is", "blocking comments are")} open"
       </Outstanding>
+    } else if notebook.review.is_objecting {
+      <Outstanding
+        label="Show me"
+        on.show={
+          comments.return_to_draft()
+          on.leave()
+        }
+      >
+        "An unsaved blocking comment holds back approval"
+      </Outstanding>
     } else {
       <Settled>"No blocking comment is open"</Settled>
     }

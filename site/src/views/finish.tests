@@ -273,3 +273,18 @@ test "a draft does to an approval just what saving it would do, in the list too"
     if tab.count(css("form.note")) == 1 { tab.press_in("Comment", "ctrl+enter") }
   }
 }
+
+test "an objection that's begun in another tab withdraws an approval for good" {
+  tab = open_approved()
+  other = open_tab(tab.address())
+  other.click("Finish review")
+  expect other.is_checked("Approve")
+  tab.click("Blocking")
+  tab.paste("Comment", "No")
+  wait(1s)
+  expect other.is_disabled("Approve")
+  tab.click("Discard")
+  tab.click("Discard it")
+  wait(1s)
+  expect other.is_enabled("Approve") and other.is_checked("Just comment")
+}

@@ -2,7 +2,6 @@
 import icons { Icon }
 import widgets/dialog
 import widgets/relative_time { RelativeTime }
-import ../rules/review { listed_choice }
 import ../state/notebook { Entry }
 import ./paste { PasteBox }
 
@@ -61,7 +60,7 @@ view Introduction() {
 
 view SavedReview(id: Str, entry: Entry) {
   live notes = notebook.notes_on(id)
-  live choice = listed_choice(entry.source, @notes)
+  live choice = notebook.choice_on(id)
 
   <li>
     <div>
