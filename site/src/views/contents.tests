@@ -1,5 +1,5 @@
-import test_tabs { css }
-import ../helpers { open_patch, open_sample, write }
+import test_tabs { BrowserTab, css }
+import ../helpers { open_patch, open_sample, patch_for, write }
 
 with test_tabs
 
@@ -41,4 +41,23 @@ test "on a phone the page fits, and the lists are in a drawer" {
   tab.click(css("nav .name", text: "refunds.py"))
   expect tab.count(css("nav")) == 0
   expect 40.0 < tab.bounding_box(css("#file-1")).y < 140.0
+}
+
+// The second patch of a series changes each of these files by 120 lines.
+fn open_series(paths: [Text]) -> BrowserTab {
+  diffs = paths.map(path => "--- a/{path}\n+++ b/{path}\n@@ -0,0 +1,120 @@\n{"+a\n".repeat(120)}")
+  tab = open_patch("{patch_for("a.c")}Subject: Another\n\n{diffs.join("")}")
+  tab.resize(1366, 768)
+  tab
+}
+
+// Only a folder may be cut short.
+fn is_a_name_cut(tab: BrowserTab) -> Bool {
+  tab.overflows_horizontally(css("nav .name, nav .name > :not(.folder)"))
+}
+
+test "two files of a series aren't cut down to the same name" {
+  paths = ["stet", "tests"].map(kind => "site/src/rules/find_moves.{kind}")
+  tab = open_series(paths)
+  expect tab.texts(css("nav .name"))[3..] == paths and not is_a_name_cut(tab)
 }
