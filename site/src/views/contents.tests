@@ -61,3 +61,12 @@ test "two files of a series aren't cut down to the same name" {
   tab = open_series(paths)
   expect tab.texts(css("nav .name"))[3..] == paths and not is_a_name_cut(tab)
 }
+
+test "no folder crowds out a file's name, however deep it is, in the drawer too" {
+  folders = ["", "x/", "a_folder_with_a_very_long_name_indeed/", "deep/".repeat(40)]
+  tab = open_series(folders.map(folder => "{folder}find_moves.tests"))
+  expect not is_a_name_cut(tab)
+  tab.resize(390, 800)
+  tab.click("Files and comments")
+  expect not is_a_name_cut(tab)
+}
