@@ -6,6 +6,9 @@ nav { display: flex; flex-direction: column; height: 100% }
 .tree { max-height: 100%; border: 0; background: none }
 .name { flex: 1; min-width: 0; overflow: hidden; text-overflow: ellipsis }
 
+/* A path that doesn't fit loses its start, so its folders go before its name. */
+.path { direction: rtl; text-align: left }
+
 .left { display: flex; flex: none; align-items: center; gap: 3px; color: var(--muted-foreground); font-size: 12px }
 .left:has(:global(svg)) { color: var(--success) }
 

@@ -70,7 +70,13 @@ view FileList(on.leave) {
     on.keydown={event.stop_propagation()}
   >
     view text(row) {
-      <span class="name">{row.label}</span>
+      if row.id.to_int() is not none and row.label.cut_last('/') is (folder, some(name)) {
+        <span class="name path" title={row.label}>
+          <bdi dir="ltr"><span class="folder muted">"{folder}/"</span><span>{name}</span></bdi>
+        </span>
+      } else {
+        <span class="name">{row.label}</span>
+      }
       if row.id.to_int() is some(index) and notebook.file_progress.get(index) is some(progress) {
         <span class="left">
           if progress.unread > 0 {

@@ -53,7 +53,11 @@ fn open_series(paths: [Text]) -> BrowserTab {
 
 // Only a folder may be cut short.
 fn is_a_name_cut(tab: BrowserTab) -> Bool {
-  tab.overflows_horizontally(css("nav .name, nav .name > :not(.folder)"))
+  if tab.overflows_horizontally(css("nav .name:not(:has(.folder))")) { return true }
+  rooms = tab.bounding_boxes(css("nav .name:has(.folder)"))
+  any index, name in tab.bounding_boxes(css("nav .folder + span")) {
+    name.x < rooms[index].x or name.x + name.width > rooms[index].x + rooms[index].width
+  }
 }
 
 test "two files of a series aren't cut down to the same name" {
