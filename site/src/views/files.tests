@@ -1,5 +1,6 @@
 import test_tabs { css }
 import ../helpers { open_patch, open_sample, patch_for }
+import ../sample
 
 with test_tabs
 
@@ -65,4 +66,20 @@ test "a file whose numbers don't add up says so, and can still be approved" {
   tab.click("Read all of a.c")
   tab.click("Finish review")
   expect tab.is_enabled("Approve")
+}
+
+// How many lines a message takes up on a phone.
+fn lines_on_phone(message: Str) -> F64 {
+  tab = open_patch(
+    "Subject: One\n\nOne line.\n{patch_for("a")}Subject: Two\n\n{message}\n{patch_for("b")}"
+  )
+  tab.resize(390, 1600)
+  boxes = tab.bounding_boxes(css(".message"))
+  (boxes[1].height / boxes[0].height).round()
+}
+
+test "on a phone, the sample's message flows as if it had no breaks" {
+  message = sample.text.lines()[5..8].join("\n")
+  expect message.contains("stopped\ntheir ferry")
+  expect lines_on_phone(message) == lines_on_phone(message.replace("\n", " "))
 }
