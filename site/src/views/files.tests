@@ -83,3 +83,29 @@ test "on a phone, the sample's message flows as if it had no breaks" {
   expect message.contains("stopped\ntheir ferry")
   expect lines_on_phone(message) == lines_on_phone(message.replace("\n", " "))
 }
+
+test "on a phone, a break is kept unless it's between two lines of a plain paragraph" {
+  plain = ["a", "(b)", "é", "-f", "3 c", "`d`", "so: e", "1.5 g"]
+  expect lines_on_phone(plain.map(line => "It\n{line}\nends.").join("\n\n"))
+    == F64(2 * plain.size - 1)
+
+  laid_out = [
+    "",
+    "- a",
+    "* a",
+    "• a",
+    "1. a",
+    "12) a",
+    "(b) a",
+    "[1] a",
+    " a",
+    "\ta",
+    ">a",
+    "Signed-off-by: A",
+    "Fixes: a\ncc: b\ncc: c",
+    "```\na\nb\n```",
+    "diff -ru a b",
+  ]
+  message = "It\n{laid_out.map(line => "{line}\n{line}\nand").join("\n")}"
+  expect lines_on_phone(message) == F64(message.lines().size)
+}
