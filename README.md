@@ -127,6 +127,8 @@ and approval isn't held back, since people trim patches by hand.
   Each mail, commit or dropped file is a patch. Where plain diffs are pasted together, the next
   patch begins at the first file that's changed again.
 - In a series, the list of files shortens a path's folders before its name.
+- On a phone, a message's plain paragraphs flow. Lists, quotations, trailers, and indented or fenced
+  lines keep their breaks, and so does all of a mail that has stray changes.
 - A moved block has at least two lines that aren't blank, and twenty letters or digits. Any
   character outside ASCII counts as a letter.
 - Nothing is read until you say so. Each end of a moved block has to be read, since code can mean

@@ -1,5 +1,6 @@
 // The patch itself: each mail, and the files that came in it.
 import avatar { Avatar }
+import ../rules/flow { flowed }
 import ../rules/gaps
 import ../rules/mail { Mail }
 import ../rules/patch { PatchedFile }
@@ -31,7 +32,11 @@ view Letter(index: Size, mail: Mail) {
     if mail.has_strays() {
       <StrayChanges index={index} mail={mail}/>
     } else {
-      if not mail.message.is_empty() { <p class="message">{mail.message}</p> }
+      if not mail.message.is_empty() {
+        <p class="message">
+          if screen.is_narrow { "{flowed(mail.message)}" } else { "{mail.message}" }
+        </p>
+      }
       if not mail.rest.is_empty() {
         <details><summary>"Other text in this mail"</summary><pre>{mail.rest}</pre></details>
       }

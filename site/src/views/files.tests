@@ -85,13 +85,14 @@ test "on a phone, the sample's message flows as if it had no breaks" {
 }
 
 test "on a phone, a break is kept unless it's between two lines of a plain paragraph" {
-  plain = ["a", "(b)", "é", "-f", "3 c", "`d`", "so: e", "1.5 g"]
+  plain = ["a", "(b)", "é", "--force", "3 c", "`d`", "so: e", "1.5 g"]
   expect lines_on_phone(plain.map(line => "It\n{line}\nends.").join("\n\n"))
     == F64(2 * plain.size - 1)
 
   laid_out = [
     "",
     "- a",
+    "-a",
     "* a",
     "• a",
     "1. a",
