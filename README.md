@@ -62,8 +62,8 @@ comment is open, saved or not.**
   are ticked, every blocking comment is resolved, and the one being written isn't a blocking comment
   with words. Its verdict is never an approval otherwise, whatever is done afterward or was saved
   before, and nor is its badge in the list of reviews.
-- Proved: a mail with a stray line needs a tick, and all its text is handed over to be shown. Which
-  lines are stray is only tested.
+- Proved: a mail needs a tick just when one of its lines outside the diff is stray, and then they're
+  all kept to be shown. Gathering those lines, and telling which are stray, is only tested.
 - Proved: ticking changes just the lines that it's given, and no comment. Those of a selection or a
   file are just its changed lines. Opening a review, writing or deleting a comment and picking a
   verdict change no tick, and only picking a verdict can give an approval.
@@ -100,6 +100,10 @@ start. If the two sides' counts differ, or one is negative, the page says at tha
 numbers don't add up, and the reply says so once for its path. The headers' numbers are still cited,
 and approval isn't held back, since people trim patches by hand.
 
+For a file that isn't picked for that warning, it's proved that each hunk's new numbers differ from
+its old by just what the hunks above it add and remove. Where an empty side starts, writing the
+warning out, and "Only in" lines are only tested.
+
 ## Limits
 
 - A hunk that lost a line is accepted if the text is still a valid patch: when an empty line follows
@@ -112,8 +116,8 @@ and approval isn't held back, since people trim patches by hand.
   commit, such as "Subject: x" or "deadbeef".
 - An "Only in" line is just text if it's translated, or its mail has a `diff --git` line. In any
   other mail, even a cover letter, a sentence such as "Only in rare cases: a full disk." is a file.
-- A lost hunk isn't seen if it was its file's last, or if what was lost there added as many lines as
-  it removed. Nor is a lost file.
+- Lost hunks aren't seen if they were a file's last, or added as many lines as they removed. Nor is
+  a lost file.
 
 ## Where the brief was silent
 
@@ -148,8 +152,8 @@ and approval isn't held back, since people trim patches by hand.
 
 site/src/rules has the rules and their claims, with no vars or views. state has what the page
 remembers, and views what it draws. Notes are saved by the positions of their lines in the parsed
-patch, so a change to the parser has to keep those positions, and can't refuse a patch that's saved.
-state/notebook.tests opens a review from January 2027 to test that.
+patch, and of their mails, so a change to the parser has to keep those positions, and can't refuse a
+patch that's saved. state/notebook.tests opens reviews from January 2027 to test that.
 
 It uses Stet's look, panes, tree_view, uploads, icons, dialog, toasts, tabs, tooltips and shortcuts,
 and the viewers' syntax colors. These were left:

@@ -8,7 +8,10 @@ pub fn flowed(message: Str) -> Text {
     is_fence = line.starts_with("```")
     if is_fence { is_fenced = not is_fenced }
     is_plain = not (is_fence or is_fenced or is_laid_out(line) or is_trailer(line, follows_plain))
-    if index > 0 { text.add(if is_plain and follows_plain { " " } else { "\n" }) }
+    if index > 0 {
+      text.add(if is_plain and follows_plain { " " } else { "\n" })
+    }
+
     text.add(line)
     follows_plain = is_plain
   }
