@@ -94,6 +94,7 @@ the mail. It isn't a changed line, and no other tick sets it. The checklist lead
 
 **A file that's only in one folder.** In a mail with no `diff --git` line, `Only in DIR: NAME` is the
 file DIR/NAME. It's listed, and the reply says that it isn't covered. It doesn't hold back approval.
+Such lines can be a patch by themselves, but not if the only diffs beside them can't be read.
 
 **A lost hunk.** The lines skipped above each hunk are counted, from the previous hunk or the file's
 start. If the two sides' counts differ, or one is negative, the page says at that file that its line
@@ -121,8 +122,9 @@ warning out, and "Only in" lines are only tested.
 
 ## Where the brief was silent
 
-- A hunk that was wrapped or cut short is refused, with the line at fault, since its numbers would
-  be wrong. So are a merge's combined diff and an email's encoded source.
+- A hunk that was cut short, or wrapped above its file's last line, is refused with the line at
+  fault, since its numbers would be wrong. So are a merge's combined diff and an email's encoded
+  source.
 - A path loses a prefix of one letter, such as `a/`, and keeps a longer one.
 - A selection stays within one hunk. It's cited on the sides that it changes, or on both if it
   changes neither. One from a single column of the split view is cited on that side.
