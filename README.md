@@ -19,6 +19,7 @@ been tried in Chromium.
 3. **Tick what you've read,** by line, hunk or file. `U` selects the next unread change, `R` ticks
    it and goes on, `H` and `L` pick a column of the split view, and `?` lists the other keys.
 4. **Finish the review.** Pick a verdict, and copy or download the reply, as an email or Markdown.
+5. **Go on to the next version** when it comes. Your ticks and open comments come along.
 
 Moved blocks are purple, and a comment on one shows at both ends. Up to three lines that were edited
 between two halves of one are flagged as "Changed on the way", if each half is a block by itself and
@@ -80,6 +81,36 @@ It's also proved that the page calls for a review to be deleted only after a yes
 proof covers what's drawn, including that Approve is disabled. Page tests read that back, and try
 reloads, two tabs, a phone's screen and patches of 20,000 lines.
 
+## The next version of a patch
+
+"Next version" takes a pasted or dropped patch, and opens a new review of it. It refuses a text that
+has a review already, and offers to open that. An unsaved comment with words has to be saved or
+discarded first. The two reviews link to each other, and the list marks the earlier as superseded.
+Changing or deleting either leaves the other's ticks, comments and verdict alone.
+
+**Partners.** Only files with the same old and new paths are compared, across all the patches of a
+series. Line numbers, patch numbers and hunks' headings are ignored. Lines are equal if their signs,
+exact text and line endings are. A line has a partner in the other version if its whole hunk occurs
+exactly once in each, or if it occurs exactly once in each with the same lines directly above and
+below. A hunk's edge equals only an edge.
+
+**Ticks.** A changed line starts as read just when its partner was ticked. One with no partner is
+marked as new, even once it's read. Each file unfolds the previous version's changed lines that have
+no partner, with the numbers that they had, and they need no tick. Paths that left the patch are
+named at the top, and unfold likewise. The top also counts the new lines, and the comments that came
+along or are outdated.
+
+**Comments.** Each open comment comes along, once. If all the lines from its first to its last have
+partners, still consecutive in one hunk, it goes on those and keeps its column. Otherwise it's
+outdated, for good. It then keeps its citation and its quoted lines, and shows at the top of the
+first file with its paths, or else of the review. It can be changed like any other comment, and
+counts alike. The reply has outdated comments last, oldest version first, in their former order and
+with no "Moved code" line. Each begins "In an earlier version (v2), ", by the brackets of that
+version's first subject, or else "In an earlier version, ".
+
+**Left behind** are resolved comments, the chosen verdict, the opening words and ticks for stray
+changes.
+
 ## Changes that aren't in the diff
 
 **Stray changes.** A mail has them if its text outside the diff has either of these:
@@ -89,12 +120,13 @@ reloads, two tabs, a phone's screen and patches of 20,000 lines.
   start of another file, mail or commit.
 
 All of that text is then shown line for line, headers too, with those lines marked and one tick for
-the mail. It isn't a changed line, and no other tick sets it. The checklist leads to it, and so does
-`U` once every line is read.
+the mail. It isn't a changed line, and no other tick sets it. The checklist leads to it, and so do
+`U` and "Next unread" once every line is read.
 
 **A file that's only in one folder.** In a mail with no `diff --git` line, `Only in DIR: NAME` is the
 file DIR/NAME. It's listed, and the reply says that it isn't covered. It doesn't hold back approval.
-Such lines can be a patch by themselves, but not if the only diffs beside them can't be read.
+Such lines can be a patch by themselves, but not if the only diffs beside them can't be read. In a
+cover letter, which is a mail numbered 0, they're just text.
 
 **A lost hunk.** The lines skipped above each hunk are counted, from the previous hunk or the file's
 start. If the two sides' counts differ, or one is negative, the page says at that file that its line
@@ -115,8 +147,8 @@ warning out, and "Only in" lines are only tested.
   `diff` without `-u` or `-c`; a diff that's quoted with another mark than `>`; what's wrapped off a
   hunk with a blank line between; and a wrapped line that reads like the start of a file, mail or
   commit, such as "Subject: x" or "deadbeef".
-- An "Only in" line is just text if it's translated, or its mail has a `diff --git` line. In any
-  other mail, even a cover letter, a sentence such as "Only in rare cases: a full disk." is a file.
+- An "Only in" line is just text if it's translated, or its mail has a `diff --git` line or is a
+  cover letter. In any other mail, a sentence such as "Only in rare cases: a full disk." is a file.
 - Lost hunks aren't seen if they were a file's last, or added as many lines as they removed. Nor is
   a lost file.
 
