@@ -215,6 +215,15 @@ test "the checklist leads to stray changes that are too far down to be drawn" {
   expect tab.is_focused(css(".strays")) and 40.0 < tab.bounding_box(css(".strays")).y < 500.0
 }
 
+test "Next unread leads to stray changes once they're all that's left" {
+  tab = open_patch("{patch_for("a.c")}wrapped\n")
+  tab.click("Read all of a.c")
+  tab.click("Next unread")
+  expect tab.is_focused(css(".strays"))
+  tab.click(first_strays)
+  expect tab.is_disabled("Next unread")
+}
+
 fn open_approved() -> BrowserTab {
   tab = open_patch(patch_for("a.c"))
   tab.click("Read all of a.c")

@@ -58,7 +58,7 @@ view TopBar() {
     <span class="total muted">
       "{notebook.total.done().with_commas()} of {notebook.total.changed().with_commas()} read"
     </span>
-    <button disabled={notebook.total.unread == 0} on.click={cursor.go_to_unread()}>
+    <button disabled={notebook.total.unread == 0 and notebook.mails_to_read.is_empty()} on.click={cursor.go_to_unread()}>
       "Next unread"
     </button>
     if screen.is_narrow {
