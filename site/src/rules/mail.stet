@@ -91,11 +91,14 @@ pub fn ends_without_diff(above: [Text], line: Str) -> Bool {
   begins_formatted(line) or (begins_logged(line) and not above.any(other => promises_diff(other)))
 }
 
-// A cover letter's number is 0.
 fn promises_diff(line: Str) -> Bool {
-  subject = line.strip_prefix("Subject: ") else return false
-  place = place_in(subject) else return true
-  place.cut('/').0.to_int() != 0
+  line.strip_prefix("Subject: ") is some(subject) and not is_numbered_zero(subject)
+}
+
+pub fn Mail.is_cover_letter(self) -> Bool { is_numbered_zero(@subject) }
+
+fn is_numbered_zero(subject: Str) -> Bool {
+  place_in(subject) is some(place) and place.cut('/').0.to_int() == 0
 }
 
 // The author's name without the address, unless there's only an address.

@@ -62,6 +62,7 @@ fn read_source(source: [Str], is_saved: Bool) -> Patch fails Unreadable {
   var reader = Reader { is_saved }
   while reader.at < source.size { reader.step(source) }
   reader.finish_mail()
+  reader.drop_cover_letters_files()
 
   // Lone files can be all that differs, but not beside a diff in a format that can't be read.
   if reader.patch.files.is_empty()
@@ -79,6 +80,13 @@ fn read_source(source: [Str], is_saved: Bool) -> Patch fails Unreadable {
   }
 
   take reader.patch
+}
+
+// In a cover letter, "Only in" is just text. But a saved review that has no other file has to open.
+fn Reader.drop_cover_letters_files(edit self) {
+  others = @lone_files.filter(lone => not @patch.mails[lone.file.mail].is_cover_letter())
+  if @is_saved and @patch.files.is_empty() and others.is_empty() { return }
+  @lone_files = others
 }
 
 // Git never writes "Only in". The hunks keep their positions, which notes are saved by.

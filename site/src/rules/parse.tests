@@ -394,3 +394,20 @@ test "a lone file doesn't get a diff accepted that can't be read" {
   text = "Only in b: y\ndiff -r a/x b/x\n1c1\n< a\n---\n> b\n"
   expect parse(text) fails Unreadable { problem: :no_changes, at: none }
 }
+
+test "\"Only in\" is prose in a cover letter, and a file in the patches below it" {
+  (cover, later) = each(("[PATCH v2 0/2]", "[PATCH v2 1/2]"), ("[PATCH 00/12]", "[PATCH 10/12]"))
+  (words, diff) = ("Only in rare cases: a full disk.\n\n", "Only in b: y\n{markers}{one_hunk}")
+  series = each(
+    mailed(cover, words) + mailed(later, diff),
+    "Subject: {cover}\n\n{words}Subject: {later}\n\n{diff}",
+  )
+  expect files(series) == ["edited y > y", "edited x.c > x.c"]
+  expect parse_saved(series) == parse(series)
+}
+
+test "a cover letter by itself is no patch, unless a review of it was saved" {
+  letter = mailed("[PATCH 0/2]", "Only in rare cases: a full disk.\n")
+  expect parse(letter) fails Unreadable { problem: :no_changes, at: none }
+  expect parse_saved(letter)?.files.size == 1
+}
