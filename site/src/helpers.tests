@@ -1,4 +1,7 @@
 import test_tabs { BrowserTab, open_tab }
+import ./rules/hunk { Change }
+import ./rules/parse { parse }
+import ./rules/patch { Patch }
 
 pub const sample_title = "Refund storm-bound sailings in full"
 
@@ -38,4 +41,32 @@ pub fn write(tab: BrowserTab, kind: Str, text: Str) {
 
 pub fn patch_for(path: Str) -> Text {
   "--- a/{path}\n+++ b/{path}\n@@ -1,3 +1,3 @@\n one\n-two\n+TWO\n three\n"
+}
+
+// A patch that creates n.c, with a line for each word.
+pub fn new_file(words: Str) -> Text {
+  lines = words.words().list().map(word => "+{word}\n")
+  "--- /dev/null\n+++ b/n.c\n@@ -0,0 +1,{lines.size} @@\n{lines.join("")}"
+}
+
+// A hunk to generate. It has so few paths and words to choose from that they often repeat.
+pub data Sketch { is_renamed: Bool, lines: List<(Change, Bool)> } where 1 <= lines.size <= 8
+
+pub fn Sketch.markers(self) -> Str {
+  if @is_renamed { "--- a/x\n+++ b/y\n" } else { "--- a/x\n+++ b/x\n" }
+}
+
+pub fn Sketch.rows(self) -> List<Text> { @lines.map(((change, word)) => "{change.sign}{word}") }
+
+// It ends with a binary file, so that it's a patch even if it has no hunks.
+pub fn sketched(hunks: [Sketch]) -> Patch {
+  var text = ""
+  for position, sketch in hunks {
+    old_count = sketch.lines.count(line => line.0 != :added)
+    new_count = sketch.lines.count(line => line.0 != :removed)
+    text.add("{sketch.markers()}@@ -{position + 1},{old_count} +{position + 1},{new_count} @@\n")
+    text.add("{sketch.rows().join("\n")}\n")
+  }
+
+  parse("{text}Binary files a/p and b/p differ\n")
 }

@@ -22,9 +22,16 @@ pub fn PatchedFile.path(self, side: Side) -> Str {
   if side == :old { @old_path } else { @new_path }
 }
 
+// What a file is known by, from one version of a patch to the next.
+pub data Paths { old_path: Text, new_path: Text }
+
+pub fn PatchedFile.paths(self) -> Paths { Paths { old_path: @old_path, new_path: @new_path } }
+
 // The hunks of all the files are in one list, in the order that they were written. There are
 // several mails if a whole series was pasted.
 pub data Patch { mails: List<Mail> = [], files: List<PatchedFile> = [], hunks: List<Hunk> = [] }
+
+pub fn Patch.paths_of(self, hunk: Size) -> Paths { @files[@hunks[hunk].file].paths() }
 
 pub fn Patch.title(self) -> Text {
   if @mails.first_where(mail => not mail.title().is_empty()) is some(mail) { return mail.title() }
