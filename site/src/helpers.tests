@@ -1,7 +1,8 @@
 import test_tabs { BrowserTab, open_tab }
-import ./rules/hunk { Change }
+import ./rules/hunk { Change, Line }
+import ./rules/notes { Excerpt, Place, Quoted }
 import ./rules/parse { parse }
-import ./rules/patch { Patch }
+import ./rules/patch { Patch, Paths }
 
 pub const sample_title = "Refund storm-bound sailings in full"
 
@@ -69,4 +70,15 @@ pub fn sketched(hunks: [Sketch]) -> Patch {
   }
 
   parse("{text}Binary files a/p and b/p differ\n")
+}
+
+// The added line of `patch_for("b.c")`, in an earlier version.
+pub fn outdated_place(version: Text?, rank: Int) -> Place {
+  :outdated(Excerpt {
+    version,
+    rank,
+    paths: Paths { old_path: "b.c", new_path: "b.c" },
+    citation: "b.c, new line 2",
+    lines: [Quoted { old_number: none, new_number: 2, line: Line { change: :added, text: "TWO" } }],
+  })
 }

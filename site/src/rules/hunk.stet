@@ -18,8 +18,10 @@ pub table Change | sign: Str {
   added          | "+"
 }
 
+pub Change is Json
+
 // `lacks_newline` is for the last line of a file that doesn't end with one.
-pub data Line { change: Change, text: Text, lacks_newline: Bool = false }
+pub data Line is Json { change: Change, text: Text, lacks_newline: Bool = false }
 
 pub fn Line.is_changed(self) -> Bool { @change != :unchanged }
 

@@ -7,7 +7,7 @@ import ./passage { Passage }
 // A comment in one place: on its own lines, or on those at the other end of a moved block.
 pub data Pin { comment: Comment, passage: Passage }
 
-pub fn Pin.is_echo(self) -> Bool { @passage != @comment.passage }
+pub fn Pin.is_echo(self) -> Bool { @passage != @comment.passage() }
 
 // Whether each of `far`'s lines is the partner, in one block, of a line that `near` has.
 spec fn has_only_partners(far: Passage, near: Passage, moves: [Move]) -> Bool {
@@ -52,7 +52,7 @@ spec fn shows_at_both_ends(comment: Comment, moves: [Move], found: [Pin]) -> Boo
   every move in moves {
     every side: Side {
       every offset in 0..move.size {
-        if has_line(comment.passage, move, side, offset) {
+        if comment.passage() is some(own) and has_line(own, move, side, offset) {
           any pin in found {
             pin.comment == comment and has_line(pin.passage, move, side.other(), offset)
           }
@@ -63,20 +63,25 @@ spec fn shows_at_both_ends(comment: Comment, moves: [Move], found: [Pin]) -> Boo
 }
 
 pub fn pins(moves: [Move], comments: [Comment]) -> List<Pin> {
-  claim every comment in comments { result.has(Pin { comment, passage: comment.passage }) }
   claim every comment in comments {
-    every passage in echoes(moves, comment.passage) {
-      comment.passage.includes(passage) or result.has(Pin { comment, passage })
+    if comment.passage() is some(passage) { result.has(Pin { comment, passage }) }
+  }
+
+  claim every comment in comments {
+    if comment.passage() is some(own) {
+      every passage in echoes(moves, own) {
+        own.includes(passage) or result.has(Pin { comment, passage })
+      }
     }
   }
 
   claim every comment in comments { shows_at_both_ends(comment, moves, result) }
 
-  // A comment shows nowhere else.
+  // A comment shows on no other lines, and an outdated one on none at all.
   claim every pin in result {
     comments.has(pin.comment)
-      and (pin.passage == pin.comment.passage
-        or has_only_partners(pin.passage, pin.comment.passage, moves))
+      and pin.comment.passage() is some(own)
+      and (pin.passage == own or has_only_partners(pin.passage, own, moves))
   }
 
   var found = List<Pin>()
@@ -88,8 +93,9 @@ pub fn pins(moves: [Move], comments: [Comment]) -> List<Pin> {
 fn pins_of(moves: [Move], comment: Comment) -> List<Pin> {
   claim shows_at_both_ends(comment, moves, result)
 
-  var found: List<Pin> = [Pin { comment, passage: comment.passage }]
-  for passage in other_ends(moves, comment.passage) { found.push(Pin { comment, passage }) }
+  own = comment.passage() else return []
+  var found: List<Pin> = [Pin { comment, passage: own }]
+  for passage in other_ends(moves, own) { found.push(Pin { comment, passage }) }
 
   found
 }

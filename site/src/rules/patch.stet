@@ -1,4 +1,5 @@
 // A patch as the page knows it, once its text has been read.
+import json { Json }
 import ./hunk { Hunk, Side }
 import ./mail { Mail }
 
@@ -23,7 +24,7 @@ pub fn PatchedFile.path(self, side: Side) -> Str {
 }
 
 // What a file is known by, from one version of a patch to the next.
-pub data Paths { old_path: Text, new_path: Text }
+pub data Paths is Json { old_path: Text, new_path: Text }
 
 pub fn PatchedFile.paths(self) -> Paths { Paths { old_path: @old_path, new_path: @new_path } }
 

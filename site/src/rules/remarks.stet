@@ -1,24 +1,46 @@
 // What a reply has to say: each open comment, with the lines that it quotes.
-import ./hunk { Line }
-import ./notes { Comment }
+import ./citation { describe }
+import ./notes { Comment, Place, Quoted }
 import ./passage { Passage, Spot }
 import ./patch { Patch }
 import ./review { Review }
 
-pub data Quoted { old_number: Int?, new_number: Int?, line: Line }
-
-// In the order that they stand in the patch.
+// In the order that they stand in the patch, and then those that are outdated.
 pub fn open_comments(review: Review) -> List<Comment> {
   claim is_permutation(result, review.notes.comments.filter(comment => not comment.is_resolved))
 
   in_patch_order(review.notes.comments.filter(comment => not comment.is_resolved))
 }
 
+spec fn are_in_order(above: Place, below: Place) -> Bool {
+  match (above, below) {
+    (:current(first), :current(second)) => first.start() <= second.start()
+    (:current(_), :outdated(_)) => true
+    (:outdated(_), :current(_)) => false
+    (:outdated(first), :outdated(second)) => first.rank <= second.rank
+  }
+}
+
 pub fn in_patch_order(comments: [Comment]) -> List<Comment> {
   claim is_permutation(result, comments)
-  claim every i in 1..result.size { result[i - 1].passage.start() <= result[i].passage.start() }
+  claim every i in 1..result.size { are_in_order(result[i - 1].place, result[i].place) }
 
-  comments.sorted_by(comment => (comment.passage.hunk, comment.passage.first))
+  comments.sorted_by(comment => sort_key(comment.place))
+}
+
+fn sort_key(place: Place) -> (Int, Int, Int) {
+  match place {
+    :current(passage) => (0, passage.hunk, passage.first)
+    :outdated(excerpt) => (1, excerpt.rank, 0)
+  }
+}
+
+// Such as "In an earlier version (v2), a.c, new line 4", or just the citation if it isn't outdated.
+pub fn describe_place(patch: Patch, place: Place) -> Text {
+  match place {
+    :current(passage) => describe(patch, passage)
+    :outdated(excerpt) => "{excerpt.lead_in()}{excerpt.citation}"
+  }
 }
 
 // The passage's own lines, and nothing else.

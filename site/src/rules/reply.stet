@@ -6,10 +6,10 @@ import ./gaps
 import ./hunk { Line }
 import ./margins { other_ends }
 import ./moves { Move }
-import ./notes { Comment, Kind, Verdict }
+import ./notes { Comment, Kind, Quoted, Verdict }
 import ./patch { Patch }
 import ./progress
-import ./remarks { Quoted, open_comments, quote }
+import ./remarks { open_comments, quote }
 import ./review { Review, are_strays_read, is_all_read, unread_strays }
 
 pub table Format | label: Str | file_name: Str {
@@ -126,29 +126,47 @@ fn reading_line(review: Review) -> Text {
 }
 
 fn write_comment(patch: Patch, moves: [Move], comment: Comment, format: Format) -> Text {
-  require comment.passage.fits(patch)
+  require comment.place.fits(patch)
 
   // An entry cites and quotes its own comment's passage.
-  spec place = verbatim(describe(patch, comment.passage), format)
-  spec selected = quote(patch, comment.passage)
-  spec quotation = if format == :email { email_quote(selected) } else { markdown_quote(selected) }
-  claim result.starts_with("In {place}:\n{quotation}")
-
-  quoted = quote(patch, comment.passage)
-  (lines, label) = match format {
-    :email => (email_quote(quoted), "{comment.kind.label}:")
-    :markdown => (markdown_quote(quoted), "**{comment.kind.label}:**")
+  claim if comment.place is :current(passage) {
+    place = verbatim(describe(patch, passage), format)
+    result.starts_with("In {place}:\n{quotation(quote(patch, passage), format)}")
   }
 
-  // Markdown sees a fence or a list only at the start of a line.
-  gap = if format == :markdown and comment.text.has('\n') { "\n\n" } else { " " }
-  var text =
-    "In {verbatim(describe(patch, comment.passage), format)}:\n{lines}\n{label}{gap}{comment.text}"
-  for other in other_ends(moves, comment.passage) {
+  // An outdated one names its version, and has nothing from this one, not even a moved block.
+  claim if comment.place is :outdated(excerpt) {
+    version = if excerpt.version is some(name) { " ({name})" } else { "" }
+    place = verbatim(excerpt.citation, format)
+    lines = quotation(excerpt.lines, format)
+    result == "In an earlier version{version}, {place}:\n{lines}\n{labeled(comment, format)}"
+  }
+
+  (lead_in, cited, quoted) = match comment.place {
+    :current(passage) =>
+      (Text("In "), describe(patch, passage), quotation(quote(patch, passage), format))
+    :outdated(excerpt) => (excerpt.lead_in(), excerpt.citation, quotation(excerpt.lines, format))
+  }
+
+  var text = "{lead_in}{verbatim(cited, format)}:\n{quoted}\n{labeled(comment, format)}"
+  own = comment.passage() else return text
+  for other in other_ends(moves, own) {
     text.add("\n(Moved code. Its other end is {verbatim(describe(patch, other), format)}.)")
   }
 
   text
+}
+
+fn labeled(comment: Comment, format: Format) -> Text {
+  if format == :email { return "{comment.kind.label}: {comment.text}" }
+
+  // Markdown sees a fence or a list only at the start of a line.
+  gap = if comment.text.has('\n') { "\n\n" } else { " " }
+  "**{comment.kind.label}:**{gap}{comment.text}"
+}
+
+fn quotation(lines: [Quoted], format: Format) -> Text {
+  if format == :email { email_quote(lines) } else { markdown_quote(lines) }
 }
 
 const no_newline = `\ No newline at end of file`

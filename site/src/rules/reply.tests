@@ -1,4 +1,4 @@
-import ../helpers { patch_for }
+import ../helpers { outdated_place, patch_for }
 import ../sample
 import ./find_moves { find_moves }
 import ./hunk { Change, Side }
@@ -6,8 +6,8 @@ import ./notes { Notes }
 import ./parse { parse }
 import ./passage { Passage }
 
-fn on(hunk: Size, first: Size, last: Size, kind: Kind, text: Str) -> Comment {
-  Comment { id: text, kind, passage: Passage { hunk, first, last }, text }
+fn on(hunk: Size, first: Size, last: Size, kind: Kind, text: Str, only: Side? = none) -> Comment {
+  Comment { id: text, kind, place: :current(Passage { hunk, first, last, only }), text }
 }
 
 fn reviewed(text: Str, comments: [Comment]) -> Review {
@@ -241,8 +241,7 @@ test "a reply's citation leads to just the selected lines in the whole files" (
   if shown.is_empty() { return }
   (a, b) = (Int(ends.0) % shown.size, Int(ends.1) % shown.size)
   selected = shown[min(a, b)..=max(a, b)]
-  var comment = on(1, selected[0], selected[selected.size - 1], :question, "Why?")
-  comment.passage.only = only
+  comment = on(1, selected[0], selected[selected.size - 1], :question, "Why?", only: only)
   wanted = selected.map(index => "line 1.{index}")
 
   lines = written(reviewed(world.patch, [comment]), Options {}).lines()
@@ -322,4 +321,42 @@ test "numbers that don't add up are mentioned once, among the files that aren't 
   text = "Binary files a/p and b/p differ\n{patch}Only in b: q\n"
   expect written(reviewed(text, []), Options {})
     .contains("p, which is binary.\n{said}This review doesn't cover q")
+}
+
+test "outdated comments come last, by their ranks, and name their versions" {
+  review = reviewed(sample.text, [
+    Comment { id: "a", kind: :question, place: outdated_place(none, 1), text: "Why?" },
+    Comment { id: "b", kind: :blocking, place: outdated_place("v2", 0), text: "No." },
+    on(2, 0, 0, :nitpick, "Hm."),
+  ])
+  expect written(review, Options {})
+    .starts_with("Changes requested (1 blocking comment, 1 question, 1 nitpick).")
+  expect written(review, Options {}).cut_text("Hm.\n\n").1 == """
+    In an earlier version (v2), b.c, new line 2:
+    >   2 +TWO
+
+    Blocking: No.
+
+    In an earlier version, b.c, new line 2:
+    >   2 +TWO
+
+    Question: Why?
+
+    """
+  expect written(review, Options { format: :markdown }).cut_text("Hm.\n\n").1 == """
+    In an earlier version (v2), `b.c, new line 2`:
+    ```diff
+    +TWO
+    ```
+
+    **Blocking:** No.
+
+    In an earlier version, `b.c, new line 2`:
+    ```diff
+    +TWO
+    ```
+
+    **Question:** Why?
+
+    """
 }

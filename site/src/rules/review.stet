@@ -16,7 +16,7 @@ pub type Review {
   claim if @notes.choice == Verdict.approve {
     deserves_approval(@patch.value, @notes, @is_objecting)
   }
-  claim every comment in @notes.comments { comment.passage.fits(@patch.value) }
+  claim every comment in @notes.comments { comment.place.fits(@patch.value) }
 
 pub spec fn is_all_read(patch: Patch, notes: Notes) -> Bool {
   every hunk in 0..patch.hunks.size {
@@ -59,10 +59,10 @@ pub fn Review.new(take patch: Frozen<Patch>, saved: Notes, is_objecting: Bool) -
     == what_stands(saved.choice, result.patch.value, result.notes, is_objecting)
   claim every comment in result.notes.comments { saved.comments.has(comment) }
   claim every comment in saved.comments {
-    if comment.passage.fits(result.patch.value) { result.notes.comments.has(comment) }
+    if comment.place.fits(result.patch.value) { result.notes.comments.has(comment) }
   }
 
-  comments = saved.comments.filter(comment => comment.passage.fits(patch.value))
+  comments = saved.comments.filter(comment => comment.place.fits(patch.value))
   var notes = Notes { ..saved, comments }
   withdraw_if_undeserved(patch.value, edit notes, is_objecting)
   Review { patch, notes, is_objecting }
@@ -107,9 +107,9 @@ pub fn would_block(draft: Comment?, patch: Patch) -> Bool {
       and comment.kind == :blocking
       and not comment.is_resolved
       and not unicode.trim(comment.text).is_empty()
-      and comment.passage.fits(patch))
+      and comment.place.fits(patch))
 
-  draft?.finished() is some(comment) and blocks(comment) and comment.passage.fits(patch)
+  draft?.finished() is some(comment) and blocks(comment) and comment.place.fits(patch)
 }
 
 // An approval that's withdrawn doesn't come back by itself. The reviewer has to give it again.
@@ -197,7 +197,7 @@ pub fn Review.mark_strays(edit self, mail: Size, is_read: Bool) {
 
 // Adds a comment, or replaces the one that has its id.
 pub fn Review.put(edit self, comment: Comment) {
-  require comment.passage.fits(@patch.value)
+  require comment.place.fits(@patch.value)
   claim @notes.comments.has(comment)
   claim every other in old @notes.comments { other.id == comment.id or @notes.comments.has(other) }
   claim every other in @notes.comments { other == comment or (old @notes.comments).has(other) }

@@ -1,3 +1,4 @@
+import ../helpers { outdated_place }
 import ./notes { Kind }
 import ./parse { parse }
 import ./progress { changed_lines_of_file }
@@ -14,7 +15,7 @@ fn start(saved: Notes = Notes {}, is_objecting: Bool = false) -> Review {
 }
 
 fn remark(id: Str, kind: Kind, is_resolved: Bool = false) -> Comment {
-  Comment { id, kind, passage: added_line.alone(), text: "Why?", is_resolved }
+  Comment { id, kind, place: :current(added_line.alone()), text: "Why?", is_resolved }
 }
 
 test "approval needs each changed line to be read, and no unchanged one" {
@@ -40,14 +41,14 @@ test "an objection withdraws an approval, and resolving it doesn't bring that ba
 }
 
 test "saved notes can't bring in an approval, or a comment on a line that isn't there" {
-  stray = Comment { ..remark("a", :nitpick), passage: added_line.below(1).alone() }
+  stray = Comment { ..remark("a", :nitpick), place: :current(added_line.below(1).alone()) }
   review = start(saved: Notes { comments: [stray], choice: :approve })
   expect review.verdict() == :comment and review.notes.comments.is_empty()
 }
 
 type Step =
   | mark(is_first: Bool, is_read: Bool)
-  | put(id: Bool, kind: Kind, is_resolved: Bool)
+  | put(id: Bool, kind: Kind, is_resolved: Bool, is_outdated: Bool)
   | remove(id: Bool)
   | choose(Verdict)
   | reload(is_objecting: Bool)
@@ -60,8 +61,10 @@ test "approval is offered just when a simple model says so" (steps: List<Step>) 
         review.mark([if is_first { removed_line } else { added_line }], is_read)
         unread[Int(is_first)] = not is_read
       }
-      :put(id, kind, is_resolved) => {
-        review.put(remark("{id}", kind, is_resolved: is_resolved))
+      :put(id, kind, is_resolved, is_outdated) => {
+        var comment = remark("{id}", kind, is_resolved: is_resolved)
+        if is_outdated { comment.place = outdated_place(none, 0) }
+        review.put(comment)
         blocked[Int(id)] = kind == :blocking and not is_resolved
       }
       :remove(id) => {

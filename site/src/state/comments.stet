@@ -11,7 +11,7 @@ import ./screen
 pub live pins = margins.pins(notebook.moves, notebook.review.notes.comments)
 
 pub live draft: Comment? = match notebook.writing.draft {
-  some(comment) if comment.passage.fits(notebook.patch.value) => comment
+  some(comment) if comment.place.fits(notebook.patch.value) => comment
   else => none
 }
 
@@ -28,10 +28,10 @@ pub fn set_draft(comment: Comment?) { notebook.change_writing(it => it.draft = c
 
 pub fn begin(kind: Kind) {
   passage = cursor.selected else return
-  open(Comment { id: page.uuid(), kind, passage, text: "" })
+  open(Comment { id: page.uuid(), kind, place: :current(passage), text: "" })
 }
 
-pub fn open(comment: Comment) {
+pub fn open(take comment: Comment) {
   if @has_unsaved_work {
     toasts.show("Save or discard this comment first.")
   } else {
@@ -43,9 +43,12 @@ pub fn open(comment: Comment) {
 
 pub fn return_to_draft() {
   comment = @draft else return
-  cursor.select(comment.passage)
-  screen.bring_into_view(comment.passage.end(), focus: "comment-text")
+  passage = comment.passage() else return
+  cursor.select(passage)
+  screen.bring_into_view(passage.end(), focus: "comment-text")
 }
+
+pub fn go_to(comment: Comment) { cursor.go_to(comment.passage() else return) }
 
 pub fn save() {
   notebook.put(@draft?.finished() else return)

@@ -23,7 +23,8 @@ pub data Entry is Json {
 }
 
 // What has been typed so far. It's saved at each key, so that a reload loses nothing.
-pub data Writing is Json { draft: Comment? = none, opening: Text = "" }
+pub data Writing { draft: Comment? = none, opening: Text = "" }
+pub Writing is Json { is_saved = true }
 
 // These have the same keys. They're kept apart so that a tick doesn't write the whole patch again.
 live saved_entries = storage.records<Entry>("patches")

@@ -3,10 +3,10 @@ import icons { Icon }
 import extra/tree_view
 import widgets/shortcuts
 import widgets/tabs
-import ../rules/citation { describe }
 import ../rules/file_tree { file_tree }
-import ../rules/remarks { in_patch_order }
+import ../rules/remarks { describe_place, in_patch_order }
 import ../state/commands { Command }
+import ../state/comments
 import ../state/cursor
 import ../state/notebook
 import ../state/screen
@@ -93,26 +93,26 @@ view FileList(on.leave) {
 }
 
 view CommentList(on.leave) {
-  live comments = in_patch_order(notebook.review.notes.comments)
+  live listed = in_patch_order(notebook.review.notes.comments)
 
-  if @comments.is_empty() {
+  if @listed.is_empty() {
     <p class="muted none-yet">
       "There are none yet. Click a line, or drag over several, to comment."
     </p>
   }
-  for comment in @comments {
+  for comment in @listed {
     <button
       class="plain entry"
       class.resolved={comment.is_resolved}
       data-tone={comment.kind.name}
       on.click={
-        cursor.go_to(comment.passage)
+        comments.go_to(comment)
         on.leave()
       }
     >
       <KindLabel comment={comment}/>
       <span class="words">{comment.text}</span>
-      <small>{describe(notebook.patch.value, comment.passage)}</small>
+      <small>{describe_place(notebook.patch.value, comment.place)}</small>
     </button>
   }
 }

@@ -60,7 +60,7 @@ view Checklist(on.leave) {
       <Outstanding
         label="Show me"
         on.show={
-          cursor.go_to(first.passage)
+          comments.go_to(first)
           on.leave()
         }
       >

@@ -1,8 +1,9 @@
 // The comments under a row, and the form in which one is written.
 import icons { Icon }
-import ../rules/citation { describe, describe_lines }
+import ../rules/citation { describe_lines }
 import ../rules/margins { Pin }
 import ../rules/notes { Comment, Kind }
+import ../rules/remarks { describe_place }
 import ../rules/rows { Row }
 import ../state/comments
 import ../state/cursor
@@ -16,7 +17,9 @@ pub view Thread(row: Row) {
       key (pin.comment.id, pin.passage.hunk, pin.passage.first) {
     <Card pin={pin}/>
   }
-  if comments.draft is some(draft) and row.shows(draft.passage.end()) {
+  if comments.draft is some(draft)
+      and draft.place is :current(passage)
+      and row.shows(passage.end()) {
     <Composer key={draft.id} draft={draft}/>
   }
 }
@@ -51,8 +54,8 @@ view Card(pin: Pin) {
     if pin.is_echo() {
       <small>
         "Written at the other end, on "
-        <button class="link" on.click={cursor.go_to(pin.comment.passage)}>
-          {describe(notebook.patch.value, pin.comment.passage)}
+        <button class="link" on.click={comments.go_to(pin.comment)}>
+          {describe_place(notebook.patch.value, pin.comment.place)}
         </button>
       </small>
     }
@@ -110,7 +113,7 @@ pub view Composer(draft: Comment) {
           </button>
         }
       </div>
-      <span class="place">{describe(notebook.patch.value, draft.passage)}</span>
+      <span class="place">{describe_place(notebook.patch.value, draft.place)}</span>
     </header>
     <textarea
       id="comment-text"

@@ -41,7 +41,7 @@ pub view Workspace() {
 view Desk() {
   <viewer_parts.Themed class="desk">
     <Sheets/>
-    if cursor.selected is some(passage) and comments.draft?.passage != passage {
+    if cursor.selected is some(passage) and comments.draft?.passage() != passage {
       <SelectionBar passage={passage}/>
     } else {
       <FirstHint/>
@@ -58,7 +58,10 @@ view TopBar() {
     <span class="total muted">
       "{notebook.total.done().with_commas()} of {notebook.total.changed().with_commas()} read"
     </span>
-    <button disabled={notebook.total.unread == 0 and notebook.mails_to_read.is_empty()} on.click={cursor.go_to_unread()}>
+    <button
+      disabled={notebook.total.unread == 0 and notebook.mails_to_read.is_empty()}
+      on.click={cursor.go_to_unread()}
+    >
       "Next unread"
     </button>
     if screen.is_narrow {
