@@ -133,6 +133,23 @@ fn place_in(subject: Str) -> Str? {
   none
 }
 
+// This is "v3" if the subject's tag is "[PATCH v3 2/5]". Only other tags and words such as "Re:"
+// may come before it, since a title can have brackets of its own.
+pub fn Mail.version(self) -> Text? {
+  var rest = @subject[..]
+  while rest.cut(']') is (head, some(after)) and head.cut('[') is (before, some(tag)) {
+    if not before.words().all(word => word.ends_with(":")) { break }
+    for word in tag.lower_ascii().replace(",", " ").words() {
+      number = word.trim_prefix("patch").strip_prefix("v") else continue
+      if is_number(number) { return "v{number}" }
+    }
+
+    rest = after
+  }
+
+  none
+}
+
 // Nothing parts the mails that are copied from a mail program. So if the last line is the subject
 // of one in a series, this finds where its headers begin, below a cover letter or other text.
 pub fn start_of_another(lines: [Text]) -> Size? {

@@ -87,3 +87,20 @@ test "each commit of a log is one patch, however its hash is written" (
 
   expect part_names(log) == expected
 }
+
+test "a version is named in the brackets that a subject begins with" {
+  named = ["[PATCH v12]", "[PATCH v12 0/2]", "[PATCHv12]", "[RFC,V12,1/3]", "Re: [v4l] [PATCH v12]"]
+  for tag in named {
+    expect (Mail { subject: "{tag} Mend it" }).version() == "v12"
+  }
+
+  unnamed = ["", "[PATCH]", "[PATCH v4l2]", "[PATCH] v2", "[PATCH] Use [v2]", "Read a[v2]", "[v2"]
+  for subject in unnamed { expect (Mail { subject }).version() is none }
+}
+
+test "a series' version is that of its first subject" {
+  second = formatted("PATCH v3 2/2", "", "y")
+  expect parse(formatted("PATCH v2 1/2", "", "x") + second).version() == "v2"
+  expect parse(formatted("PATCH 1/2", "", "x") + second).version() is none
+  expect parse(diff_of("x") + second).version() == "v3"
+}

@@ -44,6 +44,11 @@ pub fn Patch.title(self) -> Text {
   }
 }
 
+// Such as "v2", if the first subject says so.
+pub fn Patch.version(self) -> Text? {
+  (try @mails.first_where(mail => not mail.subject.is_empty())).version()
+}
+
 // In a series, a path and a line number mean nothing without the patch that they belong to.
 pub fn Patch.part_name(self, file: Size) -> Text? {
   if @files[0].mail == @files[@files.size - 1].mail { return none }
