@@ -4,6 +4,7 @@ import site
 import widgets/dialog
 import widgets/toasts
 import widgets/tooltips
+import ./rules/carry
 import ./rules/review { Review }
 import ./state/commands
 import ./state/cursor
@@ -12,6 +13,7 @@ import ./views/files { FileHeader }
 import ./views/finish { Verdicts }
 import ./views/home { Home }
 import ./views/lines { HunkHeader, Tick }
+import ./views/paste { PasteBox }
 import ./views/stray_changes { StrayChanges }
 import ./views/thread { CardButtons, Composer }
 import ./views/workspace { Workspace }
@@ -35,6 +37,9 @@ claim never uses Review.choose except [Verdicts]
 // Nor is an objection resolved or deleted for her.
 claim never uses Review.put except [CardButtons, Composer]
 claim never uses Review.remove except [CardButtons]
+
+// Ticks and comments are carried over only when she hands in a patch.
+claim never uses carry.carry_notes except [PasteBox]
 
 view Page() {
   <div on.keydown={commands.press(event)}>

@@ -40,6 +40,17 @@ pub fn write(tab: BrowserTab, kind: Str, text: Str) {
   tab.click("Save comment")
 }
 
+pub fn copied_reply(tab: BrowserTab) -> Text {
+  tab.click("Copy reply")
+  tab.copied() else panic("nothing was copied")
+}
+
+pub fn give_next(tab: BrowserTab, text: Str) {
+  tab.click("Next version")
+  tab.paste("Patch", text)
+  tab.click("Start reviewing")
+}
+
 pub fn patch_for(path: Str) -> Text {
   "--- a/{path}\n+++ b/{path}\n@@ -1,3 +1,3 @@\n one\n-two\n+TWO\n three\n"
 }

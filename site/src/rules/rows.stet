@@ -59,12 +59,14 @@ fn side_by_side(removed: [Spot], added: [Spot]) -> List<Row> {
   List.filled_by(max(removed.size, added.size), i => Row.pair(removed.get(i), added.get(i)))
 }
 
-// One of the things that the page stacks up, by its position in the patch's mails or files.
-pub type Part = mail(Size) | file(Size)
+// One of the things that the page stacks up, by its position in the patch's mails or files. The
+// preface is above them all, and is about the patch's other versions.
+pub type Part = preface | mail(Size) | file(Size)
 
 // Each mail, and then the files that came in it.
-pub fn parts_in_order(patch: Patch) -> List<Part> {
+pub fn parts_in_order(patch: Patch, has_preface: Bool) -> List<Part> {
   var parts = List<Part>()
+  if has_preface { parts.push(:preface) }
   for position, mail in patch.mails {
     if mail != (Mail {}) { parts.push(:mail(position)) }
     for index, file in patch.files {

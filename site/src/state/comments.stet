@@ -32,12 +32,13 @@ pub fn begin(kind: Kind) {
 }
 
 pub fn open(take comment: Comment) {
-  if @has_unsaved_work {
-    toasts.show("Save or discard this comment first.")
-  } else {
-    set_draft(comment)
-  }
+  if @has_unsaved_work { return ask_to_finish() }
+  set_draft(comment)
+  return_to_draft()
+}
 
+pub fn ask_to_finish() {
+  toasts.show("Save or discard this comment first.")
   return_to_draft()
 }
 

@@ -3,23 +3,27 @@ import json { Json }
 import page
 import router
 import storage
+import ../rules/carry { carry_notes }
 import ../rules/find_moves { find_moves }
 import ../rules/gaps { miscounted_files }
 import ../rules/notes { Comment, Notes, Verdict }
 import ../rules/origins { trace_origins }
 import ../rules/parse { parse, parse_saved }
+import ../rules/partners { find_partners }
 import ../rules/passage { Passage, Spot }
 import ../rules/patch { Patch }
 import ../rules/progress
 import ../rules/review { Review, listed_choice, unread_strays, would_block }
 
-// All but `source` and `added` is worked out from the source, so the list needn't parse each patch.
+// The title, author and count are worked out from the source, so the list needn't parse each patch.
+// `previous` is the id of the review that this one carries on, which may since have been deleted.
 pub data Entry is Json {
   source: Text,
   added: Moment,
   title: Text,
   author: Text,
   changed_lines: Int,
+  previous: Text? = none,
 }
 
 // What has been typed so far. It's saved at each key, so that a reload loses nothing.
@@ -39,6 +43,22 @@ pub live entries =
 
 pub live open_id = router.query("review") else ""
 live source = source_of(@open_id) else ""
+
+pub live next_ids = ids_after(@open_id)
+
+pub live previous_id: Text? = match @saved_entries.all.get(@open_id)?.previous {
+  some(id) if @saved_entries.all.has(id) => id
+  else => none
+}
+
+// The reviews that supersede this one.
+pub fn ids_after(id: Str) -> List<Text> {
+  @saved_entries.all.filter_map((other, entry) => if entry.previous == id {
+    some(other)
+  } else {
+    none
+  })
+}
 
 // A review whose notes can't be read stays shut, or the next save would write over them.
 fn source_of(id: Str) -> Text? {
@@ -70,13 +90,27 @@ pub fn choice_on(id: Str) -> Verdict? {
   listed_choice(source_of(id) else "", notes_on(id), draft_on(id))
 }
 
+pub fn review_of(text: Str) -> Text? {
+  @entries.first_where(((_, entry)) => entry.source == text).map(((id, _)) => id)
+}
+
 // Opens a review of this patch. If it's been pasted before, that's the review that it has already.
 pub fn begin(text: Str) {
-  if @entries.first_where(((_, entry)) => entry.source == text) is some((id, _)) {
-    return router.push("?review={id}")
-  }
+  id = review_of(text) else add_entry(text, parse(text))
+  router.push("?review={id}")
+}
 
+// Opens a new review, of the next version of the open one's patch.
+pub fn begin_next(text: Str) {
   parsed = parse(text)
+  carried = carry_notes(@review, find_partners(@patch.value, parsed))
+  id = add_entry(text, parsed, previous: @open_id)
+  @saved_notes.set(id, carried)
+  router.push("?review={id}")
+}
+
+// Returns the new review's id.
+fn add_entry(text: Str, parsed: Patch, previous: Text? = none) -> Text {
   id = page.uuid()
   @saved_entries.set(id, Entry {
     source: text,
@@ -84,9 +118,10 @@ pub fn begin(text: Str) {
     title: parsed.title(),
     author: parsed.mails[0].author_name(),
     changed_lines: parsed.hunks.sum(hunk => hunk.lines.count(line => line.is_changed())),
+    previous,
   })
 
-  router.push("?review={id}")
+  id
 }
 
 pub fn delete(id: Str) {
@@ -95,7 +130,7 @@ pub fn delete(id: Str) {
   @saved_writing.remove(id)
 }
 
-// The notes are only ever saved from a Review, which has kept them to its rules.
+// The notes are only ever changed through a Review, which has kept them to its rules.
 fn change(make_change: fn(edit Review)) {
   var changed = copy @review
   make_change(edit changed)

@@ -8,7 +8,7 @@ import ../rules/passage { Spot }
 
 const narrow_window = "(max-width: 820px)"
 
-pub type Overlay = finish | contents | help | palette
+pub type Overlay = finish | next_version | contents | help | palette
 
 live chosen_layout = storage.slot("layout", Layout.unified)
 
@@ -17,11 +17,13 @@ pub var is_narrow = Window.matches_media(narrow_window)
 
 // A phone has no room for two columns.
 pub live layout = if @is_narrow { Layout.unified } else { @chosen_layout.value }
-pub live parts = parts_in_order(notebook.patch.value)
+pub live parts = parts_in_order(notebook.patch.value, @has_preface)
 pub live rows = rows_by_file(notebook.patch.value, @layout)
 
 pub live syntax =
   notebook.patch.hunks.map(hunk => read_syntax(hunk, notebook.patch.files[hunk.file].new_path))
+
+live has_preface = notebook.previous_id is not none or not notebook.next_ids.is_empty()
 
 task follow_width {
   loop {

@@ -9,12 +9,14 @@ import ../state/notebook
 import ../state/screen
 import ./lines { DiffRow }
 import ./stray_changes { StrayChanges }
+import ./versions { Preface }
 
 pub view Sheets() {
   <main id="changes" tabindex="-1" autofocus>
     for position, part in screen.parts key position row_height 600 {
       <div class="part">
         match part {
+          :preface => <Preface/>
           :mail(index) => <Letter index={index} mail={notebook.patch.mails[index]}/>
           :file(index) => <FileSheet index={index} file={notebook.patch.files[index]}/>
         }

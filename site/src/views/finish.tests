@@ -1,5 +1,5 @@
 import test_tabs { BrowserTab, css, open_tab, wait }
-import ../helpers { open_patch, open_sample, patch_for, select, wrapped_patch, write }
+import ../helpers { copied_reply, open_patch, open_sample, patch_for, select, wrapped_patch, write }
 
 with test_tabs
 
@@ -12,11 +12,6 @@ fn read_everything(tab: BrowserTab) {
 }
 
 fn checklist(tab: BrowserTab) -> List<Text> { tab.texts(css(".checklist li > span")) }
-
-fn copied_reply(tab: BrowserTab) -> Text {
-  tab.click("Copy reply")
-  tab.copied() else panic("nothing was copied")
-}
 
 test "one unread line is enough to hold back approval" {
   tab = open_sample()

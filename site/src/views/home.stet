@@ -75,6 +75,7 @@ view SavedReview(id: Str, entry: Entry) {
         <RelativeTime at={entry.added} is_past={true}/>
       </small>
     </div>
+    if not notebook.ids_after(id).is_empty() { <span class="badge">"Superseded"</span> }
     if @choice is some(verdict) {
       <span
         class="badge"

@@ -5,10 +5,12 @@ import ../state/commands
 import ../state/screen { Overlay }
 import ./contents { Contents }
 import ./finish { FinishDialog }
+import ./versions { NextVersionDialog }
 
 pub view OverlayDialog(overlay: Overlay) {
   match overlay {
     :finish => <FinishDialog on.close={screen.close()}/>
+    :next_version => <NextVersionDialog/>
     :contents => <Drawer/>
     :help => <Help/>
     :palette => <shortcuts.Palette

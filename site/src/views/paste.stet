@@ -6,10 +6,13 @@ import ../rules/field_text { FieldText }
 import ../rules/mail { join_series }
 import ../rules/parse_hunk { Unreadable }
 import ../sample
+import ../state/comments
 import ../state/notebook
+import ../state/screen
 
-// `line` is the line at fault, with its number in the pasted text.
-data Refusal { advice: Text, line: (Int, Text)? = none }
+// `line` is the line at fault, with its number in the pasted text. `review` is the id of one that
+// the text has already.
+data Refusal { advice: Text, line: (Int, Text)? = none, review: Text? = none }
 
 fn explain(failure: Unreadable, text: Str) -> Refusal {
   Refusal {
@@ -18,7 +21,26 @@ fn explain(failure: Unreadable, text: Str) -> Refusal {
   }
 }
 
-pub view PasteBox() {
+// Why a text can't be the open patch's next version, even if it can be read.
+fn obstacle_to_next(text: Str) -> Refusal? {
+  // Another tab may have begun a comment since the box was opened.
+  if comments.has_unsaved_work {
+    return Refusal { advice: "Save or discard your unsaved comment first." }
+  }
+
+  review = try notebook.review_of(text)
+  which = if review == notebook.open_id { ", which is this one" } else { "" }
+  Refusal { advice: "That text already has a review{which}.", review }
+}
+
+fn try_to_begin(text: Str, is_next: Bool) -> Refusal? {
+  if is_next and obstacle_to_next(text) is some(refusal) { return refusal }
+  if is_next { notebook.begin_next(text) } else { notebook.begin(text) }
+  none
+}
+
+// The patch `is_next` if it's the next version of the one that's open.
+pub view PasteBox(is_next: Bool = false) {
   var text = FieldText("")
   var being_pasted = ""
   var refusal: Refusal? = none
@@ -29,9 +51,8 @@ pub view PasteBox() {
   }
 
   fn begin(patch: Str) {
-    notebook.begin(patch) catch failure {
-      (@refusal, @text) = (explain(failure, patch), FieldText(patch))
-    }
+    refused = try_to_begin(patch, is_next) catch failure { explain(failure, patch) }
+    if refused is not none { (@refusal, @text) = (refused, FieldText(patch)) }
   }
 
   // Several files are taken to be a series, which git numbers in their names.
@@ -48,6 +69,8 @@ pub view PasteBox() {
       patches.push(contents)
     }
 
+    // The review may have been left while the files were being read.
+    if is_next and not (notebook.is_open and screen.overlay == :next_version) { return }
     begin(join_series(patches))
   }
 
@@ -69,6 +92,9 @@ pub view PasteBox() {
             <p><strong>"Line {number}: "</strong><code>{line}</code></p>
           }
           <p>{refusal.advice}</p>
+          if refusal.review is some(id) {
+            <p><a href="?review={id}" on.click={screen.close()}>"Open that review"</a></p>
+          }
         </div>
       }
       <div class="row buttons">
@@ -76,9 +102,11 @@ pub view PasteBox() {
         <uploads.FileButton class="ghost" on.files={open_files(value)}>
           <Icon name={icons.folder_open}/>"Open a file"
         </uploads.FileButton>
-        <button type="button" class="end" on.click={begin(sample.text)}>
-          "Try a sample patch"<Icon name={icons.arrow_right}/>
-        </button>
+        if not is_next {
+          <button type="button" class="end" on.click={begin(sample.text)}>
+            "Try a sample patch"<Icon name={icons.arrow_right}/>
+          </button>
+        }
       </div>
     </form>
   </uploads.DropZone>

@@ -55,6 +55,7 @@ view TopBar() {
       <Icon name={icons.arrow_left}/>
     </a>
     <h1>{notebook.patch.title()}</h1>
+    <button class="ghost" on.click={ask_for_next_version()}>"Next version"</button>
     <span class="total muted">
       "{notebook.total.done().with_commas()} of {notebook.total.changed().with_commas()} read"
     </span>
@@ -73,6 +74,10 @@ view TopBar() {
     }
     <button class="primary" on.click={screen.open(:finish)}>"Finish review"</button>
   </header>
+}
+
+fn ask_for_next_version() {
+  if comments.has_unsaved_work { comments.ask_to_finish() } else { screen.open(:next_version) }
 }
 
 view LayoutSwitch() {
