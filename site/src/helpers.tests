@@ -18,6 +18,12 @@ pub fn open_sample() -> BrowserTab {
   tab
 }
 
+pub fn read_everything(tab: BrowserTab) {
+  for path in ["ferry/bookings.py", "ferry/refunds.py", "tests/test_refunds.py", "docs/fares.md"] {
+    tab.click("Read all of {path}")
+  }
+}
+
 pub fn open_patch(text: Str) -> BrowserTab {
   tab = open_tab("/")
   tab.paste("Patch", text)

@@ -3,6 +3,9 @@ import ./hunk { Side }
 import ./moves { Move, echoes, has_line }
 import ./notes { Comment }
 import ./passage { Passage }
+import ./patch { Patch }
+import ./remarks { in_patch_order }
+import ./rows { Part, part_for }
 
 // A comment in one place: on its own lines, or on those at the other end of a moved block.
 pub data Pin { comment: Comment, passage: Passage }
@@ -96,6 +99,26 @@ fn pins_of(moves: [Move], comment: Comment) -> List<Pin> {
   own = comment.passage() else return []
   var found: List<Pin> = [Pin { comment, passage: own }]
   for passage in other_ends(moves, own) { found.push(Pin { comment, passage }) }
+
+  found
+}
+
+// An outdated comment has no lines to be pinned to, so it's at the top of one of the page's parts.
+// A draft stands in for its comment, and shows even if another tab has deleted that.
+pub fn outdated_by_part(
+  patch: Patch,
+  saved: [Comment],
+  draft: Comment?,
+) -> Map<Part, List<Comment>> {
+  var comments = saved.filter(comment => comment.id != draft?.id)
+  if draft is some(comment) { comments.push(comment) }
+
+  var found = Map<Part, List<Comment>>()
+  for comment in in_patch_order(comments) {
+    if comment.place is :outdated(excerpt) {
+      found.get_or_insert(part_for(patch, excerpt.paths), []).push(comment)
+    }
+  }
 
   found
 }

@@ -3,7 +3,7 @@ import json { Json }
 import ./hunk { Line }
 import ./mail { Mail }
 import ./passage { Spot }
-import ./patch { Patch }
+import ./patch { Patch, Paths }
 
 pub table Layout | label: Str {
   unified        | "Unified"
@@ -62,6 +62,14 @@ fn side_by_side(removed: [Spot], added: [Spot]) -> List<Row> {
 // One of the things that the page stacks up, by its position in the patch's mails or files. The
 // preface is above them all, and is about the patch's other versions.
 pub type Part = preface | mail(Size) | file(Size)
+
+// Where an outdated comment on these paths shows.
+pub fn part_for(patch: Patch, paths: Paths) -> Part {
+  match patch.files.find_where(file => file.paths() == paths) {
+    some(index) => :file(index)
+    none => :preface
+  }
+}
 
 // Each mail, and then the files that came in it.
 pub fn parts_in_order(patch: Patch, has_preface: Bool) -> List<Part> {

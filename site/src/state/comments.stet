@@ -44,12 +44,21 @@ pub fn ask_to_finish() {
 
 pub fn return_to_draft() {
   comment = @draft else return
-  passage = comment.passage() else return
-  cursor.select(passage)
-  screen.bring_into_view(passage.end(), focus: "comment-text")
+  match comment.place {
+    :current(passage) => {
+      cursor.select(passage)
+      screen.bring_into_view(passage.end(), focus: "comment-text")
+    }
+    :outdated(excerpt) => cursor.go_to_outdated(excerpt, focus: "comment-text")
+  }
 }
 
-pub fn go_to(comment: Comment) { cursor.go_to(comment.passage() else return) }
+pub fn go_to(comment: Comment) {
+  match comment.place {
+    :current(passage) => cursor.go_to(passage)
+    :outdated(excerpt) => cursor.go_to_outdated(excerpt)
+  }
+}
 
 pub fn save() {
   notebook.put(@draft?.finished() else return)

@@ -2,6 +2,7 @@
 import widgets/toasts
 import ../rules/hunk { Side }
 import ../rules/moves { echoes }
+import ../rules/notes { Excerpt }
 import ../rules/passage { Passage, Spot }
 import ../rules/progress
 import ../rules/selection { Direction, Point, Selection, neighbor }
@@ -82,6 +83,11 @@ pub fn go_to_file(file: Size) {
 pub fn go_to_strays(mail: Size) {
   clear()
   screen.scroll_to_strays(mail)
+}
+
+pub fn go_to_outdated(excerpt: Excerpt, focus: Text? = none) {
+  clear()
+  screen.scroll_to_outdated(excerpt, focus: focus)
 }
 
 // Asking for the column that's already selected brings back both.

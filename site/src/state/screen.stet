@@ -2,7 +2,9 @@
 import page
 import storage
 import ../rules/coloring { read_syntax }
-import ../rules/rows { Layout, parts_in_order, rows_by_file }
+import ../rules/margins { outdated_by_part }
+import ../rules/notes { Excerpt }
+import ../rules/rows { Layout, part_for, parts_in_order, rows_by_file }
 import ./notebook
 import ../rules/passage { Spot }
 
@@ -23,7 +25,11 @@ pub live rows = rows_by_file(notebook.patch.value, @layout)
 pub live syntax =
   notebook.patch.hunks.map(hunk => read_syntax(hunk, notebook.patch.files[hunk.file].new_path))
 
-live has_preface = notebook.previous_id is not none or not notebook.next_ids.is_empty()
+pub live outdated =
+  outdated_by_part(notebook.patch.value, notebook.review.notes.comments, notebook.writing.draft)
+
+live has_preface =
+  @outdated.has(:preface) or notebook.previous_id is not none or not notebook.next_ids.is_empty()
 
 task follow_width {
   loop {
@@ -55,6 +61,18 @@ pub action scroll_to_strays(mail: Size) {
   Window.scroll_to_row("changes", "{position}", 0.0)
   if not page.exists("#strays-{mail}") { await Window.wait_for_match("#strays-{mail}") }
   Window.focus("strays-{mail}")
+}
+
+// Gives the focus to the comment, or to the element in it that has the id `focus`.
+pub action scroll_to_outdated(excerpt: Excerpt, focus: Text? = none) {
+  restart if running
+
+  id = "outdated-{excerpt.rank}"
+  part = part_for(notebook.patch.value, excerpt.paths)
+  position = @parts.find(part) else panic("there's a preface if it has a comment to show")
+  Window.scroll_to_row("changes", "{position}", 0.0)
+  if not page.exists("#{id}") { await Window.wait_for_match("#{id}") }
+  Window.focus(focus else id)
 }
 
 // Scrolls so that a line is a little way down the window, with what leads up to it in sight.

@@ -9,6 +9,7 @@ import ../state/notebook
 import ../state/screen
 import ./lines { DiffRow }
 import ./stray_changes { StrayChanges }
+import ./thread { OutdatedThread }
 import ./versions { Preface }
 
 pub view Sheets() {
@@ -50,6 +51,7 @@ view FileSheet(index: Size, file: PatchedFile) {
   <section class="sheet" id="file-{index}" aria-label={file.new_path}>
     <FileHeader index={index} file={file}/>
     if notebook.miscounted.has(index) { <p class="alert warning">{gaps.warning(file.new_path)}</p> }
+    <OutdatedThread part={:file(index)}/>
     if screen.rows[index].is_empty() {
       <p class="no-lines muted">
         if file.is_binary {

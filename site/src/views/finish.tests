@@ -1,15 +1,11 @@
 import test_tabs { BrowserTab, css, open_tab, wait }
-import ../helpers { copied_reply, open_patch, open_sample, patch_for, select, wrapped_patch, write }
+import ../helpers {
+  copied_reply, open_patch, open_sample, patch_for, read_everything, select, wrapped_patch, write,
+}
 
 with test_tabs
 
 const changed_rule = "Select ferry/refunds.py, new line 14"
-
-fn read_everything(tab: BrowserTab) {
-  for path in ["ferry/bookings.py", "ferry/refunds.py", "tests/test_refunds.py", "docs/fares.md"] {
-    tab.click("Read all of {path}")
-  }
-}
 
 fn checklist(tab: BrowserTab) -> List<Text> { tab.texts(css(".checklist li > span")) }
 

@@ -16,6 +16,11 @@ form.note { gap: 10px; padding: 12px }
 .echo { border-style: dashed; box-shadow: none }
 .resolved { color: var(--muted-foreground); box-shadow: none }
 
+.outdated { outline: 0 }
+.outdated .note { margin-left: 12px }
+.outdated article.note { gap: 6px; padding-right: 12px }
+.outdated:focus .note { outline: 2px solid var(--ring) }
+
 header { display: flex; flex-wrap: wrap; align-items: center; gap: 2px 10px }
 
 .kind { display: inline-flex; align-items: center; gap: 5px; color: var(--ink); font-size: 13px }

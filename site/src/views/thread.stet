@@ -1,13 +1,15 @@
-// The comments under a row, and the form in which one is written.
+// The comments under a row or at the top of a part, and the form in which one is written.
 import icons { Icon }
 import ../rules/citation { describe_lines }
 import ../rules/margins { Pin }
-import ../rules/notes { Comment, Kind }
+import ../rules/notes { Comment, Excerpt, Kind }
 import ../rules/remarks { describe_place }
-import ../rules/rows { Row }
+import ../rules/rows { Part, Row }
 import ../state/comments
 import ../state/cursor
 import ../state/notebook
+import ../state/screen
+import ./old_lines { OldLines }
 
 pub view Thread(row: Row) {
   live here = comments.pins.filter(pin => row.shows(pin.passage.end()))
@@ -21,6 +23,21 @@ pub view Thread(row: Row) {
       and draft.place is :current(passage)
       and row.shows(passage.end()) {
     <Composer key={draft.id} draft={draft}/>
+  }
+}
+
+pub view OutdatedThread(part: Part) {
+  live here = screen.outdated.get(part) else []
+
+  for comment in @here {
+    :outdated(excerpt) = comment.place else continue
+    <div class="outdated" id="outdated-{excerpt.rank}" tabindex="-1">
+      if comment.id == comments.draft?.id {
+        <Composer draft={comment}/>
+      } else {
+        <OutdatedCard comment={comment} excerpt={excerpt}/>
+      }
+    </div>
   }
 }
 
@@ -59,6 +76,19 @@ view Card(pin: Pin) {
         </button>
       </small>
     }
+  </article>
+}
+
+view OutdatedCard(comment: Comment, excerpt: Excerpt) {
+  <article class="note" class.resolved={comment.is_resolved} data-tone={comment.kind.name}>
+    <header>
+      <KindLabel comment={comment}/>
+      <span class="badge">"Outdated"</span>
+      <CardButtons comment={comment}/>
+    </header>
+    <span class="place">{describe_place(notebook.patch.value, comment.place)}</span>
+    <OldLines lines={excerpt.lines}/>
+    <p>{comment.text}</p>
   </article>
 }
 
@@ -115,6 +145,7 @@ pub view Composer(draft: Comment) {
       </div>
       <span class="place">{describe_place(notebook.patch.value, draft.place)}</span>
     </header>
+    if draft.place is :outdated(excerpt) { <OldLines lines={excerpt.lines}/> }
     <textarea
       id="comment-text"
       aria-label="Comment"

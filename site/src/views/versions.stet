@@ -4,6 +4,7 @@ import widgets/dialog
 import ../state/notebook
 import ../state/screen
 import ./paste { PasteBox }
+import ./thread { OutdatedThread }
 
 pub view NextVersionDialog() {
   <dialog.Dialog class="next" aria-label="The patch's next version" on.close={screen.close()}>
@@ -31,5 +32,6 @@ pub view Preface() {
     if notebook.previous_id is some(id) {
       <p><a href="?review={id}">"Open the earlier review"</a></p>
     }
+    <OutdatedThread part={:preface}/>
   </section>
 }

@@ -1,5 +1,8 @@
 import test_tabs { BrowserTab, css, open_tab, role, wait }
-import ../helpers { copied_reply, give_next, open_patch, patch_for, select, write }
+import ../helpers {
+  copied_reply, give_next, open_patch, open_sample, patch_for, read_everything, select, write,
+}
+import ../sample
 
 with test_tabs
 
@@ -107,4 +110,153 @@ test "a next version can be dropped, on a phone too, and its stray changes are u
   expect not tab.is_checked("Stray changes read in mail 1")
   tab.click("Finish review")
   expect tab.is_disabled("Approve")
+}
+
+const mended = sample.text.replace("[PATCH v2]", "[PATCH v3]").replace("notice > ", "notice >= ")
+
+fn open_mended() -> BrowserTab {
+  tab = open_sample()
+  read_everything(tab)
+  for (line, kind, text) in [
+    (1, "Question", "Why?"), (7, "Nitpick", "Weather"), (14, "Blocking", "Was >="),
+  ] {
+    tab.click("Select ferry/refunds.py, new line {line}")
+    write(tab, kind, text)
+    if line == 1 { tab.click("Resolve") }
+  }
+
+  give_next(tab, mended)
+  tab
+}
+
+fn reply_of(tab: BrowserTab) -> Text {
+  tab.click("Finish review")
+  text = copied_reply(tab)
+  tab.click("Back to the patch")
+  text
+}
+
+fn offers_approval(tab: BrowserTab) -> Bool {
+  tab.click("Finish review")
+  is_offered = tab.is_enabled("Approve")
+  tab.click("Back to the patch")
+  is_offered
+}
+
+const mended_reply = """
+  Changes requested (1 blocking comment, 1 nitpick).
+  I've read 42 of 45 changed lines.
+
+  In ferry/refunds.py, new line 7:
+  >   7 +        # Nobody should pay for a sailing that the wether stopped.
+
+  Nitpick: Weather
+
+  In an earlier version (v2), ferry/refunds.py, new line 14:
+  >    14 +        elif notice > timedelta(hours=48):
+
+  Blocking: Was >=
+
+  """
+
+test "an objection to a line that's been mended is outdated, and holds back approval" {
+  set_time_limit(120s)
+  tab = open_mended()
+  expect reply_of(tab) == mended_reply
+  tab.reload()
+  expect reply_of(tab) == mended_reply
+  expect tab.texts(css("#file-1 .outdated :is(.place, .new-number, code, p)")) == [
+    "In an earlier version (v2), ferry/refunds.py, new line 14",
+    "14",
+    "elif notice > timedelta(hours=48):",
+    "Was >=",
+  ]
+  for line in 13..=15 { tab.click("Read ferry/refunds.py, new line {line}") }
+
+  expect tab.texts(css(".total")) == ["45 of 45 read"] and not offers_approval(tab)
+  tab.click(css(".outdated button", text: "Resolve"))
+  expect offers_approval(tab)
+  tab.click("Open the earlier review")
+  expect reply_of(tab)
+    == mended_reply
+      .replace("42 of 45 changed lines", "every changed line")
+      .replace("an earlier version (v2), ", "")
+}
+
+test "an outdated objection outlasts the reviews that it came through" {
+  set_time_limit(120s)
+  tab = open_mended()
+  give_next(tab, mended.replace("[PATCH v3]", "[PATCH v4]"))
+  tab.click("All reviews")
+  for _ in 0..2 {
+    tab.click(css(".reviews > :nth-child(1 of :has(.badge)) button"))
+    tab.click("Delete")
+  }
+
+  tab.click(css(".reviews a"))
+  tab.reload()
+  expect reply_of(tab) == mended_reply
+  tab.click("Read all of ferry/refunds.py")
+  expect tab.texts(css(".total")) == ["45 of 45 read"] and not offers_approval(tab)
+}
+
+// The earlier version is a series that's all read, with an objection in its second patch.
+fn object_to_b_and_go_on(next: Str) -> BrowserTab {
+  tab = open_patch("Subject: [PATCH 1/2] A\n\n{a}Subject: [PATCH 2/2] B\n\n{patch_for("b.c")}")
+  for path in ["a.c", "b.c"] { tab.click("Read all of {path}") }
+  tab.click("Select b.c, new line 2 (patch 2/2)")
+  write(tab, "Blocking", "No.")
+  give_next(tab, next)
+  tab
+}
+
+const b_cited = "In an earlier version, b.c, new line 2 (patch 2/2)"
+
+test "a comment on a file that left is at the top, and reopening it withdraws an approval" {
+  set_time_limit(120s)
+  tab = object_to_b_and_go_on(a)
+  expect tab.texts(css(".total, .preface .place")) == ["2 of 2 read", b_cited]
+  tab.click("Finish review")
+  expect tab.is_disabled("Approve") and copied_reply(tab).contains("\n\n{b_cited}:\n")
+  tab.click("Show me")
+  expect tab.is_focused(css(".outdated"))
+  tab.click("Resolve")
+  tab.click("Finish review")
+  tab.click("Approve")
+  tab.click("Back to the patch")
+  list = open_tab("/")
+  expect list.is_visible("Approved")
+  tab.click("Reopen")
+  wait(1s)
+  expect reply_of(tab).starts_with("Changes requested") and not list.is_visible("Approved")
+  tab.click("Resolve")
+  expect reply_of(tab).starts_with("No verdict yet.")
+}
+
+test "an outdated comment can be edited, deleted and brought back" {
+  set_time_limit(120s)
+  tab = object_to_b_and_go_on(a)
+  tab.click("Delete")
+  expect offers_approval(tab)
+  tab.click("Undo")
+  tab.click("Edit")
+  expect tab.is_focused("Comment")
+  tab.type("Comment", "Gone?")
+  tab.reload()
+  expect tab.texts(css("form :is(.place, code)")) == [b_cited, "TWO"] and not offers_approval(tab)
+  tab.click("Question")
+  tab.click("Save comment")
+  expect reply_of(tab).ends_with("{b_cited}:\n>   2 +TWO\n\nQuestion: Gone?\n")
+    and offers_approval(tab)
+}
+
+test "the list leads to an outdated comment, on the first file with its paths" {
+  set_time_limit(120s)
+  tab = object_to_b_and_go_on(a.repeat(40) + patch_for("b.c").repeat(2))
+  expect tab.count(css(".outdated")) == 0
+  tab.click("Comments (1)")
+  expect tab.texts(css(".entry small")) == [b_cited]
+  tab.click(css(".entry"))
+  expect tab.is_focused(css("#file-40 .outdated"))
+  expect 60.0 < tab.bounding_box(css(".outdated")).y < 400.0
 }
