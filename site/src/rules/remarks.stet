@@ -58,7 +58,7 @@ pub fn quote(patch: Patch, passage: Passage) -> List<Quoted> {
   passage.spots(patch).map(spot => quote_line(patch, spot))
 }
 
-fn quote_line(patch: Patch, spot: Spot) -> Quoted {
+pub fn quote_line(patch: Patch, spot: Spot) -> Quoted {
   hunk = patch.hunks[spot.hunk]
   Quoted {
     old_number: hunk.number(spot.index, :old),

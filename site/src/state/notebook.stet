@@ -4,6 +4,7 @@ import page
 import router
 import storage
 import ../rules/carry { carry_notes }
+import ../rules/comparison { Comparison, compare }
 import ../rules/find_moves { find_moves }
 import ../rules/gaps { miscounted_files }
 import ../rules/notes { Comment, Notes, Verdict }
@@ -24,6 +25,7 @@ pub data Entry is Json {
   author: Text,
   changed_lines: Int,
   previous: Text? = none,
+  comparison: Frozen<Comparison>? = none,
 }
 
 // What has been typed so far. It's saved at each key, so that a reload loses nothing.
@@ -44,6 +46,7 @@ pub live entries =
 pub live open_id = router.query("review") else ""
 live source = source_of(@open_id) else ""
 
+pub live since_previous = @saved_entries.all.get(@open_id)?.comparison
 pub live next_ids = ids_after(@open_id)
 
 pub live previous_id: Text? = match @saved_entries.all.get(@open_id)?.previous {
@@ -96,32 +99,36 @@ pub fn review_of(text: Str) -> Text? {
 
 // Opens a review of this patch. If it's been pasted before, that's the review that it has already.
 pub fn begin(text: Str) {
-  id = review_of(text) else add_entry(text, parse(text))
+  id = review_of(text) else add(Entry(text, parse(text)))
   router.push("?review={id}")
 }
 
 // Opens a new review, of the next version of the open one's patch.
 pub fn begin_next(text: Str) {
   parsed = parse(text)
-  carried = carry_notes(@review, find_partners(@patch.value, parsed))
-  id = add_entry(text, parsed, previous: @open_id)
+  partners = find_partners(@patch.value, parsed)
+  carried = carry_notes(@review, partners)
+  comparison = Frozen.of(compare(@patch.value, parsed, partners, carried.comments))
+  id = add(Entry { ..Entry(text, parsed), previous: @open_id, comparison })
   @saved_notes.set(id, carried)
   router.push("?review={id}")
 }
 
 // Returns the new review's id.
-fn add_entry(text: Str, parsed: Patch, previous: Text? = none) -> Text {
+fn add(take entry: Entry) -> Text {
   id = page.uuid()
-  @saved_entries.set(id, Entry {
-    source: text,
+  @saved_entries.set(id, entry)
+  id
+}
+
+fn Entry.new(source: Str, parsed: Patch) -> Entry {
+  Entry {
+    source,
     added: Clock.now(),
     title: parsed.title(),
     author: parsed.mails[0].author_name(),
     changed_lines: parsed.hunks.sum(hunk => hunk.lines.count(line => line.is_changed())),
-    previous,
-  })
-
-  id
+  }
 }
 
 pub fn delete(id: Str) {

@@ -29,7 +29,7 @@ pub live outdated =
   outdated_by_part(notebook.patch.value, notebook.review.notes.comments, notebook.writing.draft)
 
 live has_preface =
-  @outdated.has(:preface) or notebook.previous_id is not none or not notebook.next_ids.is_empty()
+  @outdated.has(:preface) or notebook.since_previous is not none or not notebook.next_ids.is_empty()
 
 task follow_width {
   loop {

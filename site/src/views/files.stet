@@ -8,6 +8,7 @@ import ../rules/progress { changed_lines_of_file }
 import ../state/notebook
 import ../state/screen
 import ./lines { DiffRow }
+import ./old_lines { DroppedLines }
 import ./stray_changes { StrayChanges }
 import ./thread { OutdatedThread }
 import ./versions { Preface }
@@ -52,6 +53,7 @@ view FileSheet(index: Size, file: PatchedFile) {
     <FileHeader index={index} file={file}/>
     if notebook.miscounted.has(index) { <p class="alert warning">{gaps.warning(file.new_path)}</p> }
     <OutdatedThread part={:file(index)}/>
+    <DroppedLines paths={file.paths()}/>
     if screen.rows[index].is_empty() {
       <p class="no-lines muted">
         if file.is_binary {

@@ -82,6 +82,18 @@ code {
   tab-size: 4;
 }
 
+.fresh {
+  flex: none;
+  align-self: start;
+  margin: 3px 6px 0 0;
+  padding: 0 6px;
+  border-radius: 8px;
+  background: var(--primary);
+  color: var(--primary-foreground);
+  font: 600 10.5px/16px var(--font-sans);
+  user-select: none;
+}
+
 .word { border-radius: 2px; background: color-mix(in srgb, var(--tone) 30%, transparent) }
 code small { margin-left: 2ch; color: var(--warning); font: italic 11px var(--font-sans); user-select: none }
 

@@ -79,6 +79,9 @@ view CodeLine(spot: Spot, column: Side?) {
     <Numbers spot={spot} column={column}/>
     <span class="sign">{@change.sign}</span>
     <Code spot={spot}/>
+    if notebook.since_previous is some(comparison) and comparison.new_lines.has(spot) {
+      <span class="fresh" data-tip="New in this version">"new"</span>
+    }
   </div>
 }
 

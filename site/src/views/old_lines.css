@@ -1,3 +1,7 @@
+.fold { padding: 4px }
+.fold button { height: auto; margin: 0; color: var(--muted-foreground); font-size: 12px; text-align: start; white-space: normal }
+.fold .old-lines { margin: 2px 8px 6px }
+
 .old-lines { overflow: clip; border: 1px dashed var(--rule); border-radius: 4px; background: var(--desk) }
 
 .old-line { display: flex; font: 12.5px/22px var(--font-code) }

@@ -1,8 +1,10 @@
 // Going from one version of a patch to another.
 import icons { Icon }
 import widgets/dialog
+import ../rules/patch { Paths }
 import ../state/notebook
 import ../state/screen
+import ./old_lines { DroppedLines }
 import ./paste { PasteBox }
 import ./thread { OutdatedThread }
 
@@ -29,9 +31,28 @@ pub view Preface() {
         <span>"This review is superseded. "<a href="?review={id}">"Open the later review"</a></span>
       </p>
     }
-    if notebook.previous_id is some(id) {
-      <p><a href="?review={id}">"Open the earlier review"</a></p>
+    if notebook.since_previous is some(comparison) {
+      <p class="since">
+        <span class="summary">{comparison.summary()}</span>
+        if notebook.previous_id is some(id) { <a href="?review={id}">"Open the earlier review"</a> }
+      </p>
+      for position, paths in comparison.paths_that_left key position {
+        <FileThatLeft paths={paths}/>
+      }
     }
     <OutdatedThread part={:preface}/>
   </section>
+}
+
+view FileThatLeft(paths: Paths) {
+  <div class="departed">
+    <p>
+      <code>
+        if paths.old_path != paths.new_path { "{paths.old_path} → " }
+        {paths.new_path}
+      </code>
+      " has left the patch."
+    </p>
+    <DroppedLines paths={paths}/>
+  </div>
 }

@@ -1,6 +1,7 @@
 import test_tabs { BrowserTab, css, open_tab, role, wait }
 import ../helpers {
-  copied_reply, give_next, open_patch, open_sample, patch_for, read_everything, select, write,
+  copied_reply, give_next, new_file, open_patch, open_sample, patch_for, read_everything, select,
+  write,
 }
 import ../sample
 
@@ -183,6 +184,32 @@ test "an objection to a line that's been mended is outdated, and holds back appr
       .replace("an earlier version (v2), ", "")
 }
 
+test "the lines around a mended one are new even once they're read, and unfold as they were" {
+  set_time_limit(120s)
+  tab = open_mended()
+  tab.click("Read all of ferry/refunds.py")
+  address = tab.address()
+  tab.click("All reviews")
+  tab.click(css(".reviews > :has(.badge) button"))
+  tab.click("Delete")
+  tab.visit(address)
+  tab.reload()
+  expect tab.texts(css(".summary"))
+    == ["3 changed lines are new in this version. 2 comments came along, of which 1 is outdated."]
+  expect tab.texts(css("#file-1 .line:has(.fresh) .numbers")) == ["13", "14", "15"]
+  expect tab.count(css(".fresh")) == 3 and tab.count(css(".fold .old-line")) == 0
+  tab.click("3 changed lines of the previous version with no match here")
+  expect tab.texts(css("#file-1 .fold :is(.new-number, .sign, code)")).join(" ")
+    == "13 + return_share = 1.0 14 + elif notice > timedelta(hours=48): 15 + return_share = 0.5"
+}
+
+test "a line that was unread isn't new" {
+  tab = open_patch(a)
+  tab.click("Read a.c, old line 2")
+  give_next(tab, shifted)
+  expect tab.texts(css(".total")) == ["1 of 2 read"] and tab.count(css(".fresh, .fold")) == 0
+}
+
 test "an outdated objection outlasts the reviews that it came through" {
   set_time_limit(120s)
   tab = open_mended()
@@ -216,6 +243,9 @@ test "a comment on a file that left is at the top, and reopening it withdraws an
   set_time_limit(120s)
   tab = object_to_b_and_go_on(a)
   expect tab.texts(css(".total, .preface .place")) == ["2 of 2 read", b_cited]
+  expect tab.texts(css(".departed p")) == ["b.c has left the patch."]
+  tab.click("2 changed lines of the previous version (patch 2/2) with no match here")
+  expect tab.texts(css(".departed .old-line > :not(:empty)")).join(" ") == "2 - two 2 + TWO"
   tab.click("Finish review")
   expect tab.is_disabled("Approve") and copied_reply(tab).contains("\n\n{b_cited}:\n")
   tab.click("Show me")
@@ -259,4 +289,19 @@ test "the list leads to an outdated comment, on the first file with its paths" {
   tab.click(css(".entry"))
   expect tab.is_focused(css("#file-40 .outdated"))
   expect 60.0 < tab.bounding_box(css(".outdated")).y < 400.0
+}
+
+test "one line that's changed among 20,000 leaves three to read" {
+  set_time_limit(120s)
+  large = new_file(List.filled_by(20_000, i => "value_{i + 1}=compute()").join(" "))
+  tab = open_tab("/")
+  tab.add_file("v1.patch", "text/plain", large.bytes)
+  tab.add_file("v2.patch", "text/plain", large.replace("value_10000=", "other=").bytes)
+  tab.drop_files("Patch", ["v1.patch"])
+  tab.click("Read all of n.c")
+  tab.click("Next version")
+  tab.drop_files("Patch", ["v2.patch"])
+  tab.click("Next unread")
+  expect tab.texts(css(".total, .bar output"))
+    == ["19,997 of 20,000 read", "n.c, new lines 9999-10001"]
 }
