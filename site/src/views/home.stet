@@ -75,16 +75,18 @@ view SavedReview(id: Str, entry: Entry) {
         <RelativeTime at={entry.added} is_past={true}/>
       </small>
     </div>
-    if not notebook.ids_after(id).is_empty() { <span class="badge">"Superseded"</span> }
-    if @choice is some(verdict) {
-      <span
-        class="badge"
-        class.success={verdict == :approve}
-        class.danger={verdict == :request_changes}
-      >
-        {verdict.outcome}
-      </span>
-    }
+    <span class="badges">
+      if not notebook.ids_after(id).is_empty() { <span class="badge">"Superseded"</span> }
+      if @choice is some(verdict) {
+        <span
+          class="badge"
+          class.success={verdict == :approve}
+          class.danger={verdict == :request_changes}
+        >
+          {verdict.outcome}
+        </span>
+      }
+    </span>
     <button
       class="ghost icon"
       aria-label="Delete {entry.title}"

@@ -113,6 +113,19 @@ test "a next version can be dropped, on a phone too, and its stray changes are u
   expect tab.is_disabled("Approve")
 }
 
+test "on a phone, the button crowds out no count, and the mark no title" {
+  tab = open_patch(a)
+  tab.resize(360, 800)
+  expect tab.bounding_box(css(".total")).y > tab.bounding_box("Next version").y + 20.0
+  tab.click("Finish review")
+  tab.click("Request changes")
+  tab.click("Back to the patch")
+  give_next(tab, shifted)
+  tab.click("All reviews")
+  expect tab.texts(css(".badge")) == ["Superseded", "Changes requested"]
+  expect tab.bounding_boxes(css(".reviews a")).all(box => box.width > 50.0)
+}
+
 const mended = sample.text.replace("[PATCH v2]", "[PATCH v3]").replace("notice > ", "notice >= ")
 
 fn open_mended() -> BrowserTab {

@@ -19,6 +19,6 @@ h1 { flex: 1; min-width: 0; overflow: hidden; text-overflow: ellipsis; white-spa
 @media (max-width: 820px) {
   header { flex-wrap: wrap; gap: 6px }
   header button { font-size: 14px }
-  h1 { flex-basis: calc(100% - 180px) }
-  .total { flex: 1; font-size: 12px }
+  h1 { flex-basis: calc(100% - 170px) }
+  .total { flex: 1 40px; font-size: 12px }
 }
