@@ -11,6 +11,10 @@ pub Spot is Ordered
 // was selected in a single column has `only` that side's lines.
 pub data Passage is Json { hunk: Size, first: Size, last: Size, only: Side? = none }
 
+pub spec fn has_spot(patch: Patch, spot: Spot) -> Bool {
+  spot.hunk < patch.hunks.size and spot.index < patch.hunks[spot.hunk].lines.size
+}
+
 pub fn line_at(patch: Patch, spot: Spot) -> read Line { patch.hunks[spot.hunk].lines[spot.index] }
 
 pub fn Spot.below(self, lines: Int) -> Spot { Spot { hunk: @hunk, index: @index + lines } }
