@@ -39,7 +39,7 @@ claim never uses Review.put except [CardButtons, Composer]
 claim never uses Review.remove except [CardButtons]
 
 // Ticks and comments are carried over only when she hands in a patch.
-claim never uses carry.carry_notes except [PasteBox]
+claim never uses carry.carry_on except [PasteBox]
 
 view Page() {
   <div on.keydown={commands.press(event)}>

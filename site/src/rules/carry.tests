@@ -1,7 +1,6 @@
 import ../helpers { new_file, patch_for }
 import ./hunk { Side }
 import ./parse { parse }
-import ./partners { find_partners }
 import ./progress
 import ./reply { Options }
 
@@ -25,7 +24,7 @@ fn all_read(text: Str, comments: [Comment]) -> Review {
 
 fn next(earlier: Review, text: Str) -> Review {
   patch = parse(text)
-  saved = carry_notes(earlier, find_partners(earlier.patch.value, patch))
+  saved = carry_on(earlier, patch).notes
   Review(Frozen.of(patch), saved, false)
 }
 

@@ -2,7 +2,7 @@
 // that version may be deleted.
 import json { Json }
 import ./notes { Comment, Quoted }
-import ./passage { Spot }
+import ./passage { Spot, has_spot, line_at }
 import ./patch { Patch, Paths }
 import ./remarks { quote_line }
 
@@ -25,6 +25,13 @@ pub fn compare(
   partners: Map<Spot, Spot>,
   carried: [Comment],
 ) -> Comparison {
+  claim every spot: Spot {
+    result.new_lines.has(spot)
+      == (has_spot(later, spot)
+        and line_at(later, spot).is_changed()
+        and every _, to in partners { to != spot })
+  }
+
   Comparison {
     new_lines: Set.of(changed_lines_except(later, Set.of(partners.values()))),
     dropped: quote_by_file(earlier, changed_lines_except(earlier, Set.of(partners.keys()))),
@@ -35,6 +42,11 @@ pub fn compare(
 }
 
 fn changed_lines_except(patch: Patch, partnered: Set<Spot>) -> List<Spot> {
+  claim every spot: Spot {
+    result.has(spot)
+      == (has_spot(patch, spot) and line_at(patch, spot).is_changed() and not partnered.has(spot))
+  }
+
   var spots = List<Spot>()
   for hunk in 0..patch.hunks.size {
     for index, line in patch.hunks[hunk].lines {

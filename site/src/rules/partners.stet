@@ -11,12 +11,20 @@ data Setting { paths: Paths, above: Line?, line: Line, below: Line? }
 
 fn body(patch: Patch, hunk: Size) -> Body {
   require hunk < patch.hunks.size
+  claim result.lines == patch.hunks[hunk].lines
+  claim result.paths == patch.paths_of(hunk)
 
   Body { paths: patch.paths_of(hunk), lines: patch.hunks[hunk].lines }
 }
 
 fn setting(patch: Patch, spot: Spot) -> Setting {
   proved require has_spot(patch, spot)
+
+  // The claims on partners all take this for the meaning of "the same lines above and below".
+  spec its_lines = patch.hunks[spot.hunk].lines
+  claim result.line == its_lines[spot.index] and result.paths == patch.paths_of(spot.hunk)
+  claim result.above == its_lines[..spot.index].last()
+  claim result.below == its_lines[spot.index + 1..].first()
 
   lines = patch.hunks[spot.hunk].lines
   Setting {
@@ -38,9 +46,12 @@ spec fn is_only_hunk(patch: Patch, hunk: Size, wanted: Body) -> Bool {
 }
 
 spec fn is_only_line(patch: Patch, spot: Spot, wanted: Setting) -> Bool {
-  has_spot(patch, spot) and setting(patch, spot) == wanted and every other: Spot {
-    if has_spot(patch, other) and setting(patch, other) == wanted { other == spot }
-  }
+  has_hunk(patch, spot.hunk)
+    and has_spot(patch, spot)
+    and setting(patch, spot) == wanted
+    and every other: Spot {
+      if has_spot(patch, other) and setting(patch, other) == wanted { other == spot }
+    }
 }
 
 spec fn share_body(earlier: Patch, from: Size, later: Patch, to: Size) -> Bool {
@@ -68,6 +79,20 @@ pub spec fn lists_partners(partners: Map<Spot, Spot>, earlier: Patch, later: Pat
       (partners.get(from) == to) == are_partners(earlier, from, later, to)
     }
   }
+}
+
+// Whether both versions have these lines, with one sign, text and ending, under the same paths.
+pub spec fn are_alike(earlier: Patch, from: Spot, later: Patch, to: Spot) -> Bool {
+  if not (has_spot(earlier, from) and has_spot(later, to)) { return false }
+  (before, after) = (earlier.hunks[from.hunk], later.hunks[to.hunk])
+  before.lines[from.index] == after.lines[to.index]
+    and earlier.files.get(before.file)?.old_path == later.files.get(after.file)?.old_path
+    and earlier.files.get(before.file)?.new_path == later.files.get(after.file)?.new_path
+}
+
+pub proof fn partners_are_alike(earlier: Patch, from: Spot, later: Patch, to: Spot) {
+  require are_partners(earlier, from, later, to)
+  claim are_alike(earlier, from, later, to)
 }
 
 // Leads from each line of the earlier version that has a partner to that partner.
@@ -193,7 +218,8 @@ spec fn lists_settings(found: Map<Setting, Spot?>, patch: Patch, hunk: Int, inde
   })
     and every wanted, only in found {
       match only {
-        some(spot) => has_spot(patch, spot) and setting(patch, spot) == wanted
+        some(spot) =>
+          has_hunk(patch, spot.hunk) and has_spot(patch, spot) and setting(patch, spot) == wanted
         none => every spot: Spot { not is_only_line(patch, spot, wanted) }
       }
     }

@@ -32,7 +32,12 @@ pub fn PatchedFile.paths(self) -> Paths { Paths { old_path: @old_path, new_path:
 // several mails if a whole series was pasted.
 pub data Patch { mails: List<Mail> = [], files: List<PatchedFile> = [], hunks: List<Hunk> = [] }
 
-pub fn Patch.paths_of(self, hunk: Size) -> Paths { @files[@hunks[hunk].file].paths() }
+pub fn Patch.paths_of(self, hunk: Size) -> Paths {
+  claim result.old_path == @files[@hunks[hunk].file].old_path
+  claim result.new_path == @files[@hunks[hunk].file].new_path
+
+  @files[@hunks[hunk].file].paths()
+}
 
 pub fn Patch.title(self) -> Text {
   if @mails.first_where(mail => not mail.title().is_empty()) is some(mail) { return mail.title() }

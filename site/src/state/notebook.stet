@@ -3,14 +3,13 @@ import json { Json }
 import page
 import router
 import storage
-import ../rules/carry { carry_notes }
-import ../rules/comparison { Comparison, compare }
+import ../rules/carry { carry_on }
+import ../rules/comparison { Comparison }
 import ../rules/find_moves { find_moves }
 import ../rules/gaps { miscounted_files }
 import ../rules/notes { Comment, Notes, Verdict }
 import ../rules/origins { trace_origins }
 import ../rules/parse { parse, parse_saved }
-import ../rules/partners { find_partners }
 import ../rules/passage { Passage, Spot }
 import ../rules/patch { Patch }
 import ../rules/progress
@@ -106,11 +105,10 @@ pub fn begin(text: Str) {
 // Opens a new review, of the next version of the open one's patch.
 pub fn begin_next(text: Str) {
   parsed = parse(text)
-  partners = find_partners(@patch.value, parsed)
-  carried = carry_notes(@review, partners)
-  comparison = Frozen.of(compare(@patch.value, parsed, partners, carried.comments))
+  carried = carry_on(@review, parsed)
+  comparison = Frozen.of(carried.comparison)
   id = add(Entry { ..Entry(text, parsed), previous: @open_id, comparison })
-  @saved_notes.set(id, carried)
+  @saved_notes.set(id, carried.notes)
   router.push("?review={id}")
 }
 
