@@ -107,10 +107,6 @@ proof fn still_fits(
   require every from, to in partners { are_alike(earlier, from, later, to) }
   require before.fits(earlier) and is_carried(earlier, partners, before, after)
   claim after.fits(later)
-
-  if (before, after) is (:current(from), :current(to)) {
-    prove partners.get(from.start()) == to.start() and partners.get(from.end()) == to.end()
-  }
 }
 
 fn carry_ticks(earlier: Review, partners: Map<Spot, Spot>) -> Set<Spot> {
