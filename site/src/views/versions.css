@@ -4,7 +4,8 @@
 .next .muted { margin-bottom: 12px }
 h2 { font-size: 1.4rem }
 
-.preface { display: grid; grid-template-columns: minmax(0, 1fr); gap: 10px }
+.alert + p { margin-top: 10px }
+.spaced { padding-top: 10px }
 
 .since, .departed { border: 1px solid var(--rule); border-radius: 8px; background: var(--paper) }
 .since { display: flex; flex-wrap: wrap; justify-content: space-between; gap: 4px 16px; padding: 10px 12px }

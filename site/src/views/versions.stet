@@ -36,9 +36,11 @@ pub view Preface() {
         <span class="summary">{comparison.summary()}</span>
         if notebook.previous_id is some(id) { <a href="?review={id}">"Open the earlier review"</a> }
       </p>
-      for position, paths in comparison.paths_that_left key position {
-        <FileThatLeft paths={paths}/>
-      }
+      <div>
+        for position, paths in comparison.paths_that_left key position row_height 80 {
+          <div class="spaced"><FileThatLeft paths={paths}/></div>
+        }
+      </div>
     }
     <OutdatedThread part={:preface}/>
   </section>

@@ -318,3 +318,17 @@ test "one line that's changed among 20,000 leaves three to read" {
   expect tab.texts(css(".total, .bar output"))
     == ["19,997 of 20,000 read", "n.c, new lines 9999-10001"]
 }
+
+test "of many files that left only the near ones are drawn, and a comment below them is reached" {
+  set_time_limit(120s)
+  tab = open_patch(List.filled_by(300, i => patch_for("f{i}.c")).join(""))
+  tab.click("Select f0.c, new line 2")
+  write(tab, "Blocking", "No.")
+  give_next(tab, a)
+  expect 0 < tab.count(css(".departed")) < 100
+  tab.click("Finish review")
+  tab.click("Show me")
+  wait(1s)
+  expect 60.0 < tab.bounding_box(css(".outdated")).y < 700.0
+  expect tab.texts(css(".departed code")).last() == "f299.c"
+}
