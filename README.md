@@ -39,6 +39,9 @@ about calls that don't panic.
   name and numbers.
 - Proved: the reply has one entry for each open comment, which begins with that comment's citation.
   The lines that are picked to quote are just the selected ones, in order and with their own numbers.
+- Proved: an outdated comment keeps the citation, the quoted lines and the version's name that it had
+  when it was last on lines. Its entry gives those, and comes after the others. Reading "v2" from a
+  subject, and the order among outdated comments, are only tested.
 - Only tested: reading paths, headers and lines from the pasted text, telling a series' patches
   apart, laying out the quoted lines, and the rest of an entry's wording. One test follows a reply's
   citations into whole files.
@@ -51,8 +54,8 @@ about calls that don't panic.
 - Proved: no block is smaller than the size given below, or crosses from one patch to another, and
   no line is in two. What counts as a letter is only tested.
 - Proved: a line is taken to have moved just when it's in one of those blocks.
-- Proved: a comment is pinned to its own lines, to the partner of each one that moved, and nowhere
-  else.
+- Proved: a comment is pinned to its own lines, to the partner of each one that moved, and to no
+  others. An outdated one is pinned to none.
 - Only tested: that the search finds the blocks that are there, and that pasted line endings are
   kept, so that a change in them isn't taken for a move. They aren't kept for text that's dragged
   into the box, or cut from it and pasted back.
@@ -60,9 +63,9 @@ about calls that don't panic.
 **Approval isn't offered while a changed line is unread, stray changes are unticked, or a blocking
 comment is open, saved or not.**
 - Proved: a review can be approved exactly when every changed line and every mail's stray changes
-  are ticked, every blocking comment is resolved, and the one being written isn't a blocking comment
-  with words. Its verdict is never an approval otherwise, whatever is done afterward or was saved
-  before, and nor is its badge in the list of reviews.
+  are ticked, every blocking comment is resolved, outdated or not, and the one being written isn't a
+  blocking comment with words. Its verdict is never an approval otherwise, whatever is done afterward
+  or was saved before, and nor is its badge in the list of reviews.
 - Proved: a mail needs a tick just when one of its lines outside the diff is stray, and then they're
   all kept to be shown. Gathering those lines, and telling which are stray, is only tested.
 - Proved: ticking changes just the lines that it's given, and no comment. Those of a selection or a
@@ -70,12 +73,23 @@ comment is open, saved or not.**
   verdict change no tick, and only picking a verdict can give an approval.
 - Checked by the compiler: only the tick boxes and the commands for reading call for a tick, only
   the verdict's buttons for a verdict, and only a comment's form and buttons for a change to it.
+  Only the box that takes a patch calls for ticks and comments to be carried over.
 - Proved: the reply's verdict is "Approved", and your name is signed if you gave one, just when you
   chose to approve. It says that you've read every changed line only if each is ticked, and directly
   below that it owns up to any unticked stray changes.
 - Only tested: the figures in "I've read 17 of 45", that the page gives these rules the comment
   that's being written, that an approval stays withdrawn once that's discarded, and that the page
   saves what the rules give.
+
+**A new version starts with no approval, no tick but its partners', and each open comment once.**
+- Proved: the partners that are found are exactly those that the two rules below give.
+- Proved: a line starts as read just when it's changed and its partner was ticked, and then you did
+  tick a line with that very sign and text, under those paths. A changed line is new just when it has
+  no partner. No verdict and no tick for stray changes comes along.
+- Proved: the comments are the open ones, once each, with their kinds and words. One becomes outdated
+  only if its lines have no consecutive partners, and otherwise it's on those, in its column.
+- Only tested: what unfolds, which paths left, the counts at the top, where an outdated comment
+  shows, the refusals and links, and that one review's changes leave the other alone.
 
 It's also proved that the page calls for a review to be deleted only after a yes in a dialog. No
 proof covers what's drawn, including that Approve is disabled. Page tests read that back, and try
@@ -151,6 +165,13 @@ warning out, and "Only in" lines are only tested.
   cover letter. In any other mail, a sentence such as "Only in rare cases: a full disk." is a file.
 - Lost hunks aren't seen if they were a file's last, or added as many lines as they removed. Nor is
   a lost file.
+- Some lines have no partner though the author left them alone: the neighbors of a line that was
+  changed, put in or taken out; a line at a hunk's edge, if that edge moved; one that repeats with the
+  same neighbors, in a hunk that changed; and all of a hunk that occurs twice under the same paths.
+- No line has a partner if either of its file's paths is different, even by a folder's name in
+  `diff -r`, or if it went to another file.
+- A partner can be far from where it was, in another function or another patch of the series, and it
+  keeps its tick. Messages, modes and binary files aren't compared.
 
 ## Where the brief was silent
 
@@ -179,6 +200,13 @@ warning out, and "Only in" lines are only tested.
 - Resolved comments are left out of the reply.
 - A line break or a direction mark inside a path or a quoted line is written out, as `<U+202E>`.
 - Pasting the same text again opens the review that it already has.
+- A review can have several next versions, and is superseded for as long as one of them is kept.
+  What's new and what unfolds outlast the earlier review. The top counts comments as they came.
+- If several patches of a series change one file, it unfolds its previous lines in each of them,
+  under the name of the patch that they were in.
+- A version's name is a "v" and a whole number, as in "[PATCH v2]", "[PATCHv2]" or "[RFC,V2,1/3]".
+  Brackets inside a title don't count.
+- A review that was saved of a cover letter alone keeps its "Only in" files, so that it still opens.
 - A review whose saved notes can't be read doesn't open, so that they aren't written over, and
   isn't listed as approved.
 
@@ -187,7 +215,9 @@ warning out, and "Only in" lines are only tested.
 site/src/rules has the rules and their claims, with no vars or views. state has what the page
 remembers, and views what it draws. Notes are saved by the positions of their lines in the parsed
 patch, and of their mails, so a change to the parser has to keep those positions, and can't refuse a
-patch that's saved. state/notebook.tests opens reviews from January 2027 to test that.
+patch that's saved. state/notebook.tests opens reviews from January 2027 to test that. Their comments
+are upgraded as they're read, and a page from before "Next version" can't open them once they've been
+saved again.
 
 It uses Stet's look, panes, tree_view, uploads, icons, dialog, toasts, tabs, tooltips and shortcuts,
 and the viewers' syntax colors. These were left:

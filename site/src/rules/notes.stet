@@ -44,6 +44,9 @@ pub type Place = current(Passage) | outdated(Excerpt)
 pub Place is Json
 
 pub fn Place.fits(self, patch: Patch) -> Bool {
+  // An outdated objection is never dropped for want of its lines.
+  claim result == not (self is :current(passage) and not passage.fits(patch))
+
   match self {
     :current(passage) => passage.fits(patch)
     :outdated(_) => true
@@ -71,6 +74,8 @@ data CommentV1 { key id: Text, kind: Kind, passage: Passage, text: Text, is_reso
 pub CommentV1 is Json
 
 pub fn Comment.passage(self) -> Passage? {
+  claim every passage: Passage { (result == passage) == (@place == :current(passage)) }
+
   if @place is :current(passage) { passage } else { none }
 }
 

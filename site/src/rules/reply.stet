@@ -166,6 +166,9 @@ fn labeled(comment: Comment, format: Format) -> Text {
 }
 
 fn quotation(lines: [Quoted], format: Format) -> Text {
+  claim if format == :email { result == email_quote(lines) }
+  claim if format == :markdown { result == markdown_quote(lines) }
+
   if format == :email { email_quote(lines) } else { markdown_quote(lines) }
 }
 
