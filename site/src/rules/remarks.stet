@@ -8,6 +8,7 @@ import ./review { Review }
 // In the order that they stand in the patch, and then those that are outdated.
 pub fn open_comments(review: Review) -> List<Comment> {
   claim is_permutation(result, review.notes.comments.filter(comment => not comment.is_resolved))
+  claim every i in 1..result.size { are_in_order(result[i - 1].place, result[i].place) }
 
   in_patch_order(review.notes.comments.filter(comment => not comment.is_resolved))
 }
