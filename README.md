@@ -10,6 +10,13 @@ been tried in Chromium.
     stet prove
     stet release        # writes the site to site/dist
 
+## An open question
+
+**Should a review be approvable while a skipped file is unread?** For now it isn't. SPEC.md says that
+approval isn't offered while a changed line is unread, and the ticket for skipping asks to finish a
+review without the file, but doesn't mention approval. So the other two verdicts can be given, and
+Approve waits until the skipped file is ticked too. The reply still says that it isn't covered.
+
 ## Using it
 
 1. **Paste or drop a patch** from `git diff`, `git format-patch` or `diff -u`. It can be a whole
@@ -18,6 +25,7 @@ been tried in Chromium.
    or a blocking comment.
 3. **Tick what you've read,** by line, hunk or file. `U` selects the next unread change, `R` ticks
    it and goes on, `H` and `L` pick a column of the split view, and `?` lists the other keys.
+   Skip a file that you don't mean to read.
 4. **Finish the review.** Pick a verdict, and copy or download the reply, as an email or Markdown.
 5. **Go on to the next version** when it comes. Your ticks and open comments come along.
 
@@ -95,12 +103,32 @@ It's also proved that the page calls for a review to be deleted only after a yes
 proof covers what's drawn, including that Approve is disabled. Page tests read that back, and try
 reloads, two tabs, a phone's screen and patches of 20,000 lines.
 
+## Skipping a file
+
+Each file with changed lines has "Skip" in its header, and then "Undo skip". The header and the list
+of files mark it. It stays on the page, where it can be ticked and commented on, and its comments
+stay in the reply. Neither button changes a tick, a comment or the verdict. In a series, a skip is
+for one patch's file. Skips are saved with the review.
+
+**What's left to read.** A skipped file's lines, ticked or not, drop out of the count at the top, the
+bar below it, the checklist, the list of reviews and the reply's figures. "Next unread", `U` and `R`
+never go to them, though `R` still ticks those that are selected.
+
+**Approval** still needs them ticked. Once they're the only unread lines, the checklist says so, and
+leads to the first such file.
+
+**The reply** says "This review doesn't cover docs/fares.md, which I skipped.", among the other notes
+on files and in the files' order. It uses the new path, and in a series names the patch, as in
+"a.c (patch 2/2)". With a file skipped, it always gives figures, such as "I've read 43 of 43 changed
+lines" or "0 of 0", and never says "every changed line".
+
 ## The next version of a patch
 
 "Next version" takes a pasted or dropped patch, and opens a new review of it. It refuses a text that
 has a review already, and offers to open that. An unsaved comment with words has to be saved or
 discarded first. The two reviews link to each other, and the list marks the earlier as superseded.
-Changing or deleting either leaves the other's ticks, comments and verdict alone.
+Changing or deleting either leaves the other's ticks, comments and verdict alone. The list shows a
+version's name, such as "v3", beside the title of each review that has one.
 
 **Partners.** Only files with the same old and new paths are compared, across all the patches of a
 series. Line numbers, patch numbers and hunks' headings are ignored. Lines are equal if their signs,
@@ -122,8 +150,8 @@ counts alike. The reply has outdated comments last, oldest version first, in the
 with no "Moved code" line. Each begins "In an earlier version (v2), ", by the brackets of that
 version's first subject, or else "In an earlier version, ".
 
-**Left behind** are resolved comments, the chosen verdict, the opening words and ticks for stray
-changes.
+**Left behind** are resolved comments, the chosen verdict, the opening words, skips and ticks for
+stray changes.
 
 ## Changes that aren't in the diff
 
