@@ -9,7 +9,7 @@ import ./rules/review { Review }
 import ./state/commands
 import ./state/cursor
 import ./state/notebook
-import ./views/files { FileHeader }
+import ./views/files { FileHeader, SkipButton }
 import ./views/finish { Verdicts }
 import ./views/home { Home }
 import ./views/lines { HunkHeader, Tick }
@@ -22,7 +22,8 @@ const config = site.Config { base: "./" }
 
 claim before notebook.delete(_) { dialog.confirm returned true }
 
-// Nothing is ticked or approved on the reviewer's behalf. These are her controls for doing so.
+// Nothing is ticked, skipped or approved on the reviewer's behalf. These are her controls for doing
+// so.
 claim never uses Review.mark except [
   Tick,
   HunkHeader,
@@ -32,6 +33,7 @@ claim never uses Review.mark except [
 ]
 
 claim never uses Review.mark_strays except [StrayChanges]
+claim never uses Review.set_skipped except [SkipButton]
 claim never uses Review.choose except [Verdicts]
 
 // Nor is an objection resolved or deleted for her.

@@ -51,6 +51,13 @@ pub fn copied_reply(tab: BrowserTab) -> Text {
   tab.copied() else panic("nothing was copied")
 }
 
+pub fn reply_of(tab: BrowserTab) -> Text {
+  tab.click("Finish review")
+  text = copied_reply(tab)
+  tab.click("Back to the patch")
+  text
+}
+
 pub fn give_next(tab: BrowserTab, text: Str) {
   tab.click("Next version")
   tab.paste("Patch", text)

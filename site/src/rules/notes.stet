@@ -85,11 +85,13 @@ pub fn Comment.finished(self) -> Comment? {
   if text.is_empty() { none } else { Comment { ..self, text } }
 }
 
-// `read_strays` has the positions of the mails whose stray changes are ticked. `choice` is none
-// until the reviewer has picked a verdict.
+// `read_strays` has the positions of the mails whose stray changes are ticked, and `skipped_files`
+// those of the files that the reviewer doesn't mean to read. `choice` is none until she has picked
+// a verdict.
 pub data Notes {
   read_lines: Set<Spot> = Set(),
   read_strays: Set<Size> = Set(),
+  skipped_files: Set<Size> = Set(),
   comments: List<Comment> = [],
   choice: Verdict? = none,
 }

@@ -67,3 +67,9 @@ pub fn Patch.part_name(self, file: Size) -> Text? {
 
   "patch {number}"
 }
+
+// Such as "a.c", or "a.c (patch 2/2)" in a series.
+pub fn Patch.file_name(self, file: Size) -> Text {
+  path = @files[file].new_path
+  if @part_name(file) is some(part) { "{path} ({part})" } else { path }
+}

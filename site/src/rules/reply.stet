@@ -101,6 +101,10 @@ fn coverage_line(review: Review) -> Text {
       )
     }
 
+    if review.is_skipped(index) {
+      text.add("\nThis review doesn't cover {review.patch.file_name(index)}, which I skipped.")
+    }
+
     // Several patches of a series may change one file.
     if miscounted.has(index) and warned.add(file.new_path) {
       text.add("\n{gaps.warning(file.new_path)}")

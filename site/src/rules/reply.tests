@@ -360,3 +360,39 @@ test "outdated comments come last, by their ranks, and name their versions" {
 
     """
 }
+
+test "a skipped file is named by its new path, in its place among the other notes on files" {
+  renamed = "--- a/x.c\n+++ b/y.c\n@@ -1 +1 @@\n-a\n+b\n"
+  text = "{renamed}Binary files a/p and b/p differ\n{patch_for("a.c")}{late_hunk}Only in b: q\n"
+  var review = reviewed(text + patch_for("b.c"), [])
+  for file in [Size(2), 0] { review.set_skipped(file, true) }
+
+  expect written(review, Options { format: each(Format.email, :markdown) }).split_n('\n', 3)[2]
+    == """
+      This review doesn't cover y.c, which I skipped.
+      This review doesn't cover p, which is binary.
+      This review doesn't cover a.c, which I skipped.
+      {miscounted}This review doesn't cover q, whose changed lines aren't in the patch.
+
+      """
+}
+
+test "a reply names just the files that are still skipped, in the files' order" (
+  steps: List<(u8, Bool)>,
+) {
+  var review = reviewed((patch_for("a.c") + patch_for("b.c")).repeat(2), [])
+  var is_skipped = [false; 4]
+  for (number, wanted) in steps {
+    review.set_skipped(number % 4, wanted)
+    is_skipped[number % 4] = wanted
+  }
+
+  var expected = ""
+  for file, name in ["a.c (patch 1)", "b.c (patch 1)", "a.c (patch 2)", "b.c (patch 2)"] {
+    if is_skipped[file] {
+      expected.add("This review doesn't cover {name}, which I skipped.\n")
+    }
+  }
+
+  expect written(review, Options {}).split_n('\n', 3)[2] == expected
+}

@@ -195,6 +195,27 @@ pub fn Review.mark_strays(edit self, mail: Size, is_read: Bool) {
   withdraw_if_undeserved(@patch.value, edit @notes, @is_objecting)
 }
 
+pub fn Review.is_skipped(self, file: Size) -> Bool { @notes.skipped_files.has(file) }
+
+pub fn Review.set_skipped(edit self, file: Size, is_skipped: Bool) {
+  claim every other: Size {
+    @notes.skipped_files.has(other)
+      == if other == file { is_skipped } else { (old @notes.skipped_files).has(other) }
+  }
+
+  // No tick, comment or verdict changes, and skipping isn't a way to earn an approval.
+  claim identical(@notes, Notes { ..old @notes, skipped_files: @notes.skipped_files })
+  claim deserves_approval(@patch.value, @notes, @is_objecting)
+    == deserves_approval(old @patch.value, old @notes, old @is_objecting)
+  claim identical(@patch, old @patch) and @is_objecting == old @is_objecting
+
+  _ = if is_skipped {
+    @notes.skipped_files.add(file)
+  } else {
+    @notes.skipped_files.swap_remove(file)
+  }
+}
+
 // Adds a comment, or replaces the one that has its id.
 pub fn Review.put(edit self, comment: Comment) {
   require comment.place.fits(@patch.value)

@@ -51,6 +51,7 @@ type Step =
   | put(id: Bool, kind: Kind, is_resolved: Bool, is_outdated: Bool)
   | remove(id: Bool)
   | choose(Verdict)
+  | set_skipped(Bool)
   | reload(is_objecting: Bool)
 
 test "approval is offered just when a simple model says so" (steps: List<Step>) {
@@ -72,6 +73,7 @@ test "approval is offered just when a simple model says so" (steps: List<Step>) 
         blocked[Int(id)] = false
       }
       :choose(verdict) => review.choose(verdict)
+      :set_skipped(is_skipped) => review.set_skipped(0, is_skipped)
       :reload(is_objecting) => {
         review = start(saved: review.notes, is_objecting: is_objecting)
         blocked[2] = is_objecting

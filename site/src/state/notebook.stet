@@ -149,6 +149,7 @@ pub fn mark_passage(passage: Passage, is_read: Bool) {
 }
 
 pub fn mark_strays(mail: Size, is_read: Bool) { change(it => it.mark_strays(mail, is_read)) }
+pub fn set_skipped(file: Size, is_skipped: Bool) { change(it => it.set_skipped(file, is_skipped)) }
 pub fn choose(verdict: Verdict) { change(it => it.choose(verdict)) }
 pub fn put(comment: Comment) { change(it => it.put(comment)) }
 pub fn remove(comment_id: Str) { change(it => it.remove(comment_id)) }

@@ -74,6 +74,14 @@ test "each line keeps the position that notes are saved by, however the patch wa
     == [" -++", "-", "  --++  ", "  -+", "+", "  -+  ", "  -+ "]
 }
 
+test "each file keeps the position that skips are saved by" {
+  text = "Only in b: a.b\nBinary files a/p and b/p differ\n{wrapped_patch}Only in b: z\n"
+  expect parse(text).files.map(file => file.new_path) == ["a.b", "p", "a.c", "z"]
+  expect parse(series).files.map(file => file.new_path) == [
+    "isles.txt", "logo.png", "old.py", "run", "schema.sql", "fares.py", "schema.sql", "waves.txt",
+  ]
+}
+
 test "a saved patch that would be refused today still opens" with test_tabs {
   pasted = series.replace(" );\n@@", " );\n \n@@")
   expect parse(pasted) fails _

@@ -79,7 +79,9 @@ view FileList(on.leave) {
       }
       if row.id.to_int() is some(index) and notebook.file_progress.get(index) is some(progress) {
         <span class="left">
-          if progress.unread > 0 {
+          if notebook.review.is_skipped(Size(index)) {
+            "skipped"
+          } else if progress.unread > 0 {
             "{progress.unread} unread"
           } else if progress.changed() > 0 {
             <Icon name={icons.check}/>"read"

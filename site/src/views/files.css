@@ -32,7 +32,8 @@ header {
 
 h3 { font: 600 13px var(--font-code); overflow-wrap: anywhere }
 
-label { margin-inline-start: auto; font-size: 12px }
+.controls { display: flex; align-items: center; gap: 10px; margin-inline-start: auto }
+.controls > * { font-size: 12px }
 
 .counts { font: 12px var(--font-code) }
 ins, del { padding: 0; background: none; text-decoration: none }

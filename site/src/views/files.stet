@@ -84,16 +84,34 @@ pub view FileHeader(index: Size, file: PatchedFile) {
     if file.fate != :edited { <span class="badge">{file.fate.name}</span> }
     if file.new_mode is some(mode) { <span class="badge warning">"mode {mode}"</span> }
     <span class="counts"><ins>"+{@progress.added}"</ins>" "<del>"−{@progress.removed}"</del></span>
+    if notebook.review.is_skipped(index) { <span class="badge warning">"skipped"</span> }
     if @progress.changed() > 0 {
-      <label>
-        <input
-          type="checkbox"
-          aria-label="Read all of {file.new_path}"
-          checked={@progress.unread == 0}
-          on.change={notebook.mark(changed_lines_of_file(notebook.patch.value, index), checked)}
-        />
-        "File read"
-      </label>
+      <div class="controls">
+        <SkipButton index={index}/>
+        <label>
+          <input
+            type="checkbox"
+            aria-label="Read all of {file.new_path}"
+            checked={@progress.unread == 0}
+            on.change={notebook.mark(changed_lines_of_file(notebook.patch.value, index), checked)}
+          />
+          "File read"
+        </label>
+      </div>
     }
   </header>
+}
+
+// One button does both jobs, so that it keeps the focus and the keys go on working.
+pub view SkipButton(index: Size) {
+  live is_skipped = notebook.review.is_skipped(index)
+  live label = if @is_skipped { "Undo skip" } else { "Skip" }
+
+  <button
+    class="small"
+    aria-label="{@label} {notebook.patch.file_name(index)}"
+    on.click={notebook.set_skipped(index, not @is_skipped)}
+  >
+    {@label}
+  </button>
 }

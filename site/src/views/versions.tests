@@ -1,7 +1,7 @@
 import test_tabs { BrowserTab, css, open_tab, role, wait }
 import ../helpers {
-  copied_reply, give_next, new_file, open_patch, open_sample, patch_for, read_everything, select,
-  write,
+  copied_reply, give_next, new_file, open_patch, open_sample, patch_for, read_everything, reply_of,
+  select, write,
 }
 import ../sample
 
@@ -141,13 +141,6 @@ fn open_mended() -> BrowserTab {
 
   give_next(tab, mended)
   tab
-}
-
-fn reply_of(tab: BrowserTab) -> Text {
-  tab.click("Finish review")
-  text = copied_reply(tab)
-  tab.click("Back to the patch")
-  text
 }
 
 fn offers_approval(tab: BrowserTab) -> Bool {
