@@ -28,6 +28,14 @@ spec fn is_unread(review: Review, hunk: Int, index: Int) -> Bool {
     and not review.notes.read_lines.has(Spot { hunk, index })
 }
 
+// Whether every changed line is ticked, outside the files that are skipped.
+spec fn is_rest_read(review: Review) -> Bool {
+  every position, hunk in review.patch.hunks {
+    review.notes.skipped_files.has(hunk.file)
+      or every index in 0..hunk.lines.size { not is_unread(review, position, index) }
+  }
+}
+
 pub fn of_hunk(review: Review, hunk: Size) -> Progress {
   require hunk < review.patch.hunks.size
   spec lines = review.patch.hunks[hunk].lines
@@ -67,10 +75,27 @@ pub fn total(parts: [Progress]) -> Progress {
   sum
 }
 
-pub fn of_review(review: Review) -> Progress {
-  claim (result.unread == 0) == is_all_read(review.patch.value, review.notes)
+// What each file counts for among the lines that have to be read.
+pub fn without_skipped(files: [Progress], skipped: Set<Size>) -> List<Progress> {
+  claim result.size == files.size
+  claim every file, counted in result {
+    counted == if skipped.has(file) { Progress {} } else { files[file] }
+  }
 
-  total(of_files(review))
+  List.filled_by(files.size, file => if skipped.has(Size(file)) {
+    Progress {}
+  } else {
+    files[file]
+  })
+}
+
+pub fn of_review(review: Review) -> Progress {
+  claim (result.unread == 0) == is_rest_read(review)
+  claim if review.notes.skipped_files.is_empty() {
+    (result.unread == 0) == is_all_read(review.patch.value, review.notes)
+  }
+
+  total(without_skipped(of_files(review), review.notes.skipped_files))
 }
 
 pub fn changed_lines(patch: Patch, passage: Passage) -> List<Spot> {
@@ -108,6 +133,7 @@ pub fn next_unread(review: Review, after: Spot?) -> Passage? {
 fn unread_runs(review: Review) -> List<Passage> {
   var runs = List<Passage>()
   for hunk in 0..review.patch.hunks.size {
+    if review.is_skipped(review.patch.hunks[hunk].file) { continue }
     for spot in changed_lines(review.patch.value, whole_hunk(review.patch.value, hunk)) {
       if review.is_read(spot) { continue }
       if edit runs.last() is some(run)

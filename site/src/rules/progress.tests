@@ -36,3 +36,25 @@ test "a long change comes twenty lines at a time" {
   )
   expect unread_runs(review).map(run => (run.first, run.last)) == [(0, 19), (20, 39), (40, 44)]
 }
+
+test "a skipped file's lines aren't counted or gone to, ticked or not" (files: [(Bool, Bool); 4]) {
+  var review = start(), changed = 0, unread = 0
+  for file, (is_ticked, is_skipped) in files {
+    review.mark(changed_lines_of_file(review.patch.value, file), is_ticked)
+    review.set_skipped(file, is_skipped)
+    if is_skipped { continue }
+    size = [17, 19, 7, 2][file]
+    changed += size
+    if not is_ticked { unread += size }
+  }
+
+  expect (of_review(review).changed(), of_review(review).unread) == (changed, unread)
+  while next_unread(review, Spot { hunk: 2, index: 0 }) is some(run) {
+    spots = run.spots(review.patch.value)
+    review.mark(spots, true)
+    unread -= spots.size
+  }
+
+  expect unread == 0
+  expect review.can_approve() == files.all(((is_ticked, is_skipped)) => is_ticked or not is_skipped)
+}

@@ -119,10 +119,12 @@ fn reading_line(review: Review) -> Text {
     is_all_read(review.patch.value, review.notes)
   }
 
+  // The figures leave out what she skipped, so then only figures are true.
   lines = progress.of_review(review)
-  if lines.changed() == 0 {
+  counts_all = review.notes.skipped_files.is_empty()
+  if counts_all and lines.changed() == 0 {
     "There were no changed lines to read."
-  } else if lines.unread == 0 {
+  } else if counts_all and lines.unread == 0 {
     "I've read every changed line."
   } else {
     "I've read {lines.done().with_commas()} of {lines.changed().with_noun("changed line", "changed lines")}."

@@ -396,3 +396,13 @@ test "a reply names just the files that are still skipped, in the files' order" 
 
   expect written(review, Options {}).split_n('\n', 3)[2] == expected
 }
+
+test "a reply that skips a file gives figures, whatever is ticked" {
+  var review = reviewed(patch_for("a.c") + patch_for("b.c"), [])
+  review.mark(progress.changed_lines_of_file(review.patch.value, 0), true)
+  review.mark(progress.changed_lines_of_file(review.patch.value, 1), each(false, true))
+  review.set_skipped(1, true)
+  expect written(review, Options {}).lines()[1] == "I've read 2 of 2 changed lines."
+  review.set_skipped(0, true)
+  expect written(review, Options {}).lines()[1] == "I've read 0 of 0 changed lines."
+}

@@ -78,7 +78,8 @@ pub live miscounted = miscounted_files(@patch.hunks)
 pub live review = Review(@patch, notes_on(@open_id), @is_objecting)
 pub live writing = @saved_writing.all.get(@open_id) else Writing {}
 pub live file_progress = progress.of_files(@review)
-pub live total = progress.total(@file_progress)
+pub live counted_progress = progress.without_skipped(@file_progress, @review.notes.skipped_files)
+pub live total = progress.total(@counted_progress)
 pub live mails_to_read = unread_strays(@patch.value, @review.notes)
 
 // This is a value of its own, so that the review isn't worked out again at each key.
@@ -90,6 +91,17 @@ fn draft_on(id: Str) -> Comment? { @saved_writing.all.get(id)?.draft }
 // A review that stays shut shows no approval, since what can't be read may be an objection.
 pub fn choice_on(id: Str) -> Verdict? {
   listed_choice(source_of(id) else "", notes_on(id), draft_on(id))
+}
+
+// How many lines are read, and how many have to be. Only a skip needs its patch to be parsed.
+pub fn figures_on(id: Str, entry: Entry) -> (Int, Int) {
+  notes = notes_on(id)
+  if not notes.skipped_files.is_empty() and parse_saved(entry.source) is some(parsed) {
+    lines = progress.of_review(Review(Frozen.of(parsed), notes, false))
+    return (lines.done(), lines.changed())
+  }
+
+  (notes.read_lines.size, entry.changed_lines)
 }
 
 pub fn review_of(text: Str) -> Text? {

@@ -61,6 +61,7 @@ view Introduction() {
 view SavedReview(id: Str, entry: Entry) {
   live notes = notebook.notes_on(id)
   live choice = notebook.choice_on(id)
+  live figures = notebook.figures_on(id, entry)
 
   <li>
     <div>
@@ -68,7 +69,7 @@ view SavedReview(id: Str, entry: Entry) {
       <small>
         if not entry.author.is_empty() { "{entry.author} · " }
         <span class="standing">
-          "{@notes.read_lines.size.with_commas()} of {entry.changed_lines.with_commas()} read · "
+          "{@figures.0.with_commas()} of {@figures.1.with_commas()} read · "
           {@notes.comments.size.with_noun("comment", "comments")}
         </span>
         " · "

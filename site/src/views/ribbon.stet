@@ -4,7 +4,7 @@ import ../state/notebook
 
 pub view Ribbon() {
   <div class="ribbon">
-    for index, progress in notebook.file_progress if progress.changed() > 0 key index {
+    for index, progress in notebook.counted_progress if progress.changed() > 0 key index {
       label =
         "{notebook.patch.files[index].new_path}: {progress.done()} of {progress.changed()} read"
       <button
