@@ -42,6 +42,16 @@ view Checklist(on.leave) {
       >
         "{notebook.total.unread.with_noun("changed line is", "changed lines are")} unread"
       </Outstanding>
+    } else if notebook.file_progress.find_where(file => file.unread > 0) is some(skipped) {
+      <Outstanding
+        label="Go to them"
+        on.show={
+          cursor.go_to_file(skipped)
+          on.leave()
+        }
+      >
+        "Only skipped lines are unread, and they hold back approval"
+      </Outstanding>
     } else {
       <Settled>"No changed line is unread"</Settled>
     }

@@ -1,5 +1,5 @@
 import test_tabs { BrowserTab, css, open_tab, wait }
-import ../helpers { give_next, open_patch, open_sample, patch_for, reply_of, write }
+import ../helpers { copied_reply, give_next, open_patch, open_sample, patch_for, reply_of, write }
 import ../sample
 
 with test_tabs
@@ -76,6 +76,34 @@ test "skipping a file, and undoing that, leaves its ticks and its comment" {
   for path in ["docs/fares.md", "ferry/refunds.py"] { tab.click("Undo skip {path}") }
   expect total(tab) == "2 of 45 read"
   expect tab.texts(css("#file-1 .note :is(.place, p)")) == ["new line 7", "Weather"]
+}
+
+const b_skipped =
+  "I've read 2 of 2 changed lines.\nThis review doesn't cover b.c, which I skipped.\n"
+
+test "a review can be finished without a skipped file, but not approved until that's ticked" {
+  set_time_limit(120s)
+  tab = open_patch(patch_for("a.c") + patch_for("b.c"))
+  tab.click("Read all of a.c")
+  tab.click("Skip b.c")
+  expect tab.is_disabled("Next unread")
+  tab.resize(1280, 400)
+  tab.click("Finish review")
+  expect tab.is_disabled("Approve")
+  expect checklist(tab)[0] == "Only skipped lines are unread, and they hold back approval"
+  tab.click("Request changes")
+  expect copied_reply(tab) == "Changes requested.\n{b_skipped}"
+  tab.click("Go to them")
+  expect 40.0 < tab.bounding_box(css("#file-1")).y < 120.0
+  tab.resize(1280, 1000)
+  tab.click("Read all of b.c")
+  tab.click("Finish review")
+  expect checklist(tab)[0] == "No changed line is unread"
+  tab.click("Approve")
+  expect copied_reply(tab) == "Approved.\n{b_skipped}"
+  tab.click("Back to the patch")
+  tab.click("Undo skip b.c")
+  expect reply_of(tab) == "Approved.\nI've read every changed line.\n"
 }
 
 test "a next version starts with nothing skipped" {
