@@ -48,6 +48,19 @@ pub fn parse_saved(text: Str) -> Patch? {
   parse(text, is_saved: true) catch _ { return none }
 }
 
+// The name of a saved patch's version. The first subject is nearly always above the first hunk, and
+// then a stand-in for that hunk saves parsing all the rest.
+pub fn version_of(text: Str) -> Text? {
+  if not text.contains("Subject: ") { return none }
+  if text.cut_text("\n@@ -") is (head, some(_))
+      and parse_saved("{head}\n@@ -1 +1 @@\n-\n+\n") is some(start)
+      and start.mails.any(it => not it.subject.is_empty()) {
+    return start.version()
+  }
+
+  (try parse_saved(text)).version()
+}
+
 // These marks have no space of their own, so a space after one begins an unchanged line. A saved
 // patch may have marks of both kinds.
 fn read_bare_quotation(quoted: [Str], is_saved: Bool) -> Patch fails Unreadable {

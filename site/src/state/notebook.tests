@@ -156,6 +156,13 @@ test "an old review keeps its tick and its approval when it gains a lone file" w
   expect tab.texts(css(".sheet h3")) == ["a.b", "a.c"] and tab.is_checked("Read a.c, new line 2")
 }
 
+test "an old review is listed with its version's name, and has nothing skipped" with test_tabs {
+  tab = list_approved("Subject: [PATCH v3]\n\n{wrapped_patch.cut('|').0}")
+  expect tab.texts(css(".version, .standing")) == ["v3", "1 of 1 read · 0 comments"]
+  tab.click("Changes to a.c")
+  expect tab.texts(css(".sheet header button, nav .left")) == ["read", "Skip"]
+}
+
 test "an old approval is lost just if its patch has stray changes" with test_tabs {
   has_strays = each(false, true)
   tab = list_approved(if has_strays { wrapped_patch } else { wrapped_patch.cut('|').0 })

@@ -29,6 +29,7 @@ h2 { display: flex; align-items: center; gap: 8px; margin-bottom: 6px; font-size
 .reviews { padding: 4px 16px; border: 1px solid var(--rule); border-radius: 12px; background: var(--paper); outline: 0 }
 .reviews small { white-space: normal }
 .reviews a { font-weight: 600; overflow-wrap: anywhere }
+.version { font: 12px var(--font-code); overflow-wrap: anywhere }
 
 .badges { display: grid; flex: none; justify-items: end; gap: 4px }
 .badges:not(:has(*)) { display: none }

@@ -2,6 +2,7 @@
 import icons { Icon }
 import widgets/dialog
 import widgets/relative_time { RelativeTime }
+import ../rules/parse { version_of }
 import ../state/notebook { Entry }
 import ./paste { PasteBox }
 
@@ -60,12 +61,14 @@ view Introduction() {
 
 view SavedReview(id: Str, entry: Entry) {
   live notes = notebook.notes_on(id)
+  live version = version_of(entry.source)
   live choice = notebook.choice_on(id)
   live figures = notebook.figures_on(id, entry)
 
   <li>
     <div>
       <a href="?review={id}">{entry.title}</a>
+      if @version is some(name) { " " <span class="version muted">{name}</span> }
       <small>
         if not entry.author.is_empty() { "{entry.author} · " }
         <span class="standing">

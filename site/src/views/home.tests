@@ -11,6 +11,7 @@ test "a pasted patch opens, and is still there after a reload" {
   expect tab.texts(css("h1")) == ["Changes to x.c"]
   tab.click("All reviews")
   expect tab.texts(css(".standing")) == ["0 of 2 read · 0 comments"]
+  expect tab.count(css(".version")) == 0
   expect tab.is_disabled("Start reviewing")
 }
 

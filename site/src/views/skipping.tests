@@ -116,6 +116,7 @@ test "a next version starts with nothing skipped" {
   expect total(tab) == "17 of 43 read" and marks(tab).has("skipped")
   tab.click("All reviews")
   expect tab.texts(css(".standing")) == ["17 of 45 read · 0 comments", "17 of 43 read · 0 comments"]
+  expect tab.texts(css(".version")) == ["v3", "v2"]
 }
 
 test "in a series, a file is skipped in one patch alone" {
