@@ -48,6 +48,7 @@ spec fn are_carried(
 pub fn carry_on(earlier: Review, later: Patch) -> Carried {
   spec patch = earlier.patch.value
   claim result.notes.choice is none and result.notes.read_strays.is_empty()
+  claim result.notes.skipped_files.is_empty()
 
   // A changed line starts as read just when its partner was ticked.
   claim every to: Spot {

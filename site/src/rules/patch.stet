@@ -70,6 +70,13 @@ pub fn Patch.part_name(self, file: Size) -> Text? {
 
 // Such as "a.c", or "a.c (patch 2/2)" in a series.
 pub fn Patch.file_name(self, file: Size) -> Text {
+  claim result
+    == if @part_name(file) is some(name) {
+      "{@files[file].new_path} ({name})"
+    } else {
+      @files[file].new_path
+    }
+
   path = @files[file].new_path
   if @part_name(file) is some(part) { "{path} ({part})" } else { path }
 }

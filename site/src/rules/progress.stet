@@ -28,11 +28,14 @@ spec fn is_unread(review: Review, hunk: Int, index: Int) -> Bool {
     and not review.notes.read_lines.has(Spot { hunk, index })
 }
 
+spec fn is_hunk_read(review: Review, hunk: Int) -> Bool {
+  every index in 0..review.patch.hunks[hunk].lines.size { not is_unread(review, hunk, index) }
+}
+
 // Whether every changed line is ticked, outside the files that are skipped.
 spec fn is_rest_read(review: Review) -> Bool {
   every position, hunk in review.patch.hunks {
-    review.notes.skipped_files.has(hunk.file)
-      or every index in 0..hunk.lines.size { not is_unread(review, position, index) }
+    review.notes.skipped_files.has(hunk.file) or is_hunk_read(review, position)
   }
 }
 
@@ -55,7 +58,15 @@ pub fn of_hunk(review: Review, hunk: Size) -> Progress {
 }
 
 pub fn of_files(review: Review) -> List<Progress> {
+  claim result.size == review.patch.files.size
+  claim every hunk in review.patch.hunks { hunk.file < result.size }
   claim every file in result { file.unread >= 0 }
+  claim every file, part in result {
+    (part.unread == 0) == every position, hunk in review.patch.hunks {
+      hunk.file != file or is_hunk_read(review, position)
+    }
+  }
+
   claim (every file in result { file.unread == 0 }) == is_all_read(review.patch.value, review.notes)
 
   var files = List.filled(review.patch.files.size, Progress {})
@@ -95,7 +106,18 @@ pub fn of_review(review: Review) -> Progress {
     (result.unread == 0) == is_all_read(review.patch.value, review.notes)
   }
 
-  total(without_skipped(of_files(review), review.notes.skipped_files))
+  files = of_files(review)
+  counted = without_skipped(files, review.notes.skipped_files)
+  prove every file in counted { file.unread >= 0 }
+  prove every hunk in review.patch.hunks { hunk.file < files.size }
+  prove every position, hunk in review.patch.hunks {
+    if counted[hunk.file].unread == 0 {
+      review.notes.skipped_files.has(hunk.file) or is_hunk_read(review, position)
+    }
+  }
+
+  prove (every file in counted { file.unread == 0 }) == is_rest_read(review)
+  total(counted)
 }
 
 pub fn changed_lines(patch: Patch, passage: Passage) -> List<Spot> {
@@ -125,16 +147,41 @@ pub fn changed_lines_of_file(patch: Patch, file: Size) -> List<Spot> {
 
 // The first run of unread lines that begins after a line, going round to the top if it has to.
 pub fn next_unread(review: Review, after: Spot?) -> Passage? {
+  claim (result is none) == is_rest_read(review)
+  claim if result is some(found) { is_outside_skips(review, found) }
+
   runs = unread_runs(review)
   if after is some(spot) and runs.first_where(run => run.start() > spot) is some(run) { return run }
   runs.first()
 }
 
+spec fn is_outside_skips(review: Review, run: Passage) -> Bool {
+  run.hunk < review.patch.hunks.size
+    and not review.notes.skipped_files.has(review.patch.hunks[run.hunk].file)
+}
+
 fn unread_runs(review: Review) -> List<Passage> {
+  claim result.is_empty() == is_rest_read(review)
+  claim every run in result { is_outside_skips(review, run) }
+
   var runs = List<Passage>()
   for hunk in 0..review.patch.hunks.size {
+    invariant runs.is_empty() == every above in 0..hunk {
+      review.notes.skipped_files.has(review.patch.hunks[above].file) or is_hunk_read(review, above)
+    }
+
     if review.is_skipped(review.patch.hunks[hunk].file) { continue }
-    for spot in changed_lines(review.patch.value, whole_hunk(review.patch.value, hunk)) {
+    spots = changed_lines(review.patch.value, whole_hunk(review.patch.value, hunk))
+    spec was_empty = runs.is_empty()
+    prove every index in 0..review.patch.hunks[hunk].lines.size {
+      spots.has(Spot { hunk, index }) == is_change(review.patch.value, hunk, index)
+    }
+
+    prove (every spot in spots { review.is_read(spot) }) == is_hunk_read(review, hunk)
+    for at, spot in spots {
+      invariant runs.is_empty()
+        == (was_empty and every other in spots[..at] { review.is_read(other) })
+
       if review.is_read(spot) { continue }
       if edit runs.last() is some(run)
           and run.end().below(1) == spot

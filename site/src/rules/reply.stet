@@ -55,6 +55,11 @@ fn unsigned(review: Review, moves: [Move], opening: Str, format: Format) -> Text
     result.starts_with("{greeting}{verdict_line(review)}\n{reading_line(review)}\n{strays_line}\n")
   }
 
+  // Either form has all the notes on files.
+  claim result.contains(
+    notes_on_files(review).flat_map(note => "\n{write_note(review.patch.value, note)}".bytes)
+  )
+
   // Each open comment is written out once, and nothing comes after them.
   claim result.ends_with(
     open_comments(review)
@@ -90,33 +95,60 @@ const strays_line = "I haven't read some text outside the diff that may hold cha
 fn coverage_line(review: Review) -> Text {
   var text = reading_line(review)
   if not unread_strays(review.patch.value, review.notes).is_empty() { text.add("\n{strays_line}") }
-  miscounted = gaps.miscounted_files(review.patch.hunks)
-  var warned = Set<Text>()
-  for index, file in review.patch.files {
-    if file.is_binary {
-      text.add("\nThis review doesn't cover {file.new_path}, which is binary.")
-    } else if file.lacks_hunks {
-      text.add(
-        "\nThis review doesn't cover {file.new_path}, whose changed lines aren't in the patch."
-      )
-    }
-
-    if review.is_skipped(index) {
-      text.add("\nThis review doesn't cover {review.patch.file_name(index)}, which I skipped.")
-    }
-
-    // Several patches of a series may change one file.
-    if miscounted.has(index) and warned.add(file.new_path) {
-      text.add("\n{gaps.warning(file.new_path)}")
-    }
-  }
+  for note in notes_on_files(review) { text.add("\n{write_note(review.patch.value, note)}") }
 
   text
 }
 
+type Caveat = binary | lacks_hunks | skipped | miscounted
+data FileNote { file: Size, caveat: Caveat }
+
+fn notes_on_files(review: Review) -> List<FileNote> {
+  // Each file that she skipped is named, and no other is called skipped.
+  claim every file: Size {
+    result.has(FileNote { file, caveat: :skipped })
+      == (file < review.patch.files.size and review.notes.skipped_files.has(file))
+  }
+
+  claim every i in 1..result.size { result[i - 1].file <= result[i].file }
+
+  miscounted = gaps.miscounted_files(review.patch.hunks)
+  var notes = List<FileNote>(), warned = Set<Text>()
+  for file, patched in review.patch.files {
+    if patched.is_binary {
+      notes.push(FileNote { file, caveat: :binary })
+    } else if patched.lacks_hunks {
+      notes.push(FileNote { file, caveat: :lacks_hunks })
+    }
+
+    if review.is_skipped(file) { notes.push(FileNote { file, caveat: :skipped }) }
+
+    // Several patches of a series may change one file.
+    if miscounted.has(file) and warned.add(patched.new_path) {
+      notes.push(FileNote { file, caveat: :miscounted })
+    }
+  }
+
+  notes
+}
+
+fn write_note(patch: Patch, note: FileNote) -> Text {
+  claim if note.caveat == :skipped {
+    result == "This review doesn't cover {patch.file_name(note.file)}, which I skipped."
+  }
+
+  path = patch.files[note.file].new_path
+  match note.caveat {
+    :binary => "This review doesn't cover {path}, which is binary."
+    :lacks_hunks => "This review doesn't cover {path}, whose changed lines aren't in the patch."
+    :skipped => "This review doesn't cover {patch.file_name(note.file)}, which I skipped."
+    :miscounted => gaps.warning(path)
+  }
+}
+
 fn reading_line(review: Review) -> Text {
   claim if result == "I've read every changed line." {
-    is_all_read(review.patch.value, review.notes)
+    is_all_read(review.patch.value, review.notes) and review.notes.skipped_files.is_empty()
   }
 
   // The figures leave out what she skipped, so then only figures are true.

@@ -55,6 +55,7 @@ pub fn Review.new(take patch: Frozen<Patch>, saved: Notes, is_objecting: Bool) -
   claim identical(result.patch, patch) and result.is_objecting == is_objecting
   claim identical(result.notes.read_lines, saved.read_lines)
   claim identical(result.notes.read_strays, saved.read_strays)
+  claim identical(result.notes.skipped_files, saved.skipped_files)
   claim result.notes.choice
     == what_stands(saved.choice, result.patch.value, result.notes, is_objecting)
   claim every comment in result.notes.comments { saved.comments.has(comment) }
@@ -169,6 +170,7 @@ pub fn Review.mark(edit self, spots: [Spot], is_read: Bool) {
   claim @is_objecting == old @is_objecting
   claim identical(@patch, old @patch) and identical(@notes.comments, old @notes.comments)
   claim identical(@notes.read_strays, old @notes.read_strays)
+  claim identical(@notes.skipped_files, old @notes.skipped_files)
   claim @notes.choice == what_stands(old @notes.choice, @patch.value, @notes, @is_objecting)
 
   if is_read {
@@ -189,6 +191,7 @@ pub fn Review.mark_strays(edit self, mail: Size, is_read: Bool) {
   claim @is_objecting == old @is_objecting
   claim identical(@patch, old @patch) and identical(@notes.comments, old @notes.comments)
   claim identical(@notes.read_lines, old @notes.read_lines)
+  claim identical(@notes.skipped_files, old @notes.skipped_files)
   claim @notes.choice == what_stands(old @notes.choice, @patch.value, @notes, @is_objecting)
 
   _ = if is_read { @notes.read_strays.add(mail) } else { @notes.read_strays.swap_remove(mail) }
@@ -227,6 +230,7 @@ pub fn Review.put(edit self, comment: Comment) {
   claim @is_objecting == old @is_objecting
   claim identical(@patch, old @patch) and identical(@notes.read_lines, old @notes.read_lines)
   claim identical(@notes.read_strays, old @notes.read_strays)
+  claim identical(@notes.skipped_files, old @notes.skipped_files)
   claim @notes.choice == what_stands(old @notes.choice, @patch.value, @notes, @is_objecting)
 
   match @notes.comments.find_where(other => other.id == comment.id) {
