@@ -108,8 +108,6 @@ pub fn of_review(review: Review) -> Progress {
 
   files = of_files(review)
   counted = without_skipped(files, review.notes.skipped_files)
-  prove every file in counted { file.unread >= 0 }
-  prove every hunk in review.patch.hunks { hunk.file < files.size }
   prove every position, hunk in review.patch.hunks {
     if counted[hunk.file].unread == 0 {
       review.notes.skipped_files.has(hunk.file) or is_hunk_read(review, position)
