@@ -73,7 +73,7 @@ comment is open, saved or not.**
 - Proved: a review can be approved exactly when every changed line and every mail's stray changes
   are ticked, every blocking comment is resolved, outdated or not, and the one being written isn't a
   blocking comment with words. Its verdict is never an approval otherwise, whatever is done afterward
-  or was saved before, and nor is its badge in the list of reviews.
+  or was saved before, and nor is its badge in the list of reviews. A skipped file is no exception.
 - Proved: a mail needs a tick just when one of its lines outside the diff is stray, and then they're
   all kept to be shown. Gathering those lines, and telling which are stray, is only tested.
 - Proved: ticking changes just the lines that it's given, and no comment. Those of a selection or a
@@ -89,6 +89,18 @@ comment is open, saved or not.**
   that's being written, that an approval stays withdrawn once that's discarded, and that the page
   saves what the rules give.
 
+**Skipping a file changes no tick or comment, and the reply names just the skipped files.**
+- Proved: a skip, or undoing one, changes that file's mark and nothing else. Opening a review, ticking,
+  commenting and picking a verdict change no skip, and a next version starts with none.
+- Checked by the compiler: only a file's "Skip" button calls for a skip, or for one to be undone.
+- Proved: the notes on files say "which I skipped" of just the skipped ones, by their new paths. They're
+  in the files' order, and both forms of reply have them. Working out "patch 2/2" is only tested.
+- Proved: the next unread change is never in a skipped file. There's none, and the count of unread
+  lines is zero, just when every other file's changed lines are ticked. With a file skipped, the reply
+  doesn't say that you've read every changed line.
+- Only tested: the figures themselves, the marks, the checklist, and that older reviews open with
+  nothing skipped.
+
 **A new version starts with no approval, no tick but its partners', and each open comment once.**
 - Proved: the partners that are found are exactly those that the two rules below give.
 - Proved: a line starts as read just when it's changed and its partner was ticked, and then you did
@@ -97,7 +109,8 @@ comment is open, saved or not.**
 - Proved: the comments are the open ones, once each, with their kinds and words. One becomes outdated
   only if its lines have no consecutive partners, and otherwise it's on those, in its column.
 - Only tested: what unfolds, which paths left, the counts at the top, where an outdated comment
-  shows, the refusals and links, and that one review's changes leave the other alone.
+  shows, the refusals and links, the names in the list of reviews, and that one review's changes leave
+  the other alone.
 
 It's also proved that the page calls for a review to be deleted only after a yes in a dialog. No
 proof covers what's drawn, including that Approve is disabled. Page tests read that back, and try
@@ -242,10 +255,10 @@ warning out, and "Only in" lines are only tested.
 
 site/src/rules has the rules and their claims, with no vars or views. state has what the page
 remembers, and views what it draws. Notes are saved by the positions of their lines in the parsed
-patch, and of their mails, so a change to the parser has to keep those positions, and can't refuse a
-patch that's saved. state/notebook.tests opens reviews from January 2027 to test that. Their comments
-are upgraded as they're read, and a page from before "Next version" can't open them once they've been
-saved again.
+patch, and of their files and mails, so a change to the parser has to keep those positions, and can't
+refuse a patch that's saved. state/notebook.tests opens reviews from January 2027 to test that. Their
+comments are upgraded as they're read, and a page from before "Next version" can't open them once
+they've been saved again. A page from before "Skip" drops a review's skips when it saves its notes.
 
 It uses Stet's look, panes, tree_view, uploads, icons, dialog, toasts, tabs, tooltips and shortcuts,
 and the viewers' syntax colors. These were left:
