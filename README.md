@@ -35,86 +35,88 @@ no line was put in or taken out between them.
 
 ## The rules
 
-The proofs start from the parsed patch, end at the values that are handed to the views, and are
-about calls that don't panic.
+The proofs are about the rules themselves, and don't rule out a crash. Three jobs around them are
+only tested, so a slip there could break any rule below:
+- **Reading the pasted text:** its paths, its hunks' headers, which lines are changed, and where each
+  patch of a series begins. REVIEWS.md has texts that are misread.
+- **Using the rules:** that the page hands each one the right review, and saves what it gives back.
+- **Drawing the page,** including the counts and that Approve is disabled.
+
+The tests also try reloads, two tabs, a phone's screen and patches of 20,000 lines.
 
 **Every comment cites the right file, side and line numbers.**
 - Proved: if a hunk's header is right about a file, each line's number leads to that line in it.
-- Proved: a hunk is accepted only if each side has as many lines as were read from its header, and
-  it's numbered from the starts that were read there.
-- Proved: a citation's numbers take in every selected line and no other, it's on the sides given
-  below, and its path is the one that the file has on that side. Its text gives each side's path,
-  name and numbers.
-- Proved: the reply has one entry for each open comment, which begins with that comment's citation.
-  The lines that are picked to quote are just the selected ones, in order and with their own numbers.
-- Proved: an outdated comment keeps the citation, the quoted lines and the version's name that it had
-  when it was last on lines. Its entry gives those, and comes after the others. Reading "v2" from a
-  subject, and the order among outdated comments, are only tested.
-- Only tested: reading paths, headers and lines from the pasted text, telling a series' patches
-  apart, laying out the quoted lines, and the rest of an entry's wording. One test follows a reply's
-  citations into whole files.
+- Proved: a hunk is accepted only if it has as many old and new lines as its header says, and it's
+  numbered from where the header says that it starts.
+- Proved: a citation, such as "a.c, new lines 4-6", takes in every selected line and no other. It
+  names the sides that the selection changes, or both if it changes neither, or the one column that
+  was selected. Each side has the path that the file has there.
+- Proved: the reply has an entry for each open comment, which begins with its citation. The lines
+  that are picked to quote are just the selected ones, in order and with their own numbers.
+- Proved: an outdated comment, whose lines couldn't be matched in a later version, keeps the citation,
+  the quoted lines and the version's name that it had. Its entry gives those, and comes last.
+- Only tested: that an entry has your words and their kind, how its quoted lines are laid out, the
+  "patch 2/2" or "v2" that it names, and the order among outdated comments. One test follows a
+  reply's citations into whole files.
 - Tested, and checked at run time: that what the pointer or the keys select is in the patch.
 
 **A block counts as moved only when its text matches apart from indentation.**
 - Each block that the search proposes is checked, on every search. It's proved that a block passes
   only if it was removed at one end and added at the other, and each pair of lines differs in
   nothing but leading spaces and tabs.
-- Proved: no block is smaller than the size given below, or crosses from one patch to another, and
-  no line is in two. What counts as a letter is only tested.
+- Proved: a block has at least two lines that aren't blank, and twenty letters or digits. It stays
+  in one patch of a series, and no line is in two blocks. What counts as a letter is only tested.
 - Proved: a line is taken to have moved just when it's in one of those blocks.
-- Proved: a comment is pinned to its own lines, to the partner of each one that moved, and to no
-  others. An outdated one is pinned to none.
+- Proved: a comment is placed on its own lines, on the other end of each one that moved, and on no
+  others. An outdated one is placed on none.
 - Only tested: that the search finds the blocks that are there, and that pasted line endings are
   kept, so that a change in them isn't taken for a move. They aren't kept for text that's dragged
   into the box, or cut from it and pasted back.
 
 **Approval isn't offered while a changed line is unread, stray changes are unticked, or a blocking
-comment is open, saved or not.**
+comment is open, saved or not.** Stray changes are text outside the diff that may hold a change.
 - Proved: a review can be approved exactly when every changed line and every mail's stray changes
   are ticked, every blocking comment is resolved, outdated or not, and the one being written isn't a
-  blocking comment with words. Its verdict is never an approval otherwise, whatever is done afterward
-  or was saved before, and nor is its badge in the list of reviews. A skipped file is no exception.
+  blocking comment with words. Otherwise neither its verdict nor its badge in the list of reviews
+  is an approval, even if it was approved before. A skipped file is no exception.
 - Proved: a mail needs a tick just when one of its lines outside the diff is stray, and then they're
   all kept to be shown. Gathering those lines, and telling which are stray, is only tested.
-- Proved: ticking changes just the lines that it's given, and no comment. Those of a selection or a
-  file are just its changed lines. Opening a review, writing or deleting a comment and picking a
-  verdict change no tick, and only picking a verdict can give an approval.
-- Checked by the compiler: only the tick boxes and the commands for reading call for a tick, only
-  the verdict's buttons for a verdict, and only a comment's form and buttons for a change to it.
-  Only the box that takes a patch calls for ticks and comments to be carried over.
+- Proved: ticking a selection or a file ticks just its changed lines, and changes no comment. Opening
+  a review, writing or deleting a comment and picking a verdict change no tick. Only picking a verdict
+  can give an approval.
+- Checked by the compiler: only the tick boxes and the commands for reading can tick a line, only
+  the verdict's buttons can pick a verdict, and only a comment's form and buttons can change it.
+  Only the box that takes a patch can carry ticks and comments over.
 - Proved: the reply's verdict is "Approved", and your name is signed if you gave one, just when you
   chose to approve. It says that you've read every changed line only if each is ticked, and directly
   below that it owns up to any unticked stray changes.
-- Only tested: the figures in "I've read 17 of 45", that the page gives these rules the comment
-  that's being written, that an approval stays withdrawn once that's discarded, and that the page
-  saves what the rules give.
+- Only tested: the figures in "I've read 17 of 45", when the reply says that there were no changed
+  lines, and that an approval stays withdrawn once an unsaved blocking comment is discarded.
 
 **Skipping a file changes no tick or comment, and the reply names just the skipped files.**
 - Proved: a skip, or undoing one, changes that file's mark and nothing else. Opening a review, ticking,
   commenting and picking a verdict change no skip, and a next version starts with none.
-- Checked by the compiler: only a file's "Skip" button calls for a skip, or for one to be undone.
-- Proved: the notes on files say "which I skipped" of just the skipped ones, by their new paths. They're
-  in the files' order, and both forms of reply have them. Working out "patch 2/2" is only tested.
-- Proved: the next unread change is never in a skipped file. There's none, and the count of unread
-  lines is zero, just when every other file's changed lines are ticked. With a file skipped, the reply
-  doesn't say that you've read every changed line.
-- Only tested: the figures themselves, the marks, the checklist, and that older reviews open with
-  nothing skipped.
+- Checked by the compiler: only a file's "Skip" button can skip it, or undo that.
+- Proved: both forms of reply say "which I skipped" of each skipped file, by its new path and in the
+  files' order. With a file skipped, neither says that you've read every changed line.
+- Proved: "Next unread" never picks a line of a skipped file. It finds no line just when every other
+  file's changed lines are ticked.
+- Only tested: that the reply calls no other file skipped, that the lines which "Next unread" picks
+  are unread, the figures, and that older reviews open with nothing skipped.
 
-**A new version starts with no approval, no tick but its partners', and each open comment once.**
-- Proved: the partners that are found are exactly those that the two rules below give.
-- Proved: a line starts as read just when it's changed and its partner was ticked, and then you did
-  tick a line with that very sign and text, under those paths. A changed line is new just when it has
+**A new version starts with no approval, with ticks only on lines that you ticked before, and with
+each open comment once.** A line's partner is the same line in the other version.
+- Proved: lines are matched exactly as "Partners" says below.
+- Proved: a changed line starts as read just when its partner was ticked. So you did tick that very
+  sign and text in that file, though perhaps elsewhere in it. A changed line is new just when it has
   no partner. No verdict and no tick for stray changes comes along.
-- Proved: the comments are the open ones, once each, with their kinds and words. One becomes outdated
-  only if its lines have no consecutive partners, and otherwise it's on those, in its column.
+- Proved: each open comment comes along once, with its kind and words. If all its lines have partners
+  that still follow one another, it goes on those, in its column. Otherwise it's outdated.
 - Only tested: what unfolds, which paths left, the counts at the top, where an outdated comment
   shows, the refusals and links, the names in the list of reviews, and that one review's changes leave
   the other alone.
 
-It's also proved that the page calls for a review to be deleted only after a yes in a dialog. No
-proof covers what's drawn, including that Approve is disabled. Page tests read that back, and try
-reloads, two tabs, a phone's screen and patches of 20,000 lines.
+It's also proved that a review is deleted only after a yes in a dialog.
 
 ## Skipping a file
 
