@@ -75,3 +75,80 @@ Each of these was tried, and could hurt a user. README.md names or allows most o
 - With "Could you look at this?" and a blank line above a mail's `From:`, its subject isn't read, so
   the list has neither its title nor "v2".
 - Above a plain diff, the sentence "Only in rare cases: a full disk." is a file in the reply.
+
+## 2027-01-08, a second look, at b251fbf
+
+The code is the same as above, so those bugs stand. Tried on the built page, in Chromium:
+- Where real keys go while a comment is being written: after the palette, a dialog, each of the
+  form's buttons, scrolling and resizing. Also taps, and whether `U` and `R` show what they select.
+- 260 random histories of lines that look like diffs, as `git diff`, `format-patch`, `log -p`,
+  `diff -rN` and quoted CRLF mail. All 9,441 lines had the real files' path, numbers and text.
+- Dropped files, with a BOM or in Latin-1. `-B -M`, `--attach`, `--interdiff` and formats of a log.
+- A frozen tab, Back from another page, closing right after a save, and a review that's deleted in
+  another tab. No saved work was lost. When storage is full, the page says so.
+- Ticking, commenting, replying and a next version at 60,000 lines, and with 20,000 lines reindented
+  or shuffled. No step took 2 seconds. 1,500 random keys and clicks broke nothing.
+
+### Bugs, worst first
+
+**4. Typing on after changing a comment's kind ticks lines that weren't read.** In the sample, select
+new line 4 of ferry/bookings.py, click "Question" and type "Why?". Click "Nitpick" in the comment's
+form, and go on typing: " This import is circular, or errors are ignored."
+
+- Right: the words go into the comment, or nowhere, and it stays at 0 of 45 read. She hasn't left
+  the form, and README.md says "Nothing is read until you say so."
+- Seen: the letters run as shortcuts. The sentence is lost, and it's at "45 of 45 read". Approve is
+  offered, and gives "Approved. I've read every changed line."
+- With no words yet, the comment also goes astray. On that line click "Question", then "Blocking" in
+  the form, type "wrong order" and save. That ticks a line, and the reply has "Nitpick: g order" on
+  "old lines 19-26, new line 18", and no blocking comment.
+
+**5. A patch is cited by another's number if its message quotes a subject.** Make two commits that
+change a.c, give the second this message, and paste or drop what `git format-patch -2` writes:
+
+```
+Two
+
+This mends what Bob reported in:
+
+Subject: [PATCH 1/2] Speed up the parser
+```
+
+- Right: a comment on the second patch says "In a.c, new line 6 (patch 2/2)". That mail's subject is
+  "[PATCH 2/2] Two", and `git am` takes the quoted line for part of its message. README.md says that
+  each mail or dropped file is one patch, and goes by the number in its subject.
+- Seen: "In a.c, new line 6 (patch 1/2)", where that patch has no such change. Both files are listed
+  under "patch 1/2". Skipping the second says "This review doesn't cover a.c (patch 1/2), which I
+  skipped.", so it names the file that wasn't skipped.
+
+**6. An edit inside moved code isn't flagged if it has blank lines around it.** Move this from a.py to
+b.py, change 100 to 900 on the way, and paste the diff:
+
+```python
+def load(user):
+    return accounts.find(user)
+
+
+LIMIT = 100
+
+
+def charge(user, amount):
+    load(user).withdraw(min(amount, LIMIT))
+```
+
+- Right: "Changed on the way", which README.md promises for up to three edited lines. One line was
+  edited, each half is a block by itself, and no line was put in or taken out.
+- Seen: both functions are "Moved", and nothing flags the edit or marks the number. The line is plain
+  red and green, like the blank ones beside it. With one blank line on each side, it's flagged.
+
+### For the owner to decide
+
+- `R` ticks up to 20 lines however they wrap. In a file of long paragraphs, at 1280 by 800, it ticked
+  20 when 8 could be seen. On a phone, 34 of 119 steps through this project's own patches were
+  partly off the screen.
+- Narrowing the window to a phone's layout goes back to the top of the patch. It also takes the focus
+  from a comment, and what's typed next runs as shortcuts, as in bug 4.
+- On a phone, a line stays selected after its comment is saved. Tapping another line of that hunk
+  then selects all the lines between them, for the next comment or tick.
+- A cover letter's `--interdiff` is taken for "patch 0/2". Its lines count as changes to read, and are
+  cited as if they were one of the series, though their old side is the previous version.
