@@ -118,6 +118,14 @@ each open comment once.** A line's partner is the same line in the other version
 
 It's also proved that a review is deleted only after a yes in a dialog.
 
+## Writing a comment
+
+From when a comment's form opens, or you go back into it, no key runs a shortcut of the patch, not
+even Ctrl+K. They're back once you save, discard, or leave the form by a click outside it or by Tab.
+A reload leaves it too. Until then, what you type goes into the comment, whichever part of the form
+you've clicked and however the window is resized. Ctrl+Enter saves, Escape discards, and Space or
+Enter presses a button that you've reached by Tab. All of this is only tested.
+
 ## Skipping a file
 
 Each file with changed lines has "Skip" in its header, and then "Undo skip". The header and the list

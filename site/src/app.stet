@@ -7,6 +7,7 @@ import widgets/tooltips
 import ./rules/carry
 import ./rules/review { Review }
 import ./state/commands
+import ./state/comments
 import ./state/cursor
 import ./state/notebook
 import ./views/files { FileHeader, SkipButton }
@@ -44,7 +45,8 @@ claim never uses Review.remove except [CardButtons]
 claim never uses carry.carry_on except [PasteBox]
 
 view Page() {
-  <div on.keydown={commands.press(event)}>
+  // A finger that scrolls sends no mousedown, so only a click or a tap leaves a comment's form.
+  <div on.keydown={commands.press(event)} on.mousedown={comments.leave_form()}>
     if notebook.is_loading {
       <p class="sr-only" role="status">"Opening your notebook…"</p>
     } else if notebook.is_open {

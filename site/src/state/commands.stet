@@ -32,6 +32,7 @@ var listener = shortcuts.Listener()
 
 pub fn press(event: KeyEvent) {
   if not notebook.is_open { return }
+  if comments.is_writing { return comments.take_key(event) }
   if @listener.press(event, all) is some(command) and (command.repeats or not event.repeat) {
     run(command)
   }

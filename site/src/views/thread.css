@@ -12,7 +12,7 @@
   font-size: 14px;
 }
 
-form.note { gap: 10px; padding: 12px }
+form.note { gap: 10px; padding: 12px; outline: 0 }
 .echo { border-style: dashed; box-shadow: none }
 .resolved { color: var(--muted-foreground); box-shadow: none }
 

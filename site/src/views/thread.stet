@@ -1,4 +1,5 @@
 // The comments under a row or at the top of a part, and the form in which one is written.
+import browser
 import icons { Icon }
 import ../rules/citation { describe_lines }
 import ../rules/margins { Pin }
@@ -113,11 +114,19 @@ table prompt(kind: Kind) -> Str {
   :blocking => "What has to change before you can approve?"
 }
 
+// Moving the focus would drop a citation or old lines that she has selected to copy.
+fn focus_unless_selecting() {
+  if document.get_selection()?.type != "Range" { Window.focus("comment-text") }
+}
+
 pub view Composer(draft: Comment) {
   fn press(event: KeyEvent) {
+    comments.enter_form()
     match event.key {
       "Enter" if event.ctrl or event.meta => comments.save()
       "Escape" => comments.discard()
+      // This presses the button that has the focus.
+      " " if not event.target_is_self => return event.stop_propagation()
       else => return
     }
 
@@ -128,8 +137,12 @@ pub view Composer(draft: Comment) {
   <form
     class="note"
     data-tone={draft.kind.name}
+    tabindex="-1"
     on.submit={comments.save()}
     on.keydown={press(event)}
+    on.focusin={comments.enter_form()}
+    on.mousedown={event.stop_propagation()}
+    on.click={focus_unless_selecting()}
   >
     <header>
       <div class="segmented" role="group" aria-label="Kind of comment">
@@ -137,7 +150,10 @@ pub view Composer(draft: Comment) {
           <button
             type="button"
             aria-pressed={draft.kind == kind}
-            on.click={comments.set_draft(Comment { ..draft, kind })}
+            on.click={
+              comments.set_draft(Comment { ..draft, kind })
+              Window.focus("comment-text")
+            }
           >
             <KindIcon kind={kind}/>{kind.label}
           </button>
@@ -151,6 +167,7 @@ pub view Composer(draft: Comment) {
       aria-label="Comment"
       placeholder={prompt(draft.kind)}
       value={draft.text}
+      on.mount={comments.keep_caret(element)}
       on.input={comments.set_draft(Comment { ..draft, text: value })}
     ></textarea>
     <div class="row">
