@@ -10,6 +10,17 @@ pub const sample_title = "Refund storm-bound sailings in full"
 pub const wrapped_patch =
   "--- a/a.c\n+++ b/a.c\n@@ -1 +1,2 @@\n one\n+ok = check(user)\n|| is_guest(user);\n"
 
+// What `git diff --word-diff` writes for a change in indented code.
+pub const word_diff = """
+  --- a/pay.py
+  +++ b/pay.py
+  @@ -4,3 +4,3 @@ def pay(user, amount):
+      c = 3
+      if [-user.is_admin:-]\{+user.is_guest:+}
+          send(amount)
+
+  """
+
 // The window is tall enough for all of the sample's rows to be drawn.
 pub fn open_sample() -> BrowserTab {
   tab = open_tab("/")

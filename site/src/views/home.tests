@@ -1,5 +1,5 @@
 import test_tabs { css, open_tab, role }
-import ../helpers { open_patch, open_sample, sample_title }
+import ../helpers { give_next, open_patch, open_sample, sample_title, word_diff }
 
 with test_tabs
 
@@ -22,6 +22,16 @@ test "a damaged patch stays in the box, with the line at fault" {
   expect tab.value("Patch") == damaged
   tab.type("Patch", "x")
   expect tab.count(css(".refusal")) == 0
+}
+
+test "a word diff is refused at its hunk's header, as a new review and as a next version" {
+  is_next = each(false, true)
+  tab = open_patch(if is_next { small_patch } else { word_diff })
+  if is_next { give_next(tab, word_diff) }
+  expect tab.count(css(".refusal")) == 1
+  for words in ["Line 3: @@ -4,3 +4,3 @@", "may be a word diff", "plain diff is needed"] {
+    expect tab.has_text(css(".refusal"), words)
+  }
 }
 
 test "the same patch twice is one review" {
