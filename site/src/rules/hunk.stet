@@ -82,6 +82,10 @@ pub fn Hunk.new(
   Hunk { file, heading, old_start, new_start, lines, old_numbers, new_numbers }
 }
 
+pub spec fn Hunk.has_change(self) -> Bool {
+  any line in @lines { line.change != :unchanged }
+}
+
 pub fn Hunk.start(self, side: Side) -> Int {
   if side == :old { @old_start } else { @new_start }
 }

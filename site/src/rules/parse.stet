@@ -30,6 +30,11 @@ type Reader {
 
 // A patch that `is_saved` has notes on it, so it's let off any check that's newer than it may be.
 pub fn parse(text: Str, is_saved: Bool = false) -> Patch fails Unreadable {
+  // Each hunk of a new review has a line to tick, so none can be approved unread.
+  claim if succeeds and not is_saved {
+    every hunk in result.hunks { hunk.has_change() }
+  }
+
   var source = text.trim_prefix("\u{feff}").split('\n').list()
   if text.ends_with("\n") { _ = source.pop() }
 

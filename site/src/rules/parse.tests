@@ -433,3 +433,34 @@ test "the version that's listed is the one that the whole patch gives" (headings
     expect version_of(text) == parse(text).version()
   }
 }
+
+// The lines of a word diff, and how many lines of each side they stand for.
+table Worded | text: Str              | old_count: Int | new_count: Int {
+  edited     | "  if [-a-]\{+b+}:"    | 1              | 1
+  flush      | "[-int-]\{+long+} f()" | 1              | 1
+  added      | "  \{+check()+}"       | 0              | 1
+  removed    | "[-check()-]"          | 1              | 0
+}
+
+test "a word diff is refused at its first hunk, whatever it has and whatever is around it" (
+  first: Worded,
+  more: List<Worded>,
+  hunks_above: u8,
+) {
+  lines = [first] + more
+  (old_count, new_count) = (lines.sum(it => it.old_count), lines.sum(it => it.new_count))
+  context = each("  c = 3", "def pay():")
+  hunk = "@@ -4,{old_count + 1} +4,{new_count + 1} @@\n{context}\n{lines.map(it => "{it.text}\n").join("")}"
+  above = Int(hunks_above) % 3
+  for sequel in [Text(hunk), one_hunk] + sequels.map(it => Text(it)) {
+    expect word_diff_at("{markers}{one_hunk.repeat(above)}{hunk}{sequel}") == 2 + 3 * above
+  }
+}
+
+fn word_diff_at(text: Str) -> Int? {
+  _ = parse(text) catch failure {
+    return if failure.problem.advice.contains("word diff") { Int(try failure.at) } else { none }
+  }
+
+  none
+}
