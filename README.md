@@ -79,6 +79,8 @@ comment is open, saved or not.** Stray changes are text outside the diff that ma
   are ticked, every blocking comment is resolved, outdated or not, and the one being written isn't a
   blocking comment with words. Otherwise neither its verdict nor its badge in the list of reviews
   is an approval, even if it was approved before. A skipped file is no exception.
+- Proved: a text is accepted as a new review, or a next version, only if each of its hunks has an
+  added or removed line. Which line the refusal gives is only tested.
 - Proved: a mail needs a tick just when one of its lines outside the diff is stray, and then they're
   all kept to be shown. Gathering those lines, and telling which are stray, is only tested.
 - Proved: ticking a selection or a file ticks just its changed lines, and changes no comment. Opening
@@ -177,6 +179,10 @@ version's first subject, or else "In an earlier version, ".
 stray changes.
 
 ## Changes that aren't in the diff
+
+**A word diff** has its changes inside lines that look unchanged. So a text is refused if it has a
+hunk with no added or removed line, at the first such hunk's header. A review of one that was saved
+before this rule still opens, and has nothing to tick in that hunk.
 
 **Stray changes.** A mail has them if its text outside the diff has either of these:
 - A line that, after any spaces, tabs and `>`, begins with `@@ -` and a digit, or is a context

@@ -104,7 +104,9 @@ pub fn sketched(hunks: [Sketch]) -> Patch {
     text.add("{sketch.rows().join("\n")}\n")
   }
 
-  parse("{text}Binary files a/p and b/p differ\n")
+  // Only a saved review can have a hunk that changes nothing.
+  is_saved = hunks.any(sketch => sketch.lines.all(line => line.0 == :unchanged))
+  parse("{text}Binary files a/p and b/p differ\n", is_saved: is_saved)
 }
 
 // The added line of `patch_for("b.c")`, in an earlier version.

@@ -2,7 +2,7 @@
 import extra/viewers { escape_invisible }
 import ./hunk { Hunk }
 import ./mail
-import ./parse_hunk { Unreadable, has_markers, parse_hunk, took_from_below }
+import ./parse_hunk { Unreadable, has_markers, is_word_diff, parse_hunk, took_from_below }
 import ./patch { Patch, PatchedFile }
 import ./paths
 import ./strays { OuterLine, is_diff_command, is_from_tool }
@@ -141,7 +141,11 @@ fn Reader.step(edit self, source: [Str]) {
   line = source[@at].trim_suffix("\r")
   if line.starts_with("@@@ -") { fail Unreadable { problem: :merge, at: @at } }
   if line.starts_with("@@ -") or (line.starts_with("@@") and @place == :hunks) {
-    return @read_hunk(source)
+    header_at = @at
+    return @read_hunk(source) catch failure {
+      if not is_word_diff(source, header_at) { fail failure }
+      fail Unreadable { problem: :no_changed_line, at: header_at }
+    }
   }
 
   if has_markers(source, @at) {
@@ -158,7 +162,7 @@ fn Reader.step(edit self, source: [Str]) {
 fn Reader.read_hunk(edit self, source: [Str]) {
   if @place != :hunks { fail Unreadable { problem: :no_file, at: @at } }
   header_at = @at
-  @patch.hunks.push(parse_hunk(source, edit @at, @patch.files.size - 1))
+  @patch.hunks.push(parse_hunk(source, edit @at, @patch.files.size - 1, @is_saved))
   if source.get(@at) is some(line) and not is_from_tool(line, next: source.get(@at + 1) else "") {
     @left_over = @at
   }

@@ -4,9 +4,9 @@ import ./hunk { Change, Side }
 const markers = "--- a/x.c\n+++ b/x.c\n"
 
 // Each line as "old new text", with a dot for a side that it isn't on.
-fn listing(text: Str) -> List<Text> {
+fn listing(text: Str, is_saved: Bool = false) -> List<Text> {
   var rows = List<Text>()
-  for hunk in parse(text).hunks {
+  for hunk in parse(text, is_saved: is_saved).hunks {
     for i, line in hunk.lines {
       numbers = Side.all.map(side => hunk.number(i, side).map(n => "{n}") else ".")
       rows.push("{numbers.join(" ")} {line.text}")
@@ -207,7 +207,10 @@ test "whatever follows a hunk, it's read if it's whole and refused if it lost a 
   var short = copy whole
   _ = short.remove(Int(lost) % short.size)
   for sequel in sequels {
-    expect parse("{header}{whole.join("")}{sequel}").hunks[0].lines.size == lines.size
+    text = "{header}{whole.join("")}{sequel}"
+    changes_nothing = removed + added == 0
+    expect (word_diff_at(text) == 2) == changes_nothing
+    expect parse(text, is_saved: changes_nothing).hunks[0].lines.size == lines.size
     expect parse("{header}{short.join("")}{sequel}") fails _
   }
 }
@@ -347,7 +350,9 @@ test "each number is where the line stands in the whole file" (
     )
   }
 
-  expect listing(text) == expected
+  // Only a saved review can have a hunk that changes nothing.
+  is_saved = ([first] + more).any(stretch => stretch.lines.all(line => line.0 == :unchanged))
+  expect listing(text, is_saved: is_saved) == expected
 }
 
 // What `diff -r` can say of a file.
@@ -459,8 +464,23 @@ test "a word diff is refused at its first hunk, whatever it has and whatever is 
 
 fn word_diff_at(text: Str) -> Int? {
   _ = parse(text) catch failure {
-    return if failure.problem.advice.contains("word diff") { Int(try failure.at) } else { none }
+    return if failure.problem == :no_changed_line { Int(try failure.at) } else { none }
   }
 
   none
+}
+
+test "a hunk that changes nothing is refused, and a damaged one isn't taken for a word diff" {
+  expect word_diff_at("{markers}{one_hunk}@@ -5 +5 @@\n a\n b\n@@ -9 +9 @@\n c\n") == 5
+  expect parse("{markers}@@ -1,3 +1,3 @@\n a[-1]\n") fails Unreadable {
+    problem: :too_few_lines,
+    at: 2,
+  }
+
+  expect parse("{markers}@@ -1,2 +1,2 @@\n [-a-]\nwrapped\n-b\n+c\n") fails Unreadable {
+    problem: :stray_line,
+    at: 4,
+  }
+
+  expect listing("{markers}@@ -1,2 +1 @@\n [-a-]\n-- \n") == ["1 1 [-a-]", "2 . - "]
 }

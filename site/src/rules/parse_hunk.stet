@@ -11,6 +11,7 @@ pub table Problem | advice: Str {
   no_hunk         | "A file is named, but its changes don't follow. The patch may have been cut short."
   bad_header      | "This hunk's header can't be read. It should look like “@@ -12,7 +12,9 @@”."
   merge           | "This is the combined diff of a merge, which has more than one old side. Compare with one parent instead."
+  no_changed_line | "This hunk has no added or removed line, so it may be a word diff. A plain diff is needed, made without --word-diff."
   stray_line      | "This line is inside a hunk, but doesn't begin with +, - or a space. A mail program may have wrapped it, or lost some lines above it."
   too_few_lines   | "This hunk has fewer lines than its header says, so the end of the patch may be missing."
   too_many_lines  | "This line is beyond what its hunk's header counts, so its number can't be trusted. If it isn't part of the patch, delete it."
@@ -28,9 +29,11 @@ spec fn has_extent(hunk: Hunk, side: Side, extent: Extent) -> Bool {
   hunk.start(side) == extent.start and hunk.lines.count(line => line.is_on(side)) == extent.count
 }
 
-// Reads the hunk whose header is at `at`, and moves `at` past it.
-pub fn parse_hunk(source: [Str], edit at: Size, file: Size) -> Hunk {
+// Reads the hunk whose header is at `at`, and moves `at` past it. Only one that `is_saved` may
+// change nothing.
+pub fn parse_hunk(source: [Str], edit at: Size, file: Size, is_saved: Bool) -> Hunk {
   require at < source.size
+  claim if succeeds and not is_saved { result.has_change() }
   claim if succeeds {
     parse_header(source[old at]) is some(promised)
       and has_extent(result, :old, promised.before)
@@ -38,8 +41,13 @@ pub fn parse_hunk(source: [Str], edit at: Size, file: Size) -> Hunk {
       and result.file == file
   }
 
+  header_at = at
   header = parse_header(source[at]) else fail Unreadable { problem: :bad_header, at }
   lines = parse_lines(source, edit at, header)
+  if not is_saved and not lines.any(line => line.is_changed()) {
+    fail Unreadable { problem: :no_changed_line, at: header_at }
+  }
+
   if overruns(source, at) is some(extra) { fail Unreadable { problem: :too_many_lines, at: extra } }
   Hunk(file, header.before.start, header.after.start, lines, heading: header.heading)
 }
@@ -122,6 +130,22 @@ fn overruns(source: [Str], end: Size) -> Size? {
   }
 
   none
+}
+
+// Whether a hunk that can't be read marks its changes within lines, and begins none with a sign.
+pub fn is_word_diff(source: [Str], header_at: Size) -> Bool {
+  var has_marks = false
+  for at in header_at + 1..source.size {
+    line = source[at].trim_end()
+    if line.starts_with("@@") or has_markers(source, at) or line is "--" | "---" { break }
+    if line.starts_with("+") or line.starts_with("-") { return false }
+    if (line.contains("[-") and line.contains("-]"))
+        or (line.contains("\{+") and line.contains("+}")) {
+      has_marks = true
+    }
+  }
+
+  has_marks
 }
 
 // Whether a hunk that was read up to `end` only met its count by taking lines from what follows it.

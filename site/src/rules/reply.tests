@@ -10,8 +10,8 @@ fn on(hunk: Size, first: Size, last: Size, kind: Kind, text: Str, only: Side? = 
   Comment { id: text, kind, place: :current(Passage { hunk, first, last, only }), text }
 }
 
-fn reviewed(text: Str, comments: [Comment]) -> Review {
-  Review(Frozen.of(parse(text)), Notes { comments }, false)
+fn reviewed(text: Str, comments: [Comment], is_saved: Bool = false) -> Review {
+  Review(Frozen.of(parse(text, is_saved: is_saved)), Notes { comments }, false)
 }
 
 fn written(review: Review, options: Options) -> Text {
@@ -186,6 +186,9 @@ test "nothing from a patch breaks a line of the reply, or turns its numbers roun
 // One hunk of a file, below `skipped` lines that the patch doesn't show.
 data Edit { skipped: u8, changes: List<Change>, is_renamed: Bool } where changes.size > 0
 
+// Only a saved review can have such a hunk.
+fn Edit.changes_nothing(self) -> Bool { @changes.all(kind => kind == :unchanged) }
+
 // A patch, and the whole files that it's about, by path and side. No two of their lines are alike.
 data World { patch: Text = "", files: Map<(Text, Text), List<Text>> = Map() }
 
@@ -244,7 +247,8 @@ test "a reply's citation leads to just the selected lines in the whole files" (
   comment = on(1, selected[0], selected[selected.size - 1], :question, "Why?", only: only)
   wanted = selected.map(index => "line 1.{index}")
 
-  lines = written(reviewed(world.patch, [comment]), Options {}).lines()
+  is_saved = [others.0, chosen, others.1].any(it => it.changes_nothing())
+  lines = written(reviewed(world.patch, [comment], is_saved: is_saved), Options {}).lines()
   gap = lines.find("") else panic("a blank line comes before each entry")
   expect world.look_up(lines[gap + 1].trim_prefix("In ").trim_suffix(":")) == Set.of(wanted)
   expect lines
@@ -305,7 +309,9 @@ test "a reply owns up to lost hunks just when they put a later one's numbers out
     new_size += new_count
   }
 
-  expect written(reviewed(text + patch_for("z"), []), Options {}).split_n('\n', 3)[2]
+  is_saved = last.changes_nothing() or earlier.any(it => it.0.changes_nothing())
+  expect written(reviewed(text + patch_for("z"), [], is_saved: is_saved), Options {})
+      .split_n('\n', 3)[2]
     == if shows { miscounted } else { "" }
 }
 

@@ -1,7 +1,7 @@
 // saved_2027_01 has a review as the page saved it in January 2027. People have reviews like it in
 // their browsers, so if a test here fails, mend the code and leave those files as they are.
 import test_tabs { BrowserTab, css, open_tab, wait }
-import ../helpers { wrapped_patch }
+import ../helpers { word_diff, wrapped_patch }
 
 const series: Str = embed "saved_2027_01/series.patch"
 const its_notes: Str = embed "saved_2027_01/notes.json"
@@ -86,6 +86,12 @@ test "a saved patch that would be refused today still opens" with test_tabs {
   pasted = series.replace(" );\n@@", " );\n \n@@")
   expect parse(pasted) fails _
   expect open_saved(its_notes, pasted: pasted).texts(css(".total")) == ["6 of 15 read"]
+}
+
+test "a saved word diff still opens, with its comment" with test_tabs {
+  comment = `{"id":"c","kind":"question","passage":{"hunk":0,"first":1,"last":1},"text":"Why?"}`
+  tab = open_saved("\{\"comments\":[{comment}]}", pasted: word_diff)
+  expect tab.texts(css(".note :is(.place, p)")) == ["old line 5, new line 5", "Why?"]
 }
 
 test "an approval that's saved without being earned shows nowhere" with test_tabs {
