@@ -67,6 +67,49 @@ test "a mailed patch goes by its own number, whatever is said around it" (
   expect part_names(series) == expected
 }
 
+// What a message may quote from another mail.
+table Quotation | text: Str {
+  words         | "This mends what Bob reported in:"
+  subject       | "Subject: [PATCH 1/2] Speed it up"
+  cover         | "Subject: [PATCH 0/2] Cover"
+  headers       | "From: Bo <bo@example.org>\nSubject: [PATCH v3 7/8] Speed it up"
+  commit        | "commit c5747912689b8307ca1a60d2e5e3f4f0141c6667"
+  short_hash    | "c574791 bent it."
+  signature     | "--\n2.39.5"
+  binary        | "Binary files a/x and b/x differ"
+  diff          | "diff --git a/x b/x\n--- a/x\n+++ b/x\n@@ -1 +1 @@\n-a\n+b"
+}
+
+test "in a series from git, each file is under its own mail's number, whatever is quoted" (
+  messages: (List<Quotation>, List<Quotation>, List<Quotation>),
+  is_signed: Bool,
+) {
+  var series = "", expected = List<Text>()
+  for number, message in [messages.0, messages.1, messages.2] {
+    series.add("From {hash} Mon Sep 17 00:00:00 2001\nFrom: Ada\nSubject: [PATCH {number}/2] A\n\n")
+    for quotation in message { series.add("{quotation.text}\n\n") }
+    expected.grow_by(message.count(it => it is :binary | :diff), "patch {number}/2")
+    if number > 0 {
+      series.add("---\n{diff_of("w")}{diff_of("x")}")
+      expected.grow_by(2, "patch {number}/2")
+    }
+
+    if is_signed { series.add("-- \n2.39.5\n\n") }
+  }
+
+  expect part_names(series) == expected and parse(series).mails.size == 3
+  expect part_names(series.replace("\n", "\r\n")) == expected
+}
+
+test "another mail can still follow one from git" {
+  signature = each("-- \n2.39.5\n\n", "")
+  first = formatted("PATCH 1/2", "", "x").replace("-- \n2.39.5\n\n", signature)
+  second = "From: Bo\nSubject: [PATCH 2/2] B\n\n---\n{diff_of("y")}{signature}"
+  expect part_names(first + second) == ["patch 1/2", "patch 2/2"]
+  expect part_names(first + diff_of("x")) == ["patch 1/2", "patch 2"]
+  expect part_names(join_series([first, "See below.\n\n{second}"])) == ["patch 1/2", "patch 2/2"]
+}
+
 test "each commit of a log is one patch, however its hash is written" (
   first: Set<u8>,
   second: Set<u8>,
