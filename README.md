@@ -271,10 +271,12 @@ warning out, and "Only in" lines are only tested.
 
 site/src/rules has the rules and their claims, with no vars or views. state has what the page
 remembers, and views what it draws. Notes are saved by the positions of their lines in the parsed
-patch, and of their files and mails, so a change to the parser has to keep those positions, and can't
-refuse a patch that's saved. state/notebook.tests opens reviews from January 2027 to test that. Their
+patch, and of their files and mails. So each review is saved with the `Edition` of the parser that
+first read it, a change that moves those positions needs a new edition, and no change can refuse a
+patch that's saved. state/notebook.tests opens reviews from January 2027 to test that. Their
 comments are upgraded as they're read, and a page from before "Next version" can't open them once
-they've been saved again. A page from before "Skip" drops a review's skips when it saves its notes.
+they've been saved again. A page from before "Skip" drops a review's skips when it saves its notes,
+and one from before editions reads every review by the first.
 
 It uses Stet's look, panes, tree_view, uploads, icons, dialog, toasts, tabs, tooltips and shortcuts,
 and the viewers' syntax colors. These were left:

@@ -1,4 +1,5 @@
 // Reading a unified diff, as `git diff`, `git format-patch` or `diff -u` writes it.
+import json { Json }
 import extra/viewers { escape_invisible }
 import ./hunk { Hunk }
 import ./mail
@@ -6,6 +7,13 @@ import ./parse_hunk { Unreadable, has_markers, is_word_diff, parse_hunk, took_fr
 import ./patch { Patch, PatchedFile }
 import ./paths
 import ./strays { OuterLine, is_diff_command, is_from_tool }
+
+// Notes are saved by the positions of lines, files and mails. So a change that moves those needs a
+// new edition of the reader, and each review is read by the one that it began with.
+pub type Edition = first | second
+pub Edition is Json
+
+pub const latest_edition = Edition.second
 
 // What the last line belonged to. `names` is what followed "diff --git ".
 type Place = prose | git_header(names: Text) | hunks
@@ -18,6 +26,7 @@ data LoneFile { files_above: Size, file: PatchedFile }
 // them, and its text since.
 type Reader {
   is_saved: Bool,
+  edition: Edition,
   patch: Patch = Patch {},
   lone_files: List<LoneFile> = [],
   place: Place = :prose,
@@ -29,7 +38,8 @@ type Reader {
 }
 
 // A patch that `is_saved` has notes on it, so it's let off any check that's newer than it may be.
-pub fn parse(text: Str, is_saved: Bool = false) -> Patch fails Unreadable {
+pub fn parse(text: Str, is_saved: Bool = false, edition: Edition = latest_edition) -> Patch
+    fails Unreadable {
   // Each hunk of a new review has a line to tick, so none can be approved unread.
   claim if succeeds and not is_saved {
     every hunk in result.hunks { hunk.has_change() }
@@ -40,44 +50,44 @@ pub fn parse(text: Str, is_saved: Bool = false) -> Patch fails Unreadable {
 
   while is_quoted(source) {
     if source.any(line => line.starts_with(">@@ -")) {
-      return read_bare_quotation(source, is_saved)
+      return read_bare_quotation(source, is_saved, edition)
     }
 
     source = source.map(line => line.trim_prefix(">").trim_prefix(" "))
   }
 
-  read_source(source, is_saved)
+  read_source(source, is_saved, edition)
 }
 
-pub fn parse_saved(text: Str) -> Patch? {
-  parse(text, is_saved: true) catch _ { return none }
+pub fn parse_saved(text: Str, edition: Edition) -> Patch? {
+  parse(text, is_saved: true, edition: edition) catch _ { return none }
 }
 
 // The name of a saved patch's version. The first subject is nearly always above the first hunk, and
 // then a stand-in for that hunk saves parsing all the rest.
-pub fn version_of(text: Str) -> Text? {
+pub fn version_of(text: Str, edition: Edition) -> Text? {
   if not text.contains("Subject: ") { return none }
   if text.cut_text("\n@@ -") is (head, some(_))
-      and parse_saved("{head}\n@@ -1 +1 @@\n-\n+\n") is some(start)
+      and parse_saved("{head}\n@@ -1 +1 @@\n-\n+\n", edition) is some(start)
       and start.mails.any(it => not it.subject.is_empty()) {
     return start.version()
   }
 
-  (try parse_saved(text)).version()
+  (try parse_saved(text, edition)).version()
 }
 
 // These marks have no space of their own, so a space after one begins an unchanged line. A saved
 // patch may have marks of both kinds.
-fn read_bare_quotation(quoted: [Str], is_saved: Bool) -> Patch fails Unreadable {
+fn read_bare_quotation(quoted: [Str], is_saved: Bool, edition: Edition) -> Patch fails Unreadable {
   source = quoted.map(line => line.trim_prefix(">"))
-  read_source(source, is_saved) catch failure {
+  read_source(source, is_saved, edition) catch failure {
     if not is_saved { fail failure }
-    read_source(source.map(line => line.trim_prefix(" ")), is_saved)
+    read_source(source.map(line => line.trim_prefix(" ")), is_saved, edition)
   }
 }
 
-fn read_source(source: [Str], is_saved: Bool) -> Patch fails Unreadable {
-  var reader = Reader { is_saved }
+fn read_source(source: [Str], is_saved: Bool, edition: Edition) -> Patch fails Unreadable {
+  var reader = Reader { is_saved, edition }
   while reader.at < source.size { reader.step(source) }
   reader.finish_mail()
   reader.drop_cover_letters_files()

@@ -408,13 +408,13 @@ test "\"Only in\" is prose in a cover letter, and a file in the patches below it
     "Subject: {cover}\n\n{words}Subject: {later}\n\n{diff}",
   )
   expect files(series) == ["edited y > y", "edited x.c > x.c"]
-  expect parse_saved(series) == parse(series)
+  expect parse_saved(series, each(Edition.first, :second)) == parse(series)
 }
 
 test "a cover letter by itself is no patch, unless a review of it was saved" {
   letter = mailed("[PATCH 0/2]", "Only in rare cases: a full disk.\n")
   expect parse(letter) fails Unreadable { problem: :no_changes, at: none }
-  expect parse_saved(letter)?.files.size == 1
+  expect parse_saved(letter, :first)?.files.size == 1
 }
 
 // Text that may come before a diff, or between two.
@@ -435,7 +435,9 @@ test "the version that's listed is the one that the whole patch gives" (headings
   plain = "{headings.map(it => Text(it.text)).join("")}--- a/x\n+++ b/x\n@@ -1 +1 @@\n-a\n+b\n"
   quoted = plain.lines().map(line => "> {line}\n").join("")
   for text in [plain, "\u{feff}{plain}", plain.replace("\n", "\r\n"), quoted] {
-    expect version_of(text) == parse(text).version()
+    for edition in Edition.all {
+      expect version_of(text, edition) == parse(text, edition: edition).version()
+    }
   }
 }
 

@@ -2,7 +2,7 @@
 // an approval standing that shouldn't.
 import unicode
 import ./notes { Comment, Notes, Verdict }
-import ./parse { parse_saved }
+import ./parse { Edition, parse_saved }
 import ./passage { Spot }
 import ./patch { Patch }
 
@@ -121,15 +121,15 @@ fn withdraw_if_undeserved(patch: Patch, edit notes: Notes, is_objecting: Bool) {
 }
 
 // The verdict to show in the list of reviews. Only an approval needs its patch to be parsed.
-pub fn listed_choice(source: Str, notes: Notes, draft: Comment?) -> Verdict? {
+pub fn listed_choice(source: Str, edition: Edition, notes: Notes, draft: Comment?) -> Verdict? {
   claim result is none or result == notes.choice
-  claim match parse_saved(source) {
+  claim match parse_saved(source, edition) {
     some(patch) => result == what_stands(notes.choice, patch, notes, would_block(draft, patch))
     none => result != Verdict.approve
   }
 
   if notes.choice != Verdict.approve { return notes.choice }
-  patch = try parse_saved(source)
+  patch = try parse_saved(source, edition)
   if is_approvable(patch, notes, would_block(draft, patch)) { notes.choice } else { none }
 }
 

@@ -9,7 +9,7 @@ import ../rules/find_moves { find_moves }
 import ../rules/gaps { miscounted_files }
 import ../rules/notes { Comment, Notes, Verdict }
 import ../rules/origins { trace_origins }
-import ../rules/parse { parse, parse_saved }
+import ../rules/parse { Edition, latest_edition, parse, parse_saved }
 import ../rules/passage { Passage, Spot }
 import ../rules/patch { Patch }
 import ../rules/progress
@@ -19,6 +19,7 @@ import ../rules/review { Review, listed_choice, unread_strays, would_block }
 // `previous` is the id of the review that this one carries on, which may since have been deleted.
 pub data Entry is Json {
   source: Text,
+  edition: Edition = :first,
   added: Moment,
   title: Text,
   author: Text,
@@ -44,6 +45,7 @@ pub live entries =
 
 pub live open_id = router.query("review") else ""
 live source = source_of(@open_id) else ""
+live edition = edition_of(@open_id)
 
 pub live since_previous = @saved_entries.all.get(@open_id)?.comparison
 pub live next_ids = ids_after(@open_id)
@@ -68,8 +70,10 @@ fn source_of(id: Str) -> Text? {
   @saved_entries.all.get(id)?.source
 }
 
+fn edition_of(id: Str) -> Edition { @saved_entries.all.get(id)?.edition else latest_edition }
+
 // The patch is empty while no review is open.
-pub live patch = Frozen.of(parse_saved(@source) else Patch {})
+pub live patch = Frozen.of(parse_saved(@source, @edition) else Patch {})
 pub live is_open = not @patch.files.is_empty()
 pub live is_unreadable = @saved_entries.all.has(@open_id) and not @is_open
 pub live moves = find_moves(@patch.value)
@@ -90,13 +94,14 @@ fn draft_on(id: Str) -> Comment? { @saved_writing.all.get(id)?.draft }
 
 // A review that stays shut shows no approval, since what can't be read may be an objection.
 pub fn choice_on(id: Str) -> Verdict? {
-  listed_choice(source_of(id) else "", notes_on(id), draft_on(id))
+  listed_choice(source_of(id) else "", edition_of(id), notes_on(id), draft_on(id))
 }
 
 // How many lines are read, and how many have to be. Only a skip needs its patch to be parsed.
 pub fn figures_on(id: Str, entry: Entry) -> (Int, Int) {
   notes = notes_on(id)
-  if not notes.skipped_files.is_empty() and parse_saved(entry.source) is some(parsed) {
+  if not notes.skipped_files.is_empty()
+      and parse_saved(entry.source, entry.edition) is some(parsed) {
     lines = progress.of_review(Review(Frozen.of(parsed), notes, false))
     return (lines.done(), lines.changed())
   }
@@ -134,6 +139,7 @@ fn add(take entry: Entry) -> Text {
 fn Entry.new(source: Str, parsed: Patch) -> Entry {
   Entry {
     source,
+    edition: latest_edition,
     added: Clock.now(),
     title: parsed.title(),
     author: parsed.mails[0].author_name(),
@@ -169,7 +175,7 @@ pub fn remove(comment_id: Str) { change(it => it.remove(comment_id)) }
 // Undo may be pressed after the comment's review has been closed.
 pub fn put_back(id: Str, comment: Comment) {
   text = source_of(id) else return
-  its_patch = Frozen.of(parse_saved(text) else return)
+  its_patch = Frozen.of(parse_saved(text, edition_of(id)) else return)
   var its_review = Review(its_patch, notes_on(id), would_block(draft_on(id), its_patch.value))
   its_review.put(comment)
   @saved_notes.set(id, its_review.notes)

@@ -61,7 +61,7 @@ view Introduction() {
 
 view SavedReview(id: Str, entry: Entry) {
   live notes = notebook.notes_on(id)
-  live version = version_of(entry.source)
+  live version = version_of(entry.source, entry.edition)
   live choice = notebook.choice_on(id)
   live figures = notebook.figures_on(id, entry)
 
