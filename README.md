@@ -178,6 +178,23 @@ version's first subject, or else "In an earlier version, ".
 **Left behind** are resolved comments, the chosen verdict, the opening words, skips and ticks for
 stray changes.
 
+## The mails of a series
+
+A patch goes by the number in its subject, or else by its place among those that have a diff. Each
+mail, commit or dropped file is a patch. Where plain diffs are pasted together, the next patch begins
+at the first file that's changed again.
+
+**A mail from git** begins with git's "From" line and hash, and goes by the subject in its own
+headers, whatever its message quotes. It lasts at least until its signature, or else until its own
+diff has begun.
+
+**In any other mail,** a "Subject: " line with a number such as 1/2 begins a new mail if a blank line
+comes before it or its headers, even if it was only quoted. Below a diff, any mail's or commit's
+heading does.
+
+A review that was saved before these rules keeps the reading that it had. To have its text read
+afresh, delete it and paste the text again.
+
 ## Changes that aren't in the diff
 
 **A word diff** has its changes inside lines that look unchanged. So a text is refused if it has a
@@ -213,6 +230,9 @@ warning out, and "Only in" lines are only tested.
 - A hunk that lost a line is accepted if the text is still a valid patch: when an empty line follows
   it, or the next file's `---` and `+++` with no timestamp and a hunk whose numbers happen to fit.
   Its numbers, or that file's name, are then wrong.
+- Two quotations can still part a mail from git, as they confuse `git am` too. One is git's own
+  "From" line, flush left, unless it's in a numbered patch that has a signature, above any diff. The
+  other is a diff, in a patch that has no signature, and either no `---` line or one above that diff.
 - If two tabs change one review at the same moment, the later save wins, which can lose a comment.
 - These aren't seen as stray changes: code with no hunk's header or range, such as the output of
   `diff` without `-u` or `-c`; a diff that's quoted with another mark than `>`; what's wrapped off a
@@ -239,9 +259,6 @@ warning out, and "Only in" lines are only tested.
 - A selection stays within one hunk. It's cited on the sides that it changes, or on both if it
   changes neither. One from a single column of the split view is cited on that side.
 - In a series, a citation names its patch too, and no block moves from one patch to another.
-  A patch goes by the number in its subject, or else by its place among those that have a diff.
-  Each mail, commit or dropped file is a patch. Where plain diffs are pasted together, the next
-  patch begins at the first file that's changed again.
 - In a series, the list of files shortens a path's folders before its name.
 - On a phone, a message's plain paragraphs flow. Lists, quotations, trailers, and indented or fenced
   lines keep their breaks, and so does all of a mail that has stray changes.

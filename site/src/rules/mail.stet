@@ -47,6 +47,32 @@ pub fn begins_formatted(line: Str) -> Bool {
   line.split_n(' ', 3) is ["From", hash, date] and is_hash(hash) and date.starts_with("Mon Sep 17 ")
 }
 
+// How many of the lines below git's "From" line are surely that mail's, whatever they quote.
+pub fn sure_extent(below: [Str]) -> Size {
+  next_mail = below.find_where(begins_formatted) else below.size
+  lines = below[..next_mail].map(line => line.trim_suffix("\r"))
+  headers = lines[..(lines.find("") else lines.size)].join("\n")
+  subject = header(headers, "Subject") else return 0
+  if lines.find_where(begins_signature) is some(signature) { return signature }
+  if is_numbered_zero(subject) { return next_mail }
+
+  // With no signature, another mail may follow the diff, unless the message goes on below that.
+  if lines.find_where(begins_diff) is some(diff) {
+    return if (lines.find("---") else 0) > diff { next_mail } else { diff }
+  }
+
+  // A patch of a series has had neither its diff nor its signature, so that "From" line is quoted.
+  if not subject.starts_with("[") or place_in(subject) is none { return next_mail }
+  below.find_where(begins_signature) else next_mail
+}
+
+// Git trims each line of a message, so a signature that's quoted there has lost its space.
+fn begins_signature(line: Str) -> Bool { line.trim_suffix("\r") == "-- " }
+
+fn begins_diff(line: Str) -> Bool {
+  line.starts_with("diff --git ") or line.starts_with("@@ -") or line.starts_with("Binary files ")
+}
+
 // Each of these is one patch. Plain diffs would run together, so they're parted as git would do it.
 pub fn join_series(patches: [Text]) -> Text {
   var series = ""

@@ -101,6 +101,16 @@ test "in a series from git, each file is under its own mail's number, whatever i
   expect part_names(series.replace("\n", "\r\n")) == expected
 }
 
+test "a patch that quotes even git's own first line keeps its number, and an empty one its place" {
+  quotation = "From {hash} Mon Sep 17 00:00:00 2001\nFrom: Bo\nSubject: [PATCH 1/3] Speed it up"
+  series = formatted("PATCH 1/3", "", "x")
+    + formatted("PATCH 2/3", "", "x").replace(diff_of("x"), "")
+    + formatted("PATCH 3/3", "As in:\n\n{quotation}", "x")
+  expect part_names(series) == ["patch 1/3", "patch 3/3"]
+  expect parse(series).mails[2].message == "As in:\n\n{quotation}"
+  expect part_names(series.replace(quotation, "").replace("-- \n2.39.5\n", "")) == ["patch 1/3", "patch 3/3"]
+}
+
 test "another mail can still follow one from git" {
   signature = each("-- \n2.39.5\n\n", "")
   first = formatted("PATCH 1/2", "", "x").replace("-- \n2.39.5\n\n", signature)

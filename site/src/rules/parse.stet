@@ -21,9 +21,9 @@ type Place = prose | git_header(names: Text) | hunks
 // What an "Only in" line names. It's kept aside, since a later line may show that it's just prose.
 data LoneFile { files_above: Size, file: PatchedFile }
 
-// `left_over` is where the last hunk ended, unless a tool wrote the line there. The last three
-// fields are about the mail that's being read: where its files begin, its text before the first of
-// them, and its text since.
+// `left_over` is where the last hunk ended, unless a tool wrote the line there. The last four
+// fields are about the mail that's being read: the first line at which it could end, where its files
+// begin, its text before the first of them, and its text since.
 type Reader {
   is_saved: Bool,
   edition: Edition,
@@ -32,6 +32,7 @@ type Reader {
   place: Place = :prose,
   at: Size = 0,
   left_over: Size? = none,
+  earliest_end: Size = 0,
   first_file: Size = 0,
   above: List<Text> = [],
   below: List<OuterLine> = [],
@@ -165,6 +166,10 @@ fn Reader.step(edit self, source: [Str]) {
     @at += 2
   } else {
     @read_line(line)
+    if @edition != :first and @mail_can_end() and mail.begins_formatted(line) {
+      @earliest_end = @at + 1 + mail.sure_extent(source[@at + 1..])
+    }
+
     @at += 1
   }
 }
@@ -252,21 +257,21 @@ fn Reader.read_prose(edit self, line: Str) {
     mail.ends_without_diff(@above, line)
   }
 
-  if is_over { @finish_mail() }
+  if is_over and @mail_can_end() { @finish_mail() }
   if paths.from_only_in(line) is some(named) {
     file = PatchedFile { ..named, mail: @patch.mails.size }
     @lone_files.push(LoneFile { files_above: @patch.files.size, file })
   }
 
   // This line only parts two mails, and what follows it needn't be headers.
-  if mail.begins_formatted(line) { return }
+  if @mail_can_end() and mail.begins_formatted(line) { return }
   if @mail_has_files() {
     @below.push(OuterLine(line, is_left_over: is_left_over))
   } else {
     @above.push(line)
   }
 
-  if not @mail_has_files() and mail.start_of_another(@above) is some(start) {
+  if @mail_can_end() and not @mail_has_files() and mail.start_of_another(@above) is some(start) {
     headers: List<Text> = copy @above[start..]
     @above.truncate(start)
     @finish_mail()
@@ -275,10 +280,11 @@ fn Reader.read_prose(edit self, line: Str) {
 }
 
 fn Reader.mail_has_files(self) -> Bool { @first_file < @patch.files.size }
+fn Reader.mail_can_end(self) -> Bool { @at >= @earliest_end }
 
 // A file that's changed a second time is numbered afresh, so that begins another patch.
 fn Reader.add_file(edit self, take file: PatchedFile) {
-  if @patch.files[@first_file..].any(other => changes_again(file, other)) { @finish_mail() }
+  if @mail_can_end() and @patch.files[@first_file..].any(other => changes_again(file, other)) { @finish_mail() }
   @patch.files.push(PatchedFile { ..file, mail: @patch.mails.size })
 }
 

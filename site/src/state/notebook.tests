@@ -88,6 +88,13 @@ test "a saved patch that would be refused today still opens" with test_tabs {
   expect open_saved(its_notes, pasted: pasted).texts(css(".total")) == ["6 of 15 read"]
 }
 
+const quoting_series: Str = embed "../from_git/quoted_subject.patch"
+
+test "a saved tick for stray changes stays on its text, though mails are now parted otherwise" with test_tabs {
+  tab = open_saved(`{"read_strays":[2]}`, pasted: quoting_series.replace(" 9\n", " 9\nwrapped\n"))
+  expect tab.texts(css(".strays mark")) == ["wrapped"] and tab.is_checked(css(".strays input"))
+}
+
 test "a saved word diff still opens, with its comment" with test_tabs {
   comment = `{"id":"c","kind":"question","passage":{"hunk":0,"first":1,"last":1},"text":"Why?"}`
   tab = open_saved("\{\"comments\":[{comment}]}", pasted: word_diff)
