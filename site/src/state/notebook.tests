@@ -1,7 +1,7 @@
 // saved_2027_01 has a review as the page saved it in January 2027. People have reviews like it in
 // their browsers, so if a test here fails, mend the code and leave those files as they are.
 import test_tabs { BrowserTab, css, open_tab, wait }
-import ../helpers { word_diff, wrapped_patch }
+import ../helpers { reply_of, word_diff, wrapped_patch }
 
 const series: Str = embed "saved_2027_01/series.patch"
 const its_notes: Str = embed "saved_2027_01/notes.json"
@@ -90,9 +90,28 @@ test "a saved patch that would be refused today still opens" with test_tabs {
 
 const quoting_series: Str = embed "../from_git/quoted_subject.patch"
 
-test "a saved tick for stray changes stays on its text, though mails are now parted otherwise" with test_tabs {
+test "a saved tick for stray changes stays on its text, though mails are now parted otherwise"
+    with test_tabs {
   tab = open_saved(`{"read_strays":[2]}`, pasted: quoting_series.replace(" 9\n", " 9\nwrapped\n"))
   expect tab.texts(css(".strays mark")) == ["wrapped"] and tab.is_checked(css(".strays input"))
+}
+
+const second_version: Str = embed "../from_git/interdiff.patch"
+
+// Two hunks and two files of this are in its interdiff, which used to count.
+test "a saved review with an interdiff keeps each tick, skip and comment in its place"
+    with test_tabs {
+  notes_json = `{"read_lines":[{"hunk":2,"index":4}],"skipped_files":[3],"comments":[`
+    + `{"id":"c","kind":"question","passage":{"hunk":4,"first":2,"last":2},"text":"Why?"}]}`
+  tab = open_saved(notes_json, pasted: second_version)
+  tab.click("Delete")
+  tab.click("All reviews")
+  expect tab.texts(css(".standing")) == ["1 of 8 read · 0 comments"]
+  tab.click("Undo")
+  tab.click("Sail twice a day")
+  expect tab.is_checked("Read a.c, new line 5 (patch 1/2)")
+  expect reply_of(tab)
+    .contains("b.c (patch 2/2), which I skipped.\n\nIn b.c, new line 2 (patch 2/2):\n>   2 +two\n")
 }
 
 test "a saved word diff still opens, with its comment" with test_tabs {
