@@ -108,7 +108,8 @@ test "a patch that quotes even git's own first line keeps its number, and an emp
     + formatted("PATCH 3/3", "As in:\n\n{quotation}", "x")
   expect part_names(series) == ["patch 1/3", "patch 3/3"]
   expect parse(series).mails[2].message == "As in:\n\n{quotation}"
-  expect part_names(series.replace(quotation, "").replace("-- \n2.39.5\n", "")) == ["patch 1/3", "patch 3/3"]
+  expect part_names(series.replace(quotation, "").replace("-- \n2.39.5\n", ""))
+    == ["patch 1/3", "patch 3/3"]
 }
 
 test "another mail can still follow one from git" {
@@ -118,6 +119,48 @@ test "another mail can still follow one from git" {
   expect part_names(first + second) == ["patch 1/2", "patch 2/2"]
   expect part_names(first + diff_of("x")) == ["patch 1/2", "patch 2"]
   expect part_names(join_series([first, "See below.\n\n{second}"])) == ["patch 1/2", "patch 2/2"]
+}
+
+// What can stand below a cover letter's "Interdiff" line.
+table Difference | text: Str {
+  edit_git       | "diff --git a/x b/x\n--- a/x\n+++ b/x\n@@ -1 +1 @@\n-a\n+c"
+  edit_plain     | "--- a/y\n+++ b/y\n@@ -1,2 +1 @@\n-- \n Subject: [PATCH 2/2] B"
+  rename         | "diff --git a/p b/q\nrename from p\nrename to q"
+  binary         | "Binary files a/p and b/p differ"
+  lone_file      | "Only in b: z"
+  damaged        | "@@ -1,9 +1,9 @@\n-a\n86400000 * days"
+  merge          | "@@@ -1 -1 +1 @@@"
+  blank          | ""
+}
+
+test "an interdiff adds nothing to a series but its cover letter's text" (
+  differences: List<Difference>,
+  has_other_diff: Bool,
+) {
+  (start, signature) =
+    each(("From {hash} Mon Sep 17 00:00:00 2001\n", each("-- \n2.39.5\n\n", "")), ("", ""))
+  cover = "{start}From: Ada\nSubject: [PATCH v2 0/2] Cover\n\nHello.\n{if has_other_diff { diff_of("o") } else { "" }}\n"
+  patches = [1, 2]
+    .map(n => "{start}From: Ada\nSubject: [PATCH v2 {n}/2] A\n\n{diff_of("x")}{signature}")
+    .join("")
+  interdiff =
+    "{each("Interdiff:", "Interdiff against v1:")}\n{differences.map(it => "{it.text}\n").join("")}"
+
+  plain = parse(cover + signature + patches)
+  patch = parse(cover + interdiff + signature + patches)
+  expect patch.files == plain.files and patch.hunks == plain.hunks
+  expect patch.mails[1..] == plain.mails[1..]
+  expect patch.mails[0].has_strays()
+    == differences.any(it => it.text.contains("@@ -1") and it != :merge)
+  if patch.mails[0].has_strays() {
+    expect patch.mails[0].unfolded.map(line => "{line.text}\n").join("").contains(interdiff)
+  }
+}
+
+test "any other diff is read as one, in a cover letter or below a patch's \"Interdiff\" line" {
+  first = formatted("PATCH 1/2", "Interdiff:", "x")
+  cover = formatted("PATCH 0/2", each("See the Interdiff:", "Interdiff against v1 is gone."), "x")
+  expect part_names(cover + first) == ["patch 0/2", "patch 1/2"]
 }
 
 test "each commit of a log is one patch, however its hash is written" (
