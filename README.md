@@ -192,6 +192,10 @@ diff has begun.
 comes before it or its headers, even if it was only quoted. Below a diff, any mail's or commit's
 heading does.
 
+**A cover letter's interdiff** is text outside the diff, from the line "Interdiff:" or "Interdiff
+against ...:" to the end of that mail. So its hunks are stray changes, with one tick. Any other diff
+in a cover letter, which is a mail numbered 0, is read like a patch's.
+
 A review that was saved before these rules keeps the reading that it had. To have its text read
 afresh, delete it and paste the text again.
 
@@ -214,7 +218,7 @@ the mail. It isn't a changed line, and no other tick sets it. The checklist lead
 **A file that's only in one folder.** In a mail with no `diff --git` line, `Only in DIR: NAME` is the
 file DIR/NAME. It's listed, and the reply says that it isn't covered. It doesn't hold back approval.
 Such lines can be a patch by themselves, but not if the only diffs beside them can't be read. In a
-cover letter, which is a mail numbered 0, they're just text.
+cover letter, they're just text.
 
 **A lost hunk.** The lines skipped above each hunk are counted, from the previous hunk or the file's
 start. If the two sides' counts differ, or one is negative, the page says at that file that its line

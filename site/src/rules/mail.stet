@@ -96,7 +96,7 @@ fn begins_logged(line: Str) -> Bool {
   }
 }
 
-fn is_header(line: Str) -> Bool {
+pub fn is_header(line: Str) -> Bool {
   begins_formatted(line)
     or begins_logged(line)
     or line.starts_with("From: ")
@@ -122,6 +122,13 @@ fn promises_diff(line: Str) -> Bool {
 }
 
 pub fn Mail.is_cover_letter(self) -> Bool { is_numbered_zero(@subject) }
+
+// Whether the rest of the mail that has the text `above` compares its series with another version.
+pub fn begins_interdiff(above: [Text], line: Str) -> Bool {
+  text = line.trim_end()
+  (text == "Interdiff:" or (text.starts_with("Interdiff against ") and text.ends_with(":")))
+    and read_mail(above, []).is_cover_letter()
+}
 
 fn is_numbered_zero(subject: Str) -> Bool {
   place_in(subject) is some(place) and place.cut('/').0.to_int() == 0

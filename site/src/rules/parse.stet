@@ -16,7 +16,7 @@ pub Edition is Json
 pub const latest_edition = Edition.second
 
 // What the last line belonged to. `names` is what followed "diff --git ".
-type Place = prose | git_header(names: Text) | hunks
+type Place = prose | git_header(names: Text) | hunks | interdiff
 
 // What an "Only in" line names. It's kept aside, since a later line may show that it's just prose.
 data LoneFile { files_above: Size, file: PatchedFile }
@@ -65,11 +65,12 @@ pub fn parse_saved(text: Str, edition: Edition) -> Patch? {
 }
 
 // The name of a saved patch's version. The first subject is nearly always above the first hunk, and
-// then a stand-in for that hunk saves parsing all the rest.
+// then a stand-in for that hunk saves parsing all the rest. The first edition finds the same subject,
+// and reads that hunk even in an interdiff.
 pub fn version_of(text: Str, edition: Edition) -> Text? {
   if not text.contains("Subject: ") { return none }
   if text.cut_text("\n@@ -") is (head, some(_))
-      and parse_saved("{head}\n@@ -1 +1 @@\n-\n+\n", edition) is some(start)
+      and parse_saved("{head}\n@@ -1 +1 @@\n-\n+\n", :first) is some(start)
       and start.mails.any(it => not it.subject.is_empty()) {
     return start.version()
   }
@@ -150,6 +151,7 @@ fn is_quoted(source: [Str]) -> Bool {
 
 fn Reader.step(edit self, source: [Str]) {
   line = source[@at].trim_suffix("\r")
+  if @place == :interdiff { return @read_interdiff(line) }
   if line.starts_with("@@@ -") { fail Unreadable { problem: :merge, at: @at } }
   if line.starts_with("@@ -") or (line.starts_with("@@") and @place == :hunks) {
     header_at = @at
@@ -170,6 +172,18 @@ fn Reader.step(edit self, source: [Str]) {
       @earliest_end = @at + 1 + mail.sure_extent(source[@at + 1..])
     }
 
+    @at += 1
+  }
+}
+
+// Its old side is the previous version, so it's only text. Each of its lines has a sign or a space,
+// so one that's a header is the next mail's.
+fn Reader.read_interdiff(edit self, line: Str) {
+  if @mail_can_end() and mail.is_header(line) {
+    @finish_mail()
+    @place = :prose
+  } else {
+    @keep_text(line)
     @at += 1
   }
 }
@@ -265,17 +279,21 @@ fn Reader.read_prose(edit self, line: Str) {
 
   // This line only parts two mails, and what follows it needn't be headers.
   if @mail_can_end() and mail.begins_formatted(line) { return }
-  if @mail_has_files() {
-    @below.push(OuterLine(line, is_left_over: is_left_over))
-  } else {
-    @above.push(line)
-  }
-
+  @keep_text(line)
+  if @edition != :first and mail.begins_interdiff(@above, line) { @place = :interdiff }
   if @mail_can_end() and not @mail_has_files() and mail.start_of_another(@above) is some(start) {
     headers: List<Text> = copy @above[start..]
     @above.truncate(start)
     @finish_mail()
     @above = headers
+  }
+}
+
+fn Reader.keep_text(edit self, line: Str) {
+  if @mail_has_files() {
+    @below.push(OuterLine(line, is_left_over: @left_over == @at))
+  } else {
+    @above.push(line)
   }
 }
 

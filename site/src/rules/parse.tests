@@ -424,6 +424,7 @@ table Heading | text: Str {
   named       | "Subject: [PATCH v2] A\n\n"
   folded      | "From: Ada\nSubject: [PATCH\n v3 1/2] A\n\n"
   cover       | "Subject: [PATCH v4 0/2] A\n\nHello.\n\n"
+  interdiff   | "Subject: [PATCH v8 0/1] A\n\nInterdiff:\n--- a/i\n+++ b/i\n@@ -1 +1 @@\n-a\n+b\nSubject: B\n\n"
   formatted   | "From c574791 Mon Sep 17 00:00:00 2001\nSubject: [PATCH v5] A\n\n"
   mentioned   | "Hello.\n\nSubject: [PATCH v6] A\n\n"
   binary      | "Binary files a/p and b/p differ\n"
