@@ -1,6 +1,7 @@
 import test_tabs { BrowserTab, css, open_tab, wait }
 import ../helpers {
-  copied_reply, open_patch, open_sample, patch_for, read_everything, select, wrapped_patch, write,
+  copied_reply, open_patch, open_sample, patch_for, read_everything, reply_of, select,
+  wrapped_patch, write,
 }
 
 with test_tabs
@@ -88,6 +89,30 @@ test "a verdict that was picked shows in the list of reviews" {
   tab.click("Request changes")
   tab.back()
   expect tab.texts(css(".reviews .badge")) == ["Changes requested"]
+}
+
+test "requesting changes counts when that was already selected" {
+  tab = open_patch(patch_for("a.c"))
+  tab.click("Select a.c, new line 2")
+  write(tab, "Blocking", "No.")
+  tab.click("Finish review")
+  tab.click("Request changes")
+  tab.back()
+  expect tab.texts(css(".reviews .badge")) == ["Changes requested"]
+  tab.forward()
+  tab.click("Resolve")
+  tab.reload()
+  expect reply_of(tab).starts_with("Changes requested.\n")
+}
+
+test "so does just commenting, and a later objection doesn't change it" {
+  tab = open_patch(patch_for("a.c"))
+  tab.click("Finish review")
+  tab.click("Just comment")
+  tab.click("Back to the patch")
+  tab.click("Select a.c, new line 2")
+  write(tab, "Blocking", "No.")
+  expect reply_of(tab).starts_with("No verdict yet (1 blocking comment).\n")
 }
 
 test "an unsaved comment is pointed out" {
