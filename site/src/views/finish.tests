@@ -3,6 +3,7 @@ import ../helpers {
   copied_reply, open_patch, open_sample, patch_for, read_everything, reply_of, select,
   wrapped_patch, write,
 }
+import ../rules/notes { Verdict }
 
 with test_tabs
 
@@ -113,6 +114,41 @@ test "so does just commenting, and a later objection doesn't change it" {
   tab.click("Select a.c, new line 2")
   write(tab, "Blocking", "No.")
   expect reply_of(tab).starts_with("No verdict yet (1 blocking comment).\n")
+}
+
+test "a verdict is saved just when it's picked, whichever was selected and however it's picked" {
+  set_time_limit(120s)
+  tab = open_patch(patch_for("a.c"))
+  is_blocked = each(false, true)
+  if is_blocked {
+    tab.click("Select a.c, new line 2")
+    write(tab, "Blocking", "No.")
+  }
+
+  verdict = each(Verdict.comment, :request_changes)
+  tab.click("Finish review")
+  tab.press_in(verdict.label, "shift+tab")
+  tab.back()
+  expect tab.texts(css(".reviews .badge")).is_empty()
+  tab.forward()
+  tab.click("Finish review")
+  match each("button", "words", "space") {
+    "button" => tab.click(verdict.label)
+    "words" => tab.click(css(".verdict span", text: verdict.label))
+    else => tab.press_in(verdict.label, "space")
+  }
+
+  expect tab.is_checked(verdict.label)
+  tab.back()
+  expect tab.texts(css(".reviews .badge")) == [verdict.outcome]
+}
+
+test "the arrow keys pick a verdict, and pass over one that isn't offered" {
+  tab = open_patch(patch_for("a.c"))
+  tab.click("Finish review")
+  tab.press_in("Just comment", "up")
+  tab.back()
+  expect tab.texts(css(".reviews .badge")) == ["Changes requested"]
 }
 
 test "an unsaved comment is pointed out" {
