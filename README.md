@@ -275,6 +275,8 @@ warning out, and "Only in" lines are only tested.
   changed lines which aren't in the patch.
 - Unticking anything or raising an objection withdraws an approval, and you have to give it again.
   An objection counts from its first word, though it isn't in the reply until it's saved.
+- Until you pick a verdict, the selected one follows your comments. Picking that one counts like any
+  other, and opening the dialog picks nothing.
 - Resolved comments are left out of the reply.
 - A line break or a direction mark inside a path or a quoted line is written out, as `<U+202E>`.
 - Pasting the same text again opens the review that it already has.

@@ -115,6 +115,8 @@ view Outstanding(label: Str, children: view(), on.show) {
   </li>
 }
 
+// A verdict can be selected without having been picked. A click on it is then no change, and Space
+// isn't even a click.
 pub view Verdicts() {
   <fieldset>
     <legend class="sr-only">"Verdict"</legend>
@@ -128,6 +130,8 @@ pub view Verdicts() {
           disabled={not is_offered}
           checked={notebook.review.verdict() == verdict}
           on.change={notebook.choose(verdict)}
+          on.click={notebook.choose(verdict)}
+          on.keydown.space={notebook.choose(verdict)}
         />
         <span>{verdict.label}</span>
         if not is_offered {
