@@ -1,5 +1,5 @@
 import test_tabs { css }
-import ../helpers { open_patch, open_sample, patch_for }
+import ../helpers { open_patch, open_sample, patch_for, reply_of }
 import ../sample
 
 with test_tabs
@@ -109,4 +109,21 @@ test "on a phone, a break is kept unless it's between two lines of a plain parag
   ]
   message = "It\n{laid_out.map(line => "{line}\n{line}\nand").join("\n")}"
   expect lines_on_phone(message) == F64(message.lines().size)
+}
+
+test "a binary file with \" and \" in its name has that name, in its header and the reply" {
+  name = "terms and conditions.pdf"
+  (before, after) = ("old/{name}", "new/{name}")
+  (text, heading, path) = each(
+    ("Binary files a/{name} and b/{name} differ\n", Text(name), Text(name)),
+    ("Binary files {before} and {after} differ\n", "{before} → {after}", after),
+    (
+      "diff --git {before} {after}\nindex 7cde822..49cdd0d 100644\nBinary files {before} and {after} differ\n",
+      "{before} → {after}",
+      after,
+    ),
+  )
+  tab = open_patch(text)
+  expect tab.texts(css(".sheet h3")) == [heading]
+  expect reply_of(tab).ends_with("\nThis review doesn't cover {path}, which is binary.\n")
 }
