@@ -38,3 +38,37 @@ test "a path is read back from before any timestamp" {
   expect both_paths("--- /dev/null{gap}{stamp}\n+++ {path}{gap}{stamp}\n@@ -0,0 +1 @@\n+a")
     == (path, path)
 }
+
+// What a path is made of here, since each could be taken for the gap between two paths.
+table Piece    | text: Str {
+  letter       | "x"
+  space        | " "
+  joining_word | " and "
+  last_word    | " differ"
+  folder       | "x/"
+  prefix       | " b/"
+  accent       | "é"
+  timestamp    | " 2027-01-08 09:07:53"
+}
+
+test "a binary file's paths are read back whatever they hold, if only their first folders differ" (
+  pieces: List<Piece>,
+) {
+  name = "f{pieces.map(it => it.text).join("")}"
+  (old_folder, new_folder) =
+    each(("a", "b"), ("old", "new"), ("v1", "v1.1"), ("this and that", "b and b"), ("src", "src"))
+  (before, after) = ("{old_folder}/{name}", "{new_folder}/{name}")
+  expected = if old_folder == "a" { (name, name) } else { (before, after) }
+  line = "Binary files {before} and {after} differ\n"
+  expect both_paths(line) == expected
+  expect both_paths("diff --git {before} {after}\n{line}") == expected
+  expect both_paths("diff --git {before} {after}\nGIT binary patch\nliteral 2\n") == expected
+}
+
+test "so are paths that git has quoted" {
+  (before, after) = (`"old/\303\251 and x"`, `"new/\303\251 and x"`)
+  expect both_paths("diff --git {before} {after}\nBinary files {before} and {after} differ\n")
+    == ("old/é and x", "new/é and x")
+}
+
+expect both_paths("Binary files p.png and q and r.png differ\n") == ("p.png", "q and r.png")
