@@ -237,6 +237,9 @@ warning out, and "Only in" lines are only tested.
 - Two quotations can still part a mail from git, as they confuse `git am` too. One is git's own
   "From" line, flush left, unless it's in a numbered patch that has a signature, above any diff. The
   other is a diff, in a patch that has no signature, and either no `---` line or one above that diff.
+- A binary file's two paths share one line. They're told apart, whatever they hold, if they're the
+  same apart from their first folder. Any other pair is cut at its first " and ", or in git's header
+  at its first " b/" or else its first space, so a name that holds those is misread.
 - If two tabs change one review at the same moment, the later save wins, which can lose a comment.
 - These aren't seen as stray changes: code with no hunk's header or range, such as the output of
   `diff` without `-u` or `-c`; a diff that's quoted with another mark than `>`; what's wrapped off a

@@ -240,7 +240,7 @@ fn Reader.read_line(edit self, line: Str) {
     if read_git_header(edit file, line) {
       if file.is_binary
           and file.new_path == names
-          and paths.from_unlike_names(names) is some(named) {
+          and (twins(names, " ", @edition) else paths.from_unlike_names(names)) is some(named) {
         (file.old_path, file.new_path) = (named.old_path, named.new_path)
       }
 
@@ -255,7 +255,7 @@ fn Reader.read_line(edit self, line: Str) {
 
   if @place == :hunks and line.is_blank() { return }
   @place = :prose
-  if binary_file(line) is some(file) { @add_file(file) } else { @read_prose(line) }
+  if binary_file(line, @edition) is some(file) { @add_file(file) } else { @read_prose(line) }
 }
 
 fn Reader.read_prose(edit self, line: Str) {
@@ -354,8 +354,14 @@ fn is_hash_of_nothing(hash: Str) -> Bool {
 }
 
 // This one line is all that `diff -r` says about a binary file.
-fn binary_file(line: Str) -> PatchedFile? {
+fn binary_file(line: Str, edition: Edition) -> PatchedFile? {
   names = try (try line.strip_prefix("Binary files ")).strip_suffix(" differ")
+  if twins(names, " and ", edition) is some(file) { return PatchedFile { ..file, is_binary: true } }
   (before, some(after)) = names.cut_text(" and ") else return none
   PatchedFile { ..paths.from_markers(before, after), is_binary: true }
+}
+
+// A file's name can decide where the next patch begins, so the first edition keeps its own.
+fn twins(names: Str, joint: Str, edition: Edition) -> PatchedFile? {
+  if edition == :first { none } else { paths.from_twins(names, joint) }
 }

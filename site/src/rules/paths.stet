@@ -55,6 +55,18 @@ pub fn from_unlike_names(names: Str) -> PatchedFile? {
   without_prefixes(unquote(names[..gap]), unquote(names[gap + 1..]))
 }
 
+// Reads two paths with a `joint` between them, if they're the same apart from their first folders.
+// Each then has half of the slashes, which shows where it is whatever words they hold.
+pub fn from_twins(names: Str, joint: Str) -> PatchedFile? {
+  slashes = List.filled_by(names.size, at => at).filter(at => names[at] == '/')
+  if slashes.is_empty() or slashes.size % 2 == 1 { return none }
+  (first, second) = (slashes[0], slashes[slashes.size / 2])
+  shared = names[second..]
+  if not names[first..second].starts_with("{shared}{joint}") { return none }
+  gap = first + shared.size
+  without_prefixes(unquote(names[..gap]), unquote(names[gap + joint.size..]))
+}
+
 // Reads "Only in DIR: NAME", which is all that `diff -r` says of a file that one side lacks.
 pub fn from_only_in(line: Str) -> PatchedFile? {
   (folder, some(name)) = (try line.strip_prefix("Only in ")).cut_text(": ") else return none
