@@ -412,3 +412,17 @@ test "a reply that skips a file gives figures, whatever is ticked" {
   review.set_skipped(0, true)
   expect written(review, Options {}).lines()[1] == "I've read 0 of 0 changed lines."
 }
+
+test "a Markdown reply sets the paths of its notes as code, and an email doesn't" {
+  text = "{patch_for("pkg/__init__.py")}{late_hunk}Binary files a/__logo__.png and b/__logo__.png differ\n"
+  var review = reviewed(text, [])
+  review.set_skipped(0, true)
+  notes = """
+    This review doesn't cover `pkg/__init__.py`, which I skipped.
+    The line numbers of `pkg/__init__.py` don't add up, so some of its changes may be missing.
+    This review doesn't cover `__logo__.png`, which is binary.
+
+    """
+  expect written(review, Options { format: :markdown }).split_n('\n', 3)[2] == notes
+  expect written(review, Options {}).split_n('\n', 3)[2] == notes.replace("`", "")
+}
