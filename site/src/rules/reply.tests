@@ -426,3 +426,40 @@ test "a Markdown reply sets the paths of its notes as code, and an email doesn't
   expect written(review, Options { format: :markdown }).split_n('\n', 3)[2] == notes
   expect written(review, Options {}).split_n('\n', 3)[2] == notes.replace("`", "")
 }
+
+// What Markdown makes of a line: the text that it formats, and its spans of code.
+fn rendered(line: Str) -> (Text, List<Text>) {
+  (before, some(opened)) = line.cut('`') else return (line, [])
+  inside = opened.trim_start_chars(ascii_set("`"))
+  (code, after) = inside.cut_text("`".repeat(1 + opened.size - inside.size))
+  (prose, spans) = rendered(after else panic("a span of code is closed"))
+  is_padded = code.starts_with(" ") and code.ends_with(" ")
+  ("{before}@{prose}", [Text(if is_padded { code[1..code.size - 1] } else { code })] + spans)
+}
+
+table Markup | text: Str {
+  emphasis   | "__"
+  star       | "*"
+  backtick   | "`"
+  link       | "[x](y)"
+  tag        | "<b>"
+}
+
+test "in Markdown, every path is code and is whole, whatever it holds" (pieces: List<Markup>) {
+  name = pieces.map(it => it.text).join("")
+  (a, b, c) = ("{name}a{name}", "{name}b{name}", "{name}c{name}")
+  text =
+    "{patch_for(a)}{late_hunk}Binary files a/{b} and b/{b} differ\nOnly in b: {c}\n{patch_for(a)}"
+  var review = reviewed(text, [on(0, 2, 2, :question, "Why?")])
+  review.set_skipped(3, true)
+  lines = written(review, Options { format: :markdown }).lines()[2..8].map(line => rendered(line))
+  expect lines.map(line => line.0) == [
+    "The line numbers of @ don't add up, so some of its changes may be missing.",
+    "This review doesn't cover @, which is binary.",
+    "This review doesn't cover @, whose changed lines aren't in the patch.",
+    "This review doesn't cover @ (patch 2), which I skipped.",
+    "",
+    "In @:",
+  ]
+  expect lines.flat_map(line => line.1) == [a, b, c, a, "{a}, new line 2 (patch 1)"]
+}
