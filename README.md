@@ -280,6 +280,8 @@ warning out, and "Only in" lines are only tested.
   An objection counts from its first word, though it isn't in the reply until it's saved.
 - Until you pick a verdict, the selected one follows your comments. Picking that one counts like any
   other, and opening the dialog picks nothing.
+- In Markdown, a citation is set as code, and so is the path in each note on a file, with any
+  "(patch 2/2)" outside it.
 - Resolved comments are left out of the reply.
 - A line break or a direction mark inside a path or a quoted line is written out, as `<U+202E>`.
 - Pasting the same text again opens the review that it already has.

@@ -68,15 +68,9 @@ pub fn Patch.part_name(self, file: Size) -> Text? {
   "patch {number}"
 }
 
-// Such as "a.c", or "a.c (patch 2/2)" in a series.
-pub fn Patch.file_name(self, file: Size) -> Text {
-  claim result
-    == if @part_name(file) is some(name) {
-      "{@files[file].new_path} ({name})"
-    } else {
-      @files[file].new_path
-    }
+// Such as "a.c", or "a.c (patch 2/2)" in a series. `path` is the file's, as it's to be written.
+pub fn Patch.file_name(self, file: Size, path: Str) -> Text {
+  claim result == if @part_name(file) is some(name) { "{path} ({name})" } else { "{path}" }
 
-  path = @files[file].new_path
   if @part_name(file) is some(part) { "{path} ({part})" } else { path }
 }

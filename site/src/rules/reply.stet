@@ -57,7 +57,8 @@ fn unsigned(review: Review, moves: [Move], opening: Str, format: Format) -> Text
 
   // Either form has all the notes on files.
   claim result.contains(
-    notes_on_files(review).flat_map(note => "\n{write_note(review.patch.value, note)}".bytes)
+    notes_on_files(review)
+      .flat_map(note => "\n{write_note(review.patch.value, note, format)}".bytes)
   )
 
   // Each open comment is written out once, and nothing comes after them.
@@ -68,7 +69,7 @@ fn unsigned(review: Review, moves: [Move], opening: Str, format: Format) -> Text
 
   var text = ""
   if not opening.is_blank() { text.add("{opening.trim()}\n\n") }
-  text.add("{verdict_line(review)}\n{coverage_line(review)}\n")
+  text.add("{verdict_line(review)}\n{coverage_line(review, format)}\n")
   for comment in open_comments(review) {
     text.add("\n{write_comment(review.patch.value, moves, comment, format)}\n")
   }
@@ -92,10 +93,12 @@ fn verdict_line(review: Review) -> Text {
 
 const strays_line = "I haven't read some text outside the diff that may hold changes."
 
-fn coverage_line(review: Review) -> Text {
+fn coverage_line(review: Review, format: Format) -> Text {
   var text = reading_line(review)
   if not unread_strays(review.patch.value, review.notes).is_empty() { text.add("\n{strays_line}") }
-  for note in notes_on_files(review) { text.add("\n{write_note(review.patch.value, note)}") }
+  for note in notes_on_files(review) {
+    text.add("\n{write_note(review.patch.value, note, format)}")
+  }
 
   text
 }
@@ -132,16 +135,17 @@ fn notes_on_files(review: Review) -> List<FileNote> {
   notes
 }
 
-fn write_note(patch: Patch, note: FileNote) -> Text {
+fn write_note(patch: Patch, note: FileNote, format: Format) -> Text {
   claim if note.caveat == :skipped {
-    result == "This review doesn't cover {patch.file_name(note.file)}, which I skipped."
+    name = patch.file_name(note.file, verbatim(patch.files[note.file].new_path, format))
+    result == "This review doesn't cover {name}, which I skipped."
   }
 
-  path = patch.files[note.file].new_path
+  path = verbatim(patch.files[note.file].new_path, format)
   match note.caveat {
     :binary => "This review doesn't cover {path}, which is binary."
     :lacks_hunks => "This review doesn't cover {path}, whose changed lines aren't in the patch."
-    :skipped => "This review doesn't cover {patch.file_name(note.file)}, which I skipped."
+    :skipped => "This review doesn't cover {patch.file_name(note.file, path)}, which I skipped."
     :miscounted => gaps.warning(path)
   }
 }
@@ -251,6 +255,7 @@ fn markdown_quote(lines: [Quoted]) -> Text {
 // Markdown would take the underscores of a path such as __init__.py for emphasis.
 fn verbatim(text: Str, format: Format) -> Text {
   claim result.contains(text)
+  claim if format == :email { result == text }
 
   if format == :email { return text }
   fence = fence_for(text, 1)

@@ -373,14 +373,16 @@ test "a skipped file is named by its new path, in its place among the other note
   var review = reviewed(text + patch_for("b.c"), [])
   for file in [Size(2), 0] { review.set_skipped(file, true) }
 
-  expect written(review, Options { format: each(Format.email, :markdown) }).split_n('\n', 3)[2]
-    == """
-      This review doesn't cover y.c, which I skipped.
-      This review doesn't cover p, which is binary.
-      This review doesn't cover a.c, which I skipped.
-      {miscounted}This review doesn't cover q, whose changed lines aren't in the patch.
+  notes = """
+    This review doesn't cover `y.c`, which I skipped.
+    This review doesn't cover `p`, which is binary.
+    This review doesn't cover `a.c`, which I skipped.
+    The line numbers of `a.c` don't add up, so some of its changes may be missing.
+    This review doesn't cover `q`, whose changed lines aren't in the patch.
 
-      """
+    """
+  (format, expected) = each((Format.email, notes.replace("`", "")), (Format.markdown, Text(notes)))
+  expect written(review, Options { format }).split_n('\n', 3)[2] == expected
 }
 
 test "a reply names just the files that are still skipped, in the files' order" (
