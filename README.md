@@ -10,13 +10,6 @@ been tried in Chromium.
     stet prove
     stet release        # writes the site to site/dist
 
-## An open question
-
-**Should a review be approvable while a skipped file is unread?** For now it isn't. SPEC.md says that
-approval isn't offered while a changed line is unread, and the ticket for skipping asks to finish a
-review without the file, but doesn't mention approval. So the other two verdicts can be given, and
-Approve waits until the skipped file is ticked too. The reply still says that it isn't covered.
-
 ## Using it
 
 1. **Paste or drop a patch** from `git diff`, `git format-patch` or `diff -u`. It can be a whole
