@@ -22,8 +22,8 @@ type Place = prose | git_header(names: Text) | hunks | interdiff
 data LoneFile { files_above: Size, file: PatchedFile }
 
 // `left_over` is where the last hunk ended, unless a tool wrote the line there. The last four
-// fields are about the mail that's being read: the first line at which it could end, where its files
-// begin, its text before the first of them, and its text since.
+// fields are about the mail that's being read: the first line at which it could end, where its
+// files begin, its text before the first of them, and its text since.
 type Reader {
   is_saved: Bool,
   edition: Edition,
@@ -65,8 +65,8 @@ pub fn parse_saved(text: Str, edition: Edition) -> Patch? {
 }
 
 // The name of a saved patch's version. The first subject is nearly always above the first hunk, and
-// then a stand-in for that hunk saves parsing all the rest. The first edition finds the same subject,
-// and reads that hunk even in an interdiff.
+// then a stand-in for that hunk saves parsing all the rest. The first edition finds the same
+// subject, and reads that hunk even in an interdiff.
 pub fn version_of(text: Str, edition: Edition) -> Text? {
   if not text.contains("Subject: ") { return none }
   if text.cut_text("\n@@ -") is (head, some(_))
@@ -302,7 +302,10 @@ fn Reader.mail_can_end(self) -> Bool { @at >= @earliest_end }
 
 // A file that's changed a second time is numbered afresh, so that begins another patch.
 fn Reader.add_file(edit self, take file: PatchedFile) {
-  if @mail_can_end() and @patch.files[@first_file..].any(other => changes_again(file, other)) { @finish_mail() }
+  if @mail_can_end() and @patch.files[@first_file..].any(other => changes_again(file, other)) {
+    @finish_mail()
+  }
+
   @patch.files.push(PatchedFile { ..file, mail: @patch.mails.size })
 }
 
