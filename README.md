@@ -195,8 +195,9 @@ afresh, delete it and paste the text again.
 ## Changes that aren't in the diff
 
 **A word diff** has its changes inside lines that look unchanged. So a text is refused if it has a
-hunk with no added or removed line, at the first such hunk's header. A review of one that was saved
-before this rule still opens, and has nothing to tick in that hunk.
+hunk with no added or removed line, at the first such hunk's header. If that hunk doesn't fit its
+header either, and has no marks such as `[-old-]` or `{+new+}`, it's refused as damaged instead. A
+review that was saved before this rule still opens, and has nothing to tick in such a hunk.
 
 **Stray changes.** A mail has them if its text outside the diff has either of these:
 - A line that, after any spaces, tabs and `>`, begins with `@@ -` and a digit, or is a context
@@ -227,12 +228,13 @@ warning out, and "Only in" lines are only tested.
 - A hunk that lost a line is accepted if the text is still a valid patch: when an empty line follows
   it, or the next file's `---` and `+++` with no timestamp and a hunk whose numbers happen to fit.
   Its numbers, or that file's name, are then wrong.
-- Two quotations can still part a mail from git, as they confuse `git am` too. One is git's own
-  "From" line, flush left, unless it's in a numbered patch that has a signature, above any diff. The
-  other is a diff, in a patch that has no signature, and either no `---` line or one above that diff.
+- A mail from git can still be parted if its message quotes git's own "From" line, flush left, in a
+  cover letter, in a patch with no number or no signature, or below a quoted diff. A patch with no
+  signature can also be parted below a diff that it quotes, unless its first `---` line comes later.
 - A binary file's two paths share one line. They're told apart, whatever they hold, if they're the
   same apart from their first folder. Any other pair is cut at its first " and ", or in git's header
-  at its first " b/" or else its first space, so a name that holds those is misread.
+  at its first " b/" or else its first space, so a name that holds those is misread. A review that
+  was saved before this rule keeps the names that it had.
 - If two tabs change one review at the same moment, the later save wins, which can lose a comment.
 - These aren't seen as stray changes: code with no hunk's header or range, such as the output of
   `diff` without `-u` or `-c`; a diff that's quoted with another mark than `>`; what's wrapped off a

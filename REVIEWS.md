@@ -1,5 +1,8 @@
 # Reviews
 
+Bugs 1 to 5 have since been mended, and so have the gaps about Markdown's paths, a comment's focus in
+a narrowed window and a cover letter's interdiff. A skipped file is meant to hold back approval.
+
 ## 2027-01-08, at 7e614b0
 
 Tried on the built page, in Chromium:
