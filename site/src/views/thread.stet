@@ -1,6 +1,7 @@
 // The comments under a row or at the top of a part, and the form in which one is written.
 import browser
 import icons { Icon }
+import page
 import ../rules/citation { describe_lines }
 import ../rules/margins { Pin }
 import ../rules/notes { Comment, Excerpt, Kind }
@@ -114,9 +115,11 @@ table prompt(kind: Kind) -> Str {
   :blocking => "What has to change before you can approve?"
 }
 
-// Moving the focus would drop a citation or old lines that she has selected to copy.
-fn focus_unless_selecting() {
-  if document.get_selection()?.type != "Range" { Window.focus("comment-text") }
+// A button says for itself where the focus goes, and moving it would drop a citation or old lines
+// that she has selected to copy.
+fn focus_after_click() {
+  if page.exists("form.note button:focus") or document.get_selection()?.type == "Range" { return }
+  Window.focus("comment-text")
 }
 
 pub view Composer(draft: Comment) {
@@ -142,7 +145,7 @@ pub view Composer(draft: Comment) {
     on.keydown={press(event)}
     on.focusin={comments.enter_form()}
     on.mousedown={event.stop_propagation()}
-    on.click={focus_unless_selecting()}
+    on.click={focus_after_click()}
   >
     <header>
       <div class="segmented" role="group" aria-label="Kind of comment">
