@@ -6,9 +6,11 @@ import ./rules/patch { Patch, Paths }
 
 pub const sample_title = "Refund storm-bound sailings in full"
 
+// This has one changed line, and no stray changes.
+pub const one_line_patch = "--- a/a.c\n+++ b/a.c\n@@ -1 +1,2 @@\n one\n+ok = check(user)\n"
+
 // A mail program has wrapped the end of the last line onto one of its own.
-pub const wrapped_patch =
-  "--- a/a.c\n+++ b/a.c\n@@ -1 +1,2 @@\n one\n+ok = check(user)\n|| is_guest(user);\n"
+pub const wrapped_patch = "{one_line_patch}|| is_guest(user);\n"
 
 // What `git diff --word-diff` writes for a change in indented code.
 pub const word_diff = """

@@ -1,21 +1,29 @@
 // saved_2027_01 has a review as the page saved it in January 2027. People have reviews like it in
 // their browsers, so if a test here fails, mend the code and leave those files as they are.
 import test_tabs { BrowserTab, css, open_tab, wait }
-import ../helpers { reply_of, word_diff, wrapped_patch }
+import ../helpers { one_line_patch, reply_of, word_diff, wrapped_patch }
 
 const series: Str = embed "saved_2027_01/series.patch"
 const its_notes: Str = embed "saved_2027_01/notes.json"
 const its_writing: Str = embed "saved_2027_01/writing.json"
 
-fn open_saved(notes_json: Str, pasted: Str = series) -> BrowserTab {
+// Stores a review as the page did before it had editions, and shows the list of reviews.
+fn list_saved(pasted: Str, title: Str, changed_lines: Int, notes_json: Str) -> BrowserTab {
   entry = """
     \{"source":{json.encode(Text(pasted))},"added":"2027-03-01T09:00:00.000252Z",
-    "title":"Sail twice a day","author":"Noor Haddad","changed_lines":15}
+    "title":"{title}","author":"Noor Haddad","changed_lines":{changed_lines}}
     """
   tab = open_tab("/")
   tab.resize(1280, 3200)
   tab.store_file("patches/kept", entry.bytes)
   tab.store_file("notes/kept", notes_json.bytes)
+  tab.reload()
+  tab
+}
+
+// Opens the review in saved_2027_01, with these notes in place of its own.
+fn open_saved(notes_json: Str, pasted: Str = series) -> BrowserTab {
+  tab = list_saved(pasted, "Sail twice a day", 15, notes_json)
   tab.store_file("writing/kept", its_writing.bytes)
   tab.visit("/?review=kept")
   tab.reload()
@@ -169,27 +177,19 @@ test "nothing that can't be read is ever written over" with test_tabs {
 
 // An approval of a patch with one changed line, as it was saved in January 2027.
 fn list_approved(pasted: Str) -> BrowserTab {
-  entry = """
-    \{"source":{json.encode(Text(pasted))},"added":"2027-01-08T09:00:00Z",
-    "title":"Changes to a.c","author":"","changed_lines":1}
-    """
   approval = `{"read_lines":[{"hunk":0,"index":1}],"comments":[],"choice":"approve"}`
-  tab = open_tab("/")
-  tab.store_file("patches/kept", entry.bytes)
-  tab.store_file("notes/kept", approval.bytes)
-  tab.reload()
-  tab
+  list_saved(pasted, "Changes to a.c", 1, approval)
 }
 
 test "an old review keeps its tick and its approval when it gains a lone file" with test_tabs {
-  tab = list_approved("Only in b: a.b\n{wrapped_patch.cut('|').0}")
+  tab = list_approved("Only in b: a.b\n{one_line_patch}")
   expect tab.is_visible("Approved")
   tab.click("Changes to a.c")
   expect tab.texts(css(".sheet h3")) == ["a.b", "a.c"] and tab.is_checked("Read a.c, new line 2")
 }
 
 test "an old review is listed with its version's name, and has nothing skipped" with test_tabs {
-  tab = list_approved("Subject: [PATCH v3]\n\n{wrapped_patch.cut('|').0}")
+  tab = list_approved("Subject: [PATCH v3]\n\n{one_line_patch}")
   expect tab.texts(css(".version, .standing")) == ["v3", "1 of 1 read · 0 comments"]
   tab.click("Changes to a.c")
   expect tab.texts(css(".sheet header button, nav .left")) == ["read", "Skip"]
@@ -197,7 +197,7 @@ test "an old review is listed with its version's name, and has nothing skipped" 
 
 test "an old approval is lost just if its patch has stray changes" with test_tabs {
   has_strays = each(false, true)
-  tab = list_approved(if has_strays { wrapped_patch } else { wrapped_patch.cut('|').0 })
+  tab = list_approved(if has_strays { wrapped_patch } else { one_line_patch })
   expect tab.is_visible("Approved") == not has_strays
   tab.click("Changes to a.c")
   expect tab.is_checked("Read a.c, new line 2")
@@ -210,7 +210,7 @@ const half_written =
   `{"draft":{"id":"d","kind":"blocking","passage":{"hunk":0,"first":1,"last":1},"text":"No"}}`
 
 test "an old approval doesn't come back when the objection beside it goes" with test_tabs {
-  tab = list_approved(wrapped_patch.cut('|').0)
+  tab = list_approved(one_line_patch)
   tab.store_file("writing/kept", half_written.bytes)
   tab.reload()
   expect not tab.is_visible("Approved")
@@ -223,7 +223,7 @@ test "an old approval doesn't come back when the objection beside it goes" with 
 test "a draft that can't be read hides an approval, and one on no line doesn't" with test_tabs {
   (draft, is_listed) =
     each((Text(half_written[..40]), false), (half_written.replace("0", "9"), true))
-  tab = list_approved(wrapped_patch.cut('|').0)
+  tab = list_approved(one_line_patch)
   tab.store_file("writing/kept", draft.bytes)
   tab.reload()
   expect tab.is_visible("Approved") == is_listed
