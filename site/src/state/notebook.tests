@@ -1,7 +1,7 @@
 // saved_2027_01 has a review as the page saved it in January 2027. People have reviews like it in
 // their browsers, so if a test here fails, mend the code and leave those files as they are.
 import test_tabs { BrowserTab, css, open_tab, wait }
-import ../helpers { one_line_patch, reply_of, word_diff, wrapped_patch }
+import ../helpers { give_next, one_line_patch, reply_of, word_diff, wrapped_patch }
 
 const series: Str = embed "saved_2027_01/series.patch"
 const its_notes: Str = embed "saved_2027_01/notes.json"
@@ -120,6 +120,32 @@ test "a saved review with an interdiff keeps each tick, skip and comment in its 
   expect tab.is_checked("Read a.c, new line 5 (patch 1/2)")
   expect reply_of(tab)
     .contains("b.c (patch 2/2), which I skipped.\n\nIn b.c, new line 2 (patch 2/2):\n>   2 +two\n")
+}
+
+test "the next version of such a review is read afresh, and leaves it as it was" with test_tabs {
+  tab = list_saved(second_version, "Cover", 10, `{}`)
+  tab.click("Cover")
+  expect tab.texts(css(".total")) == ["0 of 10 read"]
+  expect tab.texts(css("[role=tree] .name")).has("patch 0/2")
+  give_next(tab, second_version.replace("PATCH v2", "PATCH v3"))
+  tab.reload()
+  expect tab.texts(css(".total")) == ["0 of 6 read"]
+  expect tab.texts(css("[role=tree] .name")) == ["patch 1/2", "a.c", "patch 2/2", "b.c"]
+  tab.click("Open the earlier review")
+  expect tab.texts(css(".total")) == ["0 of 10 read"]
+}
+
+test "a saved binary file keeps its misread name, until it's pasted afresh" with test_tabs {
+  line = "Binary files a/terms and conditions.pdf and b/terms and conditions.pdf differ"
+  tab = list_saved(line, "Terms", 0, `{}`)
+  tab.click("Terms")
+  expect tab.texts(css(".sheet h3")) == ["a/terms → conditions.pdf and b/terms and conditions.pdf"]
+  tab.click("All reviews")
+  tab.click("Delete Terms")
+  tab.click("Delete")
+  tab.paste("Patch", line)
+  tab.click("Start reviewing")
+  expect tab.texts(css(".sheet h3")) == ["terms and conditions.pdf"]
 }
 
 test "a saved word diff still opens, with its comment" with test_tabs {

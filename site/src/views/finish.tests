@@ -84,6 +84,25 @@ test "the reply that's copied or downloaded quotes the selected lines" {
   expect copied_reply(tab).contains("**Blocking:** This was >=.")
 }
 
+test "her name and the reply's format are remembered for the next review" {
+  tab = open_approved()
+  tab.click("Finish review")
+  tab.click("Download")
+  expect tab.downloads().map(file => file.name) == ["review.txt"]
+  tab.click("Markdown")
+  tab.click("Back to the patch")
+  tab.click("All reviews")
+  tab.reload()
+  tab.paste("Patch", patch_for("b.c"))
+  tab.click("Start reviewing")
+  tab.click("Read all of b.c")
+  tab.click("Finish review")
+  tab.click("Approve")
+  tab.click("Download")
+  file = tab.downloads().last() else panic("nothing was downloaded")
+  expect file.name == "review.md" and file.text().ends_with("\nReviewed-by: Ada\n")
+}
+
 test "a verdict that was picked shows in the list of reviews" {
   tab = open_sample()
   tab.click("Finish review")

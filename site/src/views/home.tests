@@ -1,5 +1,5 @@
 import test_tabs { css, open_tab, role }
-import ../helpers { give_next, open_patch, open_sample, sample_title, word_diff }
+import ../helpers { give_next, open_patch, open_sample, patch_for, sample_title, word_diff }
 
 with test_tabs
 
@@ -32,6 +32,16 @@ test "a word diff is refused at its hunk's header, as a new review and as a next
   for words in ["Line 3: @@ -4,3 +4,3 @@", "may be a word diff", "plain diff is needed"] {
     expect tab.has_text(css(".refusal"), words)
   }
+}
+
+test "a mail's source is refused if it's encoded, whatever the case of its header" {
+  text = "Subject: [PATCH] A\nContent-Transfer-Encoding: BASE64\n\n{patch_for("a.c")}"
+  tab = open_patch(text)
+  for words in ["Line 2: Content-Transfer-Encoding", "the encoded source of an email"] {
+    expect tab.has_text(css(".refusal"), words)
+  }
+
+  expect open_patch(text.replace("BASE64", "8bit")).texts(css(".total")) == ["0 of 2 read"]
 }
 
 test "the same patch twice is one review" {

@@ -1,6 +1,6 @@
 // The series in from_git are just as `git format-patch --stdout` wrote them.
 import test_tabs { BrowserTab, css }
-import ../helpers { open_patch, reply_of, write }
+import ../helpers { open_patch, patch_for, reply_of, write }
 
 with test_tabs
 
@@ -44,4 +44,12 @@ test "a cover letter's interdiff is no patch, and needs one tick" {
   tab.back()
   expect tab.texts(css(".reviews :is(.version, .standing, .badge)"))
     == ["v2", "6 of 6 read · 0 comments", "Approved"]
+}
+
+test "an interdiff by itself is no patch, unless its mail isn't a cover letter" {
+  body = "Cover\n\nInterdiff against v1:\n{patch_for("a.c")}"
+  expect open_patch("Subject: [PATCH v2 0/2] {body}")
+    .has_text(css(".refusal"), "There's no patch here.")
+  tab = open_patch("Subject: [PATCH v2 1/2] {body}")
+  expect tab.texts(css(".total")) == ["0 of 2 read"] and tab.count(css(".strays")) == 0
 }

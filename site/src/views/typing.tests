@@ -1,6 +1,6 @@
 import random
 import test_tabs { BrowserTab, css }
-import ../helpers { give_next, open_patch, open_sample, patch_for, write }
+import ../helpers { give_next, open_patch, open_sample, patch_for, reply_of, write }
 import ../state/commands { Command }
 
 with test_tabs
@@ -169,6 +169,29 @@ test "the shortcuts are back once she saves, discards or leaves the form" {
   tab.resize(400, 800)
   tab.press("x")
   expect tab.texts(css(".total")) == ["1 of 2 read"]
+}
+
+test "a reload leaves the form, and keeps its words" {
+  tab = open_patch(patch_for("a.c"))
+  tab.click("Select a.c, new line 2")
+  tab.click("Question")
+  type_on(tab, "Why")
+  tab.reload()
+  type_on(tab, "ur")
+  expect tab.texts(css(".total")) == ["2 of 2 read"] and tab.value("Comment") == "Why"
+}
+
+test "the checklist leads back into the form of an unsaved objection" {
+  tab = open_patch(patch_for("a.c"))
+  tab.click("Select a.c, new line 2")
+  tab.click("Blocking")
+  type_on(tab, "No")
+  tab.click("Finish review")
+  tab.click("Show me")
+  type_on(tab, " rush")
+  tab.press("ctrl+enter")
+  expect tab.texts(css(".total")) == ["0 of 2 read"]
+  expect reply_of(tab).ends_with("\nBlocking: No rush\n")
 }
 
 test "she goes on writing from where the caret was" {

@@ -58,6 +58,25 @@ test "two versions link to each other, and changing or deleting one leaves the o
   expect tab.count(css(".preface a")) == 0
 }
 
+test "a review can have several next versions, and is superseded while one is kept" {
+  set_time_limit(120s)
+  tab = open_patch("Subject: First\n\n{a}")
+  for subject in ["Second", "Third"] {
+    give_next(tab, "Subject: {subject}\n\n{a}")
+    tab.click("Open the earlier review")
+  }
+
+  expect tab.texts(css("h1, .preface a"))
+    == ["First", "Open the later review", "Open the later review"]
+  tab.click("All reviews")
+  tab.click("Delete Second")
+  tab.click("Delete")
+  expect tab.texts(css(".reviews > :has(.badge) :is(a, .badge)")) == ["First", "Superseded"]
+  tab.click("Delete Third")
+  tab.click("Delete")
+  expect tab.texts(css(".reviews :is(a, .badge)")) == ["First"]
+}
+
 test "a text that's damaged, or has a review already, changes nothing" {
   set_time_limit(120s)
   _ = open_patch(patch_for("b.c"))
