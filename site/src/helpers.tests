@@ -3,6 +3,7 @@ import ./rules/hunk { Change, Line }
 import ./rules/notes { Excerpt, Place, Quoted }
 import ./rules/parse { parse }
 import ./rules/patch { Patch, Paths }
+import ./rules/reading { Reading, latest_edition }
 
 pub const sample_title = "Refund storm-bound sailings in full"
 
@@ -87,6 +88,11 @@ pub fn new_file(words: Str) -> Text {
   "--- /dev/null\n+++ b/n.c\n@@ -0,0 +1,{lines.size} @@\n{lines.join("")}"
 }
 
+// Only a saved review can have a hunk that changes nothing.
+pub fn reading_for(a_hunk_changes_nothing: Bool) -> Reading {
+  if a_hunk_changes_nothing { :saved(latest_edition) } else { :fresh }
+}
+
 // A hunk to generate. It has so few paths and words to choose from that they often repeat.
 pub data Sketch { is_renamed: Bool, lines: List<(Change, Bool)> } where 1 <= lines.size <= 8
 
@@ -106,9 +112,8 @@ pub fn sketched(hunks: [Sketch]) -> Patch {
     text.add("{sketch.rows().join("\n")}\n")
   }
 
-  // Only a saved review can have a hunk that changes nothing.
-  is_saved = hunks.any(sketch => sketch.lines.all(line => line.0 == :unchanged))
-  parse("{text}Binary files a/p and b/p differ\n", is_saved: is_saved)
+  changes_nothing = hunks.any(sketch => sketch.lines.all(line => line.0 == :unchanged))
+  parse("{text}Binary files a/p and b/p differ\n", reading: reading_for(changes_nothing))
 }
 
 // The added line of `patch_for("b.c")`, in an earlier version.

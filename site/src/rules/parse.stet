@@ -1,19 +1,12 @@
 // Reading a unified diff, as `git diff`, `git format-patch` or `diff -u` writes it.
-import json { Json }
 import extra/viewers { escape_invisible }
 import ./hunk { Hunk }
 import ./mail
 import ./parse_hunk { Unreadable, has_markers, is_word_diff, parse_hunk, took_from_below }
 import ./patch { Patch, PatchedFile }
 import ./paths
+import ./reading { Reading }
 import ./strays { OuterLine, is_diff_command, is_from_tool }
-
-// Notes are saved by the positions of lines, files and mails. So a change that moves those needs a
-// new edition of the reader, and each review is read by the one that it began with.
-pub type Edition = first | second
-pub Edition is Json
-
-pub const latest_edition = Edition.second
 
 // What the last line belonged to. `names` is what followed "diff --git ".
 type Place = prose | git_header(names: Text) | hunks | interdiff
@@ -25,8 +18,7 @@ data LoneFile { files_above: Size, file: PatchedFile }
 // fields are about the mail that's being read: the first line at which it could end, where its
 // files begin, its text before the first of them, and its text since.
 type Reader {
-  is_saved: Bool,
-  edition: Edition,
+  reading: Reading,
   patch: Patch = Patch {},
   lone_files: List<LoneFile> = [],
   place: Place = :prose,
@@ -38,11 +30,9 @@ type Reader {
   below: List<OuterLine> = [],
 }
 
-// A patch that `is_saved` has notes on it, so it's let off any check that's newer than it may be.
-pub fn parse(text: Str, is_saved: Bool = false, edition: Edition = latest_edition) -> Patch
-    fails Unreadable {
+pub fn parse(text: Str, reading: Reading = :fresh) -> Patch fails Unreadable {
   // Each hunk of a new review has a line to tick, so none can be approved unread.
-  claim if succeeds and not is_saved {
+  claim if succeeds and reading == :fresh {
     every hunk in result.hunks { hunk.has_change() }
   }
 
@@ -50,46 +40,25 @@ pub fn parse(text: Str, is_saved: Bool = false, edition: Edition = latest_editio
   if text.ends_with("\n") { _ = source.pop() }
 
   while is_quoted(source) {
-    if source.any(line => line.starts_with(">@@ -")) {
-      return read_bare_quotation(source, is_saved, edition)
-    }
+    if source.any(line => line.starts_with(">@@ -")) { return read_bare_quotation(source, reading) }
 
     source = source.map(line => line.trim_prefix(">").trim_prefix(" "))
   }
 
-  read_source(source, is_saved, edition)
+  read_source(source, reading)
 }
 
-pub fn parse_saved(text: Str, edition: Edition) -> Patch? {
-  parse(text, is_saved: true, edition: edition) catch _ { return none }
-}
-
-// The name of a saved patch's version. The first subject is nearly always above the first hunk, and
-// then a stand-in for that hunk saves parsing all the rest. The first edition finds the same
-// subject, and reads that hunk even in an interdiff.
-pub fn version_of(text: Str, edition: Edition) -> Text? {
-  if not text.contains("Subject: ") { return none }
-  if text.cut_text("\n@@ -") is (head, some(_))
-      and parse_saved("{head}\n@@ -1 +1 @@\n-\n+\n", :first) is some(start)
-      and start.mails.any(it => not it.subject.is_empty()) {
-    return start.version()
-  }
-
-  (try parse_saved(text, edition)).version()
-}
-
-// These marks have no space of their own, so a space after one begins an unchanged line. A saved
-// patch may have marks of both kinds.
-fn read_bare_quotation(quoted: [Str], is_saved: Bool, edition: Edition) -> Patch fails Unreadable {
+// These marks have no space of their own, so a space after one begins an unchanged line.
+fn read_bare_quotation(quoted: [Str], reading: Reading) -> Patch fails Unreadable {
   source = quoted.map(line => line.trim_prefix(">"))
-  read_source(source, is_saved, edition) catch failure {
-    if not is_saved { fail failure }
-    read_source(source.map(line => line.trim_prefix(" ")), is_saved, edition)
+  read_source(source, reading) catch failure {
+    if reading.follows(:quotation_marks_agree) { fail failure }
+    read_source(source.map(line => line.trim_prefix(" ")), reading)
   }
 }
 
-fn read_source(source: [Str], is_saved: Bool, edition: Edition) -> Patch fails Unreadable {
-  var reader = Reader { is_saved, edition }
+fn read_source(source: [Str], reading: Reading) -> Patch fails Unreadable {
+  var reader = Reader { reading }
   while reader.at < source.size { reader.step(source) }
   reader.finish_mail()
   reader.drop_cover_letters_files()
@@ -112,11 +81,11 @@ fn read_source(source: [Str], is_saved: Bool, edition: Edition) -> Patch fails U
   take reader.patch
 }
 
-// In a cover letter, "Only in" is just text. But a saved review that has no other file has to open.
+// In a cover letter, "Only in" is just text.
 fn Reader.drop_cover_letters_files(edit self) {
   others = @lone_files.filter(lone => not @patch.mails[lone.file.mail].is_cover_letter())
-  if @is_saved and @patch.files.is_empty() and others.is_empty() { return }
-  @lone_files = others
+  is_alone = @patch.files.is_empty() and others.is_empty()
+  if not is_alone or @reading.follows(:cover_letter_is_no_patch) { @lone_files = others }
 }
 
 // Git never writes "Only in". The hunks keep their positions, which notes are saved by.
@@ -168,7 +137,7 @@ fn Reader.step(edit self, source: [Str]) {
     @at += 2
   } else {
     @read_line(line)
-    if @edition != :first and @mail_can_end() and mail.begins_formatted(line) {
+    if @mail_can_end() and mail.begins_formatted(line) and @reading.follows(:git_mail_stays_whole) {
       @earliest_end = @at + 1 + mail.sure_extent(source[@at + 1..])
     }
 
@@ -191,12 +160,12 @@ fn Reader.read_interdiff(edit self, line: Str) {
 fn Reader.read_hunk(edit self, source: [Str]) {
   if @place != :hunks { fail Unreadable { problem: :no_file, at: @at } }
   header_at = @at
-  @patch.hunks.push(parse_hunk(source, edit @at, @patch.files.size - 1, @is_saved))
+  @patch.hunks.push(parse_hunk(source, edit @at, @patch.files.size - 1, @reading))
   if source.get(@at) is some(line) and not is_from_tool(line, next: source.get(@at + 1) else "") {
     @left_over = @at
   }
 
-  if @is_saved { return }
+  if not @reading.follows(:hunk_ends_cleanly) { return }
 
   if took_from_below(source, header_at, @at) {
     fail Unreadable { problem: :too_few_lines, at: header_at }
@@ -240,7 +209,7 @@ fn Reader.read_line(edit self, line: Str) {
     if read_git_header(edit file, line) {
       if file.is_binary
           and file.new_path == names
-          and (twins(names, " ", @edition) else paths.from_unlike_names(names)) is some(named) {
+          and (twins(names, " ", @reading) else paths.from_unlike_names(names)) is some(named) {
         (file.old_path, file.new_path) = (named.old_path, named.new_path)
       }
 
@@ -255,7 +224,7 @@ fn Reader.read_line(edit self, line: Str) {
 
   if @place == :hunks and line.is_blank() { return }
   @place = :prose
-  if binary_file(line, @edition) is some(file) { @add_file(file) } else { @read_prose(line) }
+  if binary_file(line, @reading) is some(file) { @add_file(file) } else { @read_prose(line) }
 }
 
 fn Reader.read_prose(edit self, line: Str) {
@@ -280,7 +249,10 @@ fn Reader.read_prose(edit self, line: Str) {
   // This line only parts two mails, and what follows it needn't be headers.
   if @mail_can_end() and mail.begins_formatted(line) { return }
   @keep_text(line)
-  if @edition != :first and mail.begins_interdiff(@above, line) { @place = :interdiff }
+  if mail.begins_interdiff(@above, line) and @reading.follows(:interdiff_is_text) {
+    @place = :interdiff
+  }
+
   if @mail_can_end() and not @mail_has_files() and mail.start_of_another(@above) is some(start) {
     headers: List<Text> = copy @above[start..]
     @above.truncate(start)
@@ -357,14 +329,13 @@ fn is_hash_of_nothing(hash: Str) -> Bool {
 }
 
 // This one line is all that `diff -r` says about a binary file.
-fn binary_file(line: Str, edition: Edition) -> PatchedFile? {
+fn binary_file(line: Str, reading: Reading) -> PatchedFile? {
   names = try (try line.strip_prefix("Binary files ")).strip_suffix(" differ")
-  if twins(names, " and ", edition) is some(file) { return PatchedFile { ..file, is_binary: true } }
+  if twins(names, " and ", reading) is some(file) { return PatchedFile { ..file, is_binary: true } }
   (before, some(after)) = names.cut_text(" and ") else return none
   PatchedFile { ..paths.from_markers(before, after), is_binary: true }
 }
 
-// A file's name can decide where the next patch begins, so the first edition keeps its own.
-fn twins(names: Str, joint: Str, edition: Edition) -> PatchedFile? {
-  if edition == :first { none } else { paths.from_twins(names, joint) }
+fn twins(names: Str, joint: Str, reading: Reading) -> PatchedFile? {
+  if reading.follows(:binary_paths_are_twins) { paths.from_twins(names, joint) } else { none }
 }

@@ -1,12 +1,14 @@
+import ../helpers { reading_for }
 import ../sample
 import ./hunk { Change, Side }
+import ./reading { Edition, latest_edition }
 
 const markers = "--- a/x.c\n+++ b/x.c\n"
 
 // Each line as "old new text", with a dot for a side that it isn't on.
-fn listing(text: Str, is_saved: Bool = false) -> List<Text> {
+fn listing(text: Str, reading: Reading = :fresh) -> List<Text> {
   var rows = List<Text>()
-  for hunk in parse(text, is_saved: is_saved).hunks {
+  for hunk in parse(text, reading: reading).hunks {
     for i, line in hunk.lines {
       numbers = Side.all.map(side => hunk.number(i, side).map(n => "{n}") else ".")
       rows.push("{numbers.join(" ")} {line.text}")
@@ -172,7 +174,7 @@ test "no line that's lost, repeated or wrapped in a hunk gets a wrong number acc
 test "a hunk that lost a line isn't made up from the signature" {
   text = "{markers}@@ -1,3 +1 @@\n-second\n third\n-- \n2.39.5\n"
   expect parse(text) fails Unreadable { problem: :too_few_lines, at: 2 }
-  expect parse(text, is_saved: true).hunks[0].lines.size == 3
+  expect parse(text, reading: :saved(latest_edition)).hunks[0].lines.size == 3
 }
 
 test "a hunk that lost a line isn't made up from the next file's names" {
@@ -210,7 +212,7 @@ test "whatever follows a hunk, it's read if it's whole and refused if it lost a 
     text = "{header}{whole.join("")}{sequel}"
     changes_nothing = removed + added == 0
     expect (word_diff_at(text) == 2) == changes_nothing
-    expect parse(text, is_saved: changes_nothing).hunks[0].lines.size == lines.size
+    expect parse(text, reading: reading_for(changes_nothing)).hunks[0].lines.size == lines.size
     expect parse("{header}{short.join("")}{sequel}") fails _
   }
 }
@@ -304,7 +306,8 @@ test "quoting a patch changes nothing in it, however often and with whichever ma
 test "a saved patch that mixes the two marks still opens" {
   text = ">--- a/x\n>+++ b/x\n>@@ -1 +1 @@\n> -a\n> +b\n"
   expect parse(text) fails _
-  expect parse(text, is_saved: true).hunks[0].lines.map(line => line.change) == [:removed, :added]
+  expect parse(text, reading: :saved(latest_edition)).hunks[0].lines.map(line => line.change)
+    == [:removed, :added]
 }
 
 expect parse("Content-Transfer-Encoding: quoted-printable\n\n{small_diff}") fails Unreadable {
@@ -350,9 +353,8 @@ test "each number is where the line stands in the whole file" (
     )
   }
 
-  // Only a saved review can have a hunk that changes nothing.
-  is_saved = ([first] + more).any(stretch => stretch.lines.all(line => line.0 == :unchanged))
-  expect listing(text, is_saved: is_saved) == expected
+  changes_nothing = ([first] + more).any(stretch => stretch.lines.all(line => line.0 == :unchanged))
+  expect listing(text, reading: reading_for(changes_nothing)) == expected
 }
 
 // What `diff -r` can say of a file.
@@ -408,38 +410,13 @@ test "\"Only in\" is prose in a cover letter, and a file in the patches below it
     "Subject: {cover}\n\n{words}Subject: {later}\n\n{diff}",
   )
   expect files(series) == ["edited y > y", "edited x.c > x.c"]
-  expect parse_saved(series, each(Edition.first, :second)) == parse(series)
+  expect parse(series, reading: :saved(each(Edition.first, :second))) == parse(series)
 }
 
 test "a cover letter by itself is no patch, unless a review of it was saved" {
   letter = mailed("[PATCH 0/2]", "Only in rare cases: a full disk.\n")
   expect parse(letter) fails Unreadable { problem: :no_changes, at: none }
-  expect parse_saved(letter, :first)?.files.size == 1
-}
-
-// Text that may come before a diff, or between two.
-table Heading | text: Str {
-  nothing     | ""
-  unnamed     | "Subject: [PATCH] A\n\n"
-  named       | "Subject: [PATCH v2] A\n\n"
-  folded      | "From: Ada\nSubject: [PATCH\n v3 1/2] A\n\n"
-  cover       | "Subject: [PATCH v4 0/2] A\n\nHello.\n\n"
-  interdiff   | "Subject: [PATCH v8 0/1] A\n\nInterdiff:\n--- a/i\n+++ b/i\n@@ -1 +1 @@\n-a\n+b\nSubject: B\n\n"
-  formatted   | "From c574791 Mon Sep 17 00:00:00 2001\nSubject: [PATCH v5] A\n\n"
-  mentioned   | "Hello.\n\nSubject: [PATCH v6] A\n\n"
-  binary      | "Binary files a/p and b/p differ\n"
-  in_a_hunk   | "--- a/m\n+++ b/m\n@@ -0,0 +1 @@\n+Subject: [PATCH v7] A\n"
-  git         | "diff --git a/g b/g\n--- a/g\n+++ b/g\n@@ -1 +1 @@\n-a\n+b\n"
-}
-
-test "the version that's listed is the one that the whole patch gives" (headings: List<Heading>) {
-  plain = "{headings.map(it => Text(it.text)).join("")}--- a/x\n+++ b/x\n@@ -1 +1 @@\n-a\n+b\n"
-  quoted = plain.lines().map(line => "> {line}\n").join("")
-  for text in [plain, "\u{feff}{plain}", plain.replace("\n", "\r\n"), quoted] {
-    for edition in Edition.all {
-      expect version_of(text, edition) == parse(text, edition: edition).version()
-    }
-  }
+  expect parse(letter, reading: :saved(:first)).files.size == 1
 }
 
 // The lines of a word diff, and how many lines of each side they stand for.

@@ -3,6 +3,7 @@
 import ./hunk { Hunk, Line, Side }
 import ./mail
 import ./paths
+import ./reading { Reading }
 
 pub table Problem | advice: Str {
   no_changes      | "There's no patch here. Look for lines that begin with “diff”, “---” and “@@”, as git diff writes them."
@@ -29,11 +30,10 @@ spec fn has_extent(hunk: Hunk, side: Side, extent: Extent) -> Bool {
   hunk.start(side) == extent.start and hunk.lines.count(line => line.is_on(side)) == extent.count
 }
 
-// Reads the hunk whose header is at `at`, and moves `at` past it. Only one that `is_saved` may
-// change nothing.
-pub fn parse_hunk(source: [Str], edit at: Size, file: Size, is_saved: Bool) -> Hunk {
+// Reads the hunk whose header is at `at`, and moves `at` past it.
+pub fn parse_hunk(source: [Str], edit at: Size, file: Size, reading: Reading) -> Hunk {
   require at < source.size
-  claim if succeeds and not is_saved { result.has_change() }
+  claim if succeeds and reading == :fresh { result.has_change() }
   claim if succeeds {
     parse_header(source[old at]) is some(promised)
       and has_extent(result, :old, promised.before)
@@ -44,7 +44,7 @@ pub fn parse_hunk(source: [Str], edit at: Size, file: Size, is_saved: Bool) -> H
   header_at = at
   header = parse_header(source[at]) else fail Unreadable { problem: :bad_header, at }
   lines = parse_lines(source, edit at, header)
-  if not is_saved and not lines.any(line => line.is_changed()) {
+  if reading.follows(:hunk_has_change) and not lines.any(line => line.is_changed()) {
     fail Unreadable { problem: :no_changed_line, at: header_at }
   }
 

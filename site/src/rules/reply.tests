@@ -1,17 +1,18 @@
-import ../helpers { outdated_place, patch_for }
+import ../helpers { outdated_place, patch_for, reading_for }
 import ../sample
 import ./find_moves { find_moves }
 import ./hunk { Change, Side }
 import ./notes { Notes }
 import ./parse { parse }
 import ./passage { Passage }
+import ./reading { Reading }
 
 fn on(hunk: Size, first: Size, last: Size, kind: Kind, text: Str, only: Side? = none) -> Comment {
   Comment { id: text, kind, place: :current(Passage { hunk, first, last, only }), text }
 }
 
-fn reviewed(text: Str, comments: [Comment], is_saved: Bool = false) -> Review {
-  Review(Frozen.of(parse(text, is_saved: is_saved)), Notes { comments }, false)
+fn reviewed(text: Str, comments: [Comment], reading: Reading = :fresh) -> Review {
+  Review(Frozen.of(parse(text, reading: reading)), Notes { comments }, false)
 }
 
 fn written(review: Review, options: Options) -> Text {
@@ -186,7 +187,6 @@ test "nothing from a patch breaks a line of the reply, or turns its numbers roun
 // One hunk of a file, below `skipped` lines that the patch doesn't show.
 data Edit { skipped: u8, changes: List<Change>, is_renamed: Bool } where changes.size > 0
 
-// Only a saved review can have such a hunk.
 fn Edit.changes_nothing(self) -> Bool { @changes.all(kind => kind == :unchanged) }
 
 // A patch, and the whole files that it's about, by path and side. No two of their lines are alike.
@@ -247,8 +247,8 @@ test "a reply's citation leads to just the selected lines in the whole files" (
   comment = on(1, selected[0], selected[selected.size - 1], :question, "Why?", only: only)
   wanted = selected.map(index => "line 1.{index}")
 
-  is_saved = [others.0, chosen, others.1].any(it => it.changes_nothing())
-  lines = written(reviewed(world.patch, [comment], is_saved: is_saved), Options {}).lines()
+  reading = reading_for([others.0, chosen, others.1].any(it => it.changes_nothing()))
+  lines = written(reviewed(world.patch, [comment], reading: reading), Options {}).lines()
   gap = lines.find("") else panic("a blank line comes before each entry")
   expect world.look_up(lines[gap + 1].trim_prefix("In ").trim_suffix(":")) == Set.of(wanted)
   expect lines
@@ -309,8 +309,8 @@ test "a reply owns up to lost hunks just when they put a later one's numbers out
     new_size += new_count
   }
 
-  is_saved = last.changes_nothing() or earlier.any(it => it.0.changes_nothing())
-  expect written(reviewed(text + patch_for("z"), [], is_saved: is_saved), Options {})
+  reading = reading_for(last.changes_nothing() or earlier.any(it => it.0.changes_nothing()))
+  expect written(reviewed(text + patch_for("z"), [], reading: reading), Options {})
       .split_n('\n', 3)[2]
     == if shows { miscounted } else { "" }
 }

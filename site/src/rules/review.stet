@@ -2,9 +2,9 @@
 // an approval standing that shouldn't.
 import unicode
 import ./notes { Comment, Notes, Verdict }
-import ./parse { Edition, parse_saved }
 import ./passage { Spot }
 import ./patch { Patch }
+import ./saved_text { SavedText }
 
 // The reviewer `is_objecting` while saving her draft would leave a blocking comment open. Its words
 // aren't here, so they can't get into the reply.
@@ -121,15 +121,15 @@ fn withdraw_if_undeserved(patch: Patch, edit notes: Notes, is_objecting: Bool) {
 }
 
 // The verdict to show in the list of reviews. Only an approval needs its patch to be parsed.
-pub fn listed_choice(source: Str, edition: Edition, notes: Notes, draft: Comment?) -> Verdict? {
+pub fn listed_choice(source: SavedText?, notes: Notes, draft: Comment?) -> Verdict? {
   claim result is none or result == notes.choice
-  claim match parse_saved(source, edition) {
+  claim match source?.patch() {
     some(patch) => result == what_stands(notes.choice, patch, notes, would_block(draft, patch))
     none => result != Verdict.approve
   }
 
   if notes.choice != Verdict.approve { return notes.choice }
-  patch = try parse_saved(source, edition)
+  patch = try source?.patch()
   if is_approvable(patch, notes, would_block(draft, patch)) { notes.choice } else { none }
 }
 

@@ -9,11 +9,13 @@ import ../rules/find_moves { find_moves }
 import ../rules/gaps { miscounted_files }
 import ../rules/notes { Comment, Notes, Verdict }
 import ../rules/origins { trace_origins }
-import ../rules/parse { Edition, latest_edition, parse, parse_saved }
+import ../rules/parse { parse }
 import ../rules/passage { Passage, Spot }
 import ../rules/patch { Patch }
 import ../rules/progress
+import ../rules/reading { Edition, latest_edition }
 import ../rules/review { Review, listed_choice, unread_strays, would_block }
+import ../rules/saved_text { SavedText }
 
 // The title, author and count are worked out from the source, so the list needn't parse each patch.
 // `previous` is the id of the review that this one carries on, which may since have been deleted.
@@ -27,6 +29,8 @@ pub data Entry is Json {
   previous: Text? = none,
   comparison: Frozen<Comparison>? = none,
 }
+
+pub fn Entry.saved_text(self) -> SavedText { SavedText { text: @source, edition: @edition } }
 
 // What has been typed so far. It's saved at each key, so that a reload loses nothing.
 pub data Writing { draft: Comment? = none, opening: Text = "" }
@@ -44,8 +48,7 @@ pub live entries =
   @saved_entries.all.map((id, entry) => (id, entry)).sorted_by(((_, entry)) => -entry.added.ms())
 
 pub live open_id = router.query("review") else ""
-live source = source_of(@open_id) else ""
-live edition = edition_of(@open_id)
+live source = source_of(@open_id)
 
 pub live since_previous = @saved_entries.all.get(@open_id)?.comparison
 pub live next_ids = ids_after(@open_id)
@@ -65,15 +68,13 @@ pub fn ids_after(id: Str) -> List<Text> {
 }
 
 // A review whose notes can't be read stays shut, or the next save would write over them.
-fn source_of(id: Str) -> Text? {
+fn source_of(id: Str) -> SavedText? {
   if @saved_notes.unreadable.has(id) or @saved_writing.unreadable.has(id) { return none }
-  @saved_entries.all.get(id)?.source
+  @saved_entries.all.get(id)?.saved_text()
 }
 
-fn edition_of(id: Str) -> Edition { @saved_entries.all.get(id)?.edition else latest_edition }
-
 // The patch is empty while no review is open.
-pub live patch = Frozen.of(parse_saved(@source, @edition) else Patch {})
+pub live patch = Frozen.of(@source?.patch() else Patch {})
 pub live is_open = not @patch.files.is_empty()
 pub live is_unreadable = @saved_entries.all.has(@open_id) and not @is_open
 pub live moves = find_moves(@patch.value)
@@ -93,15 +94,12 @@ pub fn notes_on(id: Str) -> Notes { @saved_notes.all.get(id) else Notes {} }
 fn draft_on(id: Str) -> Comment? { @saved_writing.all.get(id)?.draft }
 
 // A review that stays shut shows no approval, since what can't be read may be an objection.
-pub fn choice_on(id: Str) -> Verdict? {
-  listed_choice(source_of(id) else "", edition_of(id), notes_on(id), draft_on(id))
-}
+pub fn choice_on(id: Str) -> Verdict? { listed_choice(source_of(id), notes_on(id), draft_on(id)) }
 
 // How many lines are read, and how many have to be. Only a skip needs its patch to be parsed.
 pub fn figures_on(id: Str, entry: Entry) -> (Int, Int) {
   notes = notes_on(id)
-  if not notes.skipped_files.is_empty()
-      and parse_saved(entry.source, entry.edition) is some(parsed) {
+  if not notes.skipped_files.is_empty() and entry.saved_text().patch() is some(parsed) {
     lines = progress.of_review(Review(Frozen.of(parsed), notes, false))
     return (lines.done(), lines.changed())
   }
@@ -174,8 +172,7 @@ pub fn remove(comment_id: Str) { change(it => it.remove(comment_id)) }
 
 // Undo may be pressed after the comment's review has been closed.
 pub fn put_back(id: Str, comment: Comment) {
-  text = source_of(id) else return
-  its_patch = Frozen.of(parse_saved(text, edition_of(id)) else return)
+  its_patch = Frozen.of(source_of(id)?.patch() else return)
   var its_review = Review(its_patch, notes_on(id), would_block(draft_on(id), its_patch.value))
   its_review.put(comment)
   @saved_notes.set(id, its_review.notes)

@@ -2,7 +2,6 @@
 import icons { Icon }
 import widgets/dialog
 import widgets/relative_time { RelativeTime }
-import ../rules/parse { version_of }
 import ../state/notebook { Entry }
 import ./paste { PasteBox }
 
@@ -61,7 +60,7 @@ view Introduction() {
 
 view SavedReview(id: Str, entry: Entry) {
   live notes = notebook.notes_on(id)
-  live version = version_of(entry.source, entry.edition)
+  live version = entry.saved_text().version()
   live choice = notebook.choice_on(id)
   live figures = notebook.figures_on(id, entry)
 
