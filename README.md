@@ -173,21 +173,23 @@ stray changes.
 
 ## The mails of a series
 
-A patch goes by the number in its subject, or else by its place among those that have a diff. Each
-mail, commit or dropped file is a patch. Where plain diffs are pasted together, the next patch begins
-at the first file that's changed again.
+Each mail, commit or dropped file is a patch, if it has a diff. It goes by the number in its subject,
+or else by its place among the patches. A cover letter is a mail numbered 0. These rules say where
+one mail or commit ends and the next begins:
 
-**A mail from git** begins with git's "From" line and hash, and goes by the subject in its own
-headers, whatever its message quotes. It lasts at least until its signature, or else until its own
-diff has begun.
-
-**In any other mail,** a "Subject: " line with a number such as 1/2 begins a new mail if a blank line
-comes before it or its headers, even if it was only quoted. Below a diff, any mail's or commit's
-heading does.
-
-**A cover letter's interdiff** is text outside the diff, from the line "Interdiff:" or "Interdiff
-against ...:" to the end of that mail. So its hunks are stray changes, with one tick. Any other diff
-in a cover letter, which is a mail numbered 0, is read like a patch's.
+1. Git's "From" line, with its hash, begins a mail. Each dropped file is given one.
+2. Such a mail goes by the subject in its own headers, whatever its message quotes. If it has one,
+   nothing ends the mail before its signature, or else before its own diff has begun. With neither,
+   it lasts until git's next "From" line, which a numbered patch passes over if a signature follows.
+3. Below a diff, any mail's or commit's heading begins the next. A long number that's directly below
+   a hunk isn't taken for a hash, unless the commit above began with one too.
+4. Above a diff, a "Subject: " line with a number such as 1/2 begins the next mail if a blank line
+   comes before it or its headers, even if it was only quoted. A "commit" line with a hash begins the
+   next too, except in a mail that has a subject and isn't a cover letter.
+5. A cover letter's interdiff is text outside the diff, from the line "Interdiff:" or "Interdiff
+   against ...:" to the next mail's or commit's header. So its hunks are stray changes, with one
+   tick. Any other diff in a cover letter is read like a patch's.
+6. Where diffs are pasted together, the next patch begins at the first file that's changed again.
 
 A review that was saved before these rules keeps the reading that it had. To have its text read
 afresh, delete it and paste the text again.

@@ -1,6 +1,7 @@
 // Taking out the breaks that a message was wrapped with, for a screen that's narrower than a mail.
 import ./paths
-import ./strays { is_diff_command, is_number }
+import ./strays { is_diff_command }
+import ./words { is_number }
 
 pub fn flowed(message: Str) -> Text {
   var text = "", follows_plain = false, is_fenced = false

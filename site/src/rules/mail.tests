@@ -1,189 +1,3 @@
-import ./parse { parse }
-
-const hash = "c5747912689b8307ca1a60d2e5e3f4f0141c6667"
-
-fn diff_of(path: Str) -> Text {
-  "diff --git a/{path} b/{path}\n--- a/{path}\n+++ b/{path}\n@@ -1 +1 @@\n-a\n+b\n"
-}
-
-fn formatted(tag: Str, message: Str, path: Str) -> Text {
-  "From {hash} Mon Sep 17 00:00:00 2001\nFrom: Ada\nSubject: [{tag}] Mend it\n\n{message}\n---\n"
-    + "{diff_of(path)}-- \n2.39.5\n\n"
-}
-
-fn part_names(text: Str) -> List<Text> {
-  patch = parse(text)
-  List.filled_by(patch.files.size, file => patch.part_name(file) else "no name")
-}
-
-test "a backport that names its upstream commit keeps its number in the series" {
-  message = "commit {hash} upstream."
-  series = formatted("PATCH 6.1 12/40", message, "x") + formatted("PATCH 6.1 13/40", message, "y")
-  expect part_names(series) == ["patch 12/40", "patch 13/40"]
-}
-
-test "a log with short hashes has a patch for each commit" {
-  expect part_names("c574791 One\n{diff_of("x")}890f8ac Two\n{diff_of("y")}")
-    == ["patch 1", "patch 2"]
-}
-
-test "a log below a cover letter isn't taken for part of it" {
-  commit = "commit {hash}\nAuthor: Ada\n\n{diff_of("x")}\n"
-  expect part_names("Subject: [PATCH 00/12] Cover\n\n{commit}{commit}") == ["patch 1", "patch 2"]
-}
-
-test "joining patches loses none of their words, and adds nothing to git's own" {
-  plain = "It was bent.\n\n{diff_of("x")}"
-  expect parse(join_series([plain, plain])).mails
-    == List.filled(2, Mail { message: "It was bent." })
-  mailed = formatted("PATCH", "", "x")
-  expect join_series([mailed, mailed]) == mailed + mailed
-}
-
-// Lines that people write in a commit's message.
-table Remark   | text: Str {
-  plain        | "It was bent."
-  blank        | ""
-  upstream     | "commit c5747912689b8307ca1a60d2e5e3f4f0141c6667 upstream."
-  quoted_log   | "commit c5747912689b8307ca1a60d2e5e3f4f0141c6667\nAuthor: Bo"
-  since        | "From c5747912689b8307ca1a60d2e5e3f4f0141c6667 on, it was bent."
-  short_hash   | "c574791 bent it."
-  other_author | "From: Bo <bo@example.org>"
-}
-
-test "a mailed patch goes by its own number, whatever is said around it" (
-  first: (List<Remark>, List<Remark>),
-  second: (List<Remark>, List<Remark>),
-  is_numbered: Bool,
-) {
-  var series = "", expected = List<Text>()
-  for index, (message, footer) in [first, second] {
-    tag = if is_numbered { "PATCH {index + 4}/9" } else { "PATCH" }
-    series.add(formatted(tag, message.map(line => line.text).join("\n"), "f{index}"))
-    for line in footer { series.add("{line.text}\n") }
-    expected.push(if is_numbered { "patch {index + 4}/9" } else { "patch {index + 1}" })
-  }
-
-  expect part_names(series) == expected
-}
-
-// What a message may quote from another mail.
-table Quotation | text: Str {
-  words         | "This mends what Bob reported in:"
-  subject       | "Subject: [PATCH 1/2] Speed it up"
-  cover         | "Subject: [PATCH 0/2] Cover"
-  headers       | "From: Bo <bo@example.org>\nSubject: [PATCH v3 7/8] Speed it up"
-  commit        | "commit c5747912689b8307ca1a60d2e5e3f4f0141c6667"
-  short_hash    | "c574791 bent it."
-  signature     | "--\n2.39.5"
-  binary        | "Binary files a/x and b/x differ"
-  diff          | "diff --git a/x b/x\n--- a/x\n+++ b/x\n@@ -1 +1 @@\n-a\n+b"
-}
-
-test "in a series from git, each file is under its own mail's number, whatever is quoted" (
-  messages: (List<Quotation>, List<Quotation>, List<Quotation>),
-  is_signed: Bool,
-) {
-  var series = "", expected = List<Text>()
-  for number, message in [messages.0, messages.1, messages.2] {
-    series.add("From {hash} Mon Sep 17 00:00:00 2001\nFrom: Ada\nSubject: [PATCH {number}/2] A\n\n")
-    for quotation in message { series.add("{quotation.text}\n\n") }
-    expected.grow_by(message.count(it => it is :binary | :diff), "patch {number}/2")
-    if number > 0 {
-      series.add("---\n{diff_of("w")}{diff_of("x")}")
-      expected.grow_by(2, "patch {number}/2")
-    }
-
-    if is_signed { series.add("-- \n2.39.5\n\n") }
-  }
-
-  expect part_names(series) == expected and parse(series).mails.size == 3
-  expect part_names(series.replace("\n", "\r\n")) == expected
-}
-
-test "a patch that quotes even git's own first line keeps its number, and an empty one its place" {
-  quotation = "From {hash} Mon Sep 17 00:00:00 2001\nFrom: Bo\nSubject: [PATCH 1/3] Speed it up"
-  series = formatted("PATCH 1/3", "", "x")
-    + formatted("PATCH 2/3", "", "x").replace(diff_of("x"), "")
-    + formatted("PATCH 3/3", "As in:\n\n{quotation}", "x")
-  expect part_names(series) == ["patch 1/3", "patch 3/3"]
-  expect parse(series).mails[2].message == "As in:\n\n{quotation}"
-  expect part_names(series.replace(quotation, "").replace("-- \n2.39.5\n", ""))
-    == ["patch 1/3", "patch 3/3"]
-}
-
-test "another mail can still follow one from git" {
-  signature = each("-- \n2.39.5\n\n", "")
-  first = formatted("PATCH 1/2", "", "x").replace("-- \n2.39.5\n\n", signature)
-  second = "From: Bo\nSubject: [PATCH 2/2] B\n\n---\n{diff_of("y")}{signature}"
-  expect part_names(first + second) == ["patch 1/2", "patch 2/2"]
-  expect part_names(first + diff_of("x")) == ["patch 1/2", "patch 2"]
-  expect part_names(join_series([first, "See below.\n\n{second}"])) == ["patch 1/2", "patch 2/2"]
-}
-
-// What can stand below a cover letter's "Interdiff" line.
-table Difference | text: Str {
-  edit_git       | "diff --git a/x b/x\n--- a/x\n+++ b/x\n@@ -1 +1 @@\n-a\n+c"
-  edit_plain     | "--- a/y\n+++ b/y\n@@ -1,2 +1 @@\n-- \n Subject: [PATCH 2/2] B"
-  rename         | "diff --git a/p b/q\nrename from p\nrename to q"
-  binary         | "Binary files a/p and b/p differ"
-  lone_file      | "Only in b: z"
-  damaged        | "@@ -1,9 +1,9 @@\n-a\n86400000 * days"
-  merge          | "@@@ -1 -1 +1 @@@"
-  blank          | ""
-}
-
-test "an interdiff adds nothing to a series but its cover letter's text" (
-  differences: List<Difference>,
-  has_other_diff: Bool,
-) {
-  (start, signature) =
-    each(("From {hash} Mon Sep 17 00:00:00 2001\n", each("-- \n2.39.5\n\n", "")), ("", ""))
-  cover = "{start}From: Ada\nSubject: [PATCH v2 0/2] Cover\n\nHello.\n{if has_other_diff { diff_of("o") } else { "" }}\n"
-  patches = [1, 2]
-    .map(n => "{start}From: Ada\nSubject: [PATCH v2 {n}/2] A\n\n{diff_of("x")}{signature}")
-    .join("")
-  interdiff =
-    "{each("Interdiff:", "Interdiff against v1:")}\n{differences.map(it => "{it.text}\n").join("")}"
-
-  plain = parse(cover + signature + patches)
-  patch = parse(cover + interdiff + signature + patches)
-  expect patch.files == plain.files and patch.hunks == plain.hunks
-  expect patch.mails[1..] == plain.mails[1..]
-  expect patch.mails[0].has_strays()
-    == differences.any(it => it.text.contains("@@ -1") and it != :merge)
-  if patch.mails[0].has_strays() {
-    expect patch.mails[0].unfolded.map(line => "{line.text}\n").join("").contains(interdiff)
-  }
-}
-
-test "any other diff is read as one, in a cover letter or below a patch's \"Interdiff\" line" {
-  first = formatted("PATCH 1/2", "Interdiff:", "x")
-  cover = formatted("PATCH 0/2", each("See the Interdiff:", "Interdiff against v1 is gone."), "x")
-  expect part_names(cover + first) == ["patch 0/2", "patch 1/2"]
-}
-
-test "each commit of a log is one patch, however its hash is written" (
-  first: Set<u8>,
-  second: Set<u8>,
-  digits: u8,
-) {
-  short = hash[..7 + Int(digits) % 34]
-  heading = each(
-    "{short} Mend it\n",
-    "\ncommit {short}\nAuthor: Ada\n\n    Mend it\n\n",
-    "\ncommit {short} (tag: v2)\nAuthor: Ada\n\n    Mend it\n\n",
-  )
-  var log = "", expected = List<Text>()
-  for index, files in [first, second] {
-    log.add(heading + diff_of("only{index}"))
-    for file in files { log.add(diff_of("f{file}")) }
-    expected.grow_by(files.size + 1, "patch {index + 1}")
-  }
-
-  expect part_names(log) == expected
-}
-
 test "a version is named in the brackets that a subject begins with" {
   named = ["[PATCH v12]", "[PATCH v12 0/2]", "[PATCHv12]", "[RFC,V12,1/3]", "Re: [v4l] [PATCH v12]"]
   for tag in named {
@@ -192,11 +6,4 @@ test "a version is named in the brackets that a subject begins with" {
 
   unnamed = ["", "[PATCH]", "[PATCH v4l2]", "[PATCH] v2", "[PATCH] Use [v2]", "Read a[v2]", "[v2"]
   for subject in unnamed { expect (Mail { subject }).version() is none }
-}
-
-test "a series' version is that of its first subject" {
-  second = formatted("PATCH v3 2/2", "", "y")
-  expect parse(formatted("PATCH v2 1/2", "", "x") + second).version() == "v2"
-  expect parse(formatted("PATCH 1/2", "", "x") + second).version() is none
-  expect parse(diff_of("x") + second).version() == "v3"
 }

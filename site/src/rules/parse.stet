@@ -1,33 +1,29 @@
 // Reading a unified diff, as `git diff`, `git format-patch` or `diff -u` writes it.
 import extra/viewers { escape_invisible }
 import ./hunk { Hunk }
-import ./mail
 import ./parse_hunk { Unreadable, has_markers, is_word_diff, parse_hunk, took_from_below }
 import ./patch { Patch, PatchedFile }
 import ./paths
 import ./reading { Reading }
-import ./strays { OuterLine, is_diff_command, is_from_tool }
+import ./series { Series }
+import ./strays { is_diff_command, is_from_tool }
 
 // What the last line belonged to. `names` is what followed "diff --git ".
-type Place = prose | git_header(names: Text) | hunks | interdiff
+type Stage = prose | git_header(names: Text) | hunks
 
 // What an "Only in" line names. It's kept aside, since a later line may show that it's just prose.
 data LoneFile { files_above: Size, file: PatchedFile }
 
-// `left_over` is where the last hunk ended, unless a tool wrote the line there. The last four
-// fields are about the mail that's being read: the first line at which it could end, where its
-// files begin, its text before the first of them, and its text since.
+// `left_over` is where the last hunk ended, unless a tool wrote the line there. The mails are in
+// `series` until the text has been read.
 type Reader {
   reading: Reading,
+  series: Series,
   patch: Patch = Patch {},
   lone_files: List<LoneFile> = [],
-  place: Place = :prose,
+  stage: Stage = :prose,
   at: Size = 0,
   left_over: Size? = none,
-  earliest_end: Size = 0,
-  first_file: Size = 0,
-  above: List<Text> = [],
-  below: List<OuterLine> = [],
 }
 
 pub fn parse(text: Str, reading: Reading = :fresh) -> Patch fails Unreadable {
@@ -58,9 +54,9 @@ fn read_bare_quotation(quoted: [Str], reading: Reading) -> Patch fails Unreadabl
 }
 
 fn read_source(source: [Str], reading: Reading) -> Patch fails Unreadable {
-  var reader = Reader { reading }
+  var reader = Reader { reading, series: Series(reading) }
   while reader.at < source.size { reader.step(source) }
-  reader.finish_mail()
+  reader.patch.mails = reader.series.finish()
   reader.drop_cover_letters_files()
 
   // Lone files can be all that differs, but not beside a diff in a format that can't be read.
@@ -70,7 +66,7 @@ fn read_source(source: [Str], reading: Reading) -> Patch fails Unreadable {
   }
 
   if has_unexplained_file(reader.patch) { fail Unreadable { problem: :no_hunk, at: none } }
-  add_lone_files(edit reader.patch, reader.lone_files)
+  insert_lone_files(edit reader.patch, reader.lone_files)
 
   // A direction mark in a path would turn round the numbers that are cited after it.
   for edit file in reader.patch.files {
@@ -89,7 +85,7 @@ fn Reader.drop_cover_letters_files(edit self) {
 }
 
 // Git never writes "Only in". The hunks keep their positions, which notes are saved by.
-fn add_lone_files(edit patch: Patch, named: [LoneFile]) {
+fn insert_lone_files(edit patch: Patch, named: [LoneFile]) {
   from_git = Set.of(patch.files.filter(file => file.has_git_header).map(file => file.mail))
   added = named.filter(lone => not from_git.has(lone.file.mail))
   if added.is_empty() { return }
@@ -120,9 +116,14 @@ fn is_quoted(source: [Str]) -> Bool {
 
 fn Reader.step(edit self, source: [Str]) {
   line = source[@at].trim_suffix("\r")
-  if @place == :interdiff { return @read_interdiff(line) }
+  if @series.is_in_interdiff() {
+    @series.add_line(source, @at, false)
+    @at += 1
+    return
+  }
+
   if line.starts_with("@@@ -") { fail Unreadable { problem: :merge, at: @at } }
-  if line.starts_with("@@ -") or (line.starts_with("@@") and @place == :hunks) {
+  if line.starts_with("@@ -") or (line.starts_with("@@") and @stage == :hunks) {
     header_at = @at
     return @read_hunk(source) catch failure {
       if not is_word_diff(source, header_at) { fail failure }
@@ -136,29 +137,13 @@ fn Reader.step(edit self, source: [Str]) {
     @read_markers(line[4..], source[@at + 1][4..])
     @at += 2
   } else {
-    @read_line(line)
-    if @mail_can_end() and mail.begins_formatted(line) and @reading.follows(:git_mail_stays_whole) {
-      @earliest_end = @at + 1 + mail.sure_extent(source[@at + 1..])
-    }
-
-    @at += 1
-  }
-}
-
-// Its old side is the previous version, so it's only text. Each of its lines has a sign or a space,
-// so one that's a header is the next mail's.
-fn Reader.read_interdiff(edit self, line: Str) {
-  if @mail_can_end() and mail.is_header(line) {
-    @finish_mail()
-    @place = :prose
-  } else {
-    @keep_text(line)
+    @read_line(source, line)
     @at += 1
   }
 }
 
 fn Reader.read_hunk(edit self, source: [Str]) {
-  if @place != :hunks { fail Unreadable { problem: :no_file, at: @at } }
+  if @stage != :hunks { fail Unreadable { problem: :no_file, at: @at } }
   header_at = @at
   @patch.hunks.push(parse_hunk(source, edit @at, @patch.files.size - 1, @reading))
   if source.get(@at) is some(line) and not is_from_tool(line, next: source.get(@at + 1) else "") {
@@ -181,7 +166,7 @@ fn Reader.read_markers(edit self, old_marker: Str, new_marker: Str) {
   file = paths.from_markers(old_marker, new_marker)
 
   // A header that's complete in itself, such as a bare rename, may be followed by another's diff.
-  if @place is :git_header(names)
+  if @stage is :git_header(names)
       and edit @patch.files.last() is some(last)
       and (needs_hunks(last) or paths.name_same_file(names, old_marker, new_marker)) {
     last.lacks_hunks = false
@@ -194,18 +179,18 @@ fn Reader.read_markers(edit self, old_marker: Str, new_marker: Str) {
     @add_file(file)
   }
 
-  @place = :hunks
+  @stage = :hunks
 }
 
-fn Reader.read_line(edit self, line: Str) {
+fn Reader.read_line(edit self, source: [Str], line: Str) {
   if line.strip_prefix("diff --git ") is some(names) {
     file = paths.from_git_line(names) else PatchedFile { old_path: names, new_path: names }
     @add_file(PatchedFile { ..file, has_git_header: true })
-    @place = :git_header(names)
+    @stage = :git_header(names)
     return
   }
 
-  if @place is :git_header(names) and edit @patch.files.last() is some(file) {
+  if @stage is :git_header(names) and edit @patch.files.last() is some(file) {
     if read_git_header(edit file, line) {
       if file.is_binary
           and file.new_path == names
@@ -222,82 +207,34 @@ fn Reader.read_line(edit self, line: Str) {
     }
   }
 
-  if @place == :hunks and line.is_blank() { return }
-  @place = :prose
-  if binary_file(line, @reading) is some(file) { @add_file(file) } else { @read_prose(line) }
-}
-
-fn Reader.read_prose(edit self, line: Str) {
-  if line.lower_ascii().strip_prefix("content-transfer-encoding: ")
-      is some("quoted-printable" | "base64") {
-    fail Unreadable { problem: :encoded, at: @at }
-  }
-
-  is_left_over = @left_over == @at
-  is_over = if @mail_has_files() {
-    mail.begins_next(line) and not (is_left_over and mail.begins_with_number(@above, line))
+  if @stage == :hunks and line.is_blank() { return }
+  @stage = :prose
+  if binary_file(line, @reading) is some(file) {
+    @add_file(file)
   } else {
-    mail.ends_without_diff(@above, line)
-  }
-
-  if is_over and @mail_can_end() { @finish_mail() }
-  if paths.from_only_in(line) is some(named) {
-    file = PatchedFile { ..named, mail: @patch.mails.size }
-    @lone_files.push(LoneFile { files_above: @patch.files.size, file })
-  }
-
-  // This line only parts two mails, and what follows it needn't be headers.
-  if @mail_can_end() and mail.begins_formatted(line) { return }
-  @keep_text(line)
-  if mail.begins_interdiff(@above, line) and @reading.follows(:interdiff_is_text) {
-    @place = :interdiff
-  }
-
-  if @mail_can_end() and not @mail_has_files() and mail.start_of_another(@above) is some(start) {
-    headers: List<Text> = copy @above[start..]
-    @above.truncate(start)
-    @finish_mail()
-    @above = headers
+    @read_prose(source, line)
   }
 }
 
-fn Reader.keep_text(edit self, line: Str) {
-  if @mail_has_files() {
-    @below.push(OuterLine(line, is_left_over: @left_over == @at))
-  } else {
-    @above.push(line)
-  }
+fn Reader.read_prose(edit self, source: [Str], line: Str) {
+  if names_an_encoding(line) { fail Unreadable { problem: :encoded, at: @at } }
+  if paths.from_only_in(line) is some(file) { @add_lone_file(file) }
+  @series.add_line(source, @at, @left_over == @at)
 }
 
-fn Reader.mail_has_files(self) -> Bool { @first_file < @patch.files.size }
-fn Reader.mail_can_end(self) -> Bool { @at >= @earliest_end }
+fn names_an_encoding(line: Str) -> Bool {
+  line.lower_ascii().strip_prefix("content-transfer-encoding: ")
+    is some("quoted-printable" | "base64")
+}
 
-// A file that's changed a second time is numbered afresh, so that begins another patch.
+fn Reader.add_lone_file(edit self, named: PatchedFile) {
+  file = PatchedFile { ..named, mail: @series.position() }
+  @lone_files.push(LoneFile { files_above: @patch.files.size, file })
+}
+
 fn Reader.add_file(edit self, take file: PatchedFile) {
-  if @mail_can_end() and @patch.files[@first_file..].any(other => changes_again(file, other)) {
-    @finish_mail()
-  }
-
-  @patch.files.push(PatchedFile { ..file, mail: @patch.mails.size })
-}
-
-fn changes_again(file: PatchedFile, earlier: PatchedFile) -> Bool {
-  // One patch may replace a file by a link, copy a file that it edits, or swap two names.
-  if earlier.fate == :deleted { return false }
-  if earlier.new_path == file.new_path { return true }
-  earlier.new_path == file.old_path and match file.fate {
-    :copied => false
-    :renamed => earlier.fate is :edited | :created
-    else => true
-  }
-}
-
-fn Reader.finish_mail(edit self) {
-  if @mail_has_files() or @above.any(line => not line.is_blank()) {
-    @patch.mails.push(mail.read_mail(@above, @below))
-  }
-
-  (@first_file, @above, @below) = (@patch.files.size, [], [])
+  @series.add_file(file, @patch.files, @at)
+  @patch.files.push(PatchedFile { ..file, mail: @series.position() })
 }
 
 // Returns false if the line isn't one of git's headers.

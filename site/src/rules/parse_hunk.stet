@@ -1,9 +1,9 @@
 // Reading one hunk. It has to have just the lines that its header promises, since a line that was
 // lost or wrapped on the way would put every number after it out by one.
 import ./hunk { Hunk, Line, Side }
-import ./mail
 import ./paths
 import ./reading { Reading }
+import ./series { heads_mail_or_commit }
 
 pub table Problem | advice: Str {
   no_changes      | "There's no patch here. Look for lines that begin with “diff”, “---” and “@@”, as git diff writes them."
@@ -162,7 +162,7 @@ pub fn took_from_below(source: [Str], header_at: Size, end: Size) -> Bool {
 const sequels: List<Text> = ["@@", "--", "diff ", "Index: ", "Only in ", "Binary files "]
 
 fn can_follow_hunk(line: Str) -> Bool {
-  line.is_empty() or mail.begins_next(line) or sequels.any(start => line.starts_with(start))
+  line.is_empty() or heads_mail_or_commit(line) or sequels.any(start => line.starts_with(start))
 }
 
 // Two hunks of one file have as many lines between them on the old side as on the new. Tools differ

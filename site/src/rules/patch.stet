@@ -57,7 +57,7 @@ pub fn Patch.version(self) -> Text? {
 // In a series, a path and a line number mean nothing without the patch that they belong to.
 pub fn Patch.part_name(self, file: Size) -> Text? {
   if @files[0].mail == @files[@files.size - 1].mail { return none }
-  if @mails[@files[file].mail].place_in_series() is some(place) { return "patch {place}" }
+  if @mails[@files[file].mail].number_in_series() is some(own) { return "patch {own}" }
 
   // A mail with no diff isn't a patch, so it isn't counted.
   var number = 1

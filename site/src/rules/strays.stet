@@ -1,5 +1,6 @@
 // Stray changes: lines outside the diff that may be part of a change all the same.
 import ./paths
+import ./words { is_number }
 
 // A line of a mail's text outside the diff.
 pub data OuterLine { text: Text, is_stray: Bool }
@@ -18,10 +19,6 @@ fn heads_changes(line: Str) -> Bool {
       range.split_n(',', 2).all(number => is_number(number))
     else => false
   }
-}
-
-pub fn is_number(word: Str) -> Bool {
-  not word.is_empty() and word.bytes.all(byte => byte.is_digit())
 }
 
 // Whether a tool wrote this line between two files or below the last. Code can begin with "diff "

@@ -3,8 +3,8 @@ import icons { Icon }
 import uploads
 import extra/text_order
 import ../rules/field_text { FieldText }
-import ../rules/mail { join_series }
 import ../rules/parse_hunk { Unreadable }
+import ../rules/series { join_series }
 import ../sample
 import ../state/comments
 import ../state/notebook
