@@ -1,9 +1,7 @@
 import test_tabs { BrowserTab, css, open_tab }
-import ./helpers { open_patch, open_sample }
+import ./helpers { open_patch, open_sample, selection }
 
 with test_tabs
-
-fn selection(tab: BrowserTab) -> Text { tab.texts(css(".bar output")).join("") }
 
 fn press_all(tab: BrowserTab, keys: Str) {
   for key in keys.words() { tab.press(key) }

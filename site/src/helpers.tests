@@ -1,4 +1,4 @@
-import test_tabs { BrowserTab, open_tab }
+import test_tabs { BrowserTab, css, open_tab }
 import ./rules/hunk { Change, Line }
 import ./rules/notes { Excerpt, Place, Quoted }
 import ./rules/parse { parse }
@@ -45,6 +45,10 @@ pub fn open_patch(text: Str) -> BrowserTab {
   tab
 }
 
+pub fn total(tab: BrowserTab) -> Text { tab.texts(css(".total")).join("") }
+pub fn selection(tab: BrowserTab) -> Text { tab.texts(css(".bar output")).join("") }
+pub fn checklist(tab: BrowserTab) -> List<Text> { tab.texts(css(".checklist li > span")) }
+
 // Drags from one line to another, as in `select(tab, "a.c", "old line 3", "new line 4")`.
 pub fn select(tab: BrowserTab, path: Str, from: Str, to: Str) {
   tab.hover("Select {path}, {from}")
@@ -80,6 +84,29 @@ pub fn give_next(tab: BrowserTab, text: Str) {
 
 pub fn patch_for(path: Str) -> Text {
   "--- a/{path}\n+++ b/{path}\n@@ -1,3 +1,3 @@\n one\n-two\n+TWO\n three\n"
+}
+
+pub const one_hunk = "@@ -1 +1 @@\n-a\n+b\n"
+
+// The smallest diff, as `diff -u` writes it and as git does.
+pub fn plain_diff(path: Str, hunk: Str = one_hunk) -> Text { "--- a/{path}\n+++ b/{path}\n{hunk}" }
+
+pub fn git_diff(path: Str, hunk: Str = one_hunk) -> Text {
+  "diff --git a/{path} b/{path}\n{plain_diff(path, hunk: hunk)}"
+}
+
+pub const commit_hash = "c5747912689b8307ca1a60d2e5e3f4f0141c6667"
+pub const git_signature = "-- \n2.39.5\n\n"
+
+pub fn from_line(hash: Str = commit_hash) -> Text { "From {hash} Mon Sep 17 00:00:00 2001\n" }
+
+// A mail as `git format-patch` writes it. `body` is all that's below its headers.
+pub fn git_mail(subject: Str, body: Str, hash: Str = commit_hash) -> Text {
+  "{from_line(hash: hash)}From: Ada <ada@example.org>\nSubject: {subject}\n\n{body}"
+}
+
+pub fn quoted(text: Str, mark: Str = "> ") -> Text {
+  text.lines().map(line => "{mark}{line}\n").join("")
 }
 
 // A patch that creates n.c, with a line for each word.

@@ -1,4 +1,4 @@
-import ../helpers { reading_for }
+import ../helpers { git_diff, git_mail, one_hunk, plain_diff, quoted, reading_for }
 import ../sample
 import ./hunk { Change, Side }
 import ./reading { Edition, latest_edition }
@@ -92,7 +92,7 @@ test "a plain diff isn't taken for more of a file whose header was complete" {
     "diff --git a/q b/q\nnew file mode 100644\nindex 0000000..e69de29\n",
     "diff --git a/q b/q\nBinary files a/q and b/q differ\n",
   )
-  patch = parse("{header}{markers}@@ -1 +1 @@\n-a\n+b\n")
+  patch = parse("{header}{markers}{one_hunk}")
   expect patch.files.map(file => file.new_path) == ["q", "x.c"]
   expect patch.hunks.map(hunk => hunk.file) == [1]
 }
@@ -139,7 +139,7 @@ test "a damaged patch is refused at the line that shows it" {
 }
 
 test "a change can't hide after the end of a hunk" {
-  hunk = "{markers}@@ -1 +1 @@\n-a\n+b\n"
+  hunk = "{markers}{one_hunk}"
   expect parse("{hunk}+c\n") fails Unreadable { problem: :too_many_lines, at: 5 }
   expect parse("{hunk}\n d\n-c\n") fails Unreadable { problem: :too_many_lines, at: 7 }
 }
@@ -187,9 +187,9 @@ const sequels = [
   "",
   "-- \n2.39.5\n",
   "--\nAda\n",
-  "--- a/y.c\n+++ b/y.c\n{one_hunk}",
+  plain_diff("y.c"),
   "--- y.orig\t2027-01-08 09:00:00\n+++ y\t2027-01-08 09:00:00\n@@ -900 +900 @@\n-a\n+b\n",
-  "diff --git a/y.c b/y.c\n--- a/y.c\n+++ b/y.c\n{one_hunk}",
+  git_diff("y.c"),
   "Index: y.c\n--- y.c\n+++ y.c\n{one_hunk}",
   "Only in v2: y.c\n",
   "Binary files v1/p and v2/p differ\n",
@@ -217,15 +217,12 @@ test "whatever follows a hunk, it's read if it's whole and refused if it lost a 
   }
 }
 
-const small_diff = "diff --git a/x.c b/x.c\n{markers}@@ -1,2 +1,2 @@\n \n-a\n+b\n"
-
-fn mailed(subject: Str, body: Str) -> Text {
-  "From {"0".repeat(40)} Mon Sep 17 00:00:00 2001\nFrom: Ada <ada@example.org>\nSubject: {subject}\n\n{body}"
-}
-
 test "the mail around a patch is kept" {
   patch = parse(
-    mailed("[PATCH] Mend\n the x", "It was bent.\n---\n x.c | 2 +-\n\n{small_diff}-- \n2.43.0\n")
+    git_mail(
+      "[PATCH] Mend\n the x",
+      "It was bent.\n---\n x.c | 2 +-\n\n{git_diff("x.c")}-- \n2.43.0\n",
+    )
   )
   [letter] = patch.mails else panic("there's one mail")
   expect (patch.title(), letter.author_name(), letter.message)
@@ -234,13 +231,13 @@ test "the mail around a patch is kept" {
   expect patch.part_name(0) is none
 }
 
-expect parse(small_diff).title() == "Changes to x.c"
+expect parse(git_diff("x.c")).title() == "Changes to x.c"
 
 test "each patch of a series goes by the number in its subject" {
   patch = parse(
-    mailed("[PATCH 0/5] Cover", "Hello.\n")
-      + mailed("[PATCH v2 3/5] A", small_diff)
-      + mailed("[PATCH 4/5] B", small_diff)
+    git_mail("[PATCH 0/5] Cover", "Hello.\n")
+      + git_mail("[PATCH v2 3/5] A", git_diff("x.c"))
+      + git_mail("[PATCH 4/5] B", git_diff("x.c"))
   )
   expect patch.mails.size == 3
   expect (patch.part_name(0), patch.part_name(1)) == ("patch 3/5", "patch 4/5")
@@ -250,8 +247,8 @@ test "a series that's copied from a mail program goes by its own numbers too" {
   tag = each("", "[ferry-dev] ", "[RFC]", "Re: ")
   preface = each("", "See below.\n\n", "From: Ada\nSubject: [PATCH 0/5] Cover\n\nHello.\n")
   patch = parse(
-    "{preface}From: Bo\nSubject: {tag}[PATCH 3/5] A\n\n{small_diff}"
-      + "From: Cy\nSubject: {tag}[PATCH 4/5] B\n\n{small_diff}"
+    "{preface}From: Bo\nSubject: {tag}[PATCH 3/5] A\n\n{git_diff("x.c")}"
+      + "From: Cy\nSubject: {tag}[PATCH 4/5] B\n\n{git_diff("x.c")}"
   )
   expect (patch.part_name(0), patch.part_name(1)) == ("patch 3/5", "patch 4/5")
   expect patch.files.map(file => patch.mails[file.mail].author) == ["Bo", "Cy"]
@@ -259,10 +256,8 @@ test "a series that's copied from a mail program goes by its own numbers too" {
   expect patch.mails[0].message.is_empty() == preface.is_empty()
 }
 
-expect parse(mailed("[PATCH] Mend x[1/2]", small_diff).repeat(2)).part_name(1) == "patch 2"
-expect parse(small_diff + small_diff).part_name(1) == "patch 2"
-
-const one_hunk = "@@ -1 +1 @@\n-a\n+b\n"
+expect parse(git_mail("[PATCH] Mend x[1/2]", git_diff("x.c")).repeat(2)).part_name(1) == "patch 2"
+expect parse(git_diff("x.c") + git_diff("x.c")).part_name(1) == "patch 2"
 
 fn derived(verb: Str, from: Str, to: Str) -> Text {
   "diff --git a/{from} b/{to}\n{verb} from {from}\n{verb} to {to}\n--- a/{from}\n+++ b/{to}\n{one_hunk}"
@@ -270,21 +265,24 @@ fn derived(verb: Str, from: Str, to: Str) -> Text {
 
 test "a file that's changed again under another old name begins another patch" {
   expect parse("--- x.orig\n+++ x\n{one_hunk}".repeat(2)).part_name(1) == "patch 2"
-  expect parse(small_diff + derived("rename", "x.c", "y.c")).part_name(1) == "patch 2"
+  expect parse(git_diff("x.c") + derived("rename", "x.c", "y.c")).part_name(1) == "patch 2"
 }
 
 test "one patch can name a file twice" {
   replaced_by_link =
     "diff --git a/x b/x\ndeleted file mode 100644\ndiff --git a/x b/x\nnew file mode 120000\n"
   expect parse(replaced_by_link).part_name(1) is none
-  expect parse(small_diff + derived("copy", "x.c", "y.c")).part_name(1) is none
+  expect parse(git_diff("x.c") + derived("copy", "x.c", "y.c")).part_name(1) is none
   expect parse(derived("rename", "p", "q") + derived("rename", "q", "p")).part_name(1) is none
 }
 
 test "a forwarded patch is read through its quotation marks, unless there's one beside it" {
-  quoted = small_diff.lines().map(line => "{"> > {line}".trim_end()}\n").join("")
-  expect listing(quoted) == listing(small_diff)
-  expect listing(quoted + small_diff.replace("+b", "+c")) == ["1 1 ", "2 . a", ". 2 c"]
+  diff = git_diff("x.c", hunk: "@@ -1,2 +1,2 @@\n \n-a\n+b\n")
+
+  // A mail program trims the blank line.
+  forwarded = quoted(diff, mark: "> > ").replace("  \n", "\n")
+  expect listing(forwarded) == listing(diff)
+  expect listing(forwarded + diff.replace("+b", "+c")) == ["1 1 ", "2 . a", ". 2 c"]
 }
 
 test "a patch that's quoted with no space after the mark keeps its unchanged lines" {
@@ -294,13 +292,10 @@ test "a patch that's quoted with no space after the mark keeps its unchanged lin
 }
 
 test "quoting a patch changes nothing in it, however often and with whichever marks" {
-  var lines = sample.text.lines().map(line => Text(line))
-  for _ in 0..each(1..=3) {
-    mark = each("> ", ">")
-    lines = lines.map(line => "{mark}{line}")
-  }
+  var text = Text(sample.text)
+  for _ in 0..each(1..=3) { text = quoted(text, mark: each("> ", ">")) }
 
-  expect parse(lines.join("\n")) == parse(sample.text)
+  expect parse(text.trim_suffix("\n")) == parse(sample.text)
 }
 
 test "a saved patch that mixes the two marks still opens" {
@@ -310,7 +305,7 @@ test "a saved patch that mixes the two marks still opens" {
     == [:removed, :added]
 }
 
-expect parse("Content-Transfer-Encoding: quoted-printable\n\n{small_diff}") fails Unreadable {
+expect parse("Content-Transfer-Encoding: quoted-printable\n\n{git_diff("x.c")}") fails Unreadable {
   problem: :encoded,
   at: 0,
 }
@@ -381,7 +376,7 @@ test "each file that diff -r names is listed in its place, with its own hunks an
       if finding == :differs { with_hunks.push("{number} {kept}f{index} false") }
     }
 
-    text.add(mailed("Mend it", body))
+    text.add(git_mail("Mend it", body))
   }
 
   patch = parse(text)
@@ -391,8 +386,8 @@ test "each file that diff -r names is listed in its place, with its own hunks an
 
 test "\"Only in\" is prose in a mail that git wrote, and a file in the plain one beside it" {
   words = "Only in rare cases: a full disk.\n"
-  from_git = mailed("A", each("{words}---\n{small_diff}", small_diff + words))
-  plain = mailed("B", "Only in b: y\n")
+  from_git = git_mail("A", each("{words}---\n{git_diff("x.c")}", git_diff("x.c") + words))
+  plain = git_mail("B", "Only in b: y\n")
   expect files(from_git) == ["edited x.c > x.c"]
   expect files(plain + from_git + plain) == ["edited y > y", "edited x.c > x.c", "edited y > y"]
 }
@@ -406,7 +401,7 @@ test "\"Only in\" is prose in a cover letter, and a file in the patches below it
   (cover, later) = each(("[PATCH v2 0/2]", "[PATCH v2 1/2]"), ("[PATCH 00/12]", "[PATCH 10/12]"))
   (words, diff) = ("Only in rare cases: a full disk.\n\n", "Only in b: y\n{markers}{one_hunk}")
   series = each(
-    mailed(cover, words) + mailed(later, diff),
+    git_mail(cover, words) + git_mail(later, diff),
     "Subject: {cover}\n\n{words}Subject: {later}\n\n{diff}",
   )
   expect files(series) == ["edited y > y", "edited x.c > x.c"]
@@ -414,7 +409,7 @@ test "\"Only in\" is prose in a cover letter, and a file in the patches below it
 }
 
 test "a cover letter by itself is no patch, unless a review of it was saved" {
-  letter = mailed("[PATCH 0/2]", "Only in rare cases: a full disk.\n")
+  letter = git_mail("[PATCH 0/2]", "Only in rare cases: a full disk.\n")
   expect parse(letter) fails Unreadable { problem: :no_changes, at: none }
   expect parse(letter, reading: :saved(:first)).files.size == 1
 }

@@ -1,4 +1,4 @@
-import ../helpers { outdated_place, patch_for, reading_for }
+import ../helpers { one_hunk, outdated_place, patch_for, plain_diff, reading_for }
 import ../sample
 import ./find_moves { find_moves }
 import ./hunk { Change, Side }
@@ -51,8 +51,7 @@ test "a reply quotes just the lines of each open comment, in the patch's order" 
 }
 
 test "an approval is signed, and owns up to what it couldn't cover" {
-  var review =
-    reviewed("--- a/x\n+++ b/x\n@@ -1 +1 @@\n-a\n+b\nBinary files a/p.png and b/p.png differ", [])
+  var review = reviewed("{plain_diff("x")}Binary files a/p.png and b/p.png differ", [])
   review.mark(progress.changed_lines_of_file(review.patch.value, 0), true)
   review.choose(:approve)
   expect written(review, Options { reviewer: "Ada <ada@example.org>" }) == """
@@ -66,7 +65,7 @@ test "an approval is signed, and owns up to what it couldn't cover" {
 }
 
 test "a reply that could have been an approval isn't signed unless it is one" {
-  var review = reviewed("--- a/x\n+++ b/x\n@@ -1 +1 @@\n-a\n+b\n", [])
+  var review = reviewed(plain_diff("x"), [])
   review.mark(progress.changed_lines_of_file(review.patch.value, 0), true)
   options = Options { format: each(Format.email, :markdown), reviewer: "Ada" }
   expect written(review, options) == "No verdict yet.\nI've read every changed line.\n"
@@ -107,7 +106,7 @@ test "a reply owns up to a file just when its contents changed and its lines are
   )
   cut = "diff --git a/x b/x\n{header}\n"
   expect written(reviewed(cut, []), Options {}).contains("doesn't cover x") == has_changed
-  whole = "{cut}--- a/x\n+++ b/x\n@@ -1 +1 @@\n-a\n+b\n"
+  whole = "{cut}{plain_diff("x")}"
   expect not written(reviewed(whole, []), Options {}).contains("doesn't cover")
 }
 
@@ -172,11 +171,11 @@ test "nothing from a patch breaks a line of the reply, or turns its numbers roun
   odd = each("\r", "\u{b}", "\u{c}", "\u{85}", "\u{2028}", "\u{2029}", "\u{202e}", "\u{2067}")
   patch = each(
     "--- a/x\n+++ b/x\n@@ -1 +1 @@\n-a{odd}b\n+{odd}{odd}\n",
-    "--- a/x{odd}y\n+++ b/z{odd}y\n@@ -1 +1 @@\n-a\n+b\n",
-    "diff --git a/x b/y\nrename from x{odd}x\nrename to y{odd}y\n--- a/x\n+++ b/y\n@@ -1 +1 @@\n-a\n+b\n",
-    "--- a/x\n+++ b/x\n@@ -1 +1 @@\n-a\n+b\nBinary files a/p{odd}q and b/p{odd}q differ\n",
-    "--- a/x\n+++ b/x\n@@ -1 +1 @@\n-a\n+b\ndiff --git p{odd}q\nGIT binary patch\n",
-    "--- a/x\n+++ b/x\n@@ -1 +1 @@\n-a\n+b\nOnly in b: p{odd}q\n",
+    "--- a/x{odd}y\n+++ b/z{odd}y\n{one_hunk}",
+    "diff --git a/x b/y\nrename from x{odd}x\nrename to y{odd}y\n--- a/x\n+++ b/y\n{one_hunk}",
+    "{plain_diff("x")}Binary files a/p{odd}q and b/p{odd}q differ\n",
+    "{plain_diff("x")}diff --git p{odd}q\nGIT binary patch\n",
+    "{plain_diff("x")}Only in b: p{odd}q\n",
   )
   options = Options { format: each(Format.email, :markdown) }
   expect not written(reviewed(patch, [on(0, 0, 1, :question, "Why?")]), options)
@@ -368,7 +367,7 @@ test "outdated comments come last, by their ranks, and name their versions" {
 }
 
 test "a skipped file is named by its new path, in its place among the other notes on files" {
-  renamed = "--- a/x.c\n+++ b/y.c\n@@ -1 +1 @@\n-a\n+b\n"
+  renamed = "--- a/x.c\n+++ b/y.c\n{one_hunk}"
   text = "{renamed}Binary files a/p and b/p differ\n{patch_for("a.c")}{late_hunk}Only in b: q\n"
   var review = reviewed(text + patch_for("b.c"), [])
   for file in [Size(2), 0] { review.set_skipped(file, true) }

@@ -1,4 +1,4 @@
-import ../helpers { outdated_place }
+import ../helpers { from_line, one_hunk, outdated_place, plain_diff }
 import ./notes { Kind }
 import ./parse { parse }
 import ./progress { changed_lines_of_file }
@@ -109,10 +109,10 @@ table Sequel | is_stray: Bool | text: Str {
   signature  | false          | "-- \n2.39.5\n"
   trimmed    | false          | "--\nAda\n"
   only_in    | false          | "Only in b: y\n"
-  names      | false          | "--- a/y\n+++ b/y\n@@ -1 +1 @@\n-a\n+b\n"
-  command    | false          | "diff -ru a/y b/y\n--- a/y\n+++ b/y\n@@ -1 +1 @@\n-a\n+b\n"
-  index      | false          | "Index: y\n========\n--- y\n+++ y\n@@ -1 +1 @@\n-a\n+b\n"
-  bare_index | false          | "Index: y\n--- y\n+++ y\n@@ -1 +1 @@\n-a\n+b\n"
+  names      | false          | plain_diff("y")
+  command    | false          | "diff -ru a/y b/y\n{plain_diff("y")}"
+  index      | false          | "Index: y\n========\n--- y\n+++ y\n{one_hunk}"
+  bare_index | false          | "Index: y\n--- y\n+++ y\n{one_hunk}"
   git        | false          | "diff --git a/y b/y\nold mode 100644\nnew mode 100755\n"
   binary     | false          | "Binary files a/y and b/y differ\n"
   code       | true           | "|| is_guest(user);\n"
@@ -120,7 +120,7 @@ table Sequel | is_stray: Bool | text: Str {
   field      | true           | "Index: 5,\n"
   sentence   | true           | "Only in summer.\n"
   rule       | true           | "---\n+hidden\n"
-  above_file | true           | "diff = 0;\n--- a/y\n+++ b/y\n@@ -1 +1 @@\n-a\n+b\n"
+  above_file | true           | "diff = 0;\n{plain_diff("y")}"
 }
 
 type Where = headers | message | notes | footer
@@ -135,8 +135,8 @@ fn Letter.at(self, place: Where) -> Text {
 }
 
 fn Letter.text(self) -> Text {
-  diff = @sequel.map(sequel => "--- a/x\n+++ b/x\n@@ -1 +1 @@\n-a\n+b\n{sequel.text}") else ""
-  "From c574791 Mon Sep 17 00:00:00 2001\nSubject: [PATCH] Mend it\n{@at(:headers)}\n"
+  diff = @sequel.map(sequel => plain_diff("x") + sequel.text) else ""
+  "{from_line(hash: "c574791")}Subject: [PATCH] Mend it\n{@at(:headers)}\n"
     + "{@at(:message)}---\n{@at(:notes)}{diff}\nAda\n{@at(:footer)}"
 }
 

@@ -1,3 +1,4 @@
+import ../helpers { from_line, git_diff, plain_diff, quoted }
 import ./reading { latest_edition }
 
 // Text that may come before a diff, or between two.
@@ -7,18 +8,17 @@ table Heading | text: Str {
   named       | "Subject: [PATCH v2] A\n\n"
   folded      | "From: Ada\nSubject: [PATCH\n v3 1/2] A\n\n"
   cover       | "Subject: [PATCH v4 0/2] A\n\nHello.\n\n"
-  interdiff   | "Subject: [PATCH v8 0/1] A\n\nInterdiff:\n--- a/i\n+++ b/i\n@@ -1 +1 @@\n-a\n+b\nSubject: B\n\n"
-  formatted   | "From c574791 Mon Sep 17 00:00:00 2001\nSubject: [PATCH v5] A\n\n"
+  interdiff   | "Subject: [PATCH v8 0/1] A\n\nInterdiff:\n{plain_diff("i")}Subject: B\n\n"
+  formatted   | "{from_line(hash: "c574791")}Subject: [PATCH v5] A\n\n"
   mentioned   | "Hello.\n\nSubject: [PATCH v6] A\n\n"
   binary      | "Binary files a/p and b/p differ\n"
   in_a_hunk   | "--- a/m\n+++ b/m\n@@ -0,0 +1 @@\n+Subject: [PATCH v7] A\n"
-  git         | "diff --git a/g b/g\n--- a/g\n+++ b/g\n@@ -1 +1 @@\n-a\n+b\n"
+  git         | git_diff("g")
 }
 
 test "the version that's listed is the one that the whole patch gives" (headings: List<Heading>) {
-  plain = "{headings.map(it => Text(it.text)).join("")}--- a/x\n+++ b/x\n@@ -1 +1 @@\n-a\n+b\n"
-  quoted = plain.lines().map(line => "> {line}\n").join("")
-  for text in [plain, "\u{feff}{plain}", plain.replace("\n", "\r\n"), quoted] {
+  plain = "{headings.map(it => Text(it.text)).join("")}{plain_diff("x")}"
+  for text in [plain, "\u{feff}{plain}", plain.replace("\n", "\r\n"), quoted(plain)] {
     expect (SavedText { text, edition: latest_edition }).version() == parse(text).version()
     for edition in Edition.all {
       expect (SavedText { text, edition }).version()

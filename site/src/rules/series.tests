@@ -1,14 +1,9 @@
+import ../helpers { commit_hash, from_line, git_diff, git_mail, git_signature }
 import ./parse { parse }
 
-const hash = "c5747912689b8307ca1a60d2e5e3f4f0141c6667"
-
-fn diff_of(path: Str) -> Text {
-  "diff --git a/{path} b/{path}\n--- a/{path}\n+++ b/{path}\n@@ -1 +1 @@\n-a\n+b\n"
-}
-
-fn formatted(tag: Str, message: Str, path: Str) -> Text {
-  "From {hash} Mon Sep 17 00:00:00 2001\nFrom: Ada\nSubject: [{tag}] Mend it\n\n{message}\n---\n"
-    + "{diff_of(path)}-- \n2.39.5\n\n"
+// A signed mail from git, with a diff of this path.
+fn mailed_patch(tag: Str, message: Str, path: Str) -> Text {
+  git_mail("[{tag}] Mend it", "{message}\n---\n{git_diff(path)}{git_signature}")
 }
 
 fn part_names(text: Str) -> List<Text> {
@@ -17,26 +12,27 @@ fn part_names(text: Str) -> List<Text> {
 }
 
 test "a backport that names its upstream commit keeps its number in the series" {
-  message = "commit {hash} upstream."
-  series = formatted("PATCH 6.1 12/40", message, "x") + formatted("PATCH 6.1 13/40", message, "y")
+  message = "commit {commit_hash} upstream."
+  series =
+    mailed_patch("PATCH 6.1 12/40", message, "x") + mailed_patch("PATCH 6.1 13/40", message, "y")
   expect part_names(series) == ["patch 12/40", "patch 13/40"]
 }
 
 test "a log with short hashes has a patch for each commit" {
-  expect part_names("c574791 One\n{diff_of("x")}890f8ac Two\n{diff_of("y")}")
+  expect part_names("c574791 One\n{git_diff("x")}890f8ac Two\n{git_diff("y")}")
     == ["patch 1", "patch 2"]
 }
 
 test "a log below a cover letter isn't taken for part of it" {
-  commit = "commit {hash}\nAuthor: Ada\n\n{diff_of("x")}\n"
+  commit = "commit {commit_hash}\nAuthor: Ada\n\n{git_diff("x")}\n"
   expect part_names("Subject: [PATCH 00/12] Cover\n\n{commit}{commit}") == ["patch 1", "patch 2"]
 }
 
 test "joining patches loses none of their words, and adds nothing to git's own" {
-  plain = "It was bent.\n\n{diff_of("x")}"
+  plain = "It was bent.\n\n{git_diff("x")}"
   expect parse(join_series([plain, plain])).mails
     == List.filled(2, Mail { message: "It was bent." })
-  mailed = formatted("PATCH", "", "x")
+  mailed = mailed_patch("PATCH", "", "x")
   expect join_series([mailed, mailed]) == mailed + mailed
 }
 
@@ -59,7 +55,7 @@ test "a mailed patch goes by its own number, whatever is said around it" (
   var series = "", expected = List<Text>()
   for index, (message, footer) in [first, second] {
     tag = if is_numbered { "PATCH {index + 4}/9" } else { "PATCH" }
-    series.add(formatted(tag, message.map(line => line.text).join("\n"), "f{index}"))
+    series.add(mailed_patch(tag, message.map(line => line.text).join("\n"), "f{index}"))
     for line in footer { series.add("{line.text}\n") }
     expected.push(if is_numbered { "patch {index + 4}/9" } else { "patch {index + 1}" })
   }
@@ -86,15 +82,15 @@ test "in a series from git, each file is under its own mail's number, whatever i
 ) {
   var series = "", expected = List<Text>()
   for number, message in [messages.0, messages.1, messages.2] {
-    series.add("From {hash} Mon Sep 17 00:00:00 2001\nFrom: Ada\nSubject: [PATCH {number}/2] A\n\n")
+    series.add(git_mail("[PATCH {number}/2] A", ""))
     for quotation in message { series.add("{quotation.text}\n\n") }
     expected.grow_by(message.count(it => it is :binary | :diff), "patch {number}/2")
     if number > 0 {
-      series.add("---\n{diff_of("w")}{diff_of("x")}")
+      series.add("---\n{git_diff("w")}{git_diff("x")}")
       expected.grow_by(2, "patch {number}/2")
     }
 
-    if is_signed { series.add("-- \n2.39.5\n\n") }
+    if is_signed { series.add(git_signature) }
   }
 
   expect part_names(series) == expected and parse(series).mails.size == 3
@@ -102,10 +98,10 @@ test "in a series from git, each file is under its own mail's number, whatever i
 }
 
 test "a patch that quotes even git's own first line keeps its number, and an empty one its place" {
-  quotation = "From {hash} Mon Sep 17 00:00:00 2001\nFrom: Bo\nSubject: [PATCH 1/3] Speed it up"
-  series = formatted("PATCH 1/3", "", "x")
-    + formatted("PATCH 2/3", "", "x").replace(diff_of("x"), "")
-    + formatted("PATCH 3/3", "As in:\n\n{quotation}", "x")
+  quotation = "{from_line()}From: Bo\nSubject: [PATCH 1/3] Speed it up"
+  series = mailed_patch("PATCH 1/3", "", "x")
+    + mailed_patch("PATCH 2/3", "", "x").replace(git_diff("x"), "")
+    + mailed_patch("PATCH 3/3", "As in:\n\n{quotation}", "x")
   expect part_names(series) == ["patch 1/3", "patch 3/3"]
   expect parse(series).mails[2].message == "As in:\n\n{quotation}"
   expect part_names(series.replace(quotation, "").replace("-- \n2.39.5\n", ""))
@@ -113,11 +109,11 @@ test "a patch that quotes even git's own first line keeps its number, and an emp
 }
 
 test "another mail can still follow one from git" {
-  signature = each("-- \n2.39.5\n\n", "")
-  first = formatted("PATCH 1/2", "", "x").replace("-- \n2.39.5\n\n", signature)
-  second = "From: Bo\nSubject: [PATCH 2/2] B\n\n---\n{diff_of("y")}{signature}"
+  signature = each(git_signature, "")
+  first = mailed_patch("PATCH 1/2", "", "x").replace(git_signature, signature)
+  second = "From: Bo\nSubject: [PATCH 2/2] B\n\n---\n{git_diff("y")}{signature}"
   expect part_names(first + second) == ["patch 1/2", "patch 2/2"]
-  expect part_names(first + diff_of("x")) == ["patch 1/2", "patch 2"]
+  expect part_names(first + git_diff("x")) == ["patch 1/2", "patch 2"]
   expect part_names(join_series([first, "See below.\n\n{second}"])) == ["patch 1/2", "patch 2/2"]
 }
 
@@ -137,11 +133,10 @@ test "an interdiff adds nothing to a series but its cover letter's text" (
   differences: List<Difference>,
   has_other_diff: Bool,
 ) {
-  (start, signature) =
-    each(("From {hash} Mon Sep 17 00:00:00 2001\n", each("-- \n2.39.5\n\n", "")), ("", ""))
-  cover = "{start}From: Ada\nSubject: [PATCH v2 0/2] Cover\n\nHello.\n{if has_other_diff { diff_of("o") } else { "" }}\n"
+  (start, signature) = each((from_line(), each(git_signature, "")), (Text(""), ""))
+  cover = "{start}From: Ada\nSubject: [PATCH v2 0/2] Cover\n\nHello.\n{if has_other_diff { git_diff("o") } else { "" }}\n"
   patches = [1, 2]
-    .map(n => "{start}From: Ada\nSubject: [PATCH v2 {n}/2] A\n\n{diff_of("x")}{signature}")
+    .map(n => "{start}From: Ada\nSubject: [PATCH v2 {n}/2] A\n\n{git_diff("x")}{signature}")
     .join("")
   interdiff =
     "{each("Interdiff:", "Interdiff against v1:")}\n{differences.map(it => "{it.text}\n").join("")}"
@@ -158,8 +153,9 @@ test "an interdiff adds nothing to a series but its cover letter's text" (
 }
 
 test "any other diff is read as one, in a cover letter or below a patch's \"Interdiff\" line" {
-  first = formatted("PATCH 1/2", "Interdiff:", "x")
-  cover = formatted("PATCH 0/2", each("See the Interdiff:", "Interdiff against v1 is gone."), "x")
+  first = mailed_patch("PATCH 1/2", "Interdiff:", "x")
+  cover =
+    mailed_patch("PATCH 0/2", each("See the Interdiff:", "Interdiff against v1 is gone."), "x")
   expect part_names(cover + first) == ["patch 0/2", "patch 1/2"]
 }
 
@@ -168,7 +164,7 @@ test "each commit of a log is one patch, however its hash is written" (
   second: Set<u8>,
   digits: u8,
 ) {
-  short = hash[..7 + Int(digits) % 34]
+  short = commit_hash[..7 + Int(digits) % 34]
   heading = each(
     "{short} Mend it\n",
     "\ncommit {short}\nAuthor: Ada\n\n    Mend it\n\n",
@@ -176,8 +172,8 @@ test "each commit of a log is one patch, however its hash is written" (
   )
   var log = "", expected = List<Text>()
   for index, files in [first, second] {
-    log.add(heading + diff_of("only{index}"))
-    for file in files { log.add(diff_of("f{file}")) }
+    log.add(heading + git_diff("only{index}"))
+    for file in files { log.add(git_diff("f{file}")) }
     expected.grow_by(files.size + 1, "patch {index + 1}")
   }
 
@@ -185,8 +181,8 @@ test "each commit of a log is one patch, however its hash is written" (
 }
 
 test "a series' version is that of its first subject" {
-  second = formatted("PATCH v3 2/2", "", "y")
-  expect parse(formatted("PATCH v2 1/2", "", "x") + second).version() == "v2"
-  expect parse(formatted("PATCH 1/2", "", "x") + second).version() is none
-  expect parse(diff_of("x") + second).version() == "v3"
+  second = mailed_patch("PATCH v3 2/2", "", "y")
+  expect parse(mailed_patch("PATCH v2 1/2", "", "x") + second).version() == "v2"
+  expect parse(mailed_patch("PATCH 1/2", "", "x") + second).version() is none
+  expect parse(git_diff("x") + second).version() == "v3"
 }

@@ -1,4 +1,4 @@
-import ../helpers { patch_for }
+import ../helpers { git_mail, git_signature, patch_for, quoted }
 import ../sample
 import ./parse { parse }
 
@@ -10,10 +10,10 @@ fn marked(text: Str) -> List<Text> {
 expect marked(sample.text).is_empty()
 
 test "what git writes has no stray changes" {
-  formatted = "From c574791 Mon Sep 17 00:00:00 2001\nFrom: Ada\nSubject: Mend it\n\n---\n"
+  mailed = git_mail("Mend it", "---\n", hash: "c574791")
   (heading, footer) = each(
-    (formatted, "-- \n2.39.5\n\n"),
-    (formatted, ""),
+    (mailed, git_signature),
+    (mailed, ""),
     ("From: Ada\n\n", ""),
     ("commit c574791\nAuthor: Ada\n\n", ""),
     ("c574791 Mend it\n", ""),
@@ -31,7 +31,7 @@ test "a long number that's wrapped off a line isn't taken for the next commit" {
 test "a wrapped line is found below a missing newline, and in a quoted patch" {
   text = "{patch_for("x")}\\ No newline at end of file\nwrapped\nagain\n"
   expect marked(text) == ["wrapped"]
-  expect marked(text.lines().map(line => "> {line}\n").join("")) == ["wrapped"]
+  expect marked(quoted(text)) == ["wrapped"]
 }
 
 test "a patch to a patch has its headers inside the diff" {

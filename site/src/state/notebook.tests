@@ -1,7 +1,7 @@
 // saved_2027_01 has a review as the page saved it in January 2027. People have reviews like it in
 // their browsers, so if a test here fails, mend the code and leave those files as they are.
 import test_tabs { BrowserTab, css, open_tab, wait }
-import ../helpers { give_next, one_line_patch, reply_of, word_diff, wrapped_patch }
+import ../helpers { give_next, one_line_patch, quoted, reply_of, word_diff, wrapped_patch }
 
 const series: Str = embed "saved_2027_01/series.patch"
 const its_notes: Str = embed "saved_2027_01/notes.json"
@@ -72,12 +72,8 @@ test "a saved review opens with its ticks and comments on the same lines" with t
 }
 
 test "each line keeps the position that notes are saved by, however the patch was mailed" {
-  text = each(
-    Text(series),
-    series.replace("\n", "\r\n"),
-    series.replace(" \n", "\n"),
-    series.lines().map(line => "> {line}\n").join(""),
-  )
+  text =
+    each(Text(series), series.replace("\n", "\r\n"), series.replace(" \n", "\n"), quoted(series))
   expect parse(text).hunks.map(hunk => hunk.lines.map(line => Text(line.change.sign)).join(""))
     == [" -++", "-", "  --++  ", "  -+", "+", "  -+  ", "  -+ "]
 }

@@ -1,5 +1,5 @@
 import test_tabs { BrowserTab, css }
-import ../helpers { open_patch, open_sample, patch_for, write }
+import ../helpers { open_patch, open_sample, patch_for, plain_diff, write }
 
 with test_tabs
 
@@ -15,7 +15,7 @@ test "the list of files says what's left of each, and leads there" {
 }
 
 test "a series is listed by patch" {
-  tab = open_patch("--- a/src/x\n+++ b/src/x\n@@ -1 +1 @@\n-a\n+b\n".repeat(2))
+  tab = open_patch(plain_diff("src/x").repeat(2))
   expect tab.texts(css("nav .name")) == ["patch 1", "src/x", "patch 2", "src/x"]
 }
 

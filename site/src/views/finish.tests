@@ -1,15 +1,13 @@
 import test_tabs { BrowserTab, css, open_tab, wait }
 import ../helpers {
-  copied_reply, open_patch, open_sample, patch_for, read_everything, reply_of, select,
-  wrapped_patch, write,
+  checklist, copied_reply, open_patch, open_sample, patch_for, quoted, read_everything, reply_of,
+  select, wrapped_patch, write,
 }
 import ../rules/notes { Verdict }
 
 with test_tabs
 
 const changed_rule = "Select ferry/refunds.py, new line 14"
-
-fn checklist(tab: BrowserTab) -> List<Text> { tab.texts(css(".checklist li > span")) }
 
 test "one unread line is enough to hold back approval" {
   tab = open_sample()
@@ -235,8 +233,8 @@ test "a quoted, indented or context diff beside the patch needs one tick" {
   (patch, other) = (patch_for("a.c"), patch_for("b.c"))
   context = "*** b.c.orig\n--- b.c\n***************\n*** 1 ****\n! x\n--- 1 ----\n! y\n"
   (text, marked) = each(
-    ("{other.lines().map(line => "> {line}\n").join("")}\n{patch}", "> @@ -1,3 +1,3 @@"),
-    ("{patch}\nand also:\n{other.lines().map(line => "  {line}\n").join("")}", "@@ -1,3 +1,3 @@"),
+    ("{quoted(other)}\n{patch}", "> @@ -1,3 +1,3 @@"),
+    ("{patch}\nand also:\n{quoted(other, mark: "  ")}", "@@ -1,3 +1,3 @@"),
     ("{patch}\n{context}", "*** 1 ****|--- 1 ----"),
   )
   tab = open_patch(text)

@@ -1,12 +1,12 @@
 import test_tabs { css, open_tab, role }
-import ../helpers { give_next, open_patch, open_sample, patch_for, sample_title, word_diff }
+import ../helpers {
+  give_next, open_patch, open_sample, patch_for, plain_diff, sample_title, word_diff,
+}
 
 with test_tabs
 
-const small_patch = "--- a/x.c\n+++ b/x.c\n@@ -1 +1 @@\n-a\n+b\n"
-
 test "a pasted patch opens, and is still there after a reload" {
-  tab = open_patch(small_patch)
+  tab = open_patch(plain_diff("x.c"))
   tab.reload()
   expect tab.texts(css("h1")) == ["Changes to x.c"]
   tab.click("All reviews")
@@ -16,7 +16,7 @@ test "a pasted patch opens, and is still there after a reload" {
 }
 
 test "a damaged patch stays in the box, with the line at fault" {
-  damaged = small_patch.replace("-a\n", "-a\nwrapped\n")
+  damaged = plain_diff("x.c").replace("-a\n", "-a\nwrapped\n")
   tab = open_patch(damaged)
   expect tab.has_text(role(:alert), "Line 5: wrapped")
   expect tab.value("Patch") == damaged
@@ -26,7 +26,7 @@ test "a damaged patch stays in the box, with the line at fault" {
 
 test "a word diff is refused at its hunk's header, as a new review and as a next version" {
   is_next = each(false, true)
-  tab = open_patch(if is_next { small_patch } else { word_diff })
+  tab = open_patch(if is_next { plain_diff("x.c") } else { word_diff })
   if is_next { give_next(tab, word_diff) }
   expect tab.count(css(".refusal")) == 1
   for words in ["Line 3: @@ -4,3 +4,3 @@", "may be a word diff", "plain diff is needed"] {
@@ -55,8 +55,8 @@ test "the same patch twice is one review" {
 test "dropped files are read in the order of their names" {
   tab = open_tab("/")
   tab.add_file("photo.png", "image/png", [0xff, 0xd8, 0xff])
-  tab.add_file("1.patch", "text/plain", small_patch.trim().bytes)
-  tab.add_file("2.patch", "text/plain", small_patch.replace("x.c", "y.c").bytes)
+  tab.add_file("1.patch", "text/plain", plain_diff("x.c").trim().bytes)
+  tab.add_file("2.patch", "text/plain", plain_diff("y.c").bytes)
   tab.drop_files("Patch", ["photo.png"])
   expect tab.is_visible("photo.png couldn't be read as UTF-8 text.")
   tab.drop_files("Patch", ["2.patch", "1.patch"])
@@ -78,16 +78,16 @@ test "a review is deleted only after a yes, and its address then says so" {
 
 test "a file that only the second dropped patch changes is listed under that one" {
   tab = open_tab("/")
-  tab.add_file("1.diff", "text/plain", small_patch.bytes)
-  tab.add_file("2.diff", "text/plain", (small_patch.replace("x.c", "w.c") + small_patch).bytes)
+  tab.add_file("1.diff", "text/plain", plain_diff("x.c").bytes)
+  tab.add_file("2.diff", "text/plain", (plain_diff("w.c") + plain_diff("x.c")).bytes)
   tab.drop_files("Patch", ["1.diff", "2.diff"])
   expect tab.texts(css("nav .name")) == ["patch 1", "x.c", "patch 2", "w.c", "x.c"]
 }
 
 test "the ninth dropped patch comes before the tenth" {
   tab = open_tab("/")
-  tab.add_file("9.diff", "text/plain", small_patch.bytes)
-  tab.add_file("10.diff", "text/plain", small_patch.replace("-a\n+b", "-b\n+c").bytes)
+  tab.add_file("9.diff", "text/plain", plain_diff("x.c").bytes)
+  tab.add_file("10.diff", "text/plain", plain_diff("x.c").replace("-a\n+b", "-b\n+c").bytes)
   tab.drop_files("Patch", ["9.diff", "10.diff"])
   expect tab.texts(css(".line code")) == ["a", "b", "b", "c"]
 }
@@ -100,7 +100,7 @@ test "each dropped file is one patch, whatever it begins with" {
 
   // Each opening follows each of the three once.
   for index, opening in [0, 0, 1, 0, 2, 1, 1, 2, 2, 0] {
-    text = "{openings[opening]}{small_patch.replace("x.c", "f{index}")}"
+    text = "{openings[opening]}{plain_diff("f{index}")}"
     tab.add_file("{index + 1}.diff", "text/plain", text.bytes)
     names.push("{index + 1}.diff")
     expected.extend(["patch {index + 1}", "f{index}"])

@@ -1,11 +1,9 @@
-import test_tabs { BrowserTab, css, open_tab, wait }
-import ../helpers { open_sample, select }
+import test_tabs { css, open_tab, wait }
+import ../helpers { open_sample, select, total }
 
 with test_tabs
 
 const bookings = "ferry/bookings.py"
-
-fn total(tab: BrowserTab) -> Text { tab.texts(css(".total")).join("") }
 
 test "a line, a hunk and a file can each be ticked, and no line counts twice" {
   tab = open_sample()

@@ -1,11 +1,9 @@
-import test_tabs { BrowserTab, css }
-import ../helpers { open_patch, open_sample, select }
+import test_tabs { css }
+import ../helpers { open_patch, open_sample, plain_diff, select, selection }
 
 with test_tabs
 
 const bookings = "ferry/bookings.py"
-
-fn selection(tab: BrowserTab) -> Text { tab.texts(css(".bar output")).join("") }
 
 test "dragging selects a range, upward too, and ends when the button is let go" {
   tab = open_sample()
@@ -43,7 +41,7 @@ test "a finger taps one end and then the other" {
 }
 
 test "a selection doesn't follow you into another review" {
-  tab = open_patch("--- a/x\n+++ b/x\n@@ -1 +1 @@\n-a\n+b\n")
+  tab = open_patch(plain_diff("x"))
   tab.click("Select x, new line 1")
   tab.click("All reviews")
   tab.click("Try a sample patch")

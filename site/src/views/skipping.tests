@@ -1,13 +1,12 @@
 import test_tabs { BrowserTab, css, open_tab, wait }
-import ../helpers { copied_reply, give_next, open_patch, open_sample, patch_for, reply_of, write }
+import ../helpers {
+  checklist, copied_reply, give_next, open_patch, open_sample, patch_for, reply_of, total, write,
+}
 import ../sample
 
 with test_tabs
 
 fn marks(tab: BrowserTab) -> List<Text> { tab.texts(css(".sheet header .badge, nav .left")) }
-
-fn total(tab: BrowserTab) -> Text { tab.texts(css(".total")).join("") }
-fn checklist(tab: BrowserTab) -> List<Text> { tab.texts(css(".checklist li > span")) }
 
 fn read_bookings_and_skip(path: Str) -> BrowserTab {
   tab = open_sample()
