@@ -1,4 +1,4 @@
-import ../helpers { commit_hash, from_line, git_diff, git_mail, git_signature }
+import ../helpers { commit_hash, from_line, git_diff, git_mail, git_signature, one_hunk }
 import ./parse { parse }
 
 // A signed mail from git, with a diff of this path.
@@ -9,6 +9,49 @@ fn mailed_patch(tag: Str, message: Str, path: Str) -> Text {
 fn part_names(text: Str) -> List<Text> {
   patch = parse(text)
   List.filled_by(patch.files.size, file => patch.part_name(file) else "no name")
+}
+
+test "each patch of a series goes by the number in its subject" {
+  patch = parse(
+    git_mail("[PATCH 0/5] Cover", "Hello.\n")
+      + git_mail("[PATCH v2 3/5] A", git_diff("x.c"))
+      + git_mail("[PATCH 4/5] B", git_diff("x.c"))
+  )
+  expect patch.mails.size == 3
+  expect (patch.part_name(0), patch.part_name(1)) == ("patch 3/5", "patch 4/5")
+}
+
+test "a series that's copied from a mail program goes by its own numbers too" {
+  tag = each("", "[ferry-dev] ", "[RFC]", "Re: ")
+  preface = each("", "See below.\n\n", "From: Ada\nSubject: [PATCH 0/5] Cover\n\nHello.\n")
+  patch = parse(
+    "{preface}From: Bo\nSubject: {tag}[PATCH 3/5] A\n\n{git_diff("x.c")}"
+      + "From: Cy\nSubject: {tag}[PATCH 4/5] B\n\n{git_diff("x.c")}"
+  )
+  expect (patch.part_name(0), patch.part_name(1)) == ("patch 3/5", "patch 4/5")
+  expect patch.files.map(file => patch.mails[file.mail].author) == ["Bo", "Cy"]
+  expect preface.trim_end().ends_with(patch.mails[0].message)
+  expect patch.mails[0].message.is_empty() == preface.is_empty()
+}
+
+expect parse(git_mail("[PATCH] Mend x[1/2]", git_diff("x.c")).repeat(2)).part_name(1) == "patch 2"
+expect parse(git_diff("x.c") + git_diff("x.c")).part_name(1) == "patch 2"
+
+fn derived(verb: Str, from: Str, to: Str) -> Text {
+  "diff --git a/{from} b/{to}\n{verb} from {from}\n{verb} to {to}\n--- a/{from}\n+++ b/{to}\n{one_hunk}"
+}
+
+test "a file that's changed again under another old name begins another patch" {
+  expect parse("--- x.orig\n+++ x\n{one_hunk}".repeat(2)).part_name(1) == "patch 2"
+  expect parse(git_diff("x.c") + derived("rename", "x.c", "y.c")).part_name(1) == "patch 2"
+}
+
+test "one patch can name a file twice" {
+  replaced_by_link =
+    "diff --git a/x b/x\ndeleted file mode 100644\ndiff --git a/x b/x\nnew file mode 120000\n"
+  expect parse(replaced_by_link).part_name(1) is none
+  expect parse(git_diff("x.c") + derived("copy", "x.c", "y.c")).part_name(1) is none
+  expect parse(derived("rename", "p", "q") + derived("rename", "q", "p")).part_name(1) is none
 }
 
 test "a backport that names its upstream commit keeps its number in the series" {

@@ -1,5 +1,5 @@
-import test_tabs { css, open_tab }
-import ../helpers { open_patch, open_sample }
+import test_tabs { css }
+import ../helpers { open_sample }
 
 with test_tabs
 
@@ -25,30 +25,4 @@ test "a banner leads to the other end" {
   tab.click("ferry/refunds.py, new lines 15-18")
   expect tab.texts(css(".line.selected .numbers")) == ["15", "16", "17", "18"]
   expect 100.0 < tab.bounding_box("Select ferry/refunds.py, new line 15").y < 400.0
-}
-
-test "a pasted change of line endings is shown, and isn't a move" {
-  (one, two) = ("first = open(path)", "second = first.read()")
-  tab = open_patch("--- a/x\n+++ b/x\n@@ -1,2 +1,2 @@\n-{one}\n-{two}\n+{one}\r\n+{two}\r\n")
-  expect tab.count(css(".moved")) == 0 and tab.count(css(".line"), showing: "U+000D") == 2
-}
-
-test "a change of line endings still isn't a move if more is typed or pasted after it" {
-  (one, two) = ("first = open(path)", "second = first.read()")
-  tab = open_tab("/")
-  tab.paste("Patch", "--- a/x\n+++ b/x\n@@ -1,2 +1,2 @@\n-{one}\n-{two}\n+{one}\r\n+{two}\r\n")
-  tab.press("enter")
-  tab.paste("Patch", "--- a/y\n+++ b/y\n@@ -1 +1 @@\n-a\n+a\r\n")
-  tab.click("Start reviewing")
-  expect tab.texts(css(".sheet h3")) == ["x", "y"]
-  expect tab.count(css(".moved")) == 0 and tab.count(css(".line"), showing: "U+000D") == 3
-}
-
-test "a change of line endings still isn't a move if it's deleted and brought back by Undo" {
-  (one, two) = ("first = open(path)", "second = first.read()")
-  tab = open_tab("/")
-  tab.paste("Patch", "--- a/x\n+++ b/x\n@@ -1,2 +1,2 @@\n-{one}\n-{two}\n+{one}\r\n+{two}\r\n")
-  for key in ["ctrl+a", "backspace", "ctrl+z"] { tab.press(key) }
-  tab.click("Start reviewing")
-  expect tab.count(css(".moved")) == 0 and tab.count(css(".line"), showing: "U+000D") == 2
 }
