@@ -7,9 +7,9 @@ import widgets/tooltips
 import ./rules/carry
 import ./rules/review { Review }
 import ./state/commands
-import ./state/comments
 import ./state/cursor
 import ./state/notebook
+import ./state/typing
 import ./views/files { FileHeader, SkipButton }
 import ./views/finish { Verdicts }
 import ./views/home { Home }
@@ -44,9 +44,14 @@ claim never uses Review.remove except [CardButtons]
 // Ticks and comments are carried over only when she hands in a patch.
 claim never uses carry.carry_on except [PasteBox]
 
+fn press(event: KeyEvent) {
+  if not notebook.is_open { return }
+  if typing.is_in_form { typing.press(event) } else { commands.press(event) }
+}
+
 view Page() {
   // A finger that scrolls sends no mousedown, so only a click or a tap leaves a comment's form.
-  <div on.keydown={commands.press(event)} on.mousedown={comments.leave_form()}>
+  <div on.keydown={press(event)} on.mousedown={typing.leave()}>
     if notebook.is_loading {
       <p class="sr-only" role="status">"Opening your notebook…"</p>
     } else if notebook.is_open {

@@ -2,7 +2,6 @@
 import widgets/shortcuts
 import ./comments
 import ./cursor
-import ./notebook
 import ./screen
 
 // A key that's held down only repeats if it just moves. Holding R mustn't count as reading.
@@ -31,8 +30,6 @@ pub const all = Command.all.map(id => shortcuts.Command { id, label: id.label, k
 var listener = shortcuts.Listener()
 
 pub fn press(event: KeyEvent) {
-  if not notebook.is_open { return }
-  if comments.is_writing { return comments.take_key(event) }
   if @listener.press(event, all) is some(command) and (command.repeats or not event.repeat) {
     run(command)
   }

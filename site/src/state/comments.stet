@@ -1,5 +1,4 @@
 // Writing, changing and deleting comments. One at a time may be unfinished.
-import browser
 import page
 import widgets/dialog
 import widgets/toasts
@@ -7,7 +6,7 @@ import ../rules/margins
 import ../rules/notes { Comment, Kind }
 import ./cursor
 import ./notebook
-import ./screen
+import ./typing
 
 pub live pins = margins.pins(notebook.moves, notebook.review.notes.comments)
 
@@ -25,51 +24,9 @@ pub live has_unsaved_work = @can_save
     saved => saved.id == comment.id and saved.kind == comment.kind and saved.text == comment.text
   )
 
-// The id of the draft whose form she's in. The focus can't tell that, since it's lost whenever the
-// form is drawn afresh.
-var entered: Text? = none
-
-// The words in the draft's field, and where the selection in them starts and ends.
-var caret: (Text, Int, Int)? = none
-
-pub live is_writing = @draft is some(comment) and comment.id == @entered
-
-pub fn enter_form() { @entered = @draft?.id }
-pub fn leave_form() { @entered = none }
-
-task follow_layout {
-  restart on screen.is_narrow, screen.layout
-
-  await next_draw()
-  if @is_writing { return_to_draft() }
-}
-
-// A field that's drawn afresh would have its caret at the end.
-pub fn keep_caret(field: HTMLTextAreaElement) {
-  if @caret is some((words, start, end)) and words == field.value {
-    field.set_selection_range(start, end)
-  }
-
-  field.on_selectionchange(_ => @caret = (field.value, field.selection_start, field.selection_end))
-}
-
-// Takes a key that's pressed while she's writing. If Tab only goes to another part of the form,
-// that enters it again.
-pub fn take_key(event: KeyEvent) {
-  comment = @draft else return
-  if event.ctrl or event.meta { return }
-  if event.key == "Tab" {
-    if not event.alt { leave_form() }
-  } else if event.key.char_count() == 1 and not event.in_text_field {
-    event.prevent_default()
-    set_draft(Comment { ..comment, text: comment.text + event.key })
-    return_to_draft()
-  }
-}
-
 pub fn set_draft(comment: Comment?) {
   notebook.change_writing(it => it.draft = comment)
-  if comment is none { (@entered, @caret) = (none, none) }
+  if comment is none { typing.forget() }
 }
 
 pub fn begin(kind: Kind) {
@@ -80,24 +37,12 @@ pub fn begin(kind: Kind) {
 pub fn open(take comment: Comment) {
   if @has_unsaved_work { return ask_to_finish() }
   set_draft(comment)
-  return_to_draft()
+  typing.resume()
 }
 
 pub fn ask_to_finish() {
   toasts.show("Save or discard this comment first.")
-  return_to_draft()
-}
-
-pub fn return_to_draft() {
-  comment = @draft else return
-  enter_form()
-  match comment.place {
-    :current(passage) => {
-      cursor.select(passage)
-      screen.bring_into_view(passage.end(), focus: "comment-text")
-    }
-    :outdated(excerpt) => cursor.go_to_outdated(excerpt, focus: "comment-text")
-  }
+  typing.resume()
 }
 
 pub fn go_to(comment: Comment) {
@@ -122,7 +67,7 @@ pub action discard() {
       decline: "Keep writing",
       is_destructive: true,
     )
-    if not is_sure { return return_to_draft() }
+    if not is_sure { return typing.resume() }
   }
 
   set_draft(none)

@@ -7,6 +7,7 @@ import ../rules/review { blocks }
 import ../state/comments
 import ../state/cursor
 import ../state/notebook
+import ../state/typing
 import ./reply_sheet { ReplyFields, ReplySheet }
 
 pub view FinishDialog(on.close) {
@@ -80,7 +81,7 @@ view Checklist(on.leave) {
       <Outstanding
         label="Show me"
         on.show={
-          comments.return_to_draft()
+          typing.resume()
           on.leave()
         }
       >
@@ -93,7 +94,7 @@ view Checklist(on.leave) {
       <Outstanding
         label="Finish it"
         on.show={
-          comments.return_to_draft()
+          typing.resume()
           on.leave()
         }
       >

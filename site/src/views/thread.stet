@@ -1,16 +1,15 @@
 // The comments under a row or at the top of a part, and the form in which one is written.
 import browser
 import icons { Icon }
-import page
 import ../rules/citation { describe_lines }
 import ../rules/margins { Pin }
 import ../rules/notes { Comment, Excerpt, Kind }
 import ../rules/remarks { describe_place }
 import ../rules/rows { Part, Row }
 import ../state/comments
-import ../state/cursor
 import ../state/notebook
 import ../state/screen
+import ../state/typing
 import ./old_lines { OldLines }
 
 pub view Thread(row: Row) {
@@ -115,37 +114,17 @@ table prompt(kind: Kind) -> Str {
   :blocking => "What has to change before you can approve?"
 }
 
-// A button says for itself where the focus goes, and moving it would drop a citation or old lines
-// that she has selected to copy.
-fn focus_after_click() {
-  if page.exists("form.note button:focus") or document.get_selection()?.type == "Range" { return }
-  Window.focus("comment-text")
-}
-
+// state/typing.stet says how this form is entered and left.
 pub view Composer(draft: Comment) {
-  fn press(event: KeyEvent) {
-    comments.enter_form()
-    match event.key {
-      "Enter" if event.ctrl or event.meta => comments.save()
-      "Escape" => comments.discard()
-      // This presses the button that has the focus.
-      " " if not event.target_is_self => return event.stop_propagation()
-      else => return
-    }
-
-    event.prevent_default()
-    event.stop_propagation()
-  }
-
   <form
     class="note"
     data-tone={draft.kind.name}
     tabindex="-1"
     on.submit={comments.save()}
-    on.keydown={press(event)}
-    on.focusin={comments.enter_form()}
-    on.mousedown={event.stop_propagation()}
-    on.click={focus_after_click()}
+    on.keydown={typing.press_in_form(event)}
+    on.focusin={typing.enter()}
+    on.mousedown={typing.mouse_down_in_form(event)}
+    on.click={typing.click_in_form()}
   >
     <header>
       <div class="segmented" role="group" aria-label="Kind of comment">
@@ -155,7 +134,7 @@ pub view Composer(draft: Comment) {
             aria-pressed={draft.kind == kind}
             on.click={
               comments.set_draft(Comment { ..draft, kind })
-              Window.focus("comment-text")
+              typing.focus_field()
             }
           >
             <KindIcon kind={kind}/>{kind.label}
@@ -166,11 +145,11 @@ pub view Composer(draft: Comment) {
     </header>
     if draft.place is :outdated(excerpt) { <OldLines lines={excerpt.lines}/> }
     <textarea
-      id="comment-text"
+      id={typing.field_id}
       aria-label="Comment"
       placeholder={prompt(draft.kind)}
       value={draft.text}
-      on.mount={comments.keep_caret(element)}
+      on.mount={typing.keep_caret(element)}
       on.input={comments.set_draft(Comment { ..draft, text: value })}
     ></textarea>
     <div class="row">

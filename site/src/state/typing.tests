@@ -1,7 +1,7 @@
 import random
 import test_tabs { BrowserTab, css }
 import ../helpers { give_next, open_patch, open_sample, patch_for, reply_of, write }
-import ../state/commands { Command }
+import ./commands { Command }
 
 with test_tabs
 
