@@ -101,16 +101,12 @@ pub fn describe(patch: Patch, passage: Passage) -> Text {
     result.starts_with("{leading.path}, {leading.lines_text()}{joint}{second.lines_text()}")
   }
 
-  place = match cite(patch, passage) {
+  text = match cite(patch, passage) {
     [before, after] if before.path != after.path =>
       "{before.path}, {before.lines_text()}; {after.path}, {after.lines_text()}"
     [cited, ..] => "{cited.path}, {describe_lines(patch, passage)}"
     [] => panic("a passage has a line, which is on some side")
   }
 
-  if patch.part_name(patch.hunks[passage.hunk].file) is some(part) {
-    "{place} ({part})"
-  } else {
-    place
-  }
+  patch.with_series_label(patch.hunks[passage.hunk].file, text)
 }

@@ -1,4 +1,4 @@
-// Coloring a line's syntax, and marking the words in which it differs from its partner.
+// Coloring a line's syntax, and marking the words in which it differs from its counterpart.
 import diff
 import extra/viewers { Mark, Span }
 import extra/viewers/code
@@ -22,8 +22,8 @@ pub fn read_syntax(hunk: Hunk, path: Str) -> Syntax {
   }
 }
 
-pub fn Syntax.color(self, index: Size, line: Line, partner: Line?) -> List<Span> {
-  marks = partner.map(other => changed_words(line.text, other.text)) else []
+pub fn Syntax.color(self, index: Size, line: Line, counterpart: Line?) -> List<Span> {
+  marks = counterpart.map(other => changed_words(line.text, other.text)) else []
   code.spans(line.text, @lines.get(index)?.lexer, marks)
 }
 

@@ -6,9 +6,10 @@ import ./passage { Spot, has_spot, line_at }
 import ./patch { Patch, Paths }
 import ./remarks { quote_line }
 
-// The changed lines that have no partner, in one file of the previous version. `part` names the
-// patch of a series that they were in.
-pub data Dropped is Json { paths: Paths, part: Text?, lines: List<Quoted> }
+// The changed lines that have no partner, in one file of the previous version. `series_label` names
+// the patch of a series that they were in.
+pub data Dropped { paths: Paths, series_label: Text?, lines: List<Quoted> }
+pub Dropped is Json { series_label as "part" }
 
 // The comments are counted as they came, and `outdated` of them were so.
 pub data Comparison is Json {
@@ -66,7 +67,7 @@ fn quote_by_file(patch: Patch, spots: [Spot]) -> List<Dropped> {
 
   files.map((file, lines) => Dropped {
     paths: patch.files[file].paths(),
-    part: patch.part_name(file),
+    series_label: patch.series_label(file),
     lines,
   })
 }

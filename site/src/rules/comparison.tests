@@ -11,7 +11,7 @@ fn listing(file: Dropped) -> Text {
   lines = file.lines.map(
     quoted => "{quoted.old_number else 0} {quoted.new_number else 0} {quoted.line.text}"
   )
-  "{file.paths.new_path}, {file.part else "alone"}: {lines.join(", ")}"
+  "{file.paths.new_path}, {file.series_label else "alone"}: {lines.join(", ")}"
 }
 
 test "lines with no partner are new in one version, and dropped from the other" {
@@ -35,4 +35,10 @@ test "a path that left is named once, even if it had no lines, and its lines kee
   expect found.dropped.map(listing)
     == ["b.c, patch 1: 2 0 two, 0 2 TWO", "b.c, patch 2: 2 0 two, 0 2 TWO"]
   expect found.new_lines.is_empty()
+}
+
+test "a dropped file's label is stored under the name that saved reviews have for it" {
+  stored = `{"paths":{"old_path":"a.c","new_path":"a.c"},"part":"patch 2","lines":[]}`
+  file = json.decode<Dropped>(stored)
+  expect file.series_label == "patch 2" and json.encode(file) == stored
 }

@@ -6,7 +6,7 @@ import ./patch { Patch }
 pub fn file_tree(patch: Patch) -> List<Item> {
   var items = List<Item>()
   for index, file in patch.files {
-    (group, name) = group_and_name(patch.part_name(index), file.new_path)
+    (group, name) = group_and_name(patch.series_label(index), file.new_path)
     leaf = Item { id: "{index}", label: name }
     if group.is_empty() {
       items.push(leaf)
@@ -27,7 +27,7 @@ pub fn file_tree(patch: Patch) -> List<Item> {
 }
 
 // The files of a series are grouped by their patch instead.
-fn group_and_name(part: Text?, path: Str) -> (Text, Text) {
-  if part is some(name) { return (name, path) }
+fn group_and_name(series_label: Text?, path: Str) -> (Text, Text) {
+  if series_label is some(label) { return (label, path) }
   if path.cut_last('/') is (folder, some(name)) { (folder, name) } else { ("", path) }
 }

@@ -1,6 +1,6 @@
 // Searching a patch for moved blocks. The search only proposes, and `Move.is_true` decides.
+import ./common_blocks
 import ./hunk { Line, Side }
-import ./leftovers
 import ./moves { Move, could_have_moved, unindented }
 import ./passage { Spot, line_at }
 import ./patch { Patch }
@@ -10,7 +10,7 @@ pub const least_lines = 2
 pub const least_letters = 20
 
 // A line that's added more often than this isn't tried against each of its copies. That keeps a
-// patch with thousands of equal lines from taking minutes. leftovers.stet finds their blocks.
+// patch with thousands of equal lines from taking minutes. common_blocks.stet finds their blocks.
 const most_repeats = 40
 
 // The numbers here are README.md's, and are written out so that a change to the constants is
@@ -56,7 +56,7 @@ pub fn find_moves(patch: Patch) -> List<Move> {
   claim share_no_line(result)
 
   blocks = share_out_lines(patch, matching_runs(patch).sorted_by(run => -run.size))
-  share_out_lines(patch, blocks + leftovers.runs_outside(patch, blocks))
+  share_out_lines(patch, blocks + common_blocks.runs_outside(patch, blocks))
     .sorted_by(move => min(move.from, move.to))
     .filter(move => move.is_true(patch))
 }
@@ -76,15 +76,15 @@ fn share_out_lines(patch: Patch, runs: [Move]) -> List<Move> {
 
     invariant share_no_line(proposed) and are_all_taken(proposed, taken)
 
-    parts = free_parts(run, taken)
-    for at, part in parts {
+    pieces = free_pieces(run, taken)
+    for at, piece in pieces {
       invariant every move in proposed {
         is_substantial(patch, move) and stays_in_its_mail(patch, move)
       }
 
-      invariant share_no_line(proposed + parts[at..]) and are_all_taken(proposed, taken)
+      invariant share_no_line(proposed + pieces[at..]) and are_all_taken(proposed, taken)
 
-      move = substance_of(patch, part) else continue
+      move = substance_of(patch, piece) else continue
       take_lines(move, edit taken)
       proposed.push(move)
     }
@@ -113,9 +113,9 @@ fn matching_runs(patch: Patch) -> List<Move> {
     var reached = Map<(Size, Int), Int>()
     for index, line in hunk.lines {
       if line.change != :removed { continue }
-      partners = added.get((patch.files[hunk.file].mail, unindented(line.text))) else continue
-      if partners.size > most_repeats { continue }
-      for to in partners {
+      candidates = added.get((patch.files[hunk.file].mail, unindented(line.text))) else continue
+      if candidates.size > most_repeats { continue }
+      for to in candidates {
         edit end = reached.get_or_insert((to.hunk, to.index - index), 0)
         if index < end { continue }
         run = run_through(patch, Spot { hunk: position, index }, to)
@@ -160,26 +160,26 @@ pub fn match_at(patch: Patch, from: Spot, to: Spot, offset: Int) -> Bool {
   could_have_moved(before, after)
 }
 
-fn part_of(run: Move, start: Int, end: Int) -> Move {
+fn piece_of(run: Move, start: Int, end: Int) -> Move {
   Move { from: run.from.below(start), to: run.to.below(start), size: end - start }
 }
 
 // What's left of a run between the lines that other blocks have taken.
-fn free_parts(run: Move, taken: Set<Spot>) -> List<Move> {
-  claim every part in result {
-    part.from.hunk == run.from.hunk and part.to.hunk == run.to.hunk
+fn free_pieces(run: Move, taken: Set<Spot>) -> List<Move> {
+  claim every piece in result {
+    piece.from.hunk == run.from.hunk and piece.to.hunk == run.to.hunk
   }
 
   claim every side: Side {
     every spot: Spot { times_used(result, side, spot) <= Int(not taken.has(spot)) }
   }
 
-  var parts = List<Move>(), start = 0
+  var pieces = List<Move>(), start = 0
   for offset in 0..=run.size {
     invariant 0 <= start <= offset
     invariant every side: Side {
       every spot: Spot {
-        times_used(parts, side, spot)
+        times_used(pieces, side, spot)
           <= Int(not taken.has(spot) and spot.index < run.start(side).index + start)
       }
     }
@@ -193,12 +193,12 @@ fn free_parts(run: Move, taken: Set<Spot>) -> List<Move> {
     }
 
     if offset == run.size or taken.has(run.from.below(offset)) or taken.has(run.to.below(offset)) {
-      if start < offset { parts.push(part_of(run, start, offset)) }
+      if start < offset { pieces.push(piece_of(run, start, offset)) }
       start = offset + 1
     }
   }
 
-  parts
+  pieces
 }
 
 // A run without the blank lines at its ends, or none if too little is left.
@@ -215,7 +215,7 @@ fn substance_of(patch: Patch, run: Move) -> Move? {
 
   first = try removed_lines(patch, run).find_where(line => not line.text.is_blank())
   last = try removed_lines(patch, run).find_last_where(line => not line.text.is_blank())
-  move = part_of(run, first, last + 1)
+  move = piece_of(run, first, last + 1)
   lines = removed_lines(patch, move)
   if lines.count(line => not line.text.is_blank()) < least_lines { return none }
   if lines.sum(line => count_letters(line.text)) < least_letters { return none }

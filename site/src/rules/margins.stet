@@ -12,8 +12,8 @@ pub data Pin { comment: Comment, passage: Passage }
 
 pub fn Pin.is_echo(self) -> Bool { @passage != @comment.passage() }
 
-// Whether each of `far`'s lines is the partner, in one block, of a line that `near` has.
-spec fn has_only_partners(far: Passage, near: Passage, moves: [Move]) -> Bool {
+// Whether each of `far`'s lines is the other end, in one block, of a line that `near` has.
+spec fn is_other_end_of(far: Passage, near: Passage, moves: [Move]) -> Bool {
   any move in moves {
     any side: Side {
       top = if side == :old { move.to } else { move.from }
@@ -39,7 +39,7 @@ pub fn other_ends(moves: [Move], passage: Passage) -> List<Passage> {
     }
   }
 
-  claim every far in result { has_only_partners(far, passage, moves) }
+  claim every far in result { is_other_end_of(far, passage, moves) }
   claim every far in result {
     passage.only is not none
       or far.hunk != passage.hunk
@@ -50,7 +50,7 @@ pub fn other_ends(moves: [Move], passage: Passage) -> List<Passage> {
   echoes(moves, passage).filter(other => not passage.includes(other))
 }
 
-// Whether the comment is pinned to the partner of each moved line that it was written on.
+// Whether the comment is pinned to the other end of each moved line that it was written on.
 spec fn shows_at_both_ends(comment: Comment, moves: [Move], found: [Pin]) -> Bool {
   every move in moves {
     every side: Side {
@@ -84,7 +84,7 @@ pub fn pins(moves: [Move], comments: [Comment]) -> List<Pin> {
   claim every pin in result {
     comments.has(pin.comment)
       and pin.comment.passage() is some(own)
-      and (pin.passage == own or has_only_partners(pin.passage, own, moves))
+      and (pin.passage == own or is_other_end_of(pin.passage, own, moves))
   }
 
   var found = List<Pin>()

@@ -51,7 +51,7 @@ pub fn could_have_moved(before: Line, after: Line) -> Bool {
     and unindented(before.text) == unindented(after.text)
 }
 
-// Whether both ends are in the patch, and each line matches its partner.
+// Whether both ends are in the patch, and each line matches the one at the other end.
 pub fn Move.is_true(self, patch: Patch) -> Bool {
   claim if result {
     every offset in 0..@size {
@@ -128,7 +128,7 @@ pub fn echoes(moves: [Move], passage: Passage) -> List<Passage> {
   found
 }
 
-// The partners of the lines that a passage has at one end of a move.
+// The other end of the lines that a passage has at one end of a move.
 fn echo(move: Move, side: Side, passage: Passage) -> Passage? {
   spec near_end = if side == :old { move.from } else { move.to }
   spec far_end = if side == :old { move.to } else { move.from }

@@ -4,8 +4,9 @@ import ./passage { Spot, line_at }
 import ./patch { Patch }
 
 // A line is `edited_in_move` if it stands between two halves of what was one block. That's the
-// easiest kind of change to miss, since everything around it only moved.
-pub type Origin = moved(Move) | edited_in_move(partner: Spot) | edited(partner: Spot)
+// easiest kind of change to miss, since everything around it only moved. An edited line's
+// `counterpart` is the same line on the other side, before or after the edit.
+pub type Origin = moved(Move) | edited_in_move(counterpart: Spot) | edited(counterpart: Spot)
 
 // Two blocks that are further apart than this aren't taken for the halves of one.
 const widest_gap = 3
@@ -111,9 +112,9 @@ fn pair_neighbors(patch: Patch, hunk: Size, edit origins: Map<Spot, Origin>) {
     match line.change {
       :unchanged => waiting.clear()
       :removed => waiting.push_back(spot)
-      :added => if waiting.pop_front() is some(partner) {
-        origins[spot] = :edited(partner)
-        origins[partner] = :edited(spot)
+      :added => if waiting.pop_front() is some(counterpart) {
+        origins[spot] = :edited(counterpart)
+        origins[counterpart] = :edited(spot)
       }
     }
   }

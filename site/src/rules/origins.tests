@@ -21,7 +21,7 @@ fn surround(middle: [Str]) -> List<Str> {
 fn name(origin: Origin?) -> Text {
   match origin {
     some(:moved(_)) => "moved"
-    some(:edited_in_move(partner)) => "was-{partner.index}"
+    some(:edited_in_move(counterpart)) => "was-{counterpart.index}"
     some(:edited(_)) => "edited"
     none => "new"
   }

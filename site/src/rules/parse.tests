@@ -128,7 +128,7 @@ test "a damaged patch is refused at the line that shows it" {
   }
 
   expect parse("{markers}@@ -1 +1 @@\n-a long\nline\n+b") fails Unreadable {
-    problem: :stray_line,
+    problem: :line_without_sign,
     at: 4,
   }
 
@@ -228,7 +228,7 @@ test "the mail around a patch is kept" {
   expect (patch.title(), letter.author_name(), letter.message)
     == ("Mend the x", "Ada", "It was bent.")
   expect letter.rest == " x.c | 2 +-\n\n-- \n2.43.0"
-  expect patch.part_name(0) is none
+  expect patch.series_label(0) is none
 }
 
 expect parse(git_diff("x.c")).title() == "Changes to x.c"
@@ -410,7 +410,7 @@ test "a hunk that changes nothing is refused, and a damaged one isn't taken for 
   }
 
   expect parse("{markers}@@ -1,2 +1,2 @@\n [-a-]\nwrapped\n-b\n+c\n") fails Unreadable {
-    problem: :stray_line,
+    problem: :line_without_sign,
     at: 4,
   }
 

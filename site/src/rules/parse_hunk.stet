@@ -5,17 +5,17 @@ import ./paths
 import ./reading { Reading }
 import ./series { heads_mail_or_commit }
 
-pub table Problem | advice: Str {
-  no_changes      | "There's no patch here. Look for lines that begin with “diff”, “---” and “@@”, as git diff writes them."
-  encoded         | "This is the encoded source of an email. Open it in your mail program, and copy the patch from there."
-  no_file         | "This hunk doesn't say which file it changes. Copy the “---” and “+++” lines above it too."
-  no_hunk         | "A file is named, but its changes don't follow. The patch may have been cut short."
-  bad_header      | "This hunk's header can't be read. It should look like “@@ -12,7 +12,9 @@”."
-  merge           | "This is the combined diff of a merge, which has more than one old side. Compare with one parent instead."
-  no_changed_line | "This hunk has no added or removed line, so it may be a word diff. A plain diff is needed, made without --word-diff."
-  stray_line      | "This line is inside a hunk, but doesn't begin with +, - or a space. A mail program may have wrapped it, or lost some lines above it."
-  too_few_lines   | "This hunk has fewer lines than its header says, so the end of the patch may be missing."
-  too_many_lines  | "This line is beyond what its hunk's header counts, so its number can't be trusted. If it isn't part of the patch, delete it."
+pub table Problem   | advice: Str {
+  no_changes        | "There's no patch here. Look for lines that begin with “diff”, “---” and “@@”, as git diff writes them."
+  encoded           | "This is the encoded source of an email. Open it in your mail program, and copy the patch from there."
+  no_file           | "This hunk doesn't say which file it changes. Copy the “---” and “+++” lines above it too."
+  no_hunk           | "A file is named, but its changes don't follow. The patch may have been cut short."
+  bad_header        | "This hunk's header can't be read. It should look like “@@ -12,7 +12,9 @@”."
+  merge             | "This is the combined diff of a merge, which has more than one old side. Compare with one parent instead."
+  no_changed_line   | "This hunk has no added or removed line, so it may be a word diff. A plain diff is needed, made without --word-diff."
+  line_without_sign | "This line is inside a hunk, but doesn't begin with +, - or a space. A mail program may have wrapped it, or lost some lines above it."
+  too_few_lines     | "This hunk has fewer lines than its header says, so the end of the patch may be missing."
+  too_many_lines    | "This line is beyond what its hunk's header counts, so its number can't be trusted. If it isn't part of the patch, delete it."
 }
 
 // `at` is the position of the line at fault, from 0.
@@ -92,7 +92,7 @@ fn parse_lines(source: [Str], edit at: Size, header: Header) -> List<Line> {
 
     text = source.get(at) else fail Unreadable { problem: :too_few_lines, at: header_at }
     var line = parse_line(text.trim_suffix(ending))
-      else fail Unreadable { problem: :stray_line, at }
+      else fail Unreadable { problem: :line_without_sign, at }
     if line.is_on(:old) { old_left -= 1 }
     if line.is_on(:new) { new_left -= 1 }
     if old_left < 0 or new_left < 0 { fail Unreadable { problem: :too_many_lines, at } }

@@ -1,4 +1,5 @@
-// Telling which lines are the same in two versions of a patch, without ever guessing.
+// Telling which lines are the same in two versions of a patch, without ever guessing. Each is
+// then the other's partner.
 import ./hunk { Line }
 import ./passage { Spot, has_spot }
 import ./patch { Patch, Paths }

@@ -56,7 +56,7 @@ test "a hunk's edge equals only an edge" {
   expect kept(new_file("a b c d e"), new_file("b c d")) == ". c ."
 }
 
-// A slow model, from the ticket's words. It writes out what each rule compares.
+// A slow model, from README.md's rule on partners. It writes out what each rule compares.
 data Seen { spot: Spot, in_hunk: Text, among_neighbors: Text }
 
 fn survey(hunks: [Sketch]) -> List<Seen> {

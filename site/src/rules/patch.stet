@@ -54,8 +54,9 @@ pub fn Patch.version(self) -> Text? {
   (try @mails.first_where(mail => not mail.subject.is_empty())).version()
 }
 
-// In a series, a path and a line number mean nothing without the patch that they belong to.
-pub fn Patch.part_name(self, file: Size) -> Text? {
+// Such as "patch 2/2". In a series, a path and a line number mean nothing without the patch that
+// they belong to.
+pub fn Patch.series_label(self, file: Size) -> Text? {
   if @files[0].mail == @files[@files.size - 1].mail { return none }
   if @mails[@files[file].mail].number_in_series() is some(own) { return "patch {own}" }
 
@@ -68,9 +69,9 @@ pub fn Patch.part_name(self, file: Size) -> Text? {
   "patch {number}"
 }
 
-// Such as "a.c", or "a.c (patch 2/2)" in a series. `path` is the file's, as it's to be written.
-pub fn Patch.file_name(self, file: Size, path: Str) -> Text {
-  claim result == if @part_name(file) is some(name) { "{path} ({name})" } else { "{path}" }
+// Puts a file's label after some text about it, as in "a.c (patch 2/2)", if it has one.
+pub fn Patch.with_series_label(self, file: Size, text: Str) -> Text {
+  claim result == if @series_label(file) is some(label) { "{text} ({label})" } else { "{text}" }
 
-  if @part_name(file) is some(part) { "{path} ({part})" } else { path }
+  if @series_label(file) is some(label) { "{text} ({label})" } else { text }
 }

@@ -61,8 +61,8 @@ pub fn of_files(review: Review) -> List<Progress> {
   claim result.size == review.patch.files.size
   claim every hunk in review.patch.hunks { hunk.file < result.size }
   claim every file in result { file.unread >= 0 }
-  claim every file, part in result {
-    (part.unread == 0) == every position, hunk in review.patch.hunks {
+  claim every file, counted in result {
+    (counted.unread == 0) == every position, hunk in review.patch.hunks {
       hunk.file != file or is_hunk_read(review, position)
     }
   }
@@ -75,13 +75,13 @@ pub fn of_files(review: Review) -> List<Progress> {
   files
 }
 
-pub fn total(parts: [Progress]) -> Progress {
-  claim result.added == parts.sum(part => part.added)
-  claim result.removed == parts.sum(part => part.removed)
-  claim result.unread == parts.sum(part => part.unread)
+pub fn total(files: [Progress]) -> Progress {
+  claim result.added == files.sum(file => file.added)
+  claim result.removed == files.sum(file => file.removed)
+  claim result.unread == files.sum(file => file.unread)
 
   var sum = Progress {}
-  for part in parts { sum.add(part) }
+  for file in files { sum.add(file) }
 
   sum
 }

@@ -69,7 +69,7 @@ fn unsigned(review: Review, moves: [Move], opening: Str, format: Format) -> Text
 
   var text = ""
   if not opening.is_blank() { text.add("{opening.trim()}\n\n") }
-  text.add("{verdict_line(review)}\n{coverage_line(review, format)}\n")
+  text.add("{verdict_line(review)}\n{coverage_lines(review, format)}\n")
   for comment in open_comments(review) {
     text.add("\n{write_comment(review.patch.value, moves, comment, format)}\n")
   }
@@ -93,7 +93,7 @@ fn verdict_line(review: Review) -> Text {
 
 const strays_line = "I haven't read some text outside the diff that may hold changes."
 
-fn coverage_line(review: Review, format: Format) -> Text {
+fn coverage_lines(review: Review, format: Format) -> Text {
   var text = reading_line(review)
   if not unread_strays(review.patch.value, review.notes).is_empty() { text.add("\n{strays_line}") }
   for note in notes_on_files(review) {
@@ -137,7 +137,7 @@ fn notes_on_files(review: Review) -> List<FileNote> {
 
 fn write_note(patch: Patch, note: FileNote, format: Format) -> Text {
   claim if note.caveat == :skipped {
-    name = patch.file_name(note.file, verbatim(patch.files[note.file].new_path, format))
+    name = patch.with_series_label(note.file, verbatim(patch.files[note.file].new_path, format))
     result == "This review doesn't cover {name}, which I skipped."
   }
 
@@ -145,7 +145,8 @@ fn write_note(patch: Patch, note: FileNote, format: Format) -> Text {
   match note.caveat {
     :binary => "This review doesn't cover {path}, which is binary."
     :lacks_hunks => "This review doesn't cover {path}, whose changed lines aren't in the patch."
-    :skipped => "This review doesn't cover {patch.file_name(note.file, path)}, which I skipped."
+    :skipped =>
+      "This review doesn't cover {patch.with_series_label(note.file, path)}, which I skipped."
     :miscounted => gaps.warning(path)
   }
 }
@@ -172,16 +173,16 @@ fn write_comment(patch: Patch, moves: [Move], comment: Comment, format: Format) 
 
   // An entry cites and quotes its own comment's passage.
   claim if comment.place is :current(passage) {
-    place = verbatim(describe(patch, passage), format)
-    result.starts_with("In {place}:\n{quotation(quote(patch, passage), format)}")
+    citation = verbatim(describe(patch, passage), format)
+    result.starts_with("In {citation}:\n{quotation(quote(patch, passage), format)}")
   }
 
   // An outdated one names its version, and has nothing from this one, not even a moved block.
   claim if comment.place is :outdated(excerpt) {
     version = if excerpt.version is some(name) { " ({name})" } else { "" }
-    place = verbatim(excerpt.citation, format)
+    citation = verbatim(excerpt.citation, format)
     lines = quotation(excerpt.lines, format)
-    result == "In an earlier version{version}, {place}:\n{lines}\n{labeled(comment, format)}"
+    result == "In an earlier version{version}, {citation}:\n{lines}\n{labeled(comment, format)}"
   }
 
   (lead_in, cited, quoted) = match comment.place {

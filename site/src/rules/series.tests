@@ -6,9 +6,9 @@ fn mailed_patch(tag: Str, message: Str, path: Str) -> Text {
   git_mail("[{tag}] Mend it", "{message}\n---\n{git_diff(path)}{git_signature}")
 }
 
-fn part_names(text: Str) -> List<Text> {
+fn series_labels(text: Str) -> List<Text> {
   patch = parse(text)
-  List.filled_by(patch.files.size, file => patch.part_name(file) else "no name")
+  List.filled_by(patch.files.size, file => patch.series_label(file) else "no name")
 }
 
 test "each patch of a series goes by the number in its subject" {
@@ -18,7 +18,7 @@ test "each patch of a series goes by the number in its subject" {
       + git_mail("[PATCH 4/5] B", git_diff("x.c"))
   )
   expect patch.mails.size == 3
-  expect (patch.part_name(0), patch.part_name(1)) == ("patch 3/5", "patch 4/5")
+  expect (patch.series_label(0), patch.series_label(1)) == ("patch 3/5", "patch 4/5")
 }
 
 test "a series that's copied from a mail program goes by its own numbers too" {
@@ -28,47 +28,49 @@ test "a series that's copied from a mail program goes by its own numbers too" {
     "{preface}From: Bo\nSubject: {tag}[PATCH 3/5] A\n\n{git_diff("x.c")}"
       + "From: Cy\nSubject: {tag}[PATCH 4/5] B\n\n{git_diff("x.c")}"
   )
-  expect (patch.part_name(0), patch.part_name(1)) == ("patch 3/5", "patch 4/5")
+  expect (patch.series_label(0), patch.series_label(1)) == ("patch 3/5", "patch 4/5")
   expect patch.files.map(file => patch.mails[file.mail].author) == ["Bo", "Cy"]
   expect preface.trim_end().ends_with(patch.mails[0].message)
   expect patch.mails[0].message.is_empty() == preface.is_empty()
 }
 
-expect parse(git_mail("[PATCH] Mend x[1/2]", git_diff("x.c")).repeat(2)).part_name(1) == "patch 2"
-expect parse(git_diff("x.c") + git_diff("x.c")).part_name(1) == "patch 2"
+expect parse(git_mail("[PATCH] Mend x[1/2]", git_diff("x.c")).repeat(2)).series_label(1)
+  == "patch 2"
+
+expect parse(git_diff("x.c") + git_diff("x.c")).series_label(1) == "patch 2"
 
 fn derived(verb: Str, from: Str, to: Str) -> Text {
   "diff --git a/{from} b/{to}\n{verb} from {from}\n{verb} to {to}\n--- a/{from}\n+++ b/{to}\n{one_hunk}"
 }
 
 test "a file that's changed again under another old name begins another patch" {
-  expect parse("--- x.orig\n+++ x\n{one_hunk}".repeat(2)).part_name(1) == "patch 2"
-  expect parse(git_diff("x.c") + derived("rename", "x.c", "y.c")).part_name(1) == "patch 2"
+  expect parse("--- x.orig\n+++ x\n{one_hunk}".repeat(2)).series_label(1) == "patch 2"
+  expect parse(git_diff("x.c") + derived("rename", "x.c", "y.c")).series_label(1) == "patch 2"
 }
 
 test "one patch can name a file twice" {
   replaced_by_link =
     "diff --git a/x b/x\ndeleted file mode 100644\ndiff --git a/x b/x\nnew file mode 120000\n"
-  expect parse(replaced_by_link).part_name(1) is none
-  expect parse(git_diff("x.c") + derived("copy", "x.c", "y.c")).part_name(1) is none
-  expect parse(derived("rename", "p", "q") + derived("rename", "q", "p")).part_name(1) is none
+  expect parse(replaced_by_link).series_label(1) is none
+  expect parse(git_diff("x.c") + derived("copy", "x.c", "y.c")).series_label(1) is none
+  expect parse(derived("rename", "p", "q") + derived("rename", "q", "p")).series_label(1) is none
 }
 
 test "a backport that names its upstream commit keeps its number in the series" {
   message = "commit {commit_hash} upstream."
   series =
     mailed_patch("PATCH 6.1 12/40", message, "x") + mailed_patch("PATCH 6.1 13/40", message, "y")
-  expect part_names(series) == ["patch 12/40", "patch 13/40"]
+  expect series_labels(series) == ["patch 12/40", "patch 13/40"]
 }
 
 test "a log with short hashes has a patch for each commit" {
-  expect part_names("c574791 One\n{git_diff("x")}890f8ac Two\n{git_diff("y")}")
+  expect series_labels("c574791 One\n{git_diff("x")}890f8ac Two\n{git_diff("y")}")
     == ["patch 1", "patch 2"]
 }
 
 test "a log below a cover letter isn't taken for part of it" {
   commit = "commit {commit_hash}\nAuthor: Ada\n\n{git_diff("x")}\n"
-  expect part_names("Subject: [PATCH 00/12] Cover\n\n{commit}{commit}") == ["patch 1", "patch 2"]
+  expect series_labels("Subject: [PATCH 00/12] Cover\n\n{commit}{commit}") == ["patch 1", "patch 2"]
 }
 
 test "joining patches loses none of their words, and adds nothing to git's own" {
@@ -103,7 +105,7 @@ test "a mailed patch goes by its own number, whatever is said around it" (
     expected.push(if is_numbered { "patch {index + 4}/9" } else { "patch {index + 1}" })
   }
 
-  expect part_names(series) == expected
+  expect series_labels(series) == expected
 }
 
 // What a message may quote from another mail.
@@ -136,8 +138,8 @@ test "in a series from git, each file is under its own mail's number, whatever i
     if is_signed { series.add(git_signature) }
   }
 
-  expect part_names(series) == expected and parse(series).mails.size == 3
-  expect part_names(series.replace("\n", "\r\n")) == expected
+  expect series_labels(series) == expected and parse(series).mails.size == 3
+  expect series_labels(series.replace("\n", "\r\n")) == expected
 }
 
 test "a patch that quotes even git's own first line keeps its number, and an empty one its place" {
@@ -145,9 +147,9 @@ test "a patch that quotes even git's own first line keeps its number, and an emp
   series = mailed_patch("PATCH 1/3", "", "x")
     + mailed_patch("PATCH 2/3", "", "x").replace(git_diff("x"), "")
     + mailed_patch("PATCH 3/3", "As in:\n\n{quotation}", "x")
-  expect part_names(series) == ["patch 1/3", "patch 3/3"]
+  expect series_labels(series) == ["patch 1/3", "patch 3/3"]
   expect parse(series).mails[2].message == "As in:\n\n{quotation}"
-  expect part_names(series.replace(quotation, "").replace("-- \n2.39.5\n", ""))
+  expect series_labels(series.replace(quotation, "").replace("-- \n2.39.5\n", ""))
     == ["patch 1/3", "patch 3/3"]
 }
 
@@ -155,9 +157,9 @@ test "another mail can still follow one from git" {
   signature = each(git_signature, "")
   first = mailed_patch("PATCH 1/2", "", "x").replace(git_signature, signature)
   second = "From: Bo\nSubject: [PATCH 2/2] B\n\n---\n{git_diff("y")}{signature}"
-  expect part_names(first + second) == ["patch 1/2", "patch 2/2"]
-  expect part_names(first + git_diff("x")) == ["patch 1/2", "patch 2"]
-  expect part_names(join_series([first, "See below.\n\n{second}"])) == ["patch 1/2", "patch 2/2"]
+  expect series_labels(first + second) == ["patch 1/2", "patch 2/2"]
+  expect series_labels(first + git_diff("x")) == ["patch 1/2", "patch 2"]
+  expect series_labels(join_series([first, "See below.\n\n{second}"])) == ["patch 1/2", "patch 2/2"]
 }
 
 // What can stand below a cover letter's "Interdiff" line.
@@ -199,7 +201,7 @@ test "any other diff is read as one, in a cover letter or below a patch's \"Inte
   first = mailed_patch("PATCH 1/2", "Interdiff:", "x")
   cover =
     mailed_patch("PATCH 0/2", each("See the Interdiff:", "Interdiff against v1 is gone."), "x")
-  expect part_names(cover + first) == ["patch 0/2", "patch 1/2"]
+  expect series_labels(cover + first) == ["patch 0/2", "patch 1/2"]
 }
 
 test "each commit of a log is one patch, however its hash is written" (
@@ -220,7 +222,7 @@ test "each commit of a log is one patch, however its hash is written" (
     expected.grow_by(files.size + 1, "patch {index + 1}")
   }
 
-  expect part_names(log) == expected
+  expect series_labels(log) == expected
 }
 
 test "a series' version is that of its first subject" {

@@ -94,7 +94,7 @@ test "a saved patch that would be refused today still opens" with test_tabs {
 
 const quoting_series: Str = embed "../from_git/quoted_subject.patch"
 
-test "a saved tick for stray changes stays on its text, though mails are now parted otherwise"
+test "a saved tick for stray changes stays on its text, though mails are now split otherwise"
     with test_tabs {
   tab = open_saved(`{"read_strays":[2]}`, pasted: quoting_series.replace(" 9\n", " 9\nwrapped\n"))
   expect tab.texts(css(".strays mark")) == ["wrapped"] and tab.is_checked(css(".strays input"))

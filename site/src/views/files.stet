@@ -109,7 +109,7 @@ pub view SkipButton(index: Size) {
 
   <button
     class="small"
-    aria-label="{@label} {notebook.patch.file_name(index, notebook.patch.files[index].new_path)}"
+    aria-label="{@label} {notebook.patch.with_series_label(index, notebook.patch.files[index].new_path)}"
     on.click={notebook.set_skipped(index, not @is_skipped)}
   >
     {@label}

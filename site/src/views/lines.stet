@@ -98,13 +98,13 @@ pub view Tick(spot: Spot) {
 
 view Code(spot: Spot) {
   live line = line_at(notebook.patch.value, spot)
-  live partner: Line? = match notebook.origins.get(spot) {
+  live counterpart: Line? = match notebook.origins.get(spot) {
     some(:edited(other) | :edited_in_move(other)) => line_at(notebook.patch.value, other)
     else => none
   }
 
   <code>
-    for i, span in screen.syntax[spot.hunk].color(spot.index, @line, @partner) key i {
+    for i, span in screen.syntax[spot.hunk].color(spot.index, @line, @counterpart) key i {
       // The viewers' own mark is the same yellow on a removed line as on an added one.
       <span class.word={span.is_marked}>
         <viewer_parts.Spans spans={[Span { ..span, is_marked: false }]}/>

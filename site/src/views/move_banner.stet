@@ -20,11 +20,11 @@ pub view MoveBanner(spot: Spot) {
       <Icon name={icons.arrow_right_left}/>
       <span>"{caption(move, @side)} "<OtherEnd passage={move.passage(@side.other())}/></span>
     </div>
-    some(:edited_in_move(partner)) => <div class="banner edited">
+    some(:edited_in_move(counterpart)) => <div class="banner edited">
       <Icon name={icons.triangle_alert}/>
       <span>
-        "Changed on the way. Compare "<OtherEnd passage={partner.alone()}/>": "
-        <code>{escape_invisible(unindented(line_at(notebook.patch.value, partner).text))}</code>
+        "Changed on the way. Compare "<OtherEnd passage={counterpart.alone()}/>": "
+        <code>{escape_invisible(unindented(line_at(notebook.patch.value, counterpart).text))}</code>
       </span>
     </div>
     else => {}

@@ -23,7 +23,7 @@ view Fold(file: Dropped) {
     <button class="ghost small" aria-expanded={@is_open} on.click={@is_open = not @is_open}>
       <Icon name={if @is_open { icons.chevron_down } else { icons.chevron_right }}/>
       "{file.lines.size.with_noun("changed line", "changed lines")} of the previous version"
-      if file.part is some(part) { " ({part})" }
+      if file.series_label is some(label) { " ({label})" }
       " with no match here"
     </button>
     if @is_open { <OldLines lines={file.lines}/> }

@@ -39,9 +39,9 @@ pub fn runs_outside(patch: Patch, blocks: [Move]) -> List<Move> {
     invariant are_filed_by_mail(patch, waiting)
     invariant every run in runs { stays_in_its_mail(patch, run) }
 
-    edit partners = waiting.get(opening.key(patch)) else continue
-    while not taken.has(opening.start) and partners.pop() is some(to) {
-      invariant every spot in partners {
+    edit candidates = waiting.get(opening.key(patch)) else continue
+    while not taken.has(opening.start) and candidates.pop() is some(to) {
+      invariant every spot in candidates {
         mail_of(patch, spot.hunk) == mail_of(patch, opening.start.hunk)
       }
 
