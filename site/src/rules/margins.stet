@@ -27,7 +27,12 @@ spec fn is_other_end_of(far: Passage, near: Passage, moves: [Move]) -> Bool {
 
 // A passage that takes in both ends of a block isn't echoed onto itself.
 pub fn other_ends(moves: [Move], passage: Passage) -> List<Passage> {
+  // Each echo is kept whole. The next claim would let it be cut up, or trimmed to the lines that
+  // the passage lacks.
   claim every far in echoes(moves, passage) { passage.includes(far) or result.has(far) }
+
+  // No moved line's other end is missed. Unlike the claim above, this doesn't rely on the code of
+  // `echoes` and `includes`.
   claim every move in moves {
     every side: Side {
       every offset in 0..move.size {
@@ -70,6 +75,8 @@ pub fn pins(moves: [Move], comments: [Comment]) -> List<Pin> {
     if comment.passage() is some(passage) { result.has(Pin { comment, passage }) }
   }
 
+  // As in `other_ends`, this keeps each echo whole, and the next claim doesn't rely on the code
+  // that finds them.
   claim every comment in comments {
     if comment.passage() is some(own) {
       every passage in echoes(moves, own) {

@@ -36,14 +36,11 @@ spec fn differ_only_by_indent(a: [u8], b: [u8]) -> Bool {
 }
 
 pub fn could_have_moved(before: Line, after: Line) -> Bool {
-  claim if result { before.change == :removed and after.change == :added }
-  claim if result { differ_only_by_indent(before.text, after.text) }
-  claim if result { before.lacks_newline == after.lacks_newline }
-  claim if before.change == :removed
+  claim result
+    == (before.change == :removed
       and after.change == :added
-      and before.lacks_newline == after.lacks_newline {
-    result == differ_only_by_indent(before.text, after.text)
-  }
+      and before.lacks_newline == after.lacks_newline
+      and differ_only_by_indent(before.text, after.text))
 
   before.change == :removed
     and after.change == :added

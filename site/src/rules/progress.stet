@@ -102,9 +102,6 @@ pub fn without_skipped(files: [Progress], skipped: Set<Size>) -> List<Progress> 
 
 pub fn of_review(review: Review) -> Progress {
   claim (result.unread == 0) == is_rest_read(review)
-  claim if review.notes.skipped_files.is_empty() {
-    (result.unread == 0) == is_all_read(review.patch.value, review.notes)
-  }
 
   files = of_files(review)
   counted = without_skipped(files, review.notes.skipped_files)

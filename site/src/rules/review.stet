@@ -152,8 +152,7 @@ pub fn Review.choose(edit self, verdict: Verdict) {
   spec is_allowed =
     verdict != :approve or deserves_approval(old @patch.value, old @notes, old @is_objecting)
   claim if is_allowed { @verdict() == verdict } else { identical(self, old self) }
-  claim @is_objecting == old @is_objecting
-  claim identical(@patch, old @patch)
+  claim identical(@patch, old @patch) and @is_objecting == old @is_objecting
   claim identical(@notes, Notes { ..old @notes, choice: @notes.choice })
 
   if verdict != :approve or @can_approve() { @notes.choice = verdict }
@@ -167,10 +166,13 @@ pub fn Review.mark(edit self, spots: [Spot], is_read: Bool) {
       == if spots.has(spot) { is_read } else { (old @notes.read_lines).has(spot) }
   }
 
-  claim @is_objecting == old @is_objecting
-  claim identical(@patch, old @patch) and identical(@notes.comments, old @notes.comments)
-  claim identical(@notes.read_strays, old @notes.read_strays)
-  claim identical(@notes.skipped_files, old @notes.skipped_files)
+  claim identical(@patch, old @patch) and @is_objecting == old @is_objecting
+  claim identical(@notes, Notes {
+    ..old @notes,
+    read_lines: @notes.read_lines,
+    choice: @notes.choice,
+  })
+
   claim @notes.choice == what_stands(old @notes.choice, @patch.value, @notes, @is_objecting)
 
   if is_read {
@@ -188,10 +190,13 @@ pub fn Review.mark_strays(edit self, mail: Size, is_read: Bool) {
       == if other == mail { is_read } else { (old @notes.read_strays).has(other) }
   }
 
-  claim @is_objecting == old @is_objecting
-  claim identical(@patch, old @patch) and identical(@notes.comments, old @notes.comments)
-  claim identical(@notes.read_lines, old @notes.read_lines)
-  claim identical(@notes.skipped_files, old @notes.skipped_files)
+  claim identical(@patch, old @patch) and @is_objecting == old @is_objecting
+  claim identical(@notes, Notes {
+    ..old @notes,
+    read_strays: @notes.read_strays,
+    choice: @notes.choice,
+  })
+
   claim @notes.choice == what_stands(old @notes.choice, @patch.value, @notes, @is_objecting)
 
   _ = if is_read { @notes.read_strays.add(mail) } else { @notes.read_strays.swap_remove(mail) }
@@ -227,10 +232,8 @@ pub fn Review.put(edit self, comment: Comment) {
   claim every other in @notes.comments { other == comment or (old @notes.comments).has(other) }
   spec is_known = any other in old @notes.comments { other.id == comment.id }
   claim @notes.comments.size == old @notes.comments.size + if is_known { 0 } else { 1 }
-  claim @is_objecting == old @is_objecting
-  claim identical(@patch, old @patch) and identical(@notes.read_lines, old @notes.read_lines)
-  claim identical(@notes.read_strays, old @notes.read_strays)
-  claim identical(@notes.skipped_files, old @notes.skipped_files)
+  claim identical(@patch, old @patch) and @is_objecting == old @is_objecting
+  claim identical(@notes, Notes { ..old @notes, comments: @notes.comments, choice: @notes.choice })
   claim @notes.choice == what_stands(old @notes.choice, @patch.value, @notes, @is_objecting)
 
   match @notes.comments.find_where(other => other.id == comment.id) {
@@ -243,8 +246,7 @@ pub fn Review.put(edit self, comment: Comment) {
 
 pub fn Review.remove(edit self, id: Str) {
   claim @notes.comments == (old @notes.comments).filter(comment => comment.id != id)
-  claim @is_objecting == old @is_objecting
-  claim identical(@patch, old @patch)
+  claim identical(@patch, old @patch) and @is_objecting == old @is_objecting
   claim identical(@notes, Notes { ..old @notes, comments: @notes.comments })
 
   @notes.comments.retain(comment => comment.id != id)
