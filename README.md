@@ -22,16 +22,16 @@ been tried in Chromium.
 4. **Finish the review.** Pick a verdict, and copy or download the reply, as an email or Markdown.
 5. **Go on to the next version** when it comes. Your ticks and open comments come along.
 
-Moved blocks are purple, and a comment on one shows at both ends. Up to three lines that were edited
-between two halves of one are flagged as "Changed on the way", if each half is a block by itself and
-no line was put in or taken out between them.
+Moved blocks are purple, and a comment on one shows at both ends. An edited line between two halves of
+one is flagged as "Changed on the way", if each half is a block by itself, at most three lines lie
+between them, and none was put in or taken out.
 
 ## The rules
 
 The proofs are about the rules themselves, and don't rule out a crash. Three jobs around them are
 only tested, so a slip there could break any rule below:
 - **Reading the pasted text:** its paths, its hunks' headers, which lines are changed, and where each
-  patch of a series begins. REVIEWS.md has texts that are misread.
+  patch of a series begins. "Limits" has texts that are misread.
 - **Using the rules:** that the page hands each one the right review, and saves what it gives back.
 - **Drawing the page,** including the counts and that Approve is disabled.
 
@@ -253,6 +253,18 @@ warning out, and "Only in" lines are only tested.
   `diff -r`, or if it went to another file.
 - A partner can be far from where it was, in another function or another patch of the series, and it
   keeps its tick. Messages, modes and binary files aren't compared.
+- Blank lines count among the three that "Changed on the way" allows, so an edit with two on each
+  side isn't flagged.
+- `R` ticks up to 20 lines, even if they wrap off the screen.
+- Narrowing the window to a phone's layout goes back to the top, unless a comment is being written.
+- A line stays selected after its comment is saved, so the next tap in that hunk selects a range.
+- A submodule's log, and `diff -r`'s line on a file that became a folder, may get no tick or note.
+- Words above a mail's `From:` can hide its subject.
+- A mail from git with no signature takes in a signed mail that's pasted below it without git's
+  "From" line.
+- What `git format-patch --attach` writes is refused, since its closing line looks like more of the
+  last hunk. So is decoded text whose header still says quoted-printable.
+- With long prefixes, such as `old/` and `new/`, an empty new file is named by both paths.
 
 ## Where the brief was silent
 
