@@ -1,10 +1,37 @@
 import test_tabs { BrowserTab, css, open_tab }
-import ./helpers { open_patch, open_sample, selection }
+import ./helpers { copied_reply, open_patch, open_sample, selection, write }
 
 with test_tabs
 
 fn press_all(tab: BrowserTab, keys: Str) {
   for key in keys.words() { tab.press(key) }
+}
+
+test "README.md's example runs as it's shown" {
+  tab = open_patch("""
+    --- a/fares.py
+    +++ b/fares.py
+    @@ -1,3 +1,3 @@
+     def fare(age):
+    -    if age < 16:
+    +    if age < 12:
+             return 0
+    """)
+  tab.click(css("[data-change=added] .numbers"))
+  write(tab, "Question", "Why 12?")
+  tab.click(css("label", text: "File read"))
+  tab.click("Finish review")
+  tab.click("Approve")
+  expect copied_reply(tab) == """
+    Approved (1 question).
+    I've read every changed line.
+
+    In fares.py, new line 2:
+    >   2 +    if age < 12:
+
+    Question: Why 12?
+
+    """
 }
 
 test "a whole review can be made from the keyboard" {
