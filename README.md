@@ -269,8 +269,8 @@ discarded first.
 - **Proved:** an outdated comment is placed on no lines. It keeps the citation, the quoted lines and
   the version's name that it had. Its entry gives those, has no "Moved code" line, and comes last.
 - It shows at the top of the first file with its paths, or else of the review, and can be changed
-  and counts like any other. In the reply, the oldest version's come first, in their former order. Each
-  begins "In an earlier version (v2), ", or "In an earlier version, " if that had no name.
+  and counts like any other. In the reply, the oldest version's come first, in their former order.
+  Each begins "In an earlier version (v2), ", or "In an earlier version, " if that had no name.
 - A version's name is a "v" and a whole number in the brackets of its first subject, as in "[PATCH
   v2]", "[PATCHv2]" or "[RFC,V2,1/3]". Brackets inside a title don't count. The list of reviews shows
   it beside the title.
